@@ -1,0 +1,101 @@
+// What it means for a tower to stand. These definitions never run. They start from the list of
+// placements alone, and tower.stet proves that its running totals agree with them.
+import ./book { Placement, tabletop }
+
+// Whether weight that's put on the book `on` passes down through the book at `level`.
+pub spec fn bears(placed: [Placement], level: Int, on: Size?) -> Bool {
+  decreases if on is some(at) { at + 1 } else { 0 }
+  claim if result { on is some(at) and 0 <= level <= at }
+
+  at = on else return false
+  if at == level { return true }
+  if at >= placed.size { return false }
+  below = placed[at].on else return false
+  below < at and bears(placed, level, below)
+}
+
+// The weight of the book at `level`, with all that it carries.
+pub spec fn weight_above(placed: [Placement], level: Int) -> Int {
+  claim if level >= placed.size { result == 0 }
+
+  last = placed.last() else return 0
+  earlier = placed[..placed.size - 1]
+  counts = level == earlier.size or (level < earlier.size and bears(earlier, level, last.on))
+  weight_above(earlier, level) + (if counts { last.book.weight } else { 0 })
+}
+
+// The sum of weight times x for those same books. Over their weight, it's their center of weight.
+pub spec fn moment_above(placed: [Placement], level: Int) -> Int {
+  claim if level >= placed.size { result == 0 }
+
+  last = placed.last() else return 0
+  earlier = placed[..placed.size - 1]
+  counts = level == earlier.size or (level < earlier.size and bears(earlier, level, last.on))
+  moment_above(earlier, level) + (if counts { last.book.weight * last.x } else { 0 })
+}
+
+// The center of weight is strictly inside the stretch where the book touches what's below it.
+pub spec fn is_balanced_at(placed: [Placement], level: Int) -> Bool {
+  upper = placed.get(level) else return false
+  lower = if upper.on is some(below) { placed.get(below) } else { none }
+  left = if lower is some(book) { book.left() } else { tabletop.left }
+  right = if lower is some(book) { book.right() } else { tabletop.right }
+  weight = weight_above(placed, level)
+  max(left, upper.left()) * weight
+    < moment_above(placed, level)
+    < min(right, upper.right()) * weight
+}
+
+pub spec fn is_balanced(placed: [Placement]) -> Bool {
+  opaque
+
+  every level in 0..placed.size { is_balanced_at(placed, level) }
+}
+
+// The first book lies on the table, and each later one on top of an earlier one.
+pub spec fn is_seated(earlier: [Placement], next: Placement) -> Bool {
+  match next.on {
+    none => earlier.is_empty() and next.bottom == tabletop.y
+    some(below) => below < earlier.size and next.bottom == earlier[below].top()
+  }
+}
+
+// The book is a new one, is seated, and is clear of all but the book that it rests on.
+pub spec fn fits(earlier: [Placement], next: Placement) -> Bool {
+  opaque
+
+  is_seated(earlier, next) and every level in 0..earlier.size {
+    earlier[level].book.id != next.book.id
+      and (next.on == level or next.is_clear_of(earlier[level]))
+  }
+}
+
+// Each book fitted when it was placed, and the whole tower was balanced afterward.
+pub spec fn was_built_safely(placed: [Placement]) -> Bool {
+  every level in 0..placed.size {
+    fits(placed[..level], placed[level]) and is_balanced(placed[..level + 1])
+  }
+}
+
+pub spec fn overlap(a: Placement, b: Placement) -> Bool {
+  max(a.left(), b.left()) < min(a.right(), b.right())
+    and max(a.bottom, b.bottom) < min(a.top(), b.top())
+}
+
+// One more book adds its weight to itself and to the books that bear it, and to no others.
+pub proof fn adding(placed: [Placement], next: Placement, level: Int) {
+  spec counts = level == placed.size or (level < placed.size and bears(placed, level, next.on))
+  claim weight_above(placed + [next], level)
+    == weight_above(placed, level) + (if counts { next.book.weight } else { 0 })
+  claim moment_above(placed + [next], level)
+    == moment_above(placed, level) + (if counts { next.book.weight * next.x } else { 0 })
+
+  prove (placed + [next])[..placed.size] == placed
+}
+
+pub proof fn building_on(placed: [Placement], next: Placement) {
+  require was_built_safely(placed) and fits(placed, next) and is_balanced(placed + [next])
+  claim was_built_safely(placed + [next])
+
+  prove every count in 0..=placed.size { identical((placed + [next])[..count], placed[..count]) }
+}

@@ -1,0 +1,67 @@
+import ./book { Book, Grams, Pose }
+
+// Every book here is 200 mm by 20 mm.
+fn Tower.next(self, x: Int, on: Size?, weight: Grams = 100, pose: Pose = :flat) -> Placement {
+  book = Book { id: @placed.size, length: 200, thickness: 20, weight }
+  Placement { book, pose, x, bottom: @surface(on).y, on }
+}
+
+fn Tower.put(edit self, x: Int, on: Size?, weight: Grams = 100, pose: Pose = :flat) -> Refusal? {
+  @place(@next(x, on, weight, pose))
+}
+
+test "one book overhangs by just under half its length" {
+  var tower = Tower()
+  expect tower.put(0, none) == :tips(0)
+  expect tower.put(-1, none) is none
+  expect tower.support(0) == Surface { left: -101, right: 0, y: 0 }
+}
+
+test "a reach that would tip the book below is safe after a counterweight" {
+  var tower = Tower()
+  expect tower.put(-20, none) is none
+  expect tower.put(70, 0) == :tips(0)
+  expect tower.put(-100, 0, pose: :upright) is none
+  expect tower.put(70, 0) is none
+  expect tower.loads[0] == Load { weight: 300, moment: -5000 }
+}
+
+test "too much counterweight tips a book backward" {
+  var tower = Tower()
+  expect tower.put(-50, none, pose: :upright) is none
+  expect tower.put(-50, 0) is none
+  expect tower.put(-140, 1, weight: 13) == :tips(1)
+  expect tower.put(-140, 1, weight: 12) is none
+}
+
+test "a book can't bridge two others" {
+  var tower = Tower()
+  expect tower.put(-200, none) is none
+  expect tower.put(-240, 0, pose: :upright) is none
+  expect tower.put(-160, 0, pose: :upright) is none
+  expect tower.put(-240, 1) == :blocked(2)
+}
+
+test "a book can't float, be used twice or start a second tower" {
+  var tower = Tower()
+  expect tower.put(-200, none) is none
+  next = tower.next(-200, 0)
+  expect tower.place(Placement { ..next, bottom: 21 }) == :unseated
+  expect tower.place(Placement { ..next, on: 1 }) == :unseated
+  expect tower.place(Placement { ..next, book: tower.placed[0].book }) == :used
+  expect tower.put(-600, none) == :unseated
+}
+
+test "taking a book back leaves the tower as it was" (moves: List<(i8, u8, Grams, Pose)>) {
+  var tower = Tower()
+  expect tower.take_back() is none
+  expect tower.put(-60, none, weight: 9000) is none
+  for (shift, choice, weight, pose) in moves {
+    on = Int(choice) % tower.placed.size
+    next = tower.next(tower.placed[on].x + shift, on, weight, pose)
+    before = copy tower
+    if tower.place(next) is not none { continue }
+    expect tower.take_back() == next and tower == before
+    expect tower.place(next) is none
+  }
+}
