@@ -1,0 +1,34 @@
+// Draws the world, from back to front.
+import browser
+import gpu { Buffer }
+import graphics { Frame }
+import shading
+import ./furniture
+import ./room
+import ./scene { Scene }
+import ./spine { Spine, Spot }
+import ./world { World }
+
+pub fn draw(world: World, canvas: HTMLCanvasElement) {
+  frame = Frame.new(canvas)
+  view = world.camera.view()
+  scene = Scene { view, pixel: view.size.x / F32(frame.width), time: F32(world.time) }
+  spines = Buffer.of(world.books.map(book => Spine.of(book, Spot.on_cart(world.books, book.id))))
+  cart_length = F32(world.books.sum(book => Int(book.thickness)))
+
+  frame.render_to_screen(shading.black, (edit pass) => {
+    pass.camera = view
+    pass.fill(pixel => {
+      at = pixel.position_2d()
+      with_table = furniture.paint_table(room.color_at(at, scene), at, scene)
+      furniture.paint_cart(with_table, at, cart_length, scene)
+    })
+
+    pass.draw_quads(
+      spines,
+      :alpha,
+      spine => spine.quad(scene),
+      (pixel, spine) => spine.color_at(pixel.position_2d(), scene),
+    )
+  })
+}
