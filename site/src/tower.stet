@@ -177,3 +177,14 @@ pub fn Tower.surface(self, on: Size?) -> Surface {
 pub fn Tower.support(self, level: Size) -> Surface {
   @surface(@placed[level].on).under(@placed[level])
 }
+
+// The levels of the book `start` and of each one beneath it, down to the table.
+pub fn Tower.path_down(self, start: Size?) -> List<Size> {
+  var path = List<Size>(), on = start
+  while on is some(level) {
+    path.push(level)
+    on = @placed[level].on
+  }
+
+  path
+}
