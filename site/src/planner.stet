@@ -39,7 +39,7 @@ pub fn Planner.new(tower: Tower, spare: List<Book>, goal: Goal, seed: Int) -> Pl
 pub fn Planner.is_done(self) -> Bool { @trials == trials_per_plan }
 
 // The best plan so far. It's empty if nothing has been found that gets any nearer.
-pub fn Planner.plan(self) -> [Placement] { @best.plan }
+pub fn Planner.plan(self) -> List<Placement> { @best.plan }
 
 // The search is done a little at a time, so that the page can go on drawing.
 pub fn Planner.think(edit self, trials: Int) {
