@@ -60,12 +60,7 @@ test "short of a lamp that's too far, the builder stops and names a book that re
   builder = finished(each(Collection.all), Goal { x: 2200, y: each(90, 600, 1250) })
   :stopped(limit) = builder.phase else panic("it should have stopped")
   expect builder.tower.placed.any(placed => placed.right() > 600)
-  match limit.cause {
-    :tips(next) => expect not stands(builder.tower.placed + [next])
-    :blocks(next) => expect not next.is_clear_of(builder.tower.placed[limit.level])
-    :too_short => expect not builder.spare().is_empty()
-    :cart_empty => expect builder.spare().is_empty()
-  }
+  expect limit.cause is :tips(next) and not stands(builder.tower.placed + [next])
 }
 
 test "a moved lamp gets a branch if one will reach, and otherwise a new tower" {

@@ -32,3 +32,13 @@ test "with an empty cart, the limit is the tightest balance" {
   expect last_look(stack([-400, -330, -280]), [], far)
     == :stop(Limit { level: 1, cause: :cart_empty })
 }
+
+test "no book gets nearer to a lamp that's below the tower" {
+  verdict = last_look(stack([-400, -420]), [book(9)], Goal { x: -290, y: -300 })
+  expect verdict is :stop(Limit { cause: :too_short, .. })
+}
+
+test "a book can limit the tower by being in the way" {
+  wedged = Placement { book: book(9), pose: :flat, x: -301, bottom: 20, on: 0 }
+  expect Limit.on(stack([-400, -420]), wedged) == Limit { level: 1, cause: :blocks(wedged) }
+}
