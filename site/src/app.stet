@@ -45,6 +45,10 @@ view Page() {
       role="img"
       aria-label="A table and a cart of books"
       on.mount={@screen = element}
+      on.pointerdown={@world.press(@world.camera.place_at(event.x, event.y))}
+      on.pointermove={@world.point(@world.camera.place_at(event.x, event.y))}
+      on.pointerup={@world.release()}
+      on.pointercancel={@world.let_go()}
     ></canvas>
     if @has_gpu == false { <p role="alert">"This page needs WebGPU."</p> }
   </main>

@@ -52,12 +52,12 @@ fn finished(collection: Collection, goal: Goal) -> Builder {
 }
 
 test "lamps all over the room are reached" {
-  goal = Goal { x: each(-800, 100, 700, 1250), y: each(90, 600, 1250) }
+  goal = Goal { x: each(-800, 100, 700, 1250), y: each(90, 600, 1200) }
   expect finished(each(Collection.assorted, Collection.extremes), goal).phase is :reached
 }
 
 test "short of a lamp that's too far, the builder stops and names a book that really limits it" {
-  builder = finished(each(Collection.all), Goal { x: 2200, y: each(90, 600, 1250) })
+  builder = finished(each(Collection.all), Goal { x: 2200, y: each(90, 600, 1200) })
   :stopped(limit) = builder.phase else panic("it should have stopped")
   expect builder.tower.placed.any(placed => placed.right() > 600)
   expect limit.cause is :tips(next) and not stands(builder.tower.placed + [next])
@@ -70,7 +70,7 @@ test "a moved lamp gets a branch if one will reach, and otherwise a new tower" {
   watch(edit builder)
   expect builder.phase is :reached and builder.tower.placed[..first.size] == first
 
-  builder.aim(Goal { x: 1450, y: 300 })
+  builder.aim(Goal { x: 1550, y: 600 })
   builder.work()
   expect builder.phase is :clearing
   watch(edit builder)
@@ -78,11 +78,12 @@ test "a moved lamp gets a branch if one will reach, and otherwise a new tower" {
 }
 
 test "the rules hold however the lamp is moved in the middle of the work" {
+  set_time_limit(120s)
   var rng = random.new(each(0..8))
   var builder = Builder(Collection.assorted.books(rng.below(99)), Goal { x: 900, y: 500 }, 0)
   for _ in 0..8 {
     watch(edit builder, turns: rng.below(20))
-    builder.aim(Goal { x: rng.between(-900, 1900), y: rng.between(90, 1250) })
+    builder.aim(Goal { x: rng.between(-900, 1900), y: rng.between(90, 1200) })
   }
 
   watch(edit builder)

@@ -7,7 +7,7 @@ pub const lamp_radius = 58
 const near_enough = 14
 
 // The builder keeps below this, so that the whole tower is in sight.
-pub const ceiling = 1350
+pub const ceiling = 1280
 
 pub data Goal { x: Int, y: Int }
 

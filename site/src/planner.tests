@@ -44,7 +44,7 @@ test "any plan can be built, and keeps out of the lamp" (collection: Collection,
   var tower = Tower()
   for next in plan_for(tower, collection.books(3), goal, trials: 150) {
     expect tower.place(next) is none
-    expect goal.gap_to(next) >= 0 and next.top() <= 1350
+    expect goal.gap_to(next) >= 0 and next.top() <= 1280
   }
 }
 

@@ -60,9 +60,13 @@ fn any_support(design: Design, at: Size, edit rng: Rng) -> Size? {
   if design.base + at == 0 { none } else { rng.below(design.base + at) }
 }
 
-fn any_pose(edit rng: Rng) -> Pose { if rng.chance(0.5) { :flat } else { :upright } }
+fn any_pose(edit rng: Rng) -> Pose {
+  if rng.chance(0.5) { :flat } else { :upright }
+}
 
 // Most books are of most use at one end or the other.
 fn any_lean(edit rng: Rng) -> F64 { (rng.float() * 5.0 - 2.5).clamp(-1.0, 1.0) }
 
-fn nudged(lean: F64, edit rng: Rng) -> F64 { (lean + (rng.float() * 2.0 - 1.0).powi(3)).clamp(-1.0, 1.0) }
+fn nudged(lean: F64, edit rng: Rng) -> F64 {
+  (lean + (rng.float() * 2.0 - 1.0).powi(3)).clamp(-1.0, 1.0)
+}

@@ -1,8 +1,7 @@
 // How a book looks: a rounded spine in colored cloth, with gilt bands.
-import math { tau }
 import shading { Quad, Rgb, Rgba, Vec2, abs, direction, noise, smoothstep, srgb, vec2 }
 import ./book { Book }
-import ./furniture { shelf_start }
+import ./flight { Spot }
 import ./scene { Scene, box_distance }
 
 const cloths = [
@@ -12,15 +11,6 @@ const cloths = [
 
 const gilt = srgb(0xffe2a0)
 const ink = srgb(0x2a1c22)
-
-// Where a book's middle is, and how far it's turned counterclockwise from lying flat.
-pub data Spot { at: Vec2, angle: F32 }
-
-pub fn Spot.on_cart(books: [Book], id: Size) -> Spot {
-  before = books[..id].sum(book => Int(book.thickness))
-  offset = vec2(F32(before + books[id].thickness / 2), F32(books[id].length / 2))
-  Spot { at: shelf_start + offset, angle: -tau / 4 }
-}
 
 // `half` is half the book's length and thickness, and `style` is a random number from 0 to 1.
 pub data Spine { spot: Spot, half: Vec2, cloth: Rgb, style: F32 }

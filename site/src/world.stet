@@ -1,14 +1,89 @@
-// Everything in the room that changes.
-import ./book { Book }
+// Everything in the room that changes. It gives the builder time, and moves things to match.
+import shading { Vec2, vec2 }
+import ./builder { Builder }
 import ./camera { Camera }
 import ./collection { Collection }
+import ./flight { Flight, Spot }
+import ./goal { Goal }
+import ./lamp { Lamp, goal_near }
 
+const first_goal = Goal { x: 1380, y: 760 }
+const trials_per_second = 15_000
+const flight_seconds = 0.8
+const seconds_to_clear_a_book = 0.05
+
+// What the pointer has hold of.
+pub type Grip = nothing | lamp(Goal)
+
+// `flights` has one flight for each book, by its id.
 pub type World {
-  pub readonly books: List<Book>,
+  pub readonly builder: Builder,
+  pub readonly flights: List<Flight>,
+  pub readonly lamp: Lamp = Lamp { at: vec2(1380, 1400) },
+  pub readonly grip: Grip = :nothing,
   pub camera: Camera = Camera {},
   pub readonly time: F64 = 0.0,
+  clearing_time: F32 = 0,
 }
 
-pub fn World.new(seed: Int) -> World { World { books: Collection.assorted.books(seed) } }
+pub fn World.new(seed: Int) -> World {
+  books = Collection.assorted.books(seed)
+  World {
+    builder: Builder(books, first_goal, seed),
+    flights: books.map(book => Flight.at_rest(Spot.on_cart(books, book.id))),
+  }
+}
 
-pub fn World.step(edit self, seconds: F32) { @time += seconds }
+// ## The pointer
+
+pub fn World.press(edit self, at: Vec2) { @grip = :lamp(goal_near(at)) }
+
+pub fn World.point(edit self, at: Vec2) {
+  if @grip is :lamp(_) { @grip = :lamp(goal_near(at)) }
+}
+
+pub fn World.release(edit self) {
+  if @grip is :lamp(goal) { @builder.aim(goal) }
+  @let_go()
+}
+
+// Ends a press without acting on it.
+pub fn World.let_go(edit self) { @grip = :nothing }
+
+// ## Time
+
+pub fn World.step(edit self, seconds: F32) {
+  @time += seconds
+  @fly(seconds)
+  if @grip is :lamp(goal) { return @lamp.follow(goal, false, seconds) }
+  @work(seconds)
+  @lamp.follow(@builder.goal, @builder.phase is :reached, seconds)
+}
+
+fn World.work(edit self, seconds: F32) {
+  match @builder.phase {
+    // A slow machine thinks for longer, and not for more of each frame.
+    :thinking(_) => @builder.think((seconds * trials_per_second).to_int_clamped(0, 750))
+    :building([step, ..]) => if @flights[step.placement.book.id].has_landed() {
+      @builder.place_next()
+    }
+    :clearing => @clear(seconds)
+    else => {}
+  }
+}
+
+fn World.clear(edit self, seconds: F32) {
+  @clearing_time += seconds
+  while @clearing_time >= seconds_to_clear_a_book {
+    @builder.clear_next()
+    @clearing_time -= seconds_to_clear_a_book
+  }
+}
+
+// Each book heads for where it belongs now, so one that's no longer wanted turns back in midair.
+fn World.fly(edit self, seconds: F32) {
+  var spots = @builder.books.map(book => Spot.on_cart(@builder.books, book.id))
+  for placed in @builder.tower.placed { spots[placed.book.id] = Spot.of(placed) }
+  if @builder.steps() is [step, ..] { spots[step.placement.book.id] = Spot.of(step.placement) }
+  for id, spot in spots { @flights[id].head_for(spot, seconds / flight_seconds) }
+}
