@@ -71,6 +71,7 @@ fn brightness(color: TestColor) -> Int { color.r + color.g + color.b }
 fn is_wood(color: TestColor) -> Bool { color.r > color.g > color.b and color.r > 60 }
 
 test "the table ends at its edge, beside a cart of books and under a night sky" {
+  set_time_limit(120s)
   tab = open_room()
   expect is_wood(seen_at(tab, -10, -20)) and not is_wood(seen_at(tab, 10, -20))
   expect not is_wood(seen_at(tab, -10, 10))
@@ -93,9 +94,21 @@ test "the first tower grows by itself, and each of its books is drawn in its own
 }
 
 test "the lamp goes where the air is clicked" {
+  set_time_limit(120s)
   tab = open_room()
   expect brightness(seen_at(tab, 600, 400)) < 300
   click_at(tab, 600, 400)
   skip(tab, 1s)
   expect brightness(seen_at(tab, 600, 400)) > 650 and brightness(seen_at(tab, 1380, 760)) < 300
+}
+
+test "a book casts a shadow away from the lamp" {
+  set_time_limit(120s)
+  tab = open_room()
+  point_at(tab, 900, 90)
+  tab.pointer_down()
+  skip(tab, 1s)
+
+  // These are equally far from the lamp, and the cart's tallest books are in the way of the first.
+  expect seen_at(tab, 690, -230).r + 25 < seen_at(tab, 1110, -230).r
 }

@@ -1,41 +1,55 @@
 // Draws the world, from back to front.
 import browser
 import gpu { Buffer }
-import graphics { Frame }
+import graphics { Frame, RenderPass }
 import shading
 import ./furniture
+import ./lamp { Lamp }
+import ./light { Light }
 import ./room
 import ./scene { Scene }
 import ./spine { Spine }
 import ./world { World }
 
 pub fn draw(world: World, canvas: HTMLCanvasElement) {
-  frame = Frame.new(canvas)
+  var frame = Frame.new(canvas)
   view = world.camera.view()
   scene = Scene { view, pixel: view.size.x / F32(frame.width), time: F32(world.time) }
-  books = world.builder.books
-  spines = Buffer.of(books.map(book => Spine.of(book, world.flights[book.id].spot())))
-  cart_length = F32(books.sum(book => Int(book.thickness)))
+  spines = Buffer.of(spines_of(world))
+  light = Light(edit frame, world.lamp, spines)
+  cart_length = F32(world.builder.books.sum(book => Int(book.thickness)))
 
   frame.render_to_screen(shading.black, (edit pass) => {
     pass.camera = view
-    pass.fill(pixel => {
-      at = pixel.position_2d()
-      with_table = furniture.paint_table(room.color_at(at, scene), at, scene)
-      furniture.paint_cart(with_table, at, cart_length, scene)
-    })
+    draw_room(edit pass, cart_length, light, scene)
+    draw_lamp(edit pass, world.lamp, scene)
+    draw_books(edit pass, spines, light, scene)
+  })
+}
 
-    pass.draw_quads(
-      Buffer.of([world.lamp]),
-      :alpha,
-      lamp => lamp.quad(scene),
-      (pixel, lamp) => lamp.color_at(pixel.position_2d(), scene),
-    )
-    pass.draw_quads(
-      spines,
-      :alpha,
-      spine => spine.quad(scene),
-      (pixel, spine) => spine.color_at(pixel.position_2d(), scene),
-    )
+// Books that are in the air come last, so that they pass in front of the others.
+fn spines_of(world: World) -> List<Spine> {
+  books = world.builder.books.sorted_by(book => not world.flights[book.id].has_landed())
+  books.map(book => Spine.of(book, world.flights[book.id].spot()))
+}
+
+fn draw_room(edit pass: RenderPass, cart_length: F32, light: Light, scene: Scene) {
+  pass.fill(pixel => {
+    at = pixel.position_2d()
+    var color = room.color_at(at, scene)
+    color = furniture.paint_table(color, at, scene)
+    color = furniture.paint_cart(color, at, cart_length, scene)
+    light.on_room(color, at, scene) * (1.15 - (pixel.uv - 0.5).length_squared() * 1.1)
+  })
+}
+
+fn draw_lamp(edit pass: RenderPass, lamp: Lamp, scene: Scene) {
+  pass.draw_quads(Buffer.of([lamp]), :alpha, globe => globe.quad(scene), (pixel, globe) => globe.color_at(pixel.position_2d(), scene))
+}
+
+fn draw_books(edit pass: RenderPass, spines: Buffer<Spine>, light: Light, scene: Scene) {
+  pass.draw_quads(spines, :alpha, spine => spine.quad(scene), (pixel, spine) => {
+    color = spine.color_at(pixel.position_2d(), scene)
+    light.on_book(color.rgb(), pixel.position_2d()).with_alpha(color.a)
   })
 }

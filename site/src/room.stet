@@ -3,8 +3,8 @@ import shading { Rgb, Vec2, abs, exp, floor, fract, noise, rgb, sin, smoothstep,
 import ./scene { Scene, box_distance, floor_y, repeat }
 
 const moon_at = vec2(-560, 1060)
-const moonlight = rgb(0.55, 0.68, 0.9)
-const woodwork = rgb(0.008, 0.016, 0.022)
+const moonlight = rgb(0.55, 0.8, 1.25)
+const woodwork = rgb(0.017, 0.009, 0.019)
 const sill_y: F32 = 70
 const window_spacing: F32 = 1240
 
@@ -25,7 +25,7 @@ pub fn color_at(at: Vec2, scene: Scene) -> Rgb {
 fn wallpaper(at: Vec2) -> Rgb {
   lattice = abs(sin(at.x * 0.0507) + sin(at.y * 0.034))
   pattern = smoothstep(0.16, 0.04, lattice) + smoothstep(1.82, 1.92, lattice)
-  rgb(0.009, 0.027, 0.033) * (1 + 0.35 * pattern)
+  rgb(0.03, 0.011, 0.028) * (1 + 0.5 * pattern)
 }
 
 // The panes are square below the arch, and form a fan inside it.
@@ -43,12 +43,12 @@ fn outdoors(at: Vec2, scene: Scene) -> Rgb {
 }
 
 fn sky(at: Vec2, scene: Scene) -> Rgb {
-  dusk = rgb(0.045, 0.05, 0.125).mix(rgb(0.006, 0.013, 0.05), smoothstep(200, 1150, at.y))
+  dusk = rgb(0.012, 0.055, 0.16).mix(rgb(0.002, 0.012, 0.065), smoothstep(200, 1150, at.y))
   drift = vec2(at.x * 0.0016 + scene.time * 0.015, at.y * 0.006)
   clouds = smoothstep(0.45, 0.9, noise(drift) * 0.7 + noise(drift * 2.7) * 0.3)
   from_moon = (at - moon_at).length()
   halo = exp(-from_moon / 190) * 0.2 + clouds * (0.014 + 0.1 * exp(-from_moon / 400))
-  moon = moonlight * (1.1 - 0.4 * smoothstep(0.4, 0.8, noise(at * 0.035)))
+  moon = rgb(1.5, 1.6, 1.7) * (1.1 - 0.3 * smoothstep(0.4, 0.8, noise(at * 0.035)))
   (dusk + moonlight * halo).mix(moon, scene.cover(from_moon - 58))
 }
 
