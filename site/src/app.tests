@@ -1,5 +1,6 @@
 import test_tabs { BrowserTab, TestColor, css, open_blank_tab, open_tab, wait }
 
+import ./balance { Balance }
 import ./book { Placement }
 import ./flight { Spot }
 import ./spine { Spine }
@@ -42,9 +43,14 @@ fn skip(tab: BrowserTab, time: Duration) {
 }
 
 // The page's first tower is always the same, so a second world says where to look for its books.
-fn first_world() -> World {
+fn first_world(lamp_at: shading.Vec2? = none) -> World {
   var twin = World(1)
-  while twin.builder.phase is not :reached { twin.step(0.1) }
+  if lamp_at is some(at) {
+    twin.press(at)
+    twin.release()
+  }
+
+  while twin.builder.phase is not :reached | :stopped(_) { twin.step(0.1) }
   twin
 }
 
@@ -64,6 +70,10 @@ fn shows_book(tab: BrowserTab, placed: Placement) -> Bool {
   }
 
   false
+}
+
+fn middle_of(tab: BrowserTab, placed: Placement) -> TestColor {
+  seen_at(tab, placed.x, (placed.bottom + placed.top()) / 2)
 }
 
 fn brightness(color: TestColor) -> Int { color.r + color.g + color.b }
@@ -111,4 +121,39 @@ test "a book casts a shadow away from the lamp" {
 
   // These are equally far from the lamp, and the cart's tallest books are in the way of the first.
   expect seen_at(tab, 690, -230).r + 25 < seen_at(tab, 1110, -230).r
+}
+
+test "the tightest balance points glow, and the easiest doesn't" {
+  set_time_limit(120s)
+  tab = open_room()
+  skip(tab, 33s)
+  tower = first_world().builder.tower
+  points = List
+    .filled_by(tower.placed.size, level => Balance.at(tower, level))
+    .sorted_by(point => point.margin().to_int_clamped())
+  glows = points.map(point => seen_at(tab, point.center().to_int_clamped(), point.support.y))
+  expect glows[..3].all(color => brightness(color) > 700)
+  expect brightness(glows[glows.size - 1]) < 600
+}
+
+test "the plan is sketched before it's built" {
+  set_time_limit(120s)
+  tab = open_room()
+  far_back = first_world().builder.tower.placed.min_by(placed => placed.x) else panic("no books")
+  bare = middle_of(tab, far_back)
+  skip(tab, 3700ms)
+  expect brightness(middle_of(tab, far_back)) > brightness(bare) + 12
+}
+
+test "when the builder stops, the limiting book and the refused one are marked in red" {
+  set_time_limit(120s)
+  tab = open_room()
+  click_at(tab, 1900, 500)
+  skip(tab, 70s)
+  builder = first_world(shading.vec2(1900, 500)).builder
+  :stopped(limit) = builder.phase else panic("the lamp should be too far")
+  :tips(refused) = limit.cause else panic("some book should tip")
+  limiting = builder.tower.placed[limit.level]
+  expect seen_at(tab, limiting.right() + 8, limiting.bottom + 8).r > 150
+  expect middle_of(tab, refused).r > middle_of(tab, refused).g + 40
 }

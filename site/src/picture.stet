@@ -3,9 +3,11 @@ import browser
 import gpu { Buffer }
 import graphics { Frame, RenderPass }
 import shading
+import ./beads { Bead }
 import ./furniture
 import ./lamp { Lamp }
 import ./light { Light }
+import ./outline { Outline }
 import ./room
 import ./scene { Scene }
 import ./spine { Spine }
@@ -24,6 +26,8 @@ pub fn draw(world: World, canvas: HTMLCanvasElement) {
     draw_room(edit pass, cart_length, light, scene)
     draw_lamp(edit pass, world.lamp, scene)
     draw_books(edit pass, spines, light, scene)
+    draw_outlines(edit pass, outlines_of(world), scene)
+    draw_beads(edit pass, world.beads, scene)
   })
 }
 
@@ -31,6 +35,11 @@ pub fn draw(world: World, canvas: HTMLCanvasElement) {
 fn spines_of(world: World) -> List<Spine> {
   books = world.builder.books.sorted_by(book => not world.flights[book.id].has_landed())
   books.map(book => Spine.of(book, world.flights[book.id].spot()))
+}
+
+fn outlines_of(world: World) -> List<Outline> {
+  if world.builder.phase is :stopped(limit) { return outline.of_limit(limit, world.builder.tower) }
+  outline.of_plan(world.builder)
 }
 
 fn draw_room(edit pass: RenderPass, cart_length: F32, light: Light, scene: Scene) {
@@ -48,8 +57,16 @@ fn draw_lamp(edit pass: RenderPass, lamp: Lamp, scene: Scene) {
 }
 
 fn draw_books(edit pass: RenderPass, spines: Buffer<Spine>, light: Light, scene: Scene) {
-  pass.draw_quads(spines, :alpha, spine => spine.quad(scene), (pixel, spine) => {
+  pass.draw_quads(spines, :alpha, spine => spine.quad(scene.pixel), (pixel, spine) => {
     color = spine.color_at(pixel.position_2d(), scene)
     light.on_book(color.rgb(), pixel.position_2d()).with_alpha(color.a)
   })
+}
+
+fn draw_outlines(edit pass: RenderPass, outlines: [Outline], scene: Scene) {
+  pass.draw_quads(Buffer.of(outlines), :add, line => line.quad(scene), (pixel, line) => line.color_at(pixel.position_2d(), scene))
+}
+
+fn draw_beads(edit pass: RenderPass, all: [Bead], scene: Scene) {
+  pass.draw_quads(Buffer.of(all), :premultiplied, bead => bead.quad(), (pixel, bead) => bead.color_at(pixel.position_2d(), scene))
 }

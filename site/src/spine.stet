@@ -25,9 +25,9 @@ pub fn Spine.of(book: Book, spot: Spot) -> Spine {
   }
 }
 
-pub fn Spine.quad(self, scene: Scene) -> Quad {
+pub fn Spine.quad(self, border: F32) -> Quad {
   along = direction(@spot.angle)
-  reach = @half + scene.pixel
+  reach = @half + border
   Quad { center: @spot.at, across: along * reach.x, down: along.perpendicular() * reach.y }
 }
 

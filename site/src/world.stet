@@ -1,5 +1,6 @@
 // Everything in the room that changes. It gives the builder time, and moves things to match.
 import shading { Vec2, vec2 }
+import ./beads { Bead }
 import ./builder { Builder }
 import ./camera { Camera }
 import ./collection { Collection }
@@ -19,6 +20,7 @@ pub type Grip = nothing | lamp(Goal)
 pub type World {
   pub readonly builder: Builder,
   pub readonly flights: List<Flight>,
+  pub readonly beads: List<Bead> = [],
   pub readonly lamp: Lamp = Lamp { at: vec2(1380, 1400) },
   pub readonly grip: Grip = :nothing,
   pub camera: Camera = Camera {},
@@ -55,6 +57,7 @@ pub fn World.let_go(edit self) { @grip = :nothing }
 pub fn World.step(edit self, seconds: F32) {
   @time += seconds
   @fly(seconds)
+  beads.follow(edit @beads, @builder.tower, seconds)
   if @grip is :lamp(goal) { return @lamp.follow(goal, false, seconds) }
   @work(seconds)
   @lamp.follow(@builder.goal, @builder.phase is :reached, seconds)
