@@ -3,12 +3,16 @@ import browser
 import gpu
 import graphics
 import shading { vec2 }
+import widgets/tooltips
+import ./lettering { Lettering }
+import ./panels { Controls, Figures }
 import ./picture
 import ./world { World }
 
 var screen: HTMLCanvasElement? = none
 var has_gpu: Bool? = none
 var world = World(1)
+live collection = @world.collection
 
 // A browser may take its GPU away, as after a long sleep, and then have none for a while.
 task find_gpu {
@@ -25,7 +29,9 @@ task find_gpu {
 
 task play {
   run while @has_gpu == true and @screen is some(canvas)
+  restart on @collection
 
+  lettering = Lettering(@collection, @world.builder.books)
   var last_frame = await Window.next_frame()
   loop {
     now = await Window.next_frame()
@@ -35,12 +41,12 @@ task play {
     // A hidden tab gets no frames, so the gap is limited.
     @world.step(F32(min(now - last_frame, 100.0) / 1000.0))
     last_frame = now
-    picture.draw(@world, canvas)
+    picture.draw(@world, lettering, canvas)
   }
 }
 
 view Page() {
-  <main>
+  <main class="dark">
     <canvas
       role="img"
       aria-label="A table and a cart of books"
@@ -50,6 +56,12 @@ view Page() {
       on.pointerup={@world.release()}
       on.pointercancel={@world.let_go()}
     ></canvas>
-    if @has_gpu == false { <p role="alert">"This page needs WebGPU."</p> }
+    if @has_gpu == false {
+      <p role="alert">"This page needs WebGPU."</p>
+    } else {
+      <Figures world={@world}/>
+      <Controls world={edit @world}/>
+    }
+    <tooltips.Tooltips/>
   </main>
 }

@@ -1,9 +1,10 @@
-import test_tabs { BrowserTab, TestColor, css, open_blank_tab, open_tab, wait }
+import test_tabs { BrowserTab, TestColor, becomes_true, css, open_blank_tab, open_tab, wait }
 
 import ./balance { Balance }
 import ./book { Placement }
 import ./flight { Spot }
 import ./spine { Spine }
+import ./titles { title }
 import ./world { World }
 
 with test_tabs
@@ -76,6 +77,10 @@ fn middle_of(tab: BrowserTab, placed: Placement) -> TestColor {
   seen_at(tab, placed.x, (placed.bottom + placed.top()) / 2)
 }
 
+fn caption(tab: BrowserTab) -> Text { tab.texts(css("footer p")).join("") }
+
+fn figures(tab: BrowserTab) -> List<Text> { tab.texts(css("header dd")) }
+
 fn brightness(color: TestColor) -> Int { color.r + color.g + color.b }
 
 fn is_wood(color: TestColor) -> Bool { color.r > color.g > color.b and color.r > 60 }
@@ -86,7 +91,7 @@ test "the table ends at its edge, beside a cart of books and under a night sky" 
   expect is_wood(seen_at(tab, -10, -20)) and not is_wood(seen_at(tab, 10, -20))
   expect not is_wood(seen_at(tab, -10, 10))
   expect is_wood(seen_at(tab, 900, -605))
-  expect seen_at(tab, 30, -540).r > 2 * seen_at(tab, 30, -540).g
+  expect seen_at(tab, 15, -552).r > 2 * seen_at(tab, 15, -552).g
   expect seen_at(tab, -660, 700).b > seen_at(tab, -660, 700).r + 20
 }
 
@@ -101,6 +106,14 @@ test "the first tower grows by itself, and each of its books is drawn in its own
   expect not shows_book(tab, placed[0])
   skip(tab, 33s)
   for book in placed { expect shows_book(tab, book) }
+  expect caption(tab) == "The lamp is reached. Point somewhere else to grow a branch."
+  reach = "{(placed.map(book => book.right()).max() else 0).with_commas()} mm"
+  expect figures(tab)[..3] == [reach, reach, "{placed.size} of 48"]
+
+  tab.click("Start over")
+  expect caption(tab) == "Shelving the books for a fresh start…"
+  skip(tab, 2500ms)
+  expect figures(tab) == ["0 mm", reach, "0 of 48", "–"] and not shows_book(tab, placed[0])
 }
 
 test "the lamp goes where the air is clicked" {
@@ -156,4 +169,49 @@ test "when the builder stops, the limiting book and the refused one are marked i
   limiting = builder.tower.placed[limit.level]
   expect seen_at(tab, limiting.right() + 8, limiting.bottom + 8).r > 150
   expect middle_of(tab, refused).r > middle_of(tab, refused).g + 40
+  names = "“{title(:assorted, refused.book.id)}” would tip “{title(:assorted, limiting.book.id)}”"
+  expect caption(tab)
+    == "Stopped {builder.goal.gap(builder.tower.placed) else 0} mm short. {names}."
+}
+
+test "a spine has its title on it" {
+  set_time_limit(120s)
+  tab = open_room()
+  books = World(1).builder.books
+  at = Spot.on_cart(books, 6).at
+
+  // Gilt has far more green in it than this book's purple cloth has.
+  greens = List.filled_by(
+    12,
+    k => seen_at(tab, at.x.to_int_clamped() + 14, at.y.to_int_clamped() + 5 * k - 30).g,
+  )
+  expect greens.any(
+    green => green > seen_at(tab, at.x.to_int_clamped() + 14, at.y.to_int_clamped() + 80).g + 30
+  )
+}
+
+test "the work can be paused and hurried, and given another cart" {
+  set_time_limit(120s)
+  tab = open_room()
+  tab.click("Pause")
+  skip(tab, 10s)
+  expect caption(tab) == "Working out the balance…" and figures(tab)[2] == "0 of 48"
+  tab.click("Hurry")
+  tab.set_gpu_drawing(false)
+  expect becomes_true(5s, () => caption(tab).starts_with("Reaching farther with “"))
+  expect becomes_true(5s, () => caption(tab).starts_with("Weighting the back with “"))
+  expect becomes_true(8s, () => caption(tab).starts_with("The lamp is reached."))
+
+  tab.type("Cart", "Encyclopedia")
+  expect figures(tab) == ["0 mm", "0 mm", "0 of 48", "–"]
+  expect becomes_true(6s, () => caption(tab).starts_with("Reaching farther with “Volume "))
+}
+
+test "the tower outlasts the loss of the GPU" {
+  set_time_limit(120s)
+  tab = open_room()
+  skip(tab, 8s)
+  tab.lose_gpu(missing_for: 1s)
+  skip(tab, 2500ms)
+  expect shows_book(tab, first_world().builder.tower.placed[0])
 }

@@ -16,6 +16,11 @@ pub fn Balance.margin(self) -> F64 {
   min(@center() - F64(@support.left), F64(@support.right) - @center())
 }
 
+// How far the tower reaches past the table's edge.
+pub fn overhang(tower: Tower) -> Int {
+  max(tower.placed.map(placed => placed.right()).max() else 0, 0)
+}
+
 test "the margin is to the nearer end" {
   support = Surface { left: -100, right: 20, y: 0 }
   expect Balance { support, load: Load { weight: 4, moment: 70 } }.margin() == 2.5

@@ -35,6 +35,8 @@ pub fn Builder.spare(self) -> List<Book> {
   @books.filter(book => not @tower.placed.any(placed => placed.book.id == book.id))
 }
 
+pub fn Builder.is_finished(self) -> Bool { @phase is :reached | :stopped(_) }
+
 // The steps that are still to come, in order.
 pub fn Builder.steps(self) -> List<Step> {
   if @phase is :building(steps) { steps } else { [] }

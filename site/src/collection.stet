@@ -43,6 +43,11 @@ pub fn Collection.books(self, seed: Int) -> List<Book> {
   List.filled_by(cart_size, id => formats[id].book(id, edit rng))
 }
 
+// How far a book's middle is from the start of the row, when they all stand side by side.
+pub fn place_in_row(books: [Book], id: Size) -> Int {
+  books[..id].sum(book => Int(book.thickness)) + books[id].thickness / 2
+}
+
 fn Format.book(self, id: Size, edit rng: Rng) -> Book {
   (length, thickness) = (@vary(@length, edit rng), @vary(@thickness, edit rng))
   Book { id, length, thickness, weight: length * thickness * @grams_per_square_cm / 100 }

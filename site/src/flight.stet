@@ -3,6 +3,7 @@
 import math { tau }
 import shading { Vec2, mix, sin, smoothstep, vec2 }
 import ./book { Book, Placement }
+import ./collection { place_in_row }
 import ./furniture { shelf_start }
 
 // Where a book's middle is, and how far it's turned counterclockwise from lying flat.
@@ -11,8 +12,7 @@ pub data Spot { at: Vec2, angle: F32 }
 const on_end: F32 = -tau / 4
 
 pub fn Spot.on_cart(books: [Book], id: Size) -> Spot {
-  before = books[..id].sum(book => Int(book.thickness))
-  offset = vec2(F32(before + books[id].thickness / 2), F32(books[id].length / 2))
+  offset = vec2(F32(place_in_row(books, id)), F32(books[id].length / 2))
   Spot { at: shelf_start + offset, angle: on_end }
 }
 

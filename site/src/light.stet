@@ -19,7 +19,10 @@ pub fn Light.new(edit frame: Frame, lamp: Lamp, spines: Buffer<Spine>) -> Light 
   depths = frame.render_to_texture(rays, 1, shading.transparent, sampler: sampler, (edit pass) => {
     pass.fill(pixel => {
       var nearest = far
-      for spine in spines.items() { nearest = min(nearest, distance_to(spine, lamp.at, pixel.uv.x * tau)) }
+      for spine in spines.items() {
+        nearest = min(nearest, distance_to(spine, lamp.at, pixel.uv.x * tau))
+      }
+
       shading.gray(nearest)
     })
   })
@@ -29,7 +32,8 @@ pub fn Light.new(edit frame: Frame, lamp: Lamp, spines: Buffer<Spine>) -> Light 
 
 // A ray is inside a book where it's between both pairs of the book's sides.
 fn distance_to(spine: Spine, from: Vec2, angle: F32) -> F32 {
-  heading = direction(angle - spine.spot.angle).map(part => if part.abs() < 1e-5 { 1e-5 } else { part })
+  heading =
+    direction(angle - spine.spot.angle).map(part => if part.abs() < 1e-5 { 1e-5 } else { part })
   (middle, spread) = (spine.local(from) / heading * -1, spine.half / heading.abs())
   enters = max(middle.x - spread.x, middle.y - spread.y)
   leaves = min(middle.x + spread.x, middle.y + spread.y)
@@ -62,6 +66,7 @@ pub fn Light.on_room(self, color: Rgb, at: Vec2, scene: Scene) -> Rgb {
   halo = exp(-distance / 75) * (0.7 + 0.9 * @lamp.shine)
 
   // A ring of light spreads through the room when the lamp is reached.
-  ring = exp(-((distance - @lamp.shine * 1700) / 70).powi(2)) * @lamp.shine * (1 - @lamp.shine).powi(2)
+  ring =
+    exp(-((distance - @lamp.shine * 1700) / 70).powi(2)) * @lamp.shine * (1 - @lamp.shine).powi(2)
   color * 0.62 + (color * 2.2 + dust) * @arriving(at, 12) + lamplight * (halo + ring * 0.6)
 }

@@ -4,8 +4,10 @@ import gpu { Buffer }
 import graphics { Frame, RenderPass }
 import shading
 import ./beads { Bead }
+import ./collection { place_in_row }
 import ./furniture
 import ./lamp { Lamp }
+import ./lettering { Lettering }
 import ./light { Light }
 import ./outline { Outline }
 import ./room
@@ -13,7 +15,7 @@ import ./scene { Scene }
 import ./spine { Spine }
 import ./world { World }
 
-pub fn draw(world: World, canvas: HTMLCanvasElement) {
+pub fn draw(world: World, lettering: Lettering, canvas: HTMLCanvasElement) {
   var frame = Frame.new(canvas)
   view = world.camera.view()
   scene = Scene { view, pixel: view.size.x / F32(frame.width), time: F32(world.time) }
@@ -25,7 +27,7 @@ pub fn draw(world: World, canvas: HTMLCanvasElement) {
     pass.camera = view
     draw_room(edit pass, cart_length, light, scene)
     draw_lamp(edit pass, world.lamp, scene)
-    draw_books(edit pass, spines, light, scene)
+    draw_books(edit pass, spines, lettering, light, scene)
     draw_outlines(edit pass, outlines_of(world), scene)
     draw_beads(edit pass, world.beads, scene)
   })
@@ -33,8 +35,11 @@ pub fn draw(world: World, canvas: HTMLCanvasElement) {
 
 // Books that are in the air come last, so that they pass in front of the others.
 fn spines_of(world: World) -> List<Spine> {
-  books = world.builder.books.sorted_by(book => not world.flights[book.id].has_landed())
-  books.map(book => Spine.of(book, world.flights[book.id].spot()))
+  books = world.builder.books
+  books.sorted_by(book => not world.flights[book.id].has_landed()).map(book => Spine {
+    ..Spine.of(book, world.flights[book.id].spot()),
+    title_row: F32(place_in_row(books, book.id)),
+  })
 }
 
 fn outlines_of(world: World) -> List<Outline> {
@@ -53,20 +58,46 @@ fn draw_room(edit pass: RenderPass, cart_length: F32, light: Light, scene: Scene
 }
 
 fn draw_lamp(edit pass: RenderPass, lamp: Lamp, scene: Scene) {
-  pass.draw_quads(Buffer.of([lamp]), :alpha, globe => globe.quad(scene), (pixel, globe) => globe.color_at(pixel.position_2d(), scene))
+  pass.draw_quads(
+    Buffer.of([lamp]),
+    :alpha,
+    globe => globe.quad(scene),
+    (pixel, globe) => globe.color_at(pixel.position_2d(), scene),
+  )
 }
 
-fn draw_books(edit pass: RenderPass, spines: Buffer<Spine>, light: Light, scene: Scene) {
-  pass.draw_quads(spines, :alpha, spine => spine.quad(scene.pixel), (pixel, spine) => {
-    color = spine.color_at(pixel.position_2d(), scene)
-    light.on_book(color.rgb(), pixel.position_2d()).with_alpha(color.a)
-  })
+fn draw_books(
+  edit pass: RenderPass,
+  spines: Buffer<Spine>,
+  lettering: Lettering,
+  light: Light,
+  scene: Scene,
+) {
+  pass.draw_quads(
+    spines,
+    :alpha,
+    spine => spine.quad(scene.pixel),
+    (pixel, spine) => {
+      color = spine.color_at(pixel.position_2d(), lettering, scene)
+      light.on_book(color.rgb(), pixel.position_2d()).with_alpha(color.a)
+    },
+  )
 }
 
 fn draw_outlines(edit pass: RenderPass, outlines: [Outline], scene: Scene) {
-  pass.draw_quads(Buffer.of(outlines), :add, line => line.quad(scene), (pixel, line) => line.color_at(pixel.position_2d(), scene))
+  pass.draw_quads(
+    Buffer.of(outlines),
+    :add,
+    line => line.quad(scene),
+    (pixel, line) => line.color_at(pixel.position_2d(), scene),
+  )
 }
 
 fn draw_beads(edit pass: RenderPass, all: [Bead], scene: Scene) {
-  pass.draw_quads(Buffer.of(all), :premultiplied, bead => bead.quad(), (pixel, bead) => bead.color_at(pixel.position_2d(), scene))
+  pass.draw_quads(
+    Buffer.of(all),
+    :premultiplied,
+    bead => bead.quad(),
+    (pixel, bead) => bead.color_at(pixel.position_2d(), scene),
+  )
 }

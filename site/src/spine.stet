@@ -1,7 +1,8 @@
-// How a book looks: a rounded spine in colored cloth, with gilt bands.
+// How a book looks: a rounded spine in colored cloth, with gilt bands and a title.
 import shading { Quad, Rgb, Rgba, Vec2, abs, direction, noise, smoothstep, srgb, vec2 }
 import ./book { Book }
 import ./flight { Spot }
+import ./lettering { Lettering }
 import ./scene { Scene, box_distance }
 
 const cloths = [
@@ -13,7 +14,8 @@ const gilt = srgb(0xffe2a0)
 const ink = srgb(0x2a1c22)
 
 // `half` is half the book's length and thickness, and `style` is a random number from 0 to 1.
-pub data Spine { spot: Spot, half: Vec2, cloth: Rgb, style: F32 }
+// `title_row` is where its title is in the lettering.
+pub data Spine { spot: Spot, half: Vec2, cloth: Rgb, style: F32, title_row: F32 = 0 }
 
 pub fn Spine.of(book: Book, spot: Spot) -> Spine {
   Spine {
@@ -34,13 +36,14 @@ pub fn Spine.quad(self, border: F32) -> Quad {
 // A place in the room, as measured along and across the book from its middle.
 pub fn Spine.local(self, place: Vec2) -> Vec2 { (place - @spot.at).rotate(direction(-@spot.angle)) }
 
-pub fn Spine.color_at(self, place: Vec2, scene: Scene) -> Rgba {
+pub fn Spine.color_at(self, place: Vec2, lettering: Lettering, scene: Scene) -> Rgba {
   at = @local(place)
   edge = box_distance(at, @half, 3)
   across = at.y / @half.y
   curve = 0.55 + 0.5 * shading.exp(-(across - 0.25).powi(2) * 1.6)
   wear = 0.86 + 0.14 * noise(at * 0.04 + @style * 90) + 0.1 * noise(at * 0.6)
-  color = @decorated(at, scene) * (curve * wear * (0.5 + 0.5 * smoothstep(0, -3, edge)))
+  cover = @decorated(at, scene).mix(@stamp(), 0.9 * lettering.ink(@title_row, at, scene.pixel))
+  color = cover * (curve * wear * (0.5 + 0.5 * smoothstep(0, -3, edge)))
   color.with_alpha(scene.cover(edge))
 }
 

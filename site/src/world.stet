@@ -1,5 +1,7 @@
 // Everything in the room that changes. It gives the builder time, and moves things to match.
+import random { Rng }
 import shading { Vec2, vec2 }
+import ./balance { overhang }
 import ./beads { Bead }
 import ./builder { Builder }
 import ./camera { Camera }
@@ -13,19 +15,29 @@ const trials_per_second = 15_000
 const flight_seconds = 0.8
 const seconds_to_clear_a_book = 0.05
 
+pub table Pace | speed: F32 {
+  paused       | 0
+  steady       | 1
+  hurried      | 3
+}
+
 // What the pointer has hold of.
 pub type Grip = nothing | lamp(Goal)
 
-// `flights` has one flight for each book, by its id.
+// `flights` has one flight for each book, by its id. `record` is this cart's longest overhang.
 pub type World {
+  pub readonly collection: Collection = :assorted,
   pub readonly builder: Builder,
   pub readonly flights: List<Flight>,
   pub readonly beads: List<Bead> = [],
   pub readonly lamp: Lamp = Lamp { at: vec2(1380, 1400) },
   pub readonly grip: Grip = :nothing,
   pub camera: Camera = Camera {},
+  pub readonly pace: Pace = :steady,
+  pub readonly record: Int = 0,
   pub readonly time: F64 = 0.0,
   clearing_time: F32 = 0,
+  rng: Rng,
 }
 
 pub fn World.new(seed: Int) -> World {
@@ -33,8 +45,23 @@ pub fn World.new(seed: Int) -> World {
   World {
     builder: Builder(books, first_goal, seed),
     flights: books.map(book => Flight.at_rest(Spot.on_cart(books, book.id))),
+    rng: random.new(seed),
   }
 }
+
+// ## The controls
+
+pub fn World.hand_over(edit self, collection: Collection) {
+  seed = @rng.below(1_000_000)
+  @builder = Builder(collection.books(seed), @builder.goal, seed)
+  (@collection, @record) = (collection, 0)
+}
+
+pub fn World.toggle(edit self, pace: Pace) {
+  @pace = if @pace == pace { :steady } else { pace }
+}
+
+pub fn World.start_over(edit self) { @builder.start_over() }
 
 // ## The pointer
 
@@ -59,7 +86,8 @@ pub fn World.step(edit self, seconds: F32) {
   @fly(seconds)
   beads.follow(edit @beads, @builder.tower, seconds)
   if @grip is :lamp(goal) { return @lamp.follow(goal, false, seconds) }
-  @work(seconds)
+  @work(seconds * @pace.speed)
+  @record = max(@record, overhang(@builder.tower))
   @lamp.follow(@builder.goal, @builder.phase is :reached, seconds)
 }
 
@@ -88,5 +116,12 @@ fn World.fly(edit self, seconds: F32) {
   var spots = @builder.books.map(book => Spot.on_cart(@builder.books, book.id))
   for placed in @builder.tower.placed { spots[placed.book.id] = Spot.of(placed) }
   if @builder.steps() is [step, ..] { spots[step.placement.book.id] = Spot.of(step.placement) }
-  for id, spot in spots { @flights[id].head_for(spot, seconds / flight_seconds) }
+  for id, spot in spots {
+    // A pause holds the builder's book in the air, and lets any others finish going home.
+    speed = if @carried() == id { @pace.speed } else { max(@pace.speed, 1) }
+    @flights[id].head_for(spot, seconds * speed / flight_seconds)
+  }
 }
+
+// The id of the book that's on its way to the tower.
+fn World.carried(self) -> Size? { @builder.steps().first()?.placement.book.id }

@@ -1,0 +1,50 @@
+// What the page says about the work.
+import ./balance { Balance }
+import ./book { Book }
+import ./limit { Limit }
+import ./titles { title }
+import ./tower { Tower }
+import ./world { World }
+
+pub fn caption(world: World) -> Text {
+  if world.grip is :lamp(_) { return "Let go to hang the lamp here." }
+  match world.builder.phase {
+    :building([step, ..]) => match step.purpose {
+      :reach => "Reaching farther with {name(world, step.placement.book)}."
+      :counterweight => "Weighting the back with {name(world, step.placement.book)}."
+    }
+    :thinking(_) | :building(_) => "Working out the balance…"
+    :clearing => "Shelving the books for a fresh start…"
+    :reached => "The lamp is reached. Point somewhere else to grow a branch."
+    :stopped(limit) => {
+      gap = world.builder.goal.gap(world.builder.tower.placed) else 0
+      "Stopped {millimeters(gap)} short. {objection(world, limit)}"
+    }
+  }
+}
+
+fn objection(world: World, limit: Limit) -> Text {
+  limiting = name(world, world.builder.tower.placed[limit.level].book)
+  match limit.cause {
+    :tips(refused) => "{name(world, refused.book)} would tip {limiting}."
+    :blocks(refused) => "{limiting} is in the way of {name(world, refused.book)}."
+    :too_short => "No spare book gets nearer, and {limiting} limits the arm."
+    :cart_empty => "The cart is empty, and {limiting} limits the arm."
+  }
+}
+
+fn name(world: World, book: Book) -> Text { "“{title(world.collection, book.id)}”" }
+
+pub fn millimeters(length: Int) -> Text { "{length.with_commas()} mm" }
+
+pub fn tightest(tower: Tower) -> Text {
+  if tower.placed.is_empty() { return "–" }
+  var least = Balance.at(tower, 0).margin()
+  for level in 1..tower.placed.size { least = min(least, Balance.at(tower, level).margin()) }
+  margin(least)
+}
+
+// A margin is never zero, so it shouldn't be rounded to that.
+fn margin(length: F64) -> Text {
+  if length < 0.1 { "< 0.1 mm" } else { "{length.to_fixed(1)} mm" }
+}
