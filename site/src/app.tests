@@ -215,3 +215,25 @@ test "the tower outlasts the loss of the GPU" {
   skip(tab, 2500ms)
   expect shows_book(tab, first_world().builder.tower.placed[0])
 }
+
+test "pale moths circle the lamp" {
+  set_time_limit(120s)
+  tab = open_room()
+  tab.click("Pause")
+  skip(tab, 4s)
+  var twin = World(1)
+  twin.toggle(:paused)
+
+  // The page may be a frame or two behind its twin, so any of these moments will do.
+  var most_found = 0
+  for frame in 0..46 {
+    twin.step(0.1)
+    if frame < 41 { continue }
+    found = twin.moths.count(
+      moth => seen_at(tab, moth.at.x.to_int_clamped(), moth.at.y.to_int_clamped()).g > 135
+    )
+    most_found = max(most_found, found)
+  }
+
+  expect most_found == 16
+}

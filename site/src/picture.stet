@@ -9,6 +9,7 @@ import ./furniture
 import ./lamp { Lamp }
 import ./lettering { Lettering }
 import ./light { Light }
+import ./moths { Moth }
 import ./outline { Outline }
 import ./room
 import ./scene { Scene }
@@ -30,6 +31,7 @@ pub fn draw(world: World, lettering: Lettering, canvas: HTMLCanvasElement) {
     draw_books(edit pass, spines, lettering, light, scene)
     draw_outlines(edit pass, outlines_of(world), scene)
     draw_beads(edit pass, world.beads, scene)
+    draw_moths(edit pass, world.moths, scene)
   })
 }
 
@@ -99,5 +101,14 @@ fn draw_beads(edit pass: RenderPass, all: [Bead], scene: Scene) {
     :premultiplied,
     bead => bead.quad(),
     (pixel, bead) => bead.color_at(pixel.position_2d(), scene),
+  )
+}
+
+fn draw_moths(edit pass: RenderPass, swarm: [Moth], scene: Scene) {
+  pass.draw_quads(
+    Buffer.of(swarm),
+    :alpha,
+    moth => moth.quad(),
+    (pixel, moth) => moth.color_at(pixel.position_2d(), scene),
   )
 }

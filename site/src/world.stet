@@ -9,6 +9,7 @@ import ./collection { Collection }
 import ./flight { Flight, Spot }
 import ./goal { Goal }
 import ./lamp { Lamp, goal_near }
+import ./moths { Errand, Moth }
 
 const first_goal = Goal { x: 1380, y: 760 }
 const trials_per_second = 15_000
@@ -30,6 +31,7 @@ pub type World {
   pub readonly builder: Builder,
   pub readonly flights: List<Flight>,
   pub readonly beads: List<Bead> = [],
+  pub readonly moths: List<Moth> = moths.swarm(),
   pub readonly lamp: Lamp = Lamp { at: vec2(1380, 1400) },
   pub readonly grip: Grip = :nothing,
   pub camera: Camera = Camera {},
@@ -84,6 +86,8 @@ pub fn World.let_go(edit self) { @grip = :nothing }
 pub fn World.step(edit self, seconds: F32) {
   @time += seconds
   @fly(seconds)
+  errands = [@errand_for(0), @errand_for(1)]
+  moths.fly(edit @moths, errands, @lamp.at, F32(@time), seconds * max(@pace.speed, 1))
   beads.follow(edit @beads, @builder.tower, seconds)
   if @grip is :lamp(goal) { return @lamp.follow(goal, false, seconds) }
   @work(seconds * @pace.speed)
@@ -125,3 +129,10 @@ fn World.fly(edit self, seconds: F32) {
 
 // The id of the book that's on its way to the tower.
 fn World.carried(self) -> Size? { @builder.steps().first()?.placement.book.id }
+
+// While one team of moths carries a book, the other fetches the next.
+fn World.errand_for(self, team: Int) -> Errand? {
+  steps = @builder.steps()
+  book = (try steps.get((@builder.tower.placed.size + team) % 2)).placement.book
+  Errand { book, spot: @flights[book.id].spot() }
+}
