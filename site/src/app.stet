@@ -55,6 +55,7 @@ view Page() {
       on.pointermove={@world.point(@world.camera.place_at(event.x, event.y))}
       on.pointerup={@world.release()}
       on.pointercancel={@world.let_go()}
+      on.pointerleave={@world.let_go()}
     ></canvas>
     if @has_gpu == false {
       <p role="alert">"This page needs WebGPU."</p>

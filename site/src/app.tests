@@ -237,3 +237,28 @@ test "pale moths circle the lamp" {
 
   expect most_found == 16
 }
+
+test "pointing at a book shows what it carries, and where that weight falls" {
+  set_time_limit(120s)
+  tab = open_room()
+  skip(tab, 33s)
+  placed = first_world().builder.tower.placed
+  weight = placed.sum(part => Int(part.book.weight))
+  x = F64(placed.sum(part => part.book.weight * part.x)) / F64(weight)
+  y = placed.sum(part => part.book.weight * (part.bottom + part.top())) / (2 * weight)
+  on_cart = seen_at(tab, 15, -552)
+
+  click_at(tab, placed[0].x, 10)
+  wait(200ms)
+  name = title(:assorted, placed[0].book.id)
+  expect caption(tab)
+    == "“{name}”, with the {placed.size - 1} books it carries, "
+      + "weighs {weight.with_commas()} g, and is {(-x).to_fixed(1)} mm from tipping."
+  expect brightness(seen_at(tab, x.to_int_clamped() + 8, y + 8)) > 700
+  expect brightness(seen_at(tab, x.to_int_clamped() - 8, y + 8)) < 200
+  expect seen_at(tab, -60, -1).g > seen_at(tab, -60, -1).r + 50
+  expect seen_at(tab, 15, -552).r < on_cart.r - 40
+
+  // A click on a book leaves the lamp where it was.
+  expect brightness(seen_at(tab, 1380, 760)) > 650
+}

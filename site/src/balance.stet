@@ -1,6 +1,6 @@
 // How near each level of a tower is to tipping. These figures are for showing. Whether a book may
 // be placed is settled in tower.stet, in whole numbers.
-import ./book { Surface }
+import ./book { Placement, Surface }
 import ./tower { Load, Tower }
 
 pub data Balance { support: Surface, load: Load }
@@ -14,6 +14,16 @@ pub fn Balance.center(self) -> F64 { F64(@load.moment) / F64(@load.weight) }
 // The millimeters from the center of weight to the nearer end of its support.
 pub fn Balance.margin(self) -> F64 {
   min(@center() - F64(@support.left), F64(@support.right) - @center())
+}
+
+// The book at this level, and every book whose weight passes through it.
+pub fn carried_by(tower: Tower, level: Size) -> List<Placement> {
+  var books = List<Placement>()
+  for upper, placed in tower.placed {
+    if tower.path_down(upper).has(level) { books.push(placed) }
+  }
+
+  books
 }
 
 // How far the tower reaches past the table's edge.

@@ -21,6 +21,12 @@ pub fn Spot.of(placed: Placement) -> Spot {
   Spot { at, angle: if placed.pose == :flat { 0 } else { on_end } }
 }
 
+// Whether a book that's at this spot covers that place.
+pub fn Spot.covers(self, book: Book, place: Vec2) -> Bool {
+  offset = (place - @at).rotate(shading.direction(-@angle)).abs() * 2
+  offset.x <= F32(book.length) and offset.y <= F32(book.thickness)
+}
+
 // `progress` runs from 0 to 1, and a book at rest is one whose flight is over.
 pub data Flight { from: Spot, to: Spot, progress: F32 }
 

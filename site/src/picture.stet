@@ -3,6 +3,7 @@ import browser
 import gpu { Buffer }
 import graphics { Frame, RenderPass }
 import shading
+import ./balance { carried_by }
 import ./beads { Bead }
 import ./collection { place_in_row }
 import ./furniture
@@ -11,6 +12,7 @@ import ./lettering { Lettering }
 import ./light { Light }
 import ./moths { Moth }
 import ./outline { Outline }
+import ./plumb { Plumb }
 import ./room
 import ./scene { Scene }
 import ./spine { Spine }
@@ -31,16 +33,27 @@ pub fn draw(world: World, lettering: Lettering, canvas: HTMLCanvasElement) {
     draw_books(edit pass, spines, lettering, light, scene)
     draw_outlines(edit pass, outlines_of(world), scene)
     draw_beads(edit pass, world.beads, scene)
+    if world.inspected() is some(level) {
+      draw_plumb(edit pass, Plumb.at(world.builder.tower, level), scene)
+    }
+
     draw_moths(edit pass, world.moths, scene)
   })
 }
 
-// Books that are in the air come last, so that they pass in front of the others.
+// Books that are in the air come last, so that they pass in front of the others. While a book is
+// inspected, those that it doesn't carry are dimmed.
 fn spines_of(world: World) -> List<Spine> {
+  load = world.inspected().map(level => carried_by(world.builder.tower, level))
   books = world.builder.books
   books.sorted_by(book => not world.flights[book.id].has_landed()).map(book => Spine {
     ..Spine.of(book, world.flights[book.id].spot()),
     title_row: F32(place_in_row(books, book.id)),
+    brightness: if load is some(lit) and not lit.any(placed => placed.book == book) {
+      0.22
+    } else {
+      1
+    },
   })
 }
 
@@ -101,6 +114,15 @@ fn draw_beads(edit pass: RenderPass, all: [Bead], scene: Scene) {
     :premultiplied,
     bead => bead.quad(),
     (pixel, bead) => bead.color_at(pixel.position_2d(), scene),
+  )
+}
+
+fn draw_plumb(edit pass: RenderPass, plumb: Plumb, scene: Scene) {
+  pass.draw_quads(
+    Buffer.of([plumb]),
+    :alpha,
+    line => line.quad(),
+    (pixel, line) => line.color_at(pixel.position_2d(), scene),
   )
 }
 

@@ -14,8 +14,15 @@ const gilt = srgb(0xffe2a0)
 const ink = srgb(0x2a1c22)
 
 // `half` is half the book's length and thickness, and `style` is a random number from 0 to 1.
-// `title_row` is where its title is in the lettering.
-pub data Spine { spot: Spot, half: Vec2, cloth: Rgb, style: F32, title_row: F32 = 0 }
+// `title_row` is where its title is in the lettering, and a `brightness` below 1 dims it.
+pub data Spine {
+  spot: Spot,
+  half: Vec2,
+  cloth: Rgb,
+  style: F32,
+  title_row: F32 = 0,
+  brightness: F32 = 1,
+}
 
 pub fn Spine.of(book: Book, spot: Spot) -> Spine {
   Spine {
@@ -43,7 +50,7 @@ pub fn Spine.color_at(self, place: Vec2, lettering: Lettering, scene: Scene) -> 
   curve = 0.55 + 0.5 * shading.exp(-(across - 0.25).powi(2) * 1.6)
   wear = 0.86 + 0.14 * noise(at * 0.04 + @style * 90) + 0.1 * noise(at * 0.6)
   cover = @decorated(at, scene).mix(@stamp(), 0.9 * lettering.ink(@title_row, at, scene.pixel))
-  color = cover * (curve * wear * (0.5 + 0.5 * smoothstep(0, -3, edge)))
+  color = cover * (@brightness * curve * wear * (0.5 + 0.5 * smoothstep(0, -3, edge)))
   color.with_alpha(scene.cover(edge))
 }
 

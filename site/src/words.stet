@@ -1,5 +1,5 @@
 // What the page says about the work.
-import ./balance { Balance }
+import ./balance { Balance, carried_by }
 import ./book { Book }
 import ./limit { Limit }
 import ./titles { title }
@@ -8,6 +8,7 @@ import ./world { World }
 
 pub fn caption(world: World) -> Text {
   if world.grip is :lamp(_) { return "Let go to hang the lamp here." }
+  if world.inspected() is some(level) { return inspection(world, level) }
   match world.builder.phase {
     :building([step, ..]) => match step.purpose {
       :reach => "Reaching farther with {name(world, step.placement.book)}."
@@ -23,6 +24,20 @@ pub fn caption(world: World) -> Text {
   }
 }
 
+fn inspection(world: World, level: Size) -> Text {
+  tower = world.builder.tower
+  balance = Balance.at(tower, level)
+  others = carried_by(tower, level).size - 1
+  company = if others == 0 {
+    ""
+  } else {
+    ", with the {others.with_noun("book", "books")} it carries,"
+  }
+
+  weighing = "{name(world, tower.placed[level].book)}{company} weighs {grams(balance.load.weight)}"
+  "{weighing}, and is {margin(balance.margin())} from tipping."
+}
+
 fn objection(world: World, limit: Limit) -> Text {
   limiting = name(world, world.builder.tower.placed[limit.level].book)
   match limit.cause {
@@ -34,6 +49,8 @@ fn objection(world: World, limit: Limit) -> Text {
 }
 
 fn name(world: World, book: Book) -> Text { "“{title(world.collection, book.id)}”" }
+
+fn grams(weight: Int) -> Text { "{weight.with_commas()} g" }
 
 pub fn millimeters(length: Int) -> Text { "{length.with_commas()} mm" }
 

@@ -34,6 +34,7 @@ pub type World {
   pub readonly moths: List<Moth> = moths.swarm(),
   pub readonly lamp: Lamp = Lamp { at: vec2(1380, 1400) },
   pub readonly grip: Grip = :nothing,
+  pointer: Vec2? = none,
   pub camera: Camera = Camera {},
   pub readonly pace: Pace = :steady,
   pub readonly record: Int = 0,
@@ -67,19 +68,30 @@ pub fn World.start_over(edit self) { @builder.start_over() }
 
 // ## The pointer
 
-pub fn World.press(edit self, at: Vec2) { @grip = :lamp(goal_near(at)) }
+pub fn World.press(edit self, at: Vec2) {
+  @pointer = at
+  if @inspected() is none { @grip = :lamp(goal_near(at)) }
+}
+
+// The level of the book in the tower that the pointer is on.
+pub fn World.inspected(self) -> Size? {
+  if @grip != :nothing { return none }
+  at = try @pointer
+  @builder.tower.placed.find_where(placed => Spot.of(placed).covers(placed.book, at))
+}
 
 pub fn World.point(edit self, at: Vec2) {
+  @pointer = at
   if @grip is :lamp(_) { @grip = :lamp(goal_near(at)) }
 }
 
 pub fn World.release(edit self) {
   if @grip is :lamp(goal) { @builder.aim(goal) }
-  @let_go()
+  @grip = :nothing
 }
 
-// Ends a press without acting on it.
-pub fn World.let_go(edit self) { @grip = :nothing }
+// The pointer has gone, so any press ends without being acted on.
+pub fn World.let_go(edit self) { (@grip, @pointer) = (:nothing, none) }
 
 // ## Time
 
