@@ -6,6 +6,9 @@ html, body { margin: 0; height: 100%; overflow: hidden; background: #150d18; }
 main { color: #f4e6cc; }
 canvas { position: fixed; inset: 0; width: 100%; height: 100%; touch-action: none; cursor: crosshair; }
 
+canvas.grabbable { cursor: grab; }
+canvas.grabbing { cursor: grabbing; }
+
 /* The words let the pointer through, so that the lamp can hang behind them. */
 main > header, main > footer { position: fixed; pointer-events: none; user-select: none; text-shadow: 0 1px 6px #000; }
 

@@ -50,6 +50,8 @@ view Page() {
     <canvas
       role="img"
       aria-label="A table and a cart of books"
+      class.grabbable={@world.browsed() is not none}
+      class.grabbing={@world.grip != :nothing}
       on.mount={@screen = element}
       on.pointerdown={@world.press(@world.camera.place_at(event.x, event.y))}
       on.pointermove={@world.point(@world.camera.place_at(event.x, event.y))}

@@ -193,9 +193,10 @@ test "a spine has its title on it" {
 test "the work can be paused and hurried, and given another cart" {
   set_time_limit(120s)
   tab = open_room()
+  expect caption(tab) == "Working out the balance…"
   tab.click("Pause")
   skip(tab, 10s)
-  expect caption(tab) == "Working out the balance…" and figures(tab)[2] == "0 of 48"
+  expect caption(tab).starts_with("Paused.") and figures(tab)[2] == "0 of 48"
   tab.click("Hurry")
   tab.set_gpu_drawing(false)
   expect becomes_true(5s, () => caption(tab).starts_with("Reaching farther with “"))
@@ -261,4 +262,32 @@ test "pointing at a book shows what it carries, and where that weight falls" {
 
   // A click on a book leaves the lamp where it was.
   expect brightness(seen_at(tab, 1380, 760)) > 650
+}
+
+// Picks a book off the cart, and holds it at a place.
+fn hold(tab: BrowserTab, id: Size, x: Int, y: Int) {
+  point_at(tab, Spot.on_cart(World(1).builder.books, id).at.x.to_int_clamped(), -500)
+  expect caption(tab).starts_with("“{title(:assorted, id)}” weighs ")
+  tab.pointer_down()
+  point_at(tab, x, y)
+  wait(200ms)
+}
+
+test "a person can place a book by hand, but not one that would tip the tower" {
+  set_time_limit(120s)
+  tab = open_room()
+  tab.click("Pause")
+  hold(tab, 0, -20, 60)
+  expect caption(tab) == "“War and Poise” would balance there."
+  expect seen_at(tab, -20, 15).g > seen_at(tab, -20, 15).r
+  tab.pointer_up()
+  wait(200ms)
+  book = World(1).builder.books[0]
+  expect shows_book(tab, Placement { book, pose: :flat, x: -20, bottom: 0, on: none })
+  expect figures(tab)[2..] == ["1 of 48", "20.0 mm"]
+
+  hold(tab, 6, 60, 90)
+  expect caption(tab) == "“The Iliad Tilts” would tip “War and Poise”."
+  tab.pointer_up()
+  expect figures(tab)[2] == "1 of 48"
 }

@@ -85,6 +85,14 @@ pub fn Builder.place_next(edit self) {
   if steps.size > 1 { @phase = :building(steps[1..]) } else { @take_stock() }
 }
 
+// A person's book is held to the same rules. If it's accepted, any plan is out of date.
+pub fn Builder.accept(edit self, next: Placement) -> Bool {
+  if @tower.place(next) is not none { return false }
+  @is_inherited = false
+  @take_stock()
+  true
+}
+
 // Books leave in the opposite order to how they came, so the tower is always one that has stood.
 pub fn Builder.clear_next(edit self) {
   if @phase is not :clearing { return }

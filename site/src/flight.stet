@@ -39,6 +39,11 @@ pub fn Flight.head_for(edit self, to: Spot, progress: F32) {
   @progress = min(@progress + progress, 1)
 }
 
+// Holds the book at a place, and turns it by this fraction of the way to the spot's angle.
+pub fn Flight.hold(edit self, spot: Spot, turn: F32) {
+  self = Flight.at_rest(Spot { at: spot.at, angle: mix(@spot().angle, spot.angle, turn) })
+}
+
 pub fn Flight.spot(self) -> Spot {
   if @has_landed() { return @to }
   eased = smoothstep(0, 1, @progress)

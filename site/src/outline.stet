@@ -11,6 +11,7 @@ import ./tower { Tower }
 const reach_color = rgb(0.3, 0.5, 0.7)
 const counterweight_color = rgb(0.6, 0.36, 0.14)
 const alarm_color = rgb(1.6, 0.1, 0.06)
+const safe_color = rgb(0.1, 0.9, 0.45)
 const glow_width: F32 = 70
 
 // An outline either glows, for a real book, or is dashed, for an imagined one.
@@ -39,6 +40,11 @@ pub fn of_limit(limit: Limit, tower: Tower) -> List<Outline> {
     :tips(refused) | :blocks(refused) => [limiting, Outline.of(refused, alarm_color)]
     else => [limiting]
   }
+}
+
+pub fn of_offer(next: Placement, tower: Tower) -> List<Outline> {
+  if Limit.on(tower, next) is some(limit) { return of_limit(limit, tower) }
+  [Outline.of(next, safe_color)]
 }
 
 pub fn Outline.quad(self, scene: Scene) -> Quad {

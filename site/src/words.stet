@@ -9,6 +9,26 @@ import ./world { World }
 pub fn caption(world: World) -> Text {
   if world.grip is :lamp(_) { return "Let go to hang the lamp here." }
   if world.inspected() is some(level) { return inspection(world, level) }
+  if world.grip is :book(book) { return advice(world, book) }
+  if world.browsed() is some(book) {
+    return "{name(world, book)} weighs {grams(book.weight)}. Drag it up to place it yourself."
+  }
+
+  if world.pace == :paused and not world.builder.is_finished() {
+    return "Paused. Drag books from the cart to build by hand."
+  }
+
+  progress(world)
+}
+
+fn advice(world: World, book: Book) -> Text {
+  next =
+    world.offer() else return "Hold it low over a surface to lay it flat, or higher to stand it up."
+  limit = Limit.on(world.builder.tower, next) else return "{name(world, book)} would balance there."
+  objection(world, limit)
+}
+
+fn progress(world: World) -> Text {
   match world.builder.phase {
     :building([step, ..]) => match step.purpose {
       :reach => "Reaching farther with {name(world, step.placement.book)}."

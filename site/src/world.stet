@@ -3,11 +3,13 @@ import random { Rng }
 import shading { Vec2, vec2 }
 import ./balance { overhang }
 import ./beads { Bead }
-import ./builder { Builder }
+import ./book { Book, Placement }
+import ./builder { Builder, Step }
 import ./camera { Camera }
 import ./collection { Collection }
 import ./flight { Flight, Spot }
 import ./goal { Goal }
+import ./hand
 import ./lamp { Lamp, goal_near }
 import ./moths { Errand, Moth }
 
@@ -23,7 +25,7 @@ pub table Pace | speed: F32 {
 }
 
 // What the pointer has hold of.
-pub type Grip = nothing | lamp(Goal)
+pub type Grip = nothing | lamp(Goal) | book(Book)
 
 // `flights` has one flight for each book, by its id. `record` is this cart's longest overhang.
 pub type World {
@@ -69,15 +71,12 @@ pub fn World.start_over(edit self) { @builder.start_over() }
 // ## The pointer
 
 pub fn World.press(edit self, at: Vec2) {
-  @pointer = at
-  if @inspected() is none { @grip = :lamp(goal_near(at)) }
-}
-
-// The level of the book in the tower that the pointer is on.
-pub fn World.inspected(self) -> Size? {
-  if @grip != :nothing { return none }
-  at = try @pointer
-  @builder.tower.placed.find_where(placed => Spot.of(placed).covers(placed.book, at))
+  (@grip, @pointer) = (:nothing, at)
+  if @browsed() is some(book) {
+    @grip = :book(book)
+  } else if @inspected() is none {
+    @grip = :lamp(goal_near(at))
+  }
 }
 
 pub fn World.point(edit self, at: Vec2) {
@@ -87,33 +86,59 @@ pub fn World.point(edit self, at: Vec2) {
 
 pub fn World.release(edit self) {
   if @grip is :lamp(goal) { @builder.aim(goal) }
+  if @offer() is some(next) and @builder.accept(next) {
+    @flights[next.book.id] = Flight.at_rest(Spot.of(next))
+  }
+
   @grip = :nothing
 }
 
 // The pointer has gone, so any press ends without being acted on.
 pub fn World.let_go(edit self) { (@grip, @pointer) = (:nothing, none) }
 
+// The level of the book in the tower that the pointer is on.
+pub fn World.inspected(self) -> Size? {
+  if @grip != :nothing { return none }
+  at = try @pointer
+  @builder.tower.placed.find_where(placed => Spot.of(placed).covers(placed.book, at))
+}
+
+// The book on the cart that the pointer is on.
+pub fn World.browsed(self) -> Book? {
+  if @grip != :nothing { return none }
+  at = try @pointer
+  @builder.spare()
+    .first_where(book => @flights[book.id].has_landed() and @flights[book.id].to.covers(book, at))
+}
+
+pub fn World.offer(self) -> Placement? {
+  :book(book) = @grip else return none
+  hand.offer(@builder.tower, book, try @pointer)
+}
+
 // ## Time
 
 pub fn World.step(edit self, seconds: F32) {
   @time += seconds
   @fly(seconds)
+  if @grip == :nothing { @work(seconds) }
+  @record = max(@record, overhang(@builder.tower))
+
   errands = [@errand_for(0), @errand_for(1)]
   moths.fly(edit @moths, errands, @lamp.at, F32(@time), seconds * max(@pace.speed, 1))
   beads.follow(edit @beads, @builder.tower, seconds)
-  if @grip is :lamp(goal) { return @lamp.follow(goal, false, seconds) }
-  @work(seconds * @pace.speed)
-  @record = max(@record, overhang(@builder.tower))
-  @lamp.follow(@builder.goal, @builder.phase is :reached, seconds)
+  match @grip {
+    :lamp(goal) => @lamp.follow(goal, false, seconds)
+    else => @lamp.follow(@builder.goal, @builder.phase is :reached, seconds)
+  }
 }
 
 fn World.work(edit self, seconds: F32) {
+  // A slow machine thinks for more frames, and not for much longer in each.
+  trials = (seconds * @pace.speed * trials_per_second).to_int_clamped(0, 750)
   match @builder.phase {
-    // A slow machine thinks for longer, and not for more of each frame.
-    :thinking(_) => @builder.think((seconds * trials_per_second).to_int_clamped(0, 750))
-    :building([step, ..]) => if @flights[step.placement.book.id].has_landed() {
-      @builder.place_next()
-    }
+    :thinking(_) => @builder.think(trials)
+    :building([step, ..]) if @flights[step.placement.book.id].has_landed() => @builder.place_next()
     :clearing => @clear(seconds)
     else => {}
   }
@@ -131,20 +156,28 @@ fn World.clear(edit self, seconds: F32) {
 fn World.fly(edit self, seconds: F32) {
   var spots = @builder.books.map(book => Spot.on_cart(@builder.books, book.id))
   for placed in @builder.tower.placed { spots[placed.book.id] = Spot.of(placed) }
-  if @builder.steps() is [step, ..] { spots[step.placement.book.id] = Spot.of(step.placement) }
+  carried = @steps().first()?.placement
+  if carried is some(next) { spots[next.book.id] = Spot.of(next) }
   for id, spot in spots {
-    // A pause holds the builder's book in the air, and lets any others finish going home.
-    speed = if @carried() == id { @pace.speed } else { max(@pace.speed, 1) }
-    @flights[id].head_for(spot, seconds * speed / flight_seconds)
+    if @grip is :book(held) and held.id == id and @pointer is some(at) {
+      angle = @offer().map(next => Spot.of(next).angle) else -0.3
+      @flights[id].hold(Spot { at, angle }, min(12 * seconds, 1))
+    } else {
+      // A pause holds the builder's book in the air, and lets any others finish going home.
+      speed = if carried?.book.id == id { @pace.speed } else { max(@pace.speed, 1) }
+      @flights[id].head_for(spot, seconds * speed / flight_seconds)
+    }
   }
 }
 
-// The id of the book that's on its way to the tower.
-fn World.carried(self) -> Size? { @builder.steps().first()?.placement.book.id }
+// The builder's next steps, which wait while a person has hold of something.
+fn World.steps(self) -> List<Step> {
+  if @grip == :nothing { @builder.steps() } else { [] }
+}
 
 // While one team of moths carries a book, the other fetches the next.
 fn World.errand_for(self, team: Int) -> Errand? {
-  steps = @builder.steps()
+  steps = @steps()
   book = (try steps.get((@builder.tower.placed.size + team) % 2)).placement.book
   Errand { book, spot: @flights[book.id].spot() }
 }

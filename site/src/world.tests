@@ -21,9 +21,21 @@ test "books arrive one at a time, and each is drawn exactly where it was placed"
 test "a book that's in the air when the lamp moves goes back to the cart" {
   var world = World(1)
   run_until(edit world, now => now.flights.any(flight => 0.5 < flight.progress < 1))
-  world.press(vec2(500, -400))
+  world.press(vec2(500, -30))
   world.release()
   expect world.builder.goal == Goal { x: 500, y: 90 }
   for _ in 0..10 { world.step(0.1) }
   expect world.flights.map(flight => flight.spot()) == World(1).flights.map(flight => flight.spot())
+}
+
+test "the builder goes on from a book that a person has placed" {
+  var world = World(1)
+  run_until(edit world, now => now.builder.tower.placed.size == 1)
+  first = world.builder.tower.placed[0]
+  world.press(world.flights[0].spot().at)
+  world.point(vec2(F32(first.x), F32(first.top() + 20)))
+  world.release()
+  run_until(edit world, now => now.builder.is_finished())
+  expect world.builder.phase is :reached
+  expect world.builder.tower.placed[0] == first and world.builder.tower.placed[1].book.id == 0
 }

@@ -1,0 +1,35 @@
+// Where a book that a person is holding would go, if they let go of it.
+import shading { Vec2 }
+import ./book { Book, Placement, Pose }
+import ./flight { Spot }
+import ./tower { Tower }
+
+const snap_distance = 110
+
+// A book that's held low over a surface lies flat on it, and one that's held higher stands up. The
+// tower may well refuse what's offered.
+pub fn offer(tower: Tower, book: Book, at: Vec2) -> Placement? {
+  var nearby = List<Placement>()
+  for level in 0..max(tower.placed.size, 1) {
+    on: Size? = if tower.placed.is_empty() { none } else { level }
+    surface = tower.surface(on)
+    x = at.x.round().to_int_clamped(surface.left + 1, surface.right - 1)
+    for pose in Pose.all {
+      nearby.push(Placement { book, pose, x, bottom: surface.y, on })
+    }
+  }
+
+  nearby.retain(next => distance(next, at) <= snap_distance)
+  nearby.min_by(next => (tower.refusal(next) is some(:blocked(_)), distance(next, at)))
+}
+
+fn distance(next: Placement, at: Vec2) -> Int { (Spot.of(next).at - at).length().to_int_clamped() }
+
+test "a book lies flat when held low, stands when held higher, and stops at the table's edge" {
+  book = Book { id: 0, length: 300, thickness: 40, weight: 500 }
+  expect offer(Tower(), book, shading.vec2(-300, 40))
+    is some(Placement { pose: :flat, x: -300, .. })
+  expect offer(Tower(), book, shading.vec2(30, 140))
+    is some(Placement { pose: :upright, x: -1, .. })
+  expect offer(Tower(), book, shading.vec2(300, 140)) is none
+}
