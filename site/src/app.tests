@@ -104,7 +104,7 @@ test "the first tower grows by itself, and each of its books is drawn in its own
   tab = open_room()
   placed = first_world().builder.tower.placed
   expect not shows_book(tab, placed[0])
-  skip(tab, 33s)
+  skip(tab, 29s)
   for book in placed { expect shows_book(tab, book) }
   expect caption(tab) == "The lamp is reached. Point somewhere else to grow a branch."
   reach = "{(placed.map(book => book.right()).max() else 0).with_commas()} mm"
@@ -139,7 +139,7 @@ test "a book casts a shadow away from the lamp" {
 test "the tightest balance points glow, and the easiest doesn't" {
   set_time_limit(120s)
   tab = open_room()
-  skip(tab, 33s)
+  skip(tab, 29s)
   tower = first_world().builder.tower
   points = List
     .filled_by(tower.placed.size, level => Balance.at(tower, level))
@@ -242,7 +242,7 @@ test "pale moths circle the lamp" {
 test "pointing at a book shows what it carries, and where that weight falls" {
   set_time_limit(120s)
   tab = open_room()
-  skip(tab, 33s)
+  skip(tab, 29s)
   placed = first_world().builder.tower.placed
   weight = placed.sum(part => Int(part.book.weight))
   x = F64(placed.sum(part => part.book.weight * part.x)) / F64(weight)

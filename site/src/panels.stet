@@ -31,6 +31,12 @@ pub view Controls(edit world: World) {
         }
       </select>
       <Tool
+        label="Let the lamp wander"
+        icon={icons.shuffle}
+        aria-pressed={@world.is_wandering}
+        on.click={@world.is_wandering = not @world.is_wandering}
+      />
+      <Tool
         label="Pause"
         icon={icons.pause}
         aria-pressed={@world.pace == :paused}

@@ -12,10 +12,12 @@ import ./goal { Goal }
 import ./hand
 import ./lamp { Lamp, goal_near }
 import ./moths { Errand, Moth }
+import ./wander { wander }
 
 const first_goal = Goal { x: 1380, y: 760 }
 const trials_per_second = 15_000
 const flight_seconds = 0.8
+const seconds_to_admire = 8
 const seconds_to_clear_a_book = 0.05
 
 pub table Pace | speed: F32 {
@@ -41,6 +43,8 @@ pub type World {
   pub readonly pace: Pace = :steady,
   pub readonly record: Int = 0,
   pub readonly time: F64 = 0.0,
+  pub is_wandering: Bool = true,
+  idle_time: F32 = 0,
   clearing_time: F32 = 0,
   rng: Rng,
 }
@@ -68,6 +72,12 @@ pub fn World.toggle(edit self, pace: Pace) {
 
 pub fn World.start_over(edit self) { @builder.start_over() }
 
+// Once a person has hung the lamp, it stays where they put it.
+fn World.hang_lamp(edit self, goal: Goal) {
+  @builder.aim(goal)
+  @is_wandering = false
+}
+
 // ## The pointer
 
 pub fn World.press(edit self, at: Vec2) {
@@ -85,9 +95,10 @@ pub fn World.point(edit self, at: Vec2) {
 }
 
 pub fn World.release(edit self) {
-  if @grip is :lamp(goal) { @builder.aim(goal) }
+  if @grip is :lamp(goal) { @hang_lamp(goal) }
   if @offer() is some(next) and @builder.accept(next) {
     @flights[next.book.id] = Flight.at_rest(Spot.of(next))
+    @is_wandering = false
   }
 
   @grip = :nothing
@@ -122,6 +133,7 @@ pub fn World.step(edit self, seconds: F32) {
   @time += seconds
   @fly(seconds)
   if @grip == :nothing { @work(seconds) }
+  @idle(seconds)
   @record = max(@record, overhang(@builder.tower))
 
   errands = [@errand_for(0), @errand_for(1)]
@@ -142,6 +154,12 @@ fn World.work(edit self, seconds: F32) {
     :clearing => @clear(seconds)
     else => {}
   }
+}
+
+fn World.idle(edit self, seconds: F32) {
+  is_idle = @is_wandering and @builder.is_finished() and @grip == :nothing and @inspected() is none
+  @idle_time = if is_idle { @idle_time + seconds * @pace.speed } else { 0 }
+  if @idle_time >= seconds_to_admire { wander(edit @builder, @collection, edit @rng) }
 }
 
 fn World.clear(edit self, seconds: F32) {

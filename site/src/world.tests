@@ -39,3 +39,22 @@ test "the builder goes on from a book that a person has placed" {
   expect world.builder.phase is :reached
   expect world.builder.tower.placed[0] == first and world.builder.tower.placed[1].book.id == 0
 }
+
+test "left alone, the lamp leads to branches and to new towers" {
+  set_time_limit(120s)
+  var world = World(1)
+  run_until(edit world, now => now.builder.is_finished())
+  first = copy world.builder.tower.placed
+  run_until(edit world, now => now.builder.tower.placed.size != first.size)
+  expect world.builder.tower.placed.size > first.size
+  run_until(edit world, now => now.builder.tower.placed.is_empty())
+  run_until(edit world, now => now.builder.is_finished())
+}
+
+test "a lamp that a person has hung is left alone" {
+  var world = World(1)
+  world.press(vec2(500, 500))
+  world.release()
+  run_until(edit world, now => now.time > 60.0)
+  expect world.builder.goal == Goal { x: 500, y: 500 } and world.builder.phase is :reached
+}
