@@ -3,6 +3,7 @@ import browser
 import gpu
 import graphics
 import shading { vec2 }
+import extra/gestures
 import widgets/tooltips
 import ./lettering { Lettering }
 import ./panels { Controls, Figures }
@@ -47,18 +48,7 @@ task play {
 
 view Page() {
   <main class="dark">
-    <canvas
-      role="img"
-      aria-label="A table and a cart of books"
-      class.grabbable={@world.browsed() is not none}
-      class.grabbing={@world.grip != :nothing}
-      on.mount={@screen = element}
-      on.pointerdown={@world.press(@world.camera.place_at(event.x, event.y))}
-      on.pointermove={@world.point(@world.camera.place_at(event.x, event.y))}
-      on.pointerup={@world.release()}
-      on.pointercancel={@world.let_go()}
-      on.pointerleave={@world.let_go()}
-    ></canvas>
+    <Room/>
     if @has_gpu == false {
       <p role="alert">"This page needs WebGPU."</p>
     } else {
@@ -67,4 +57,46 @@ view Page() {
     }
     <tooltips.Tooltips/>
   </main>
+}
+
+view Room() {
+  var pointers = gestures.Pointers()
+
+  // One finger works on the world, and a second makes it a pinch.
+  fn press(event: PointerEvent) {
+    @pointers.press(event)
+    if @pointers.count() == 1 {
+      @world.press(@world.camera.place_at(event.x, event.y))
+    } else {
+      @world.let_go()
+    }
+  }
+
+  fn move(event: PointerEvent) {
+    if @pointers.move(event) is some(motion) and motion.pointer_count > 1 {
+      @world.camera.follow(motion)
+    } else {
+      @world.point(@world.camera.place_at(event.x, event.y))
+    }
+  }
+
+  <canvas
+    role="img"
+    aria-label="A tower of books that reaches from the edge of a table toward a lamp"
+    class.grabbable={@world.browsed() is not none}
+    class.grabbing={@world.grip != :nothing}
+    on.mount={@screen = element}
+    on.pointerdown={press(event)}
+    on.pointermove={move(event)}
+    on.pointerup={
+      @pointers.lift(event)
+      @world.release()
+    }
+    on.pointercancel={
+      @pointers.cancel(event)
+      @world.let_go()
+    }
+    on.pointerleave={@world.let_go()}
+    on.wheel.prevent={@world.camera.follow(gestures.wheel(event, always_zooms: true))}
+  ></canvas>
 }

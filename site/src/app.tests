@@ -291,3 +291,20 @@ test "a person can place a book by hand, but not one that would tip the tower" {
   tab.pointer_up()
   expect figures(tab)[2] == "1 of 48"
 }
+
+test "a pinch zooms in on what's between the fingers, and leaves the lamp alone" {
+  set_time_limit(120s)
+  tab = open_room()
+  tab.click("Pause")
+  skip(tab, 1s)
+
+  // The lamp is at (466, 108), so doubling the scale about (426, 148) takes it to (506, 68).
+  tab.finger_down(css("canvas"), 396.0, 148.0, finger: 1)
+  tab.finger_down(css("canvas"), 456.0, 148.0, finger: 2)
+  tab.finger_move(css("canvas"), 366.0, 148.0, finger: 1)
+  tab.finger_move(css("canvas"), 486.0, 148.0, finger: 2)
+  tab.finger_up(finger: 1)
+  tab.finger_up(finger: 2)
+  skip(tab, 1s)
+  expect brightness(tab.color_at(css("canvas"), 506.0, 68.0)) > 650
+}
