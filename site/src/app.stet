@@ -4,7 +4,9 @@ import gpu
 import graphics
 import shading { vec2 }
 import extra/gestures
+import widgets/shortcuts
 import widgets/tooltips
+import ./commands { obey }
 import ./lettering { Lettering }
 import ./panels { Controls, Figures }
 import ./picture
@@ -47,7 +49,12 @@ task play {
 }
 
 view Page() {
-  <main class="dark">
+  var keys = shortcuts.Listener()
+
+  <main
+    class="dark"
+    on.keydown={if @keys.press(event, commands.all) is some(order) { obey(edit @world, order) }}
+  >
     <Room/>
     if @has_gpu == false {
       <p role="alert">"This page needs WebGPU."</p>

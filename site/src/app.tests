@@ -308,3 +308,16 @@ test "a pinch zooms in on what's between the fingers, and leaves the lamp alone"
   skip(tab, 1s)
   expect brightness(tab.color_at(css("canvas"), 506.0, 68.0)) > 650
 }
+
+test "the keys move the lamp and pause the work, and the help lists them" {
+  set_time_limit(120s)
+  tab = open_room()
+  for key in ["p", "left", "left", "left", "right", "down", "down", "down", "up"] { tab.press(key) }
+  skip(tab, 1s)
+  expect brightness(seen_at(tab, 1180, 560)) > 650 and caption(tab).starts_with("Paused.")
+  expect tab.attribute("Let the lamp wander", "aria-pressed") == "false"
+  tab.click("Help")
+  expect tab.is_visible("Lamp left")
+  tab.click("Close")
+  expect not tab.is_visible("Lamp left")
+}

@@ -2,6 +2,7 @@
 import icons { Icon }
 import ./balance { overhang }
 import ./collection { Collection }
+import ./commands { Help }
 import ./words
 import ./world { World }
 
@@ -21,6 +22,8 @@ pub view Figures(world: World) {
 }
 
 pub view Controls(edit world: World) {
+  var shows_help = false
+
   <footer>
     // A screen reader hears how a tower ends, and not every book on the way.
     <p role="status" aria-busy={not @world.builder.is_finished()}>{words.caption(@world)}</p>
@@ -49,8 +52,10 @@ pub view Controls(edit world: World) {
         on.click={@world.toggle(:hurried)}
       />
       <Tool label="Start over" icon={icons.rotate_ccw} on.click={@world.start_over()}/>
+      <Tool label="Help" icon={icons.info} on.click={@shows_help = true}/>
     </div>
   </footer>
+  if @shows_help { <Help on.close={@shows_help = false}/> }
 }
 
 view Tool(label: Str, icon: icons.Drawing, ...button) {

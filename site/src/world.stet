@@ -72,6 +72,10 @@ pub fn World.toggle(edit self, pace: Pace) {
 
 pub fn World.start_over(edit self) { @builder.start_over() }
 
+pub fn World.nudge_lamp(edit self, across: Int, up: Int) {
+  @hang_lamp(goal_near(vec2(F32(@builder.goal.x + across), F32(@builder.goal.y + up))))
+}
+
 // Once a person has hung the lamp, it stays where they put it.
 fn World.hang_lamp(edit self, goal: Goal) {
   @builder.aim(goal)
