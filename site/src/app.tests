@@ -321,3 +321,9 @@ test "the keys move the lamp and pause the work, and the help lists them" {
   tab.click("Close")
   expect not tab.is_visible("Lamp left")
 }
+
+test "a ginger cat sleeps under the table" {
+  set_time_limit(120s)
+  fur = seen_at(open_room(), -480, -630)
+  expect fur.r > 120 and fur.r > fur.g > fur.b
+}

@@ -5,6 +5,7 @@ import graphics { Frame, RenderPass }
 import shading
 import ./balance { carried_by }
 import ./beads { Bead }
+import ./cat
 import ./collection { place_in_row }
 import ./furniture
 import ./lamp { Lamp }
@@ -68,6 +69,7 @@ fn draw_room(edit pass: RenderPass, cart_length: F32, light: Light, scene: Scene
   pass.fill(pixel => {
     at = pixel.position_2d()
     var color = room.color_at(at, scene)
+    color = cat.paint(color, at, scene)
     color = furniture.paint_table(color, at, scene)
     color = furniture.paint_cart(color, at, cart_length, scene)
     light.on_room(color, at, scene) * (1.15 - (pixel.uv - 0.5).length_squared() * 1.1)
