@@ -200,6 +200,7 @@ test "the work can be paused and hurried, and given another cart" {
   tab.click("Hurry")
   tab.set_gpu_drawing(false)
   expect becomes_true(5s, () => caption(tab).starts_with("Reaching farther with “"))
+  expect becomes_true(5s, () => caption(tab).starts_with("Building up with “"))
   expect becomes_true(5s, () => caption(tab).starts_with("Weighting the back with “"))
   expect becomes_true(8s, () => caption(tab).starts_with("The lamp is reached."))
 

@@ -6,7 +6,7 @@ import ./limit { Limit, last_look }
 import ./planner { Planner }
 import ./tower { Tower }
 
-pub type Purpose = reach | counterweight
+pub type Purpose = reach | rise | counterweight
 pub data Step { placement: Placement, purpose: Purpose }
 
 pub type Phase = thinking(Planner) | building(List<Step>) | clearing | reached | stopped(Limit)
@@ -73,9 +73,17 @@ fn Builder.adopt(edit self, take plan: List<Placement>) {
   }
 
   arm = @goal.arm(plan, @tower.placed.size)
-  @phase = :building(List.filled_by(plan.size, at => {
-    Step { placement: plan[at], purpose: if arm.has(at) { :reach } else { :counterweight } }
-  }))
+  steps =
+    List.filled_by(plan.size, at => Step { placement: plan[at], purpose: @purpose(plan, arm, at) })
+  @phase = :building(steps)
+}
+
+// A book of the arm is a reach if it sticks out toward the lamp from the one that it rests on.
+fn Builder.purpose(self, plan: [Placement], arm: [Size], at: Size) -> Purpose {
+  place_in_arm = arm.find(at) else return :counterweight
+  if place_in_arm == 0 { return :reach }
+  (upper, lower) = (plan[at], plan[arm[place_in_arm - 1]])
+  if @goal.offset_from(upper).0.abs() < @goal.offset_from(lower).0.abs() { :reach } else { :rise }
 }
 
 pub fn Builder.place_next(edit self) {

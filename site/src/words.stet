@@ -32,6 +32,7 @@ fn progress(world: World) -> Text {
   match world.builder.phase {
     :building([step, ..]) => match step.purpose {
       :reach => "Reaching farther with {name(world, step.placement.book)}."
+      :rise => "Building up with {name(world, step.placement.book)}."
       :counterweight => "Weighting the back with {name(world, step.placement.book)}."
     }
     :thinking(_) | :building(_) => "Working out the balance…"
