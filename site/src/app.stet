@@ -15,7 +15,7 @@ import ./world { World }
 var screen: HTMLCanvasElement? = none
 var has_gpu: Bool? = none
 var world = World(1)
-live collection = @world.collection
+live cartload = @world.builder.books
 
 // A browser may take its GPU away, as after a long sleep, and then have none for a while.
 task find_gpu {
@@ -32,9 +32,9 @@ task find_gpu {
 
 task play {
   run while @has_gpu == true and @screen is some(canvas)
-  restart on @collection
+  restart on @cartload
 
-  lettering = Lettering(@collection, @world.builder.books)
+  lettering = Lettering(@world.collection, @cartload)
   var last_frame = await Window.next_frame()
   loop {
     now = await Window.next_frame()
@@ -71,6 +71,7 @@ view Room() {
 
   // One finger works on the world, and a second makes it a pinch.
   fn press(event: PointerEvent) {
+    if event.button != 0 { return }
     @pointers.press(event)
     if @pointers.count() == 1 {
       @world.press(@world.camera.place_at(event.x, event.y))

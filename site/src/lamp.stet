@@ -8,7 +8,7 @@ pub data Lamp { at: Vec2, shine: F32 = 0 }
 
 // The nearest place to this at which the lamp can hang.
 pub fn goal_near(at: Vec2) -> Goal {
-  Goal { x: at.x.round().to_int_clamped(-1100, 2400), y: at.y.round().to_int_clamped(90, 1200) }
+  Goal { x: at.x.round().to_int_clamped(-880, 2180), y: at.y.round().to_int_clamped(90, 1200) }
 }
 
 pub fn Lamp.follow(edit self, goal: Goal, is_reached: Bool, seconds: F32) {

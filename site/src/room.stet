@@ -54,14 +54,18 @@ fn sky(at: Vec2, scene: Scene) -> Rgb {
 
 // A row of gables with snow on them, and here and there a lit window.
 fn town(at: Vec2, behind: Rgb, scene: Scene) -> Rgb {
-  across = repeat(at.x, 120)
-  roof = at.y - 190 - 110 * chance(vec2(at.x / 120 + 0.5, 0)) + abs(across) * 0.8
-  pane = box_distance(vec2(repeat(at.x, 40), repeat(at.y, 50)), vec2(5, 8))
-  is_lit = roof < -35 and chance(at / vec2(40, 50) + 0.5) > 0.8
+  roof = above_roof(at)
+  in_pane = vec2(repeat(at.x, 40), repeat(at.y, 50))
+  pane = box_distance(in_pane, vec2(5, 8))
+  is_lit = above_roof(at - in_pane) < -35 and chance(at / vec2(40, 50) + 0.5) > 0.8
   house = rgb(0.007, 0.011, 0.03)
     .mix(rgb(0.3, 0.15, 0.04), if is_lit { scene.cover(pane) } else { 0 })
     .mix(moonlight * 0.12, scene.cover(-roof - 9))
   behind.mix(house, scene.cover(roof))
+}
+
+fn above_roof(at: Vec2) -> F32 {
+  at.y - 190 - 110 * chance(vec2(at.x / 120 + 0.5, 0)) + abs(repeat(at.x, 120)) * 0.8
 }
 
 // One flake falls in each cell of a grid, and a wider grid looks nearer.

@@ -64,6 +64,7 @@ pub fn World.hand_over(edit self, collection: Collection) {
   seed = @rng.below(1_000_000)
   @builder = Builder(collection.books(seed), @builder.goal, seed)
   (@collection, @record) = (collection, 0)
+  @let_go()
 }
 
 pub fn World.toggle(edit self, pace: Pace) {

@@ -58,3 +58,40 @@ test "a lamp that a person has hung is left alone" {
   run_until(edit world, now => now.time > 60.0)
   expect world.builder.goal == Goal { x: 500, y: 500 } and world.builder.phase is :reached
 }
+
+test "a held book is dropped when the cart is changed" {
+  var world = World(1)
+  world.press(world.flights[0].spot().at)
+  world.hand_over(:encyclopedia)
+  world.point(vec2(-300, 20))
+  world.release()
+  expect world.builder.tower.placed.is_empty()
+}
+
+test "the lamp can't be nudged out of sight" {
+  var world = World(1)
+  for _ in 0..30 { world.nudge_lamp(100, 100) }
+  expect world.builder.goal == Goal { x: 2180, y: 1200 }
+}
+
+test "a person who meddles at random never makes a placed book move" {
+  set_time_limit(120s)
+  var rng = random.new(each(0..6)), world = World(1)
+  for _ in 0..300 {
+    at = vec2(F32(rng.between(-600, 1500)), F32(rng.between(-600, 700)))
+    match rng.below(40) {
+      0..=3 => world.press(at)
+      4..=11 => world.point(at * vec2(0.2, 0.5))
+      12..=19 => world.release()
+      20 => world.toggle(Pace.all[rng.below(3)])
+      21 if rng.chance(0.2) => world.start_over()
+      22 if rng.chance(0.2) => world.hand_over(Collection.all[rng.below(3)])
+      else => for _ in 0..5 { world.step(0.1) }
+    }
+
+    for placed in world.builder.tower.placed {
+      expect placed.book == world.builder.books[placed.book.id]
+      expect world.flights[placed.book.id].spot() == Spot.of(placed)
+    }
+  }
+}
