@@ -82,6 +82,11 @@ pub spec fn overlap(a: Placement, b: Placement) -> Bool {
     and max(a.bottom, b.bottom) < min(a.top(), b.top())
 }
 
+pub spec fn touch(a: Placement, b: Placement) -> Bool {
+  max(a.left(), b.left()) <= min(a.right(), b.right())
+    and max(a.bottom, b.bottom) <= min(a.top(), b.top())
+}
+
 // One more book adds its weight to itself and to the books that bear it, and to no others.
 pub proof fn adding(placed: [Placement], next: Placement, level: Int) {
   spec counts = level == placed.size or (level < placed.size and bears(placed, level, next.on))

@@ -37,6 +37,12 @@ pub type Tower { pub readonly placed: List<Placement>, pub readonly loads: List<
         and not laws.overlap(@placed[earlier], @placed[later])
     }
   }
+  // No book is propped up by a second one, which the sums below would know nothing about.
+  claim every later in 0..@placed.size {
+    every earlier in 0..later {
+      if laws.touch(@placed[earlier], @placed[later]) { @placed[later].on == earlier }
+    }
+  }
   claim @loads.size == @placed.size
   claim every level in 0..@placed.size {
     @loads[level].weight == weight_above(@placed, level)
