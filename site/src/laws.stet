@@ -94,13 +94,9 @@ pub proof fn adding(placed: [Placement], next: Placement, level: Int) {
     == weight_above(placed, level) + (if counts { next.book.weight } else { 0 })
   claim moment_above(placed + [next], level)
     == moment_above(placed, level) + (if counts { next.book.weight * next.x } else { 0 })
-
-  prove (placed + [next])[..placed.size] == placed
 }
 
 pub proof fn building_on(placed: [Placement], next: Placement) {
   require was_built_safely(placed) and fits(placed, next) and is_balanced(placed + [next])
   claim was_built_safely(placed + [next])
-
-  prove every count in 0..=placed.size { identical((placed + [next])[..count], placed[..count]) }
 }

@@ -150,11 +150,6 @@ fn press_down(edit loads: List<Load>, placed: [Placement], start: Size?, load: L
 
   var on = start
   while on is some(level) {
-    invariant loads.size == placed.size and (on is none or on is some(at) and at < placed.size)
-    invariant every k in 0..placed.size {
-      if bears(placed, k, on) { bears(placed, k, start) }
-    }
-
     invariant every k in 0..placed.size {
       has_gained(
         loads[k],
