@@ -1,92 +1,19 @@
-import test_tabs { BrowserTab, TestColor, becomes_true, css, open_blank_tab, open_tab, wait }
+import test_tabs { BrowserTab, becomes_true, css, open_tab, wait }
 
 import ./balance { Balance }
 import ./book { Placement }
 import ./flight { Spot }
-import ./spine { Spine }
+import ./looking {
+  brightness, caption, click_at, figures, first_world, is_wood, middle_of, open_room, point_at,
+  seen_at, shows_book, skip,
+}
 import ./titles { title }
 import ./world { World }
 
 with test_tabs
 
-// In a window of this size, a pixel is 5 mm, and the table's edge is at (190, 260).
-fn open_room() -> BrowserTab {
-  tab = open_blank_tab()
-  tab.add_gpu()
-  tab.resize(640, 440)
-  tab.set_frame_rate(10)
-  tab.visit("/")
-  wait(300ms)
-  tab
-}
-
-// The color that's drawn at a place in the room, which is given in millimeters.
-fn seen_at(tab: BrowserTab, x: Int, y: Int) -> TestColor {
-  tab.color_at(css("canvas"), 190.0 + F64(x) / 5.0, 260.0 - F64(y) / 5.0)
-}
-
-fn point_at(tab: BrowserTab, x: Int, y: Int) {
-  tab.point_at(css("canvas"), 190.0 + F64(x) / 5.0, 260.0 - F64(y) / 5.0)
-}
-
-fn click_at(tab: BrowserTab, x: Int, y: Int) {
-  point_at(tab, x, y)
-  tab.pointer_down()
-  tab.pointer_up()
-}
-
-// Lets time pass, and draws only the last frames.
-fn skip(tab: BrowserTab, time: Duration) {
-  tab.set_gpu_drawing(false)
-  wait(time)
-  tab.set_gpu_drawing(true)
-  wait(200ms)
-}
-
-// The page's first tower is always the same, so a second world says where to look for its books.
-fn first_world(lamp_at: shading.Vec2? = none) -> World {
-  var twin = World(1)
-  if lamp_at is some(at) {
-    twin.press(at)
-    twin.release()
-  }
-
-  while twin.builder.phase is not :reached | :stopped(_) { twin.step(0.1) }
-  twin
-}
-
-// Whether the book's cloth shows where it was placed. Light changes a color's brightness far more
-// than its hue, and some of a spine is gilt, so this compares hues at several points along it.
-fn shows_book(tab: BrowserTab, placed: Placement) -> Bool {
-  spot = Spot.of(placed)
-  cloth = Spine.of(placed.book, spot).cloth.to_srgb()
-  hue = shading.vec3(cloth.r, cloth.g, cloth.b).normalize_or_zero()
-  for along in [-0.33, 0.33, -0.2, 0.2, 0.0] {
-    at = spot.at + shading.direction(spot.angle) * F32(along * F64(placed.book.length))
-    seen = seen_at(tab, at.x.to_int_clamped(), at.y.to_int_clamped())
-    if shading.vec3(F32(seen.r), F32(seen.g), F32(seen.b)).normalize_or_zero().dot(hue) > 0.985
-        and brightness(seen) > 180 {
-      return true
-    }
-  }
-
-  false
-}
-
-fn middle_of(tab: BrowserTab, placed: Placement) -> TestColor {
-  seen_at(tab, placed.x, (placed.bottom + placed.top()) / 2)
-}
-
-fn caption(tab: BrowserTab) -> Text { tab.texts(css("footer p")).join("") }
-
-fn figures(tab: BrowserTab) -> List<Text> { tab.texts(css("header dd")) }
-
-fn brightness(color: TestColor) -> Int { color.r + color.g + color.b }
-
-fn is_wood(color: TestColor) -> Bool { color.r > color.g > color.b and color.r > 60 }
-
 test "the table ends at its edge, beside a cart of books and under a night sky" {
-  set_time_limit(120s)
+  set_time_limit(480s)
   tab = open_room()
   expect is_wood(seen_at(tab, -10, -20)) and not is_wood(seen_at(tab, 10, -20))
   expect not is_wood(seen_at(tab, -10, 10))
@@ -100,7 +27,7 @@ test "a browser with no GPU is told so" {
 }
 
 test "the first tower grows by itself, and each of its books is drawn in its own color" {
-  set_time_limit(120s)
+  set_time_limit(480s)
   tab = open_room()
   placed = first_world().builder.tower.placed
   expect not shows_book(tab, placed[0])
@@ -117,7 +44,7 @@ test "the first tower grows by itself, and each of its books is drawn in its own
 }
 
 test "the lamp goes where the air is clicked" {
-  set_time_limit(120s)
+  set_time_limit(480s)
   tab = open_room()
   expect brightness(seen_at(tab, 600, 400)) < 300
   click_at(tab, 600, 400)
@@ -126,7 +53,7 @@ test "the lamp goes where the air is clicked" {
 }
 
 test "a book casts a shadow away from the lamp" {
-  set_time_limit(120s)
+  set_time_limit(480s)
   tab = open_room()
   point_at(tab, 900, 90)
   tab.pointer_down()
@@ -137,7 +64,7 @@ test "a book casts a shadow away from the lamp" {
 }
 
 test "the tightest balance points glow, and the easiest doesn't" {
-  set_time_limit(120s)
+  set_time_limit(480s)
   tab = open_room()
   skip(tab, 29s)
   tower = first_world().builder.tower
@@ -150,7 +77,7 @@ test "the tightest balance points glow, and the easiest doesn't" {
 }
 
 test "the plan is sketched before it's built" {
-  set_time_limit(120s)
+  set_time_limit(480s)
   tab = open_room()
   far_back = first_world().builder.tower.placed.min_by(placed => placed.x) else panic("no books")
   bare = middle_of(tab, far_back)
@@ -159,7 +86,7 @@ test "the plan is sketched before it's built" {
 }
 
 test "when the builder stops, the limiting book and the refused one are marked in red" {
-  set_time_limit(120s)
+  set_time_limit(480s)
   tab = open_room()
   click_at(tab, 1900, 500)
   skip(tab, 70s)
@@ -170,12 +97,12 @@ test "when the builder stops, the limiting book and the refused one are marked i
   expect seen_at(tab, limiting.right() + 8, limiting.bottom + 8).r > 150
   expect middle_of(tab, refused).r > middle_of(tab, refused).g + 40
   names = "“{title(:assorted, refused.book.id)}” would tip “{title(:assorted, limiting.book.id)}”"
-  expect caption(tab)
-    == "Stopped {builder.goal.gap(builder.tower.placed) else 0} mm short. {names}."
+  gap = builder.goal.gap(builder.tower.placed) else panic("no books")
+  expect caption(tab) == "Stopped {gap} mm short. {names}."
 }
 
 test "a spine has its title on it" {
-  set_time_limit(120s)
+  set_time_limit(480s)
   tab = open_room()
   books = World(1).builder.books
   at = Spot.on_cart(books, 6).at
@@ -191,7 +118,7 @@ test "a spine has its title on it" {
 }
 
 test "the work can be paused and hurried, and given another cart" {
-  set_time_limit(120s)
+  set_time_limit(480s)
   tab = open_room()
   expect caption(tab) == "Working out the balance…"
   tab.click("Pause")
@@ -210,7 +137,7 @@ test "the work can be paused and hurried, and given another cart" {
 }
 
 test "the tower outlasts the loss of the GPU" {
-  set_time_limit(120s)
+  set_time_limit(480s)
   tab = open_room()
   skip(tab, 8s)
   tab.lose_gpu(missing_for: 1s)
@@ -219,7 +146,7 @@ test "the tower outlasts the loss of the GPU" {
 }
 
 test "pale moths circle the lamp" {
-  set_time_limit(120s)
+  set_time_limit(480s)
   tab = open_room()
   tab.click("Pause")
   skip(tab, 4s)
@@ -241,7 +168,7 @@ test "pale moths circle the lamp" {
 }
 
 test "pointing at a book shows what it carries, and where that weight falls" {
-  set_time_limit(120s)
+  set_time_limit(480s)
   tab = open_room()
   skip(tab, 29s)
   placed = first_world().builder.tower.placed
@@ -275,7 +202,7 @@ fn hold(tab: BrowserTab, id: Size, x: Int, y: Int) {
 }
 
 test "a person can place a book by hand, but not one that would tip the tower" {
-  set_time_limit(120s)
+  set_time_limit(480s)
   tab = open_room()
   tab.click("Pause")
   hold(tab, 0, -20, 60)
@@ -294,7 +221,7 @@ test "a person can place a book by hand, but not one that would tip the tower" {
 }
 
 test "a pinch zooms in on what's between the fingers, and leaves the lamp alone" {
-  set_time_limit(120s)
+  set_time_limit(480s)
   tab = open_room()
   tab.click("Pause")
   skip(tab, 1s)
@@ -311,7 +238,7 @@ test "a pinch zooms in on what's between the fingers, and leaves the lamp alone"
 }
 
 test "the keys move the lamp and pause the work, and the help lists them" {
-  set_time_limit(120s)
+  set_time_limit(480s)
   tab = open_room()
   for key in ["p", "left", "left", "left", "right", "down", "down", "down", "up"] { tab.press(key) }
   skip(tab, 1s)
@@ -324,7 +251,7 @@ test "the keys move the lamp and pause the work, and the help lists them" {
 }
 
 test "a ginger cat sleeps under the table" {
-  set_time_limit(120s)
+  set_time_limit(480s)
   fur = seen_at(open_room(), -480, -630)
   expect fur.r > 120 and fur.r > fur.g > fur.b
 }

@@ -52,11 +52,13 @@ fn finished(collection: Collection, goal: Goal) -> Builder {
 }
 
 test "lamps all over the room are reached" {
+  set_time_limit(120s)
   goal = Goal { x: each(-800, 100, 700, 1250), y: each(90, 600, 1200) }
   expect finished(each(Collection.assorted, Collection.extremes), goal).phase is :reached
 }
 
 test "short of a lamp that's too far, the builder stops and names a book that really limits it" {
+  set_time_limit(120s)
   builder = finished(each(Collection.all), Goal { x: 2200, y: each(90, 600, 1200) })
   :stopped(limit) = builder.phase else panic("it should have stopped")
   expect builder.tower.placed.any(placed => placed.right() > 600)

@@ -1,0 +1,83 @@
+// Helpers for tests that look at the picture. A test's GPU is drawn in software, which is slow.
+import shading
+import test_tabs { BrowserTab, TestColor, css, open_blank_tab, wait }
+import ./book { Placement }
+import ./flight { Spot }
+import ./spine { Spine }
+import ./world { World }
+
+// In a window of this size, a pixel is 5 mm, and the table's edge is at (190, 260).
+pub fn open_room() -> BrowserTab {
+  tab = open_blank_tab()
+  tab.add_gpu()
+  tab.resize(640, 440)
+  tab.set_frame_rate(10)
+  tab.visit("/")
+  wait(300ms)
+  tab
+}
+
+// The color that's drawn at a place in the room, which is given in millimeters.
+pub fn seen_at(tab: BrowserTab, x: Int, y: Int) -> TestColor {
+  tab.color_at(css("canvas"), 190.0 + F64(x) / 5.0, 260.0 - F64(y) / 5.0)
+}
+
+pub fn point_at(tab: BrowserTab, x: Int, y: Int) {
+  tab.point_at(css("canvas"), 190.0 + F64(x) / 5.0, 260.0 - F64(y) / 5.0)
+}
+
+pub fn click_at(tab: BrowserTab, x: Int, y: Int) {
+  point_at(tab, x, y)
+  tab.pointer_down()
+  tab.pointer_up()
+}
+
+// Lets time pass, and draws only the last frames.
+pub fn skip(tab: BrowserTab, time: Duration) {
+  tab.set_gpu_drawing(false)
+  wait(time)
+  tab.set_gpu_drawing(true)
+  wait(200ms)
+}
+
+// The page's first tower is always the same, so a second world says where to look for its books.
+pub fn first_world(lamp_at: shading.Vec2? = none) -> World {
+  var twin = World(1)
+  if lamp_at is some(at) {
+    twin.press(at)
+    twin.release()
+  }
+
+  while twin.builder.phase is not :reached | :stopped(_) { twin.step(0.1) }
+  twin
+}
+
+// Whether the book's cloth shows where it was placed. Light changes a color's brightness far more
+// than its hue, and some of a spine is gilt, so this compares hues at several points along it.
+pub fn shows_book(tab: BrowserTab, placed: Placement) -> Bool {
+  spot = Spot.of(placed)
+  cloth = Spine.of(placed.book, spot).cloth.to_srgb()
+  hue = shading.vec3(cloth.r, cloth.g, cloth.b).normalize_or_zero()
+  for along in [-0.33, 0.33, -0.2, 0.2, 0.0] {
+    at = spot.at + shading.direction(spot.angle) * F32(along * F64(placed.book.length))
+    seen = seen_at(tab, at.x.to_int_clamped(), at.y.to_int_clamped())
+    if shading.vec3(F32(seen.r), F32(seen.g), F32(seen.b)).normalize_or_zero().dot(hue) > 0.985
+        and brightness(seen) > 180 {
+      return true
+    }
+  }
+
+  false
+}
+
+pub fn middle_of(tab: BrowserTab, placed: Placement) -> TestColor {
+  seen_at(tab, placed.x, (placed.bottom + placed.top()) / 2)
+}
+
+pub fn caption(tab: BrowserTab) -> Text { tab.texts(css("footer p")).join("") }
+
+pub fn figures(tab: BrowserTab) -> List<Text> { tab.texts(css("header dd")) }
+
+pub fn brightness(color: TestColor) -> Int { color.r + color.g + color.b }
+
+pub fn is_wood(color: TestColor) -> Bool { color.r > color.g > color.b and color.r > 60 }
