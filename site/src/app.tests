@@ -214,6 +214,11 @@ test "a person can place a book by hand, but not one that would tip the tower" {
   expect shows_book(tab, Placement { book, pose: :flat, x: -20, bottom: 0, on: none })
   expect figures(tab)[2..] == ["1 of 48", "20.0 mm"]
 
+  // It's drawn at its true size, so its red cloth ends at its top right corner.
+  (right, top) = (book.length / 2 - 20, book.thickness)
+  expect seen_at(tab, right - 6, top - 6).r > 70
+  expect seen_at(tab, right + 8, top - 6).r < 70 and seen_at(tab, right - 6, top + 8).r < 70
+
   hold(tab, 6, 60, 90)
   expect caption(tab) == "“The Iliad Tilts” would tip “War and Poise”."
   tab.pointer_up()

@@ -55,12 +55,13 @@ pub fn first_world(lamp_at: shading.Vec2? = none) -> World {
 // Whether the book's cloth shows where it was placed. Light changes a color's brightness far more
 // than its hue, and some of a spine is gilt, so this compares hues at several points along it.
 pub fn shows_book(tab: BrowserTab, placed: Placement) -> Bool {
-  spot = Spot.of(placed)
-  cloth = Spine.of(placed.book, spot).cloth.to_srgb()
+  cloth = Spine.of(placed.book, Spot.of(placed)).cloth.to_srgb()
   hue = shading.vec3(cloth.r, cloth.g, cloth.b).normalize_or_zero()
-  for along in [-0.33, 0.33, -0.2, 0.2, 0.0] {
-    at = spot.at + shading.direction(spot.angle) * F32(along * F64(placed.book.length))
-    seen = seen_at(tab, at.x.to_int_clamped(), at.y.to_int_clamped())
+  middle = (placed.bottom + placed.top()) / 2
+  for percent in [-33, 33, -20, 20, 0] {
+    along = placed.book.length * percent / 100
+    (across, up) = if placed.pose == :flat { (along, 0) } else { (0, along) }
+    seen = seen_at(tab, placed.x + across, middle + up)
     if shading.vec3(F32(seen.r), F32(seen.g), F32(seen.b)).normalize_or_zero().dot(hue) > 0.985
         and brightness(seen) > 180 {
       return true
