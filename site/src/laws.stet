@@ -1,6 +1,6 @@
 // What it means for a tower to stand. These definitions never run. They start from the list of
 // placements alone, and tower.stet proves that its running totals agree with them.
-import ./book { Placement, tabletop }
+import ./book { Book, Placement, tabletop }
 
 // Whether weight that's put on the book `on` passes down through the book at `level`.
 pub spec fn bears(placed: [Placement], level: Int, on: Size?) -> Bool {
@@ -75,6 +75,20 @@ pub spec fn was_built_safely(placed: [Placement]) -> Bool {
   every level in 0..placed.size {
     fits(placed[..level], placed[level]) and is_balanced(placed[..level + 1])
   }
+}
+
+pub spec fn is_used(placed: [Placement], book: Book) -> Bool {
+  any other in placed { other.book.id == book.id }
+}
+
+// The new book is too close to the one at `level`, which isn't the one that it rests on.
+pub spec fn is_in_the_way(placed: [Placement], level: Size, next: Placement) -> Bool {
+  level < placed.size and next.on != level and not next.is_clear_of(placed[level])
+}
+
+// There's a place for the new book, but with it there the book at `level` would be off balance.
+pub spec fn would_tip(placed: [Placement], level: Size, next: Placement) -> Bool {
+  fits(placed, next) and level <= placed.size and not is_balanced_at(placed + [next], level)
 }
 
 pub spec fn overlap(a: Placement, b: Placement) -> Bool {

@@ -59,6 +59,7 @@ pub fn Tower.new() -> Tower {
 pub fn Tower.place(edit self, next: Placement) -> Refusal? {
   claim (result is none) == (fits(old @placed, next) and is_balanced(old @placed + [next]))
   claim if result is none { @placed == old @placed + [next] } else { identical(self, old self) }
+  claim result == (old self).refusal(next)
 
   if @refusal(next) is some(refusal) { return refusal }
   proof laws.building_on(@placed, next)
@@ -82,12 +83,14 @@ pub fn Tower.take_back(edit self) -> Placement? {
 
 pub fn Tower.refusal(self, next: Placement) -> Refusal? {
   claim (result is none) == (fits(@placed, next) and is_balanced(@placed + [next]))
-  claim if result is some(:tips(level)) {
-    level <= @placed.size and not is_balanced_at(@placed + [next], level)
-  }
 
-  claim if result is some(:blocked(level)) {
-    level < @placed.size and not next.is_clear_of(@placed[level])
+  // The reason that's given is a true one.
+  claim match result {
+    none => true
+    some(:unseated) => not laws.is_seated(@placed, next)
+    some(:used) => laws.is_used(@placed, next.book)
+    some(:blocked(level)) => laws.is_in_the_way(@placed, level, next)
+    some(:tips(level)) => laws.would_tip(@placed, level, next)
   }
 
   has_support = if next.on is some(below) { below < @placed.size } else { @placed.is_empty() }
