@@ -23,14 +23,38 @@ pub fn Book.height(self, pose: Pose) -> Int {
 // building, and `on` is the level of the book that this one rests on, or none for the table.
 pub data Placement { book: Book, pose: Pose, x: Int, bottom: Int, on: Size? }
 
-pub fn Placement.left(self) -> Int { @x - @book.half_width(@pose) }
-pub fn Placement.right(self) -> Int { @x + @book.half_width(@pose) }
-pub fn Placement.top(self) -> Int { @bottom + @book.height(@pose) }
+// The tower and its laws both measure with these, so a slip here would fool them alike. That's why
+// each has a claim of its own.
+pub fn Placement.left(self) -> Int {
+  claim 2 * (@x - result) == (if @pose == :flat { @book.length } else { @book.thickness })
+
+  @x - @book.half_width(@pose)
+}
+
+pub fn Placement.right(self) -> Int {
+  claim 2 * (result - @x) == (if @pose == :flat { @book.length } else { @book.thickness })
+
+  @x + @book.half_width(@pose)
+}
+
+pub fn Placement.top(self) -> Int {
+  claim result - @bottom == (if @pose == :flat { @book.thickness } else { @book.length })
+
+  @bottom + @book.height(@pose)
+}
 
 // Anyone can see that a book doesn't lean on one that's this far beneath it.
 const headroom = 8
 
 pub fn Placement.is_clear_of(self, other: Placement) -> Bool {
+  // There's 8 mm of air between them if one is over the other, or any at all if it's beside it.
+  claim result == (
+    @bottom - other.top() >= 8
+      or other.bottom - @top() >= 8
+      or other.left() - @right() >= 1
+      or @left() - other.right() >= 1
+  )
+
   @bottom >= other.top() + headroom
     or other.bottom >= @top() + headroom
     or @right() < other.left()

@@ -17,6 +17,12 @@ test "one book overhangs by just under half its length" {
   expect tower.support(0) == Surface { left: -101, right: 0, y: 0 }
 }
 
+test "the table has a far edge too" {
+  var tower = Tower()
+  expect tower.put(-900, none) == :tips(0)
+  expect tower.put(-899, none) is none
+}
+
 test "a reach that would tip the book below is safe after a counterweight" {
   var tower = Tower()
   expect tower.put(-20, none) is none
@@ -40,6 +46,25 @@ test "a book can't bridge two others" {
   expect tower.put(-240, 0, pose: :upright) is none
   expect tower.put(-160, 0, pose: :upright) is none
   expect tower.put(-240, 1) == :blocked(2)
+}
+
+test "a book needs 8 mm of air over one that isn't its support" {
+  (post_length, refusal) = each((26, some(Refusal.blocked(1))), (28, none))
+  var tower = Tower()
+  expect tower.put(-300, none) is none
+  expect tower.put(-390, 0) is none
+  post = Book { id: 2, length: post_length, thickness: 20, weight: 100 }
+  expect tower.place(Placement { book: post, pose: :upright, x: -250, bottom: 20, on: 0 }) is none
+  expect tower.put(-250, 2) == refusal
+}
+
+test "books that stand side by side may not touch" {
+  side = each(-1, 1)
+  var tower = Tower()
+  expect tower.put(-300, none) is none
+  expect tower.put(-300, 0, pose: :upright) is none
+  expect tower.put(-300 + side * 20, 0, pose: :upright) == :blocked(1)
+  expect tower.put(-300 + side * 21, 0, pose: :upright) is none
 }
 
 test "a book can't float, be used twice or start a second tower" {
