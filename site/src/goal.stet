@@ -12,24 +12,49 @@ pub const ceiling = 1280
 pub data Goal { x: Int, y: Int }
 
 // How far it is from the book to the middle of the lamp, across and up.
-pub fn Goal.offset_from(self, placed: Placement) -> (F64, F64) {
+pub fn Goal.offset_from(self, placed: Placement) -> (Int, Int) {
   across = @x - @x.clamp(placed.left(), placed.right())
   up = @y - @y.clamp(placed.bottom, placed.top())
-  (F64(across), F64(up))
+  (across, up)
 }
 
-// The millimeters of air between a book and the globe. It's negative if the book is in the globe.
+// The square of the distance from the middle of the lamp to the nearest point of the book.
+pub spec fn Goal.squared_distance(self, placed: Placement) -> Int {
+  across = max(max(placed.left() - @x, @x - placed.right()), 0)
+  up = max(max(placed.bottom - @y, @y - placed.top()), 0)
+  across * across + up * up
+}
+
+// The whole millimeters of air between a book and the globe, or below 0 if the book is in the
+// globe.
 pub fn Goal.gap_to(self, placed: Placement) -> Int {
+  spec distance = result + lamp_radius
+  claim distance >= 0
+  claim distance * distance <= @squared_distance(placed) < (distance + 1) * (distance + 1)
+
   (across, up) = @offset_from(placed)
-  (across * across + up * up).sqrt().to_int_clamped(0, 1_000_000) - lamp_radius
+  (across * across + up * up).isqrt() - lamp_radius
 }
 
 // The gap to the nearest of these books.
-pub fn Goal.gap(self, books: [Placement]) -> Int? { books.map(placed => @gap_to(placed)).min() }
+pub fn Goal.gap(self, books: [Placement]) -> Int? {
+  claim (result is none) == books.is_empty()
+  claim if result is some(least) {
+    every placed in books { least <= @gap_to(placed) }
+  }
+
+  claim if result is some(least) {
+    any placed in books { least == @gap_to(placed) }
+  }
+
+  books.map(placed => @gap_to(placed)).min()
+}
 
 pub fn Goal.is_touched_by(self, placed: Placement) -> Bool { @gap_to(placed) <= near_enough }
 
 pub fn Goal.is_reached_by(self, books: [Placement]) -> Bool {
+  claim result == any placed in books { @gap_to(placed) <= 14 }
+
   books.any(placed => @is_touched_by(placed))
 }
 

@@ -112,5 +112,5 @@ fn price(placed: Placement) -> F64 {
 fn shortfall(placed: Placement, goal: Goal) -> F64 {
   if goal.is_touched_by(placed) { return 0.0 }
   (across, up) = goal.offset_from(placed)
-  (across * across + 0.12 * up * up).sqrt()
+  (F64(across * across) + 0.12 * F64(up) * F64(up)).sqrt()
 }
