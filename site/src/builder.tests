@@ -1,5 +1,6 @@
 import random
 import ./collection { Collection }
+import ./model { stands, ways_on }
 
 fn Builder.work(edit self) {
   match @phase {
@@ -23,28 +24,6 @@ fn watch(edit builder: Builder, turns: Int = 400) {
   }
 }
 
-// A slow model, which ignores `on` and the tower's totals. It sees what touches what from the
-// books' outlines alone.
-fn stands(books: [Placement]) -> Bool {
-  books.all(book => {
-    under = books.filter(other => rests_on(book, other))
-    (left, right) = if under is [only] { (only.left(), only.right()) } else { (-900, 0) }
-    load = carried_by(book, books)
-    weight = load.sum(part => Int(part.book.weight))
-    moment = load.sum(part => part.book.weight * part.x)
-    under.size == (if book.bottom == 0 { 0 } else { 1 })
-      and max(left, book.left()) * weight < moment < min(right, book.right()) * weight
-  })
-}
-
-fn rests_on(upper: Placement, lower: Placement) -> Bool {
-  upper.bottom == lower.top() and upper.left() <= lower.right() and lower.left() <= upper.right()
-}
-
-fn carried_by(book: Placement, books: [Placement]) -> List<Placement> {
-  books.filter(other => rests_on(other, book)).flat_map(other => carried_by(other, books)) + [book]
-}
-
 fn finished(collection: Collection, goal: Goal) -> Builder {
   var builder = Builder(collection.books(2), goal, 2)
   watch(edit builder)
@@ -63,6 +42,7 @@ test "short of a lamp that's too far, the builder stops and names a book that re
   :stopped(limit) = builder.phase else panic("it should have stopped")
   expect builder.tower.placed.any(placed => placed.right() > 600)
   expect limit.cause is :tips(next) and not stands(builder.tower.placed + [next])
+  expect ways_on(builder.tower.placed, builder.spare(), builder.goal).is_empty()
 }
 
 test "a moved lamp gets a branch if one will reach, and otherwise a new tower" {

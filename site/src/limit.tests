@@ -1,3 +1,6 @@
+import random { Rng }
+import ./model
+
 fn book(id: Size) -> Book { Book { id, length: 200, thickness: 20, weight: 100 } }
 
 fn stack(middles: [Int]) -> Tower {
@@ -41,4 +44,52 @@ test "no book gets nearer to a lamp that's below the tower" {
 test "a book can limit the tower by being in the way" {
   wedged = Placement { book: book(9), pose: :flat, x: -301, bottom: 20, on: 0 }
   expect Limit.on(stack([-400, -420]), wedged) == Limit { level: 1, cause: :blocks(wedged) }
+}
+
+test "a book that would tip the tower at the very end is set farther back" {
+  // At x = 40, the two books' center of weight would be right over the table's edge.
+  expect last_look(stack([-40]), [book(9)], far) is :go_on(Placement { x: 39, pose: :flat, .. })
+}
+
+test "a book that would be in the globe at the very end is set farther back" {
+  verdict = last_look(stack([-400]), [book(9)], Goal { x: -200, y: 30 })
+  expect verdict is :go_on(Placement { x: -358, pose: :flat, .. })
+}
+
+test "a book is stood on end if that gets nearer" {
+  verdict = last_look(stack([-400]), [book(9)], Goal { x: -400, y: 600 })
+  expect verdict is :go_on(Placement { pose: :upright, .. })
+}
+
+fn small_book(id: Size, edit rng: Rng) -> Book {
+  (length, thickness) = (2 * rng.between(10, 30), 2 * rng.between(5, 10))
+  Book { id, length, thickness, weight: rng.between(1, 30).pow(2) }
+}
+
+// Books that are dropped anywhere, near the table's edge. The tower and the model agree on each.
+fn jumble(edit rng: Rng) -> Tower {
+  var tower = Tower()
+  for id in 0..rng.between(1, 30) {
+    on: Size? = if id == 0 { none } else { rng.below(tower.placed.size) }
+    under = tower.surface(on)
+    x = if id == 0 { rng.between(-9, -1) } else { rng.between(under.left, under.right) }
+    book = small_book(id, edit rng)
+    next = Placement { book, pose: Pose.all[rng.below(2)], x, bottom: under.y, on }
+    is_safe = model.is_safe(tower.placed, next)
+    expect (tower.place(next) is none) == is_safe
+  }
+
+  tower
+}
+
+test "the last look stops just when a slow model finds no way on" (seed: Int) {
+  var rng = random.new(seed)
+  tower = jumble(edit rng)
+  spare = [small_book(98, edit rng), small_book(99, edit rng)]
+  goal = Goal { x: rng.between(-200, 200), y: rng.between(-40, 200) }
+  ways = model.ways_on(tower.placed, spare, goal)
+  match last_look(tower, spare, goal) {
+    :go_on(next) => expect ways.has(next)
+    :stop(_) => expect ways.is_empty()
+  }
 }
