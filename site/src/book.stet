@@ -48,12 +48,11 @@ const headroom = 8
 
 pub fn Placement.is_clear_of(self, other: Placement) -> Bool {
   // There's 8 mm of air between them if one is over the other, or any at all if it's beside it.
-  claim result == (
-    @bottom - other.top() >= 8
+  claim result
+    == (@bottom - other.top() >= 8
       or other.bottom - @top() >= 8
       or other.left() - @right() >= 1
-      or @left() - other.right() >= 1
-  )
+      or @left() - other.right() >= 1)
 
   @bottom >= other.top() + headroom
     or other.bottom >= @top() + headroom

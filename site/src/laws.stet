@@ -77,6 +77,17 @@ pub spec fn was_built_safely(placed: [Placement]) -> Bool {
   }
 }
 
+pub spec fn is_safe(placed: [Placement], next: Placement) -> Bool {
+  fits(placed, next) and is_balanced(placed + [next])
+}
+
+// The new book is on top of a placed one, and its middle is over that one.
+pub spec fn is_perched(placed: [Placement], next: Placement) -> Bool {
+  level = next.on else return false
+  below = placed.get(level) else return false
+  next.bottom == below.top() and below.left() < next.x < below.right()
+}
+
 pub spec fn is_used(placed: [Placement], book: Book) -> Bool {
   any other in placed { other.book.id == book.id }
 }
@@ -113,4 +124,12 @@ pub proof fn adding(placed: [Placement], next: Placement, level: Int) {
 pub proof fn building_on(placed: [Placement], next: Placement) {
   require was_built_safely(placed) and fits(placed, next) and is_balanced(placed + [next])
   claim was_built_safely(placed + [next])
+}
+
+pub proof fn safe_is_perched(placed: [Placement], next: Placement) {
+  require is_safe(placed, next) and not placed.is_empty()
+  claim is_perched(placed, next)
+
+  adding(placed, next, placed.size)
+  prove is_balanced_at(placed + [next], placed.size)
 }

@@ -93,6 +93,9 @@ pub fn Tower.refusal(self, next: Placement) -> Refusal? {
     some(:tips(level)) => laws.would_tip(@placed, level, next)
   }
 
+  // A book whose middle is over its support can only be refused on account of another.
+  claim if laws.is_perched(@placed, next) { result != :unseated and result != :tips(@placed.size) }
+
   has_support = if next.on is some(below) { below < @placed.size } else { @placed.is_empty() }
   if not has_support or next.bottom != @surface(next.on).y { return :unseated }
   for level, other in @placed {
@@ -110,6 +113,8 @@ fn Tower.first_to_tip(self, next: Placement) -> Size? {
     none => is_balanced(@placed + [next])
     some(level) => level <= @placed.size and not is_balanced_at(@placed + [next], level)
   }
+
+  claim if result == @placed.size { not laws.is_perched(@placed, next) }
 
   load = Load.of(next)
   if not load.is_over(@surface(next.on).under(next)) { return @placed.size }
