@@ -14,6 +14,10 @@ pub data Piece { book: Book, pose: Pose, on: Size?, lean: F64 }
 // The pieces are in the order of building, and the first will be at level `base`.
 pub data Design { base: Size, pieces: List<Piece> = [] }
 
+pub spec fn Design.is_made_of(self, books: [Book]) -> Bool {
+  every piece in @pieces { books.has(piece.book) }
+}
+
 pub fn Design.insert(edit self, at: Size, piece: Piece) {
   added = @base + at
   @renumber(level => if level >= added { level + 1 } else { level })
@@ -50,6 +54,9 @@ pub fn Design.hasten(edit self, at: Size) -> Bool {
 }
 
 fn Design.renumber(edit self, new_level: fn(Size) -> Size?) {
+  claim @pieces.size == old @pieces.size
+  claim every at, piece in @pieces { piece.book == (old @pieces)[at].book }
+
   for edit piece in @pieces {
     if piece.on is some(level) { piece.on = new_level(level) }
   }
@@ -58,6 +65,9 @@ fn Design.renumber(edit self, new_level: fn(Size) -> Size?) {
 // Where each piece goes. The books may collide, or tip before the last is on, so it's still for the
 // tower to accept them.
 pub fn Design.lay_out(self, tower: Tower) -> List<Placement> {
+  claim result.size == @pieces.size
+  claim every at, placed in result { placed.book == @pieces[at].book }
+
   arms = @arms()
   var loads = copy tower.loads, plan = List<Placement>()
   for at, piece in @pieces {

@@ -1,10 +1,11 @@
 // The search for a way to the lamp, by simulated annealing. It revises a design over and over. It
-// keeps each change that helps and, less and less often, one that doesn't. The search needs no
-// proof, since it keeps only what the tower accepts.
+// keeps each change that helps and, less and less often, one that doesn't. It isn't proved to
+// find anything, but only to keep plans that can be built from the spare books.
 import random { Rng }
 import ./book { Book, Placement }
 import ./design { Design }
 import ./goal { Goal }
+import ./laws { was_built_safely }
 import ./revise { revise }
 import ./tower { Tower }
 
@@ -16,18 +17,31 @@ const last_heat = 0.5
 
 data Candidate { design: Design, plan: List<Placement>, cost: F64 }
 
+// The plan's books are spare ones, keep out of the lamp, and can be put on the tower in this order.
+pub spec fn is_workable(plan: [Placement], placed: [Placement], spare: [Book], goal: Goal) -> Bool {
+  was_built_safely(placed + plan)
+    and every next in plan { spare.has(next.book) and goal.leaves_room_for(next) }
+}
+
 // `tower` is the planner's own copy, on which it tries plans out.
 pub type Planner {
-  tower: Tower,
-  spare: List<Book>,
-  goal: Goal,
+  pub readonly tower: Tower,
+  pub readonly spare: List<Book>,
+  pub readonly goal: Goal,
   rng: Rng,
   current: Candidate,
   best: Candidate,
   trials: Int = 0,
 }
+  claim is_workable(@best.plan, @tower.placed, @spare, @goal)
+  claim @best.design.is_made_of(@spare) and @current.design.is_made_of(@spare)
+  claim every method {
+    @tower.placed == old @tower.placed and @spare == old @spare and @goal == old @goal
+  }
 
 pub fn Planner.new(tower: Tower, spare: List<Book>, goal: Goal, seed: Int) -> Planner {
+  claim result.tower.placed == tower.placed and result.spare == spare and result.goal == goal
+
   design = Design { base: tower.placed.size }
   current = Candidate { design, plan: [], cost: cost([], goal) }
 
@@ -39,7 +53,11 @@ pub fn Planner.new(tower: Tower, spare: List<Book>, goal: Goal, seed: Int) -> Pl
 pub fn Planner.is_done(self) -> Bool { @trials == trials_per_plan }
 
 // The best plan so far. It's empty if nothing has been found that gets any nearer.
-pub fn Planner.plan(self) -> List<Placement> { @best.plan }
+pub fn Planner.plan(self) -> List<Placement> {
+  claim is_workable(result, @tower.placed, @spare, @goal)
+
+  @best.plan
+}
 
 // The search is done a little at a time, so that the page can go on drawing.
 pub fn Planner.think(edit self, trials: Int) {
@@ -76,15 +94,41 @@ fn Planner.put_off_counterweights(edit self) {
 }
 
 fn Planner.assess(self, take design: Design) -> Candidate {
+  claim if (old design).is_made_of(@spare) {
+    result.design.is_made_of(@spare) and every next in result.plan { @spare.has(next.book) }
+  }
+
   plan = design.lay_out(@tower)
   Candidate { cost: cost(plan, @goal), design, plan }
 }
 
 fn Planner.can_build(edit self, plan: [Placement]) -> Bool {
-  if not plan.all(placed => @goal.leaves_room_for(placed)) { return false }
+  claim if result {
+    was_built_safely(@tower.placed + plan) and every next in plan { @goal.leaves_room_for(next) }
+  }
+
+  plan.all(placed => @goal.leaves_room_for(placed)) and try_out(edit @tower, plan)
+}
+
+// Builds as much of the plan as the tower accepts, and takes it down again.
+fn try_out(edit tower: Tower, plan: [Placement]) -> Bool {
+  claim tower.placed == old tower.placed
+  claim if result { was_built_safely(tower.placed + plan) }
+
   var count = 0
-  while count < plan.size and @tower.place(plan[count]) is none { count += 1 }
-  for _ in 0..count { _ = @tower.take_back() }
+  while count < plan.size and tower.place(plan[count]) is none {
+    invariant 0 <= count <= plan.size and tower.placed == old tower.placed + plan[..count]
+
+    count += 1
+  }
+
+  prove if count == plan.size { was_built_safely(old tower.placed + plan) }
+  for taken in 0..count {
+    invariant tower.placed == old tower.placed + plan[..count - taken]
+
+    _ = tower.take_back()
+  }
+
   count == plan.size
 }
 

@@ -5,6 +5,8 @@ import ./design { Design, Piece }
 
 // `spare` has the books that aren't in the tower, and so may be in the design.
 pub fn revise(edit design: Design, spare: [Book], edit rng: Rng) {
+  claim if (old design).is_made_of(spare) { design.is_made_of(spare) }
+
   book = rng.choice(spare) else return
   if design.pieces.is_empty() { return add_on_top(edit design, book, edit rng) }
   at = rng.below(design.pieces.size)
