@@ -2,8 +2,9 @@
 // pace.
 import ./book { Book, Placement }
 import ./goal { Goal }
-import ./limit { Limit, last_look }
-import ./planner { Planner }
+import ./laws
+import ./limit { Limit, is_stuck, last_look }
+import ./planner { Planner, is_workable }
 import ./tower { Tower }
 
 pub type Purpose = reach | rise | counterweight
@@ -20,8 +21,45 @@ pub type Builder {
   is_inherited: Bool = false,
   seed: Int,
 }
+  // Each book in the tower is one of the cart's, with the same size and weight.
+  claim every placed in @tower.placed { @books.has(placed.book) }
+  claim @phase.is_true(@tower.placed, @books, @goal)
+  claim every method { @books == old @books }
+  claim every method except [clear_next] { laws.keeps(old @tower.placed, @tower.placed) }
+  claim every method except [place_next, accept, clear_next] { @tower.placed == old @tower.placed }
+  // Unless it's told to start over, the builder only gives up a tower whose lamp has been moved.
+  claim every method except [start_over] {
+    if @phase is :clearing { old @phase is :clearing or old @is_inherited }
+  }
+  claim every method except [aim] {
+    if @is_inherited { old @is_inherited }
+  }
+  claim every method except [aim] { @goal == old @goal }
+
+// What a phase says is so of the tower and the lamp as they are now.
+spec fn Phase.is_true(self, placed: [Placement], books: [Book], goal: Goal) -> Bool {
+  match self {
+    :thinking(planner) => not goal.is_reached_by(placed)
+      and planner.tower.placed == placed
+      and planner.spare == unused(books, placed)
+      and planner.goal == goal
+    :building(steps) =>
+      not steps.is_empty() and is_workable(steps.map(step => step.placement), placed, books, goal)
+    :clearing => true
+    :reached => goal.is_reached_by(placed)
+    :stopped(limit) => not goal.is_reached_by(placed)
+      and is_stuck(placed, unused(books, placed), goal)
+      and limit.is_true(placed, unused(books, placed), goal)
+  }
+}
+
+spec fn unused(books: [Book], placed: [Placement]) -> [Book] {
+  books.filter(book => not placed.any(other => other.book.id == book.id))
+}
 
 pub fn Builder.new(books: List<Book>, goal: Goal, seed: Int) -> Builder {
+  claim result.books == books and result.tower.placed.is_empty()
+
   Builder {
     books,
     tower: Tower(),
@@ -31,8 +69,12 @@ pub fn Builder.new(books: List<Book>, goal: Goal, seed: Int) -> Builder {
   }
 }
 
-pub fn Builder.spare(self) -> List<Book> {
-  @books.filter(book => not @tower.placed.any(placed => placed.book.id == book.id))
+pub fn Builder.spare(self) -> List<Book> { spare_books(@books, @tower) }
+
+fn spare_books(books: [Book], tower: Tower) -> List<Book> {
+  claim result == unused(books, tower.placed)
+
+  books.filter(book => not tower.placed.any(placed => placed.book.id == book.id))
 }
 
 pub fn Builder.is_finished(self) -> Bool { @phase is :reached | :stopped(_) }
@@ -44,10 +86,12 @@ pub fn Builder.steps(self) -> List<Step> {
 
 // The tower grows a branch to the new lamp. If none is found, it's cleared away for a fresh start.
 pub fn Builder.aim(edit self, goal: Goal) {
+  claim @goal == goal
+
   @goal = goal
   if @phase is :clearing { return }
   @is_inherited = not @tower.placed.is_empty()
-  @take_stock()
+  @phase = take_stock(@tower, @books, @goal, edit @seed)
 }
 
 pub fn Builder.start_over(edit self) {
@@ -61,11 +105,19 @@ pub fn Builder.think(edit self, trials: Int) {
 }
 
 fn Builder.adopt(edit self, take plan: List<Placement>) {
+  proved require @phase is :thinking(_) and is_workable(plan, @tower.placed, @books, @goal)
+  claim (@phase is :clearing) == (old @is_inherited and not @goal.is_reached_by(old plan))
+
   if @is_inherited and not @goal.is_reached_by(plan) { return @start_over() }
   @is_inherited = false
   if plan.is_empty() {
     @phase = match last_look(@tower, @spare(), @goal) {
-      :go_on(placement) => :building([Step { placement, purpose: :reach }])
+      :go_on(placement) => {
+        proof laws.building_on(@tower.placed, placement)
+        step = Step { placement, purpose: :reach }
+        prove [step].map(only => only.placement) == [placement]
+        :building([step])
+      }
       :stop(limit) => :stopped(limit)
     }
 
@@ -87,32 +139,58 @@ fn Builder.purpose(self, plan: [Placement], arm: [Size], at: Size) -> Purpose {
 }
 
 pub fn Builder.place_next(edit self) {
+  claim if old @phase is :building([step, ..]) {
+    @tower.placed == old @tower.placed + [step.placement]
+  }
+
   steps = @steps()
   step = steps.first() else return
-  if @tower.place(step.placement) is not none { panic("the planner tried this on the same tower") }
-  if steps.size > 1 { @phase = :building(steps[1..]) } else { @take_stock() }
+  spec plan = steps.map(later => later.placement)
+  proof laws.first_step(@tower.placed, plan)
+
+  // So the tower accepts it, and what's left of the plan leads to the same tower as before.
+  prove laws.is_safe(@tower.placed, step.placement)
+  prove @tower.placed + [step.placement] + steps[1..].map(later => later.placement)
+    == @tower.placed + plan
+  if @tower.place(step.placement) is not none { panic("every step is proved to be safe") }
+  if steps.size > 1 {
+    @phase = :building(steps[1..])
+  } else {
+    @phase = take_stock(@tower, @books, @goal, edit @seed)
+  }
 }
 
 // A person's book is held to the same rules. If it's accepted, any plan is out of date.
 pub fn Builder.accept(edit self, next: Placement) -> Bool {
+  proved require @books.has(next.book)
+  claim result == laws.is_safe(old @tower.placed, next)
+  claim if result { @tower.placed == old @tower.placed + [next] } else { identical(self, old self) }
+
   if @tower.place(next) is not none { return false }
   @is_inherited = false
-  @take_stock()
+  @phase = take_stock(@tower, @books, @goal, edit @seed)
   true
 }
 
 // Books leave in the opposite order to how they came, so the tower is always one that has stood.
 pub fn Builder.clear_next(edit self) {
+  spec before = old @tower.placed
+  claim if old @phase is :clearing {
+    @tower.placed == before[..max(before.size - 1, 0)]
+  } else {
+    identical(self, old self)
+  }
+
   if @phase is not :clearing { return }
   _ = @tower.take_back()
-  if @tower.placed.is_empty() { @take_stock() }
+  if @tower.placed.is_empty() { @phase = take_stock(@tower, @books, @goal, edit @seed) }
 }
 
-fn Builder.take_stock(edit self) {
-  @seed = @seed +% 1
-  @phase = if @goal.is_reached_by(@tower.placed) {
-    :reached
-  } else {
-    :thinking(Planner(@tower, @spare(), @goal, @seed))
-  }
+// The phase that follows a change to the tower or the lamp.
+fn take_stock(tower: Tower, books: [Book], goal: Goal, edit seed: Int) -> Phase {
+  claim result.is_true(tower.placed, books, goal) and result is :reached | :thinking(_)
+
+  seed = seed +% 1
+  if goal.is_reached_by(tower.placed) { return :reached }
+  :thinking(Planner(tower, spare_books(books, tower), goal, seed))
 }

@@ -102,6 +102,16 @@ pub spec fn would_tip(placed: [Placement], level: Size, next: Placement) -> Bool
   fits(placed, next) and level <= placed.size and not is_balanced_at(placed + [next], level)
 }
 
+// The books that were there are just where they were, and one more may have been added.
+pub spec fn keeps(before: [Placement], after: [Placement]) -> Bool {
+  before.size <= after.size <= before.size + 1 and after[..before.size] == before
+}
+
+// Some of the newest books may have gone, and the rest are just where they were.
+pub spec fn takes_down(before: [Placement], after: [Placement]) -> Bool {
+  after.size <= before.size and after == before[..after.size]
+}
+
 pub spec fn overlap(a: Placement, b: Placement) -> Bool {
   max(a.left(), b.left()) < min(a.right(), b.right())
     and max(a.bottom, b.bottom) < min(a.top(), b.top())
@@ -132,4 +142,12 @@ pub proof fn safe_is_perched(placed: [Placement], next: Placement) {
 
   adding(placed, next, placed.size)
   prove is_balanced_at(placed + [next], placed.size)
+}
+
+pub proof fn first_step(placed: [Placement], plan: [Placement]) {
+  require was_built_safely(placed + plan) and not plan.is_empty()
+  claim is_safe(placed, plan[0])
+
+  prove (placed + plan)[..placed.size] == placed and (placed + plan)[placed.size] == plan[0]
+  prove (placed + plan)[..placed.size + 1] == placed + [plan[0]]
 }

@@ -48,6 +48,7 @@ pub type World {
   clearing_time: F32 = 0,
   rng: Rng,
 }
+  claim if @grip is :book(held) { @builder.books.has(held) }
 
 pub fn World.new(seed: Int) -> World {
   books = Collection.assorted.books(seed)
@@ -62,9 +63,9 @@ pub fn World.new(seed: Int) -> World {
 
 pub fn World.hand_over(edit self, collection: Collection) {
   seed = @rng.below(1_000_000)
+  @let_go()
   @builder = Builder(collection.books(seed), @builder.goal, seed)
   (@collection, @record) = (collection, 0)
-  @let_go()
 }
 
 pub fn World.toggle(edit self, pace: Pace) {
