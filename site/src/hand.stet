@@ -1,7 +1,8 @@
 // Where a book that a person is holding would go, if they let go of it.
 import shading { Vec2 }
-import ./book { Book, Placement, Pose }
+import ./book { Book, Placement, Pose, tabletop }
 import ./flight { Spot }
+import ./laws
 import ./tower { Tower }
 
 const snap_distance = 110
@@ -9,8 +10,12 @@ const snap_distance = 110
 // A book that's held low over a surface lies flat on it, and one that's held higher stands up. The
 // tower may well refuse what's offered.
 pub fn offer(tower: Tower, book: Book, at: Vec2) -> Placement? {
+  claim if result is some(next) { next.book == book and is_supported(tower.placed, next) }
+
   var nearby = List<Placement>()
   for level in 0..max(tower.placed.size, 1) {
+    invariant every next in nearby { next.book == book and is_supported(tower.placed, next) }
+
     on: Size? = if tower.placed.is_empty() { none } else { level }
     surface = tower.surface(on)
     x = at.x.round().to_int_clamped(surface.left + 1, surface.right - 1)
@@ -21,6 +26,11 @@ pub fn offer(tower: Tower, book: Book, at: Vec2) -> Placement? {
 
   nearby.retain(next => distance(next, at) <= snap_distance)
   nearby.min_by(next => (tower.refusal(next) is some(:blocked(_)), distance(next, at)))
+}
+
+spec fn is_supported(placed: [Placement], next: Placement) -> Bool {
+  if not placed.is_empty() { return laws.is_perched(placed, next) }
+  laws.is_seated(placed, next) and tabletop.left < next.x < tabletop.right
 }
 
 fn distance(next: Placement, at: Vec2) -> Int { (Spot.of(next).at - at).length().to_int_clamped() }

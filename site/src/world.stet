@@ -11,6 +11,8 @@ import ./flight { Flight, Spot }
 import ./goal { Goal }
 import ./hand
 import ./lamp { Lamp, goal_near }
+import ./laws
+import ./limit { Limit }
 import ./moths { Errand, Moth }
 import ./wander { wander }
 
@@ -48,7 +50,17 @@ pub type World {
   clearing_time: F32 = 0,
   rng: Rng,
 }
-  claim if @grip is :book(held) { @builder.books.has(held) }
+  // A held book is one of this cart's, and isn't in the tower too.
+  claim if @grip is :book(held) {
+    @builder.books.has(held) and not laws.is_used(@builder.tower.placed, held)
+  }
+  claim every method except [hand_over] { @builder.books == old @builder.books }
+  // Nothing moves a placed book, and books only leave while the builder is shelving them.
+  claim every method except [hand_over] {
+    laws.keeps(old @builder.tower.placed, @builder.tower.placed)
+      or (old @builder.phase is :clearing
+        and laws.takes_down(old @builder.tower.placed, @builder.tower.placed))
+  }
 
 pub fn World.new(seed: Int) -> World {
   books = Collection.assorted.books(seed)
@@ -62,6 +74,8 @@ pub fn World.new(seed: Int) -> World {
 // ## The controls
 
 pub fn World.hand_over(edit self, collection: Collection) {
+  claim @builder.tower.placed.is_empty()
+
   seed = @rng.below(1_000_000)
   @let_go()
   @builder = Builder(collection.books(seed), @builder.goal, seed)
@@ -128,7 +142,12 @@ pub fn World.browsed(self) -> Book? {
     .first_where(book => @flights[book.id].has_landed() and @flights[book.id].to.covers(book, at))
 }
 
+// The page says that an offer would balance if it has no limit, and that's just when it's safe.
 pub fn World.offer(self) -> Placement? {
+  claim if result is some(next) {
+    (Limit.on(@builder.tower, next) is none) == laws.is_safe(@builder.tower.placed, next)
+  }
+
   :book(book) = @grip else return none
   hand.offer(@builder.tower, book, try @pointer)
 }
@@ -152,6 +171,8 @@ pub fn World.step(edit self, seconds: F32) {
 }
 
 fn World.work(edit self, seconds: F32) {
+  proved require @grip == :nothing
+
   // A slow machine thinks for more frames, and not for much longer in each.
   trials = (seconds * @pace.speed * trials_per_second).to_int_clamped(0, 750)
   match @builder.phase {
@@ -171,6 +192,9 @@ fn World.idle(edit self, seconds: F32) {
 fn World.clear(edit self, seconds: F32) {
   @clearing_time += seconds
   while @clearing_time >= seconds_to_clear_a_book {
+    invariant laws.takes_down(old @builder.tower.placed, @builder.tower.placed)
+    invariant old @builder.phase is :clearing or identical(@builder, old @builder)
+
     @builder.clear_next()
     @clearing_time -= seconds_to_clear_a_book
   }
