@@ -93,3 +93,38 @@ test "the last look stops just when a slow model finds no way on" (seed: Int) {
     :stop(_) => expect ways.is_empty()
   }
 }
+
+test "the limiting book is the highest that the lightest book would tip" (seed: Int) {
+  var rng = random.new(seed)
+  tower = jumble(edit rng)
+  spare = [
+    Book { ..small_book(98, edit rng), weight: 20_000 },
+    Book { ..small_book(99, edit rng), weight: 9000 },
+  ]
+  goal = Goal { x: rng.between(100, 300), y: rng.between(-100, 100) }
+  :stop(limit) = last_look(tower, spare, goal) else return
+  books = tower.placed
+  tipping = model.nearer_places(books, spare, goal)
+    .filter(next => model.has_room(books, next) and model.margin(next, books).0 > 0)
+  expect (limit.cause is :tips(_)) == not tipping.is_empty()
+  :tips(refused) = limit.cause else return
+  expect tipping.all(next => refused.book.weight <= next.book.weight)
+  expect books.find_last_where(placed => model.margin(placed, books + [refused]).0 <= 0)
+    == limit.level
+}
+
+test "with nothing to try, the limiting book is the tightest under the nearest one" (seed: Int) {
+  var rng = random.new(seed)
+  tower = jumble(edit rng)
+  books = tower.placed
+  goal = Goal { x: rng.between(-300, 300), y: rng.between(0, 300) }
+  :stop(limit) = last_look(tower, [], goal) else panic("there's no book to go on with")
+  nearest = books.min_by(placed => goal.gap_to(placed)) else panic("a jumble has books")
+  arm = books.filter(placed => model.carried_by(placed, books).has(nearest))
+  expect arm.has(books[limit.level])
+  (slack, weight) = model.margin(books[limit.level], books)
+  for placed in arm {
+    (other_slack, other_weight) = model.margin(placed, books)
+    expect slack * other_weight <= other_slack * weight
+  }
+}
