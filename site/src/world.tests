@@ -1,3 +1,5 @@
+import ./model
+
 pub fn run_until(edit world: World, is_done: fn(World) -> Bool) {
   for _ in 0..3000 {
     if is_done(world) { return }
@@ -94,4 +96,41 @@ test "a person who meddles at random never makes a placed book move" {
       expect world.flights[placed.book.id].spot() == Spot.of(placed)
     }
   }
+}
+
+test "while a person and the builder take turns, each placed book is drawn just where it is" {
+  set_time_limit(120s)
+  var rng = random.new(each(0..3)), world = World(1), accepted = 0, refused = 0
+  world.toggle(:hurried)
+  for _ in 0..25 {
+    before = copy world.builder.tower.placed
+    spare = world.builder.spare()
+    book = rng.choice(spare) else break
+    (x, y) = if rng.choice(before) is some(below) { (below.x, below.top()) } else { (-100, 0) }
+    world.press(world.flights[book.id].spot().at)
+    world.point(vec2(F32(x + rng.between(-150, 150)), F32(y + rng.between(0, 150))))
+    world.step(0.1)
+    offered = world.offer()
+    world.release()
+    if offered is some(next) and model.is_safe(before, next) {
+      expect next.book == book and world.builder.tower.placed == before + [next]
+      accepted += 1
+    } else {
+      expect world.builder.tower.placed == before
+      if offered is not none { refused += 1 }
+    }
+
+    for _ in 0..rng.between(1, 15) {
+      expect world.builder.tower.placed.all(
+        placed => world.flights[placed.book.id].spot() == Spot.of(placed)
+      )
+      world.step(0.1)
+    }
+
+    if accepted == 2 {
+      run_until(edit world, now => now.builder.tower.placed.size > 5)
+    }
+  }
+
+  expect accepted >= 3 and refused >= 3 and world.builder.tower.placed.size > accepted
 }
