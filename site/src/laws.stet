@@ -141,7 +141,6 @@ pub proof fn safe_is_perched(placed: [Placement], next: Placement) {
   claim is_perched(placed, next)
 
   adding(placed, next, placed.size)
-  prove is_balanced_at(placed + [next], placed.size)
 }
 
 pub proof fn first_step(placed: [Placement], plan: [Placement]) {

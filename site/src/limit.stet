@@ -21,6 +21,7 @@ pub spec fn gets_nearer(placed: [Placement], spare: [Book], goal: Goal, next: Pl
     and every other in placed { goal.gap_to(next) < goal.gap_to(other) }
 }
 
+// It gets nearer and is over its support, though the tower may still refuse it.
 pub spec fn is_worth_trying(
   placed: [Placement],
   spare: [Book],
@@ -59,20 +60,18 @@ pub fn last_look(tower: Tower, spare: [Book], goal: Goal) -> Verdict {
   claim if are_unused and result is :stop(_) { is_stuck(tower.placed, spare, goal) }
   claim if are_unused and result is :stop(limit) { limit.is_true(tower.placed, spare, goal) }
 
-  // The lightest book that fails shows best how little the tower can take.
-  tries = nearer_placements(tower, spare, goal)
+  // A book whose middle is off its support would fall, so those places needn't be tried.
   prove every next: Placement {
     if is_safe(tower.placed, next) { is_perched(tower.placed, next) }
   } by {
     laws.safe_is_perched(tower.placed, next)
   }
 
+  // The lightest book that fails shows best how little the tower can take.
+  tries = nearer_placements(tower, spare, goal)
   best = tries.min_by(next => (rank(tower.refusal(next)), next.book.weight, goal.gap_to(next)))
   if best is some(next) {
     prove every other in tries { rank(tower.refusal(next)) <= rank(tower.refusal(other)) }
-    prove every other in tries {
-      if is_safe(tower.placed, other) { is_safe(tower.placed, next) }
-    }
 
     return if Limit.on(tower, next) is some(limit) { :stop(limit) } else { :go_on(next) }
   }
@@ -119,13 +118,6 @@ fn nearer_placements(tower: Tower, spare: [Book], goal: Goal) -> List<Placement>
   var found = List<Placement>()
   gap = goal.gap(tower.placed) else return found
   for level in 0..tower.placed.size {
-    invariant every next in found { is_worth_trying(tower.placed, spare, goal, next) }
-    invariant every next: Placement {
-      if is_worth_trying(tower.placed, spare, goal, next) and next.on is some(on) and on < level {
-        found.has(next)
-      }
-    }
-
     for at, book in spare {
       invariant every next in found { is_worth_trying(tower.placed, spare, goal, next) }
       invariant every next: Placement {
@@ -181,13 +173,6 @@ fn sweep(
 
   var found = List<Placement>()
   for x in first..last + 1 {
-    invariant every next in found {
-      next.on == level
-        and next.book == book
-        and is_perched(placed, next)
-        and is_within(goal, gap, next)
-    }
-
     invariant every next: Placement {
       if next == Placement { ..nearest, x: next.x }
           and first <= next.x < x

@@ -59,9 +59,7 @@ pub fn nearer_places(books: [Placement], spare: [Book], goal: Goal) -> List<Plac
       for pose in [Pose.flat, :upright] {
         for x in below.left()..=below.right() {
           next = Placement { book, pose, x, bottom: below.top(), on: level }
-          if 0 <= goal.gap_to(next) < gap and next.top() <= 1280 {
-            ways.push(next)
-          }
+          if 0 <= goal.gap_to(next) < gap and next.top() <= 1280 { ways.push(next) }
         }
       }
     }

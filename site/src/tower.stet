@@ -118,6 +118,8 @@ fn Tower.first_to_tip(self, next: Placement) -> Size? {
 
   load = Load.of(next)
   if not load.is_over(@surface(next.on).under(next)) { return @placed.size }
+
+  // A book that doesn't bear the new one is as balanced as it was.
   prove every k in 0..=@placed.size {
     bears(@placed, k, next.on) or is_balanced_at(@placed + [next], k)
   } by {

@@ -192,7 +192,6 @@ fn World.idle(edit self, seconds: F32) {
 fn World.clear(edit self, seconds: F32) {
   @clearing_time += seconds
   while @clearing_time >= seconds_to_clear_a_book {
-    invariant laws.takes_down(old @builder.tower.placed, @builder.tower.placed)
     invariant old @builder.phase is :clearing or identical(@builder, old @builder)
 
     @builder.clear_next()
