@@ -38,20 +38,51 @@ it's the builder's or yours.
   that was there before it. No two overlap.
 - No book is in the tower twice.
 - Placed books never slide. Placing a book changes no other, and only the newest can be taken back.
-- A placement is refused only if it would break one of those rules, or would leave less than 8 mm of
-  air above or below a book that isn't its support. A refusal changes nothing, and a book that it
-  names really would tip, or really is in the way.
+- A placement is refused just when it would break one of those rules, or would leave less than 8 mm
+  of air above or below a book that isn't its support. A refusal changes nothing, and its reason is
+  true: the book has no seat, is already used, would tip the named book, or is too close to the
+  named book, which is never its own support.
+- A book's outline has its length and thickness, and its weight acts at its middle.
 
-The proofs take a book's outline from [book.stet](site/src/book.stet), and say nothing of a call
-whose numbers overflow, which panics.
+**These are proved** of the builder ([builder.stet](site/src/builder.stet) and
+[limit.stet](site/src/limit.stet)):
+
+- Each book in its tower is one of the cart's, with the same size and weight.
+- Each step that it plans is one that the tower accepts, outside the lamp and under the ceiling.
+- It calls the lamp reached only if a book is within 14 mm of the globe, and never stops short if
+  one is. Gaps are rounded down to whole millimeters.
+- While it's stopped, no spare book can safely go nearer the lamp than the tower already is, either
+  way up, at any millimeter of any support, outside the lamp and under the ceiling. That's about one
+  more book. Several together, such as a counterweight and then a reach, might still get nearer.
+- The reason for a stop is true. A spare book that would get nearer really would tip the limiting
+  book, or has it in the way. Or else no spare book gets nearer from any support, or none is left.
+
+**These are proved** of every control and every frame ([world.stet](site/src/world.stet)):
+
+- No placed book moves. Books leave the tower only while the builder is shelving them, newest first,
+  or all at once when you hand over another cart.
+- A book that you hold is one of the cart's spare ones. The place that's offered for it has a
+  limiting book just when the tower would refuse it.
+
+The proofs say nothing of a call that panics, as it would if its numbers overflowed, or that never
+ends. They take the table's length, the globe's size and the test for room by the lamp and the
+ceiling from the code, and tests check those to the millimeter. They stop at the world's values, so
+none is about what's drawn or written.
+
+**This is checked as it runs:** the builder panics if it finds no first book to put on the table, as
+it would with an empty cart. The page's carts all have 48 books.
 
 **These are only tested:**
 
-- The builder reaches lamps all over the room, puts off counterweights until a reach needs them, and
-  branches when the lamp moves. Its search is random, so a stop means that it found no way on, and
-  not that there is none.
-- It stops short of a lamp that's too far, and names a limiting book. If the cart is empty, or no
-  spare book would get nearer, that's the book with the tightest balance along the arm.
+- The builder finishes. It reaches lamps all over the room, puts off counterweights until a reach
+  needs them, and branches when the lamp moves. Its search is random, so a stop doesn't mean that no
+  other tower could reach.
+- Which book a stop names, when several limit the tower. It's the highest one that the lightest book
+  would tip, and one that's only in the way comes second. If the cart is empty, or no spare book
+  would get nearer, it's the book with the tightest balance along the arm. These are compared with a
+  slow model, in [model.tests](site/src/model.tests), on random towers.
+- A placed book is drawn where it was placed, while you and the builder take turns. Each kind of
+  stop has its own sentence, and marks its limiting book.
 - The picture matches the tower. Tests look in it for each book of a finished tower, the beads, the
   plan, the red marks, the plumb line, the lamp, a shadow and the moths, and read the caption and
   the figures. They use a software GPU, so the frame rate on a real one hasn't been measured.
