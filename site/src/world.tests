@@ -76,6 +76,18 @@ test "the lamp can't be nudged out of sight" {
   expect world.builder.goal == Goal { x: 2180, y: 1200 }
 }
 
+test "an arrow key that can't move the lamp leaves the tower standing" {
+  set_time_limit(120s)
+  var world = World(1)
+  world.press(vec2(2180, 500))
+  world.release()
+  run_until(edit world, now => now.builder.is_finished())
+  before = copy world.builder.tower.placed
+  world.nudge_lamp(100, 0)
+  for _ in 0..50 { world.step(0.1) }
+  expect world.builder.tower.placed.size == before.size and world.builder.phase is :stopped(_)
+}
+
 test "a person who meddles at random never makes a placed book move" {
   set_time_limit(120s)
   var rng = random.new(each(0..6)), world = World(1)
