@@ -31,8 +31,8 @@ pub type Builder {
   claim every method except [start_over] {
     if @phase is :clearing { old @phase is :clearing or old @is_inherited }
   }
-  claim every method except [aim] {
-    if @is_inherited { old @is_inherited }
+  claim every method {
+    if @is_inherited { old @is_inherited or @goal != old @goal }
   }
   claim every method except [aim] { @goal == old @goal }
 
@@ -87,6 +87,7 @@ pub fn Builder.steps(self) -> List<Step> {
 // The tower grows a branch to the new lamp. If none is found, it's cleared away for a fresh start.
 pub fn Builder.aim(edit self, goal: Goal) {
   claim @goal == goal
+  claim if goal == old @goal { identical(self, old self) }
 
   @goal = goal
   if @phase is :clearing { return }
