@@ -89,6 +89,7 @@ pub fn Builder.aim(edit self, goal: Goal) {
   claim @goal == goal
   claim if goal == old @goal { identical(self, old self) }
 
+  if goal == @goal { return }
   @goal = goal
   if @phase is :clearing { return }
   @is_inherited = not @tower.placed.is_empty()
