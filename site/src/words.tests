@@ -17,3 +17,16 @@ test "each cause of a stop names the limiting book, and any that was refused" {
   expect objection(room, Limit { level: 1, cause: :cart_empty })
     == "The cart is empty, and {limiting} limits the arm."
 }
+
+test "nobody is invited to build on a tower that's being shelved" {
+  var room = World(1)
+  run_until(edit room, now => now.builder.tower.placed.size == 3)
+  room.toggle(:paused)
+  room.start_over()
+  expect caption(room) == "Shelving the books for a fresh start…"
+  room.press(room.flights[0].spot().at)
+  expect room.grip is :book(_) and caption(room) == "Shelving the books for a fresh start…"
+  for _ in 0..5 { room.step(0.1) }
+  room.let_go()
+  expect caption(room) == "Paused. Drag books from the cart to build by hand."
+}

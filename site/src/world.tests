@@ -88,6 +88,20 @@ test "an arrow key that can't move the lamp leaves the tower standing" {
   expect world.builder.tower.placed.size == before.size and world.builder.phase is :stopped(_)
 }
 
+test "starting over clears the table, even if a person is quick to bring a book" {
+  var world = World(1)
+  run_until(edit world, now => now.builder.tower.placed.size == 1)
+  first = copy world.builder.tower.placed[0]
+  world.toggle(:paused)
+  world.start_over()
+  world.press(world.flights[0].spot().at)
+  world.point(vec2(F32(first.x), F32(first.top() + 20)))
+  lets_go = each(true, false)
+  if lets_go { world.release() }
+  for _ in 0..50 { world.step(0.1) }
+  expect world.builder.tower.placed.is_empty()
+}
+
 test "a person who meddles at random never makes a placed book move" {
   set_time_limit(120s)
   var rng = random.new(each(0..6)), world = World(1)
