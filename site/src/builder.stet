@@ -31,6 +31,10 @@ pub type Builder {
   claim every method except [start_over] {
     if @phase is :clearing { old @phase is :clearing or old @is_inherited }
   }
+  // Once shelving has begun, nothing calls it off.
+  claim every method {
+    if old @phase is :clearing { @phase is :clearing or @tower.placed.is_empty() }
+  }
   claim every method {
     if @is_inherited { old @is_inherited or @goal != old @goal }
   }

@@ -9,6 +9,18 @@ pub fn run_until(edit world: World, is_done: fn(World) -> Bool) {
   panic("it didn't happen within five minutes")
 }
 
+// One thing that a person might do with the pointer, the arrow keys or the pace.
+fn fiddle(edit world: World, edit rng: Rng) {
+  tip = world.builder.tower.placed.last().map(placed => Spot.of(placed).at) else vec2(-200, 0)
+  match rng.below(8) {
+    0 | 1 => world.press(world.flights[rng.below(48)].spot().at)
+    2 | 3 => world.point(tip + vec2(F32(rng.between(-60, 60)), F32(rng.between(20, 150))))
+    4 | 5 => world.release()
+    6 => world.nudge_lamp(100 * rng.between(-9, 9), 100 * rng.between(-9, 9))
+    else => world.toggle(Pace.all[rng.below(3)])
+  }
+}
+
 test "books arrive one at a time, and each is drawn exactly where it was placed" {
   var world = World(1)
   run_until(edit world, now => {
@@ -159,4 +171,20 @@ test "while a person and the builder take turns, each placed book is drawn just 
   }
 
   expect accepted >= 3 and refused >= 3 and world.builder.tower.placed.size > accepted
+}
+
+test "whatever a person does after starting over, a book leaves on each frame" {
+  set_time_limit(120s)
+  var built = World(1)
+  run_until(edit built, now => now.builder.is_finished())
+  for seed in 0..30 {
+    var rng = random.new(seed), world = copy built
+    world.start_over()
+    while not world.builder.tower.placed.is_empty() {
+      size = world.builder.tower.placed.size
+      for _ in 0..3 { fiddle(edit world, edit rng) }
+      world.step(0.06)
+      expect world.builder.tower.placed.size < size
+    }
+  }
 }
