@@ -166,13 +166,14 @@ pub fn Builder.place_next(edit self) {
   }
 }
 
-// A person's book is held to the same rules. If it's accepted, any plan is out of date.
+// A person's book is held to the same rules, and can't go on a tower that's being shelved. If it's
+// accepted, any plan is out of date.
 pub fn Builder.accept(edit self, next: Placement) -> Bool {
   proved require @books.has(next.book)
-  claim result == laws.is_safe(old @tower.placed, next)
+  claim result == (old @phase is not :clearing and laws.is_safe(old @tower.placed, next))
   claim if result { @tower.placed == old @tower.placed + [next] } else { identical(self, old self) }
 
-  if @tower.place(next) is not none { return false }
+  if @phase is :clearing or @tower.place(next) is not none { return false }
   @is_inherited = false
   @phase = take_stock(@tower, @books, @goal, edit @seed)
   true

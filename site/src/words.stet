@@ -8,6 +8,7 @@ import ./world { World }
 
 pub fn caption(world: World) -> Text {
   if world.grip is :lamp(_) { return "Let go to hang the lamp here." }
+  if world.builder.phase is :clearing { return progress(world) }
   if world.inspected() is some(level) { return inspection(world, level) }
   if world.grip is :book(book) { return advice(world, book) }
   if world.browsed() is some(book) {

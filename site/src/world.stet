@@ -144,10 +144,12 @@ pub fn World.browsed(self) -> Book? {
 
 // The page says that an offer would balance if it has no limit, and that's just when it's safe.
 pub fn World.offer(self) -> Placement? {
+  claim if @builder.phase is :clearing { result is none }
   claim if result is some(next) {
     (Limit.on(@builder.tower, next) is none) == laws.is_safe(@builder.tower.placed, next)
   }
 
+  if @builder.phase is :clearing { return none }
   :book(book) = @grip else return none
   hand.offer(@builder.tower, book, try @pointer)
 }
@@ -157,7 +159,11 @@ pub fn World.offer(self) -> Placement? {
 pub fn World.step(edit self, seconds: F32) {
   @time += seconds
   @fly(seconds)
-  if @grip == :nothing { @work(seconds) }
+
+  // Shelving waits for neither a pause nor a person's hand, so that they can clear the table to
+  // build alone.
+  if @builder.phase is :clearing { @clear(seconds) } else if @grip == :nothing { @work(seconds) }
+
   @idle(seconds)
   @record = max(@record, overhang(@builder.tower))
 
@@ -178,7 +184,6 @@ fn World.work(edit self, seconds: F32) {
   match @builder.phase {
     :thinking(_) => @builder.think(trials)
     :building([step, ..]) if @flights[step.placement.book.id].has_landed() => @builder.place_next()
-    :clearing => @clear(seconds)
     else => {}
   }
 }
