@@ -188,3 +188,45 @@ test "whatever a person does after starting over, a book leaves on each frame" {
     }
   }
 }
+
+// Pauses a new world, and stacks its first two books by hand.
+fn built_by_hand() -> World {
+  var world = World(1)
+  world.toggle(:paused)
+  for id in 0..2 {
+    world.press(world.flights[id].spot().at)
+    world.point(vec2(-100, F32(20 + 50 * id)))
+    world.release()
+  }
+
+  // The lamp doesn't wander while the pointer rests on a book.
+  world.let_go()
+  expect world.builder.tower.placed.size == 2
+  world
+}
+
+test "a person's books stay when the lamp is hung out of reach, and the builder stops" {
+  set_time_limit(120s)
+  var world = built_by_hand()
+  theirs = copy world.builder.tower.placed
+  world.press(vec2(2100, 500))
+  world.release()
+  world.toggle(:paused)
+  run_until(edit world, now => now.builder.is_finished())
+  expect world.builder.tower.placed[..2] == theirs and world.builder.phase is :stopped(_)
+}
+
+test "a wandering lamp has the builder shelve its own books, and leave a person's" {
+  set_time_limit(120s)
+  var world = built_by_hand()
+  theirs = copy world.builder.tower.placed
+  world.toggle(:hurried)
+  world.is_wandering = true
+  run_until(edit world, now => now.builder.phase is :clearing)
+  run_until(edit world, now => now.builder.phase is not :clearing)
+  expect world.builder.tower.placed == theirs
+
+  world.start_over()
+  run_until(edit world, now => now.builder.phase is not :clearing)
+  expect world.builder.tower.placed.is_empty()
+}
