@@ -12,21 +12,26 @@ pub data Step { placement: Placement, purpose: Purpose }
 
 pub type Phase = thinking(Planner) | building(List<Step>) | clearing | reached | stopped(Limit)
 
-// `is_inherited` is true while the tower is one that was built for some earlier lamp.
+// `kept` counts the levels up to the last book that a person placed. `is_inherited` is true while
+// the tower is one that was built for some earlier lamp.
 pub type Builder {
   pub readonly books: List<Book>,
   pub readonly tower: Tower,
   pub readonly goal: Goal,
   pub readonly phase: Phase,
+  pub readonly kept: Size = 0,
   is_inherited: Bool = false,
   seed: Int,
 }
   // Each book in the tower is one of the cart's, with the same size and weight.
   claim every placed in @tower.placed { @books.has(placed.book) }
   claim @phase.is_true(@tower.placed, @books, @goal)
+  claim @kept <= @tower.placed.size
   claim every method { @books == old @books }
   claim every method except [clear_next] { laws.keeps(old @tower.placed, @tower.placed) }
   claim every method except [place_next, accept, clear_next] { @tower.placed == old @tower.placed }
+  // A person's books, and those that were there before them, stay until they ask to start over.
+  claim every method except [start_over] { @kept >= old @kept }
   // Unless it's told to start over, the builder only gives up a tower whose lamp has been moved.
   claim every method except [start_over] {
     if @phase is :clearing { old @phase is :clearing or old @is_inherited }
@@ -101,6 +106,9 @@ pub fn Builder.aim(edit self, goal: Goal) {
 }
 
 pub fn Builder.start_over(edit self) {
+  claim @phase is :clearing and @kept == 0
+
+  @kept = 0
   @is_inherited = false
   @phase = :clearing
 }
@@ -172,8 +180,10 @@ pub fn Builder.accept(edit self, next: Placement) -> Bool {
   proved require @books.has(next.book)
   claim result == (old @phase is not :clearing and laws.is_safe(old @tower.placed, next))
   claim if result { @tower.placed == old @tower.placed + [next] } else { identical(self, old self) }
+  claim if result { @kept == @tower.placed.size }
 
   if @phase is :clearing or @tower.place(next) is not none { return false }
+  @kept = @tower.placed.size
   @is_inherited = false
   @phase = take_stock(@tower, @books, @goal, edit @seed)
   true

@@ -61,6 +61,11 @@ pub type World {
       or (old @builder.phase is :clearing
         and laws.takes_down(old @builder.tower.placed, @builder.tower.placed))
   }
+  // Only Start over and another cart take down what a person has built.
+  claim every method except [start_over, hand_over] {
+    @builder.kept >= old @builder.kept
+      and laws.takes_down(@builder.tower.placed, (old @builder.tower.placed)[..old @builder.kept])
+  }
 
 pub fn World.new(seed: Int) -> World {
   books = Collection.assorted.books(seed)
@@ -115,6 +120,10 @@ pub fn World.point(edit self, at: Vec2) {
 }
 
 pub fn World.release(edit self) {
+  claim if @builder.tower.placed != old @builder.tower.placed {
+    @builder.kept == @builder.tower.placed.size
+  }
+
   if @grip is :lamp(goal) { @hang_lamp(goal) }
   if @offer() is some(next) and @builder.accept(next) {
     @flights[next.book.id] = Flight.at_rest(Spot.of(next))
