@@ -13,7 +13,7 @@ pub data Step { placement: Placement, purpose: Purpose }
 pub type Phase = thinking(Planner) | building(List<Step>) | clearing | reached | stopped(Limit)
 
 // `kept` counts the levels up to the last book that a person placed. `is_inherited` is true while
-// the tower is one that was built for some earlier lamp.
+// the builder has later books of its own, which it placed for some earlier lamp.
 pub type Builder {
   pub readonly books: List<Book>,
   pub readonly tower: Tower,
@@ -32,13 +32,13 @@ pub type Builder {
   claim every method except [place_next, accept, clear_next] { @tower.placed == old @tower.placed }
   // A person's books, and those that were there before them, stay until they ask to start over.
   claim every method except [start_over] { @kept >= old @kept }
-  // Unless it's told to start over, the builder only gives up a tower whose lamp has been moved.
-  claim every method except [start_over] {
+  // Unless it's told to, the builder only gives up a tower whose lamp has been moved.
+  claim every method except [start_over, shelve] {
     if @phase is :clearing { old @phase is :clearing or old @is_inherited }
   }
   // Once shelving has begun, nothing calls it off.
   claim every method {
-    if old @phase is :clearing { @phase is :clearing or @tower.placed.is_empty() }
+    if old @phase is :clearing { @phase is :clearing or @tower.placed.size == @kept }
   }
   claim every method {
     if @is_inherited { old @is_inherited or @goal != old @goal }
@@ -93,7 +93,8 @@ pub fn Builder.steps(self) -> List<Step> {
   if @phase is :building(steps) { steps } else { [] }
 }
 
-// The tower grows a branch to the new lamp. If none is found, it's cleared away for a fresh start.
+// The tower grows a branch to the new lamp. If none is found, the builder shelves its own books for
+// a fresh start.
 pub fn Builder.aim(edit self, goal: Goal) {
   claim @goal == goal
   claim if goal == old @goal { identical(self, old self) }
@@ -101,14 +102,22 @@ pub fn Builder.aim(edit self, goal: Goal) {
   if goal == @goal { return }
   @goal = goal
   if @phase is :clearing { return }
-  @is_inherited = not @tower.placed.is_empty()
+  @is_inherited = @tower.placed.size > @kept
   @phase = take_stock(@tower, @books, @goal, edit @seed)
 }
 
+// Clears the table, a person's books and all.
 pub fn Builder.start_over(edit self) {
   claim @phase is :clearing and @kept == 0
 
   @kept = 0
+  @shelve()
+}
+
+// Clears away what the builder has added since a person last placed a book.
+pub fn Builder.shelve(edit self) {
+  claim @phase is :clearing and @kept == old @kept
+
   @is_inherited = false
   @phase = :clearing
 }
@@ -122,7 +131,7 @@ fn Builder.adopt(edit self, take plan: List<Placement>) {
   proved require @phase is :thinking(_) and is_workable(plan, @tower.placed, @books, @goal)
   claim (@phase is :clearing) == (old @is_inherited and not @goal.is_reached_by(old plan))
 
-  if @is_inherited and not @goal.is_reached_by(plan) { return @start_over() }
+  if @is_inherited and not @goal.is_reached_by(plan) { return @shelve() }
   @is_inherited = false
   if plan.is_empty() {
     @phase = match last_look(@tower, @spare(), @goal) {
@@ -193,14 +202,14 @@ pub fn Builder.accept(edit self, next: Placement) -> Bool {
 pub fn Builder.clear_next(edit self) {
   spec before = old @tower.placed
   claim if old @phase is :clearing {
-    @tower.placed == before[..max(before.size - 1, 0)]
+    @tower.placed == before[..max(before.size - 1, old @kept)]
   } else {
     identical(self, old self)
   }
 
   if @phase is not :clearing { return }
-  _ = @tower.take_back()
-  if @tower.placed.is_empty() { @phase = take_stock(@tower, @books, @goal, edit @seed) }
+  if @tower.placed.size > @kept { _ = @tower.take_back() }
+  if @tower.placed.size == @kept { @phase = take_stock(@tower, @books, @goal, edit @seed) }
 }
 
 // The phase that follows a change to the tower or the lamp.

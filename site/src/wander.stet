@@ -10,7 +10,7 @@ import ./goal { Goal }
 pub fn wander(edit builder: Builder, collection: Collection, edit rng: Rng) {
   if branch_goal(builder, edit rng) is some(goal) { return builder.aim(goal) }
   farthest = if collection == :encyclopedia { 1000 } else { 1900 }
-  builder.start_over()
+  builder.shelve()
   builder.aim(Goal { x: rng.between(farthest * 2 / 5, farthest), y: rng.between(200, 950) })
 }
 
