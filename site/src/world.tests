@@ -230,3 +230,15 @@ test "a wandering lamp has the builder shelve its own books, and leave a person'
   run_until(edit world, now => now.builder.phase is not :clearing)
   expect world.builder.tower.placed.is_empty()
 }
+
+test "in a pause, the book that the builder wants next can still be taken from the cart" {
+  var world = World(1)
+  run_until(edit world, now => now.builder.phase is :building(_))
+  world.toggle(:paused)
+  world.step(0.1)
+  wanted = copy world.builder.steps()[0].placement.book
+  on_cart = Spot.on_cart(world.builder.books, wanted.id)
+  expect world.flights[wanted.id].spot() == on_cart
+  world.press(on_cart.at)
+  expect world.grip == :book(wanted)
+}
