@@ -242,3 +242,27 @@ test "in a pause, the book that the builder wants next can still be taken from t
   world.press(on_cart.at)
   expect world.grip == :book(wanted)
 }
+
+test "a press on a book, wherever it's drawn, takes or inspects one that's there" {
+  set_time_limit(120s)
+  var rng = random.new(each(0..3)), world = World(1)
+  for _ in 0..60 {
+    run_until(edit world, now => now.pace == :paused or now.builder.phase is not :thinking(_))
+    if rng.chance(0.3) { fiddle(edit world, edit rng) }
+    if rng.chance(0.05) { world.start_over() }
+    world.step(0.1)
+    for book in copy world.builder.books {
+      at = world.flights[book.id].spot().at
+      world.press(at)
+      found = match world.grip {
+        :book(held) => held
+        :nothing => world.builder.tower.placed[world.inspected() else panic("no answer")].book
+        :lamp(_) => panic("the press took the lamp")
+      }
+
+      expect world.flights[found.id].spot().covers(found, at)
+    }
+
+    world.let_go()
+  }
+}
