@@ -143,12 +143,12 @@ pub fn World.inspected(self) -> Size? {
   @builder.tower.placed.find_where(placed => Spot.of(placed).covers(placed.book, at))
 }
 
-// The book on the cart that the pointer is on.
+// The spare book that the pointer is on, whether it's on the cart or in the air. The tower's books
+// come first, so that one flying past doesn't interrupt a look at them.
 pub fn World.browsed(self) -> Book? {
-  if @grip != :nothing { return none }
+  if @grip != :nothing or @inspected() is not none { return none }
   at = try @pointer
-  @builder.spare()
-    .first_where(book => @flights[book.id].has_landed() and @flights[book.id].to.covers(book, at))
+  @builder.spare().first_where(book => @flights[book.id].spot().covers(book, at))
 }
 
 // The page says that an offer would balance if it has no limit, and that's just when it's safe.
