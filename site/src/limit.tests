@@ -41,6 +41,13 @@ test "no book gets nearer to a lamp that's below the tower" {
   expect verdict is :stop(Limit { cause: :too_short, .. })
 }
 
+test "an arm that ends above the lamp is limited by its tip, and not by a tight balance" {
+  // The middle book is the nearest to tipping, but no book that it could bear would get nearer.
+  short = Book { ..book(9), length: 100 }
+  expect last_look(stack([-100, -40, 10]), [short], Goal { x: 115, y: -35 })
+    == :stop(Limit { level: 2, cause: :too_short })
+}
+
 test "a book can limit the tower by being in the way" {
   wedged = Placement { book: book(9), pose: :flat, x: -301, bottom: 20, on: 0 }
   expect Limit.on(stack([-400, -420]), wedged) == Limit { level: 1, cause: :blocks(wedged) }
