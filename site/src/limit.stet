@@ -38,6 +38,11 @@ pub spec fn is_stuck(placed: [Placement], spare: [Book], goal: Goal) -> Bool {
   }
 }
 
+// The tower reaches as far as the book at `level`, and no farther.
+spec fn is_nearest(placed: [Placement], level: Size, goal: Goal) -> Bool {
+  level < placed.size and every other in placed { goal.gap_to(placed[level]) <= goal.gap_to(other) }
+}
+
 // What the page says about this limit is so.
 pub spec fn Limit.is_true(self, placed: [Placement], spare: [Book], goal: Goal) -> Bool {
   @level < placed.size and match @cause {
@@ -45,8 +50,9 @@ pub spec fn Limit.is_true(self, placed: [Placement], spare: [Book], goal: Goal) 
     :blocks(next) =>
       gets_nearer(placed, spare, goal, next) and laws.is_in_the_way(placed, @level, next)
     :too_short => not spare.is_empty()
+      and is_nearest(placed, @level, goal)
       and every next: Placement { not is_worth_trying(placed, spare, goal, next) }
-    :cart_empty => spare.is_empty()
+    :cart_empty => spare.is_empty() and is_nearest(placed, @level, goal)
   }
 }
 
