@@ -1,5 +1,4 @@
 // The builder's last look before it stops, which finds either one more book or what's in the way.
-import ./balance { Balance }
 import ./book { Book, Placement, Pose }
 import ./goal { Goal }
 import ./laws { is_perched, is_safe }
@@ -82,9 +81,10 @@ pub fn last_look(tower: Tower, spare: [Book], goal: Goal) -> Verdict {
     return if Limit.on(tower, next) is some(limit) { :stop(limit) } else { :go_on(next) }
   }
 
-  // With nothing to try, what limits the reach is the tightest balance along the arm.
-  tightest = goal.arm(tower.placed, 0).min_by(level => Balance.at(tower, level).margin())
-  level = tightest else panic("a tower that has books has an arm")
+  // With nothing to try, no balance is at fault, so the limit is the book where the arm ends.
+  gap = goal.gap(tower.placed)
+  nearest = tower.placed.find_where(placed => goal.gap_to(placed) == gap)
+  level = nearest else panic("a tower that has books has a nearest one")
   :stop(Limit { level, cause: if spare.is_empty() { :cart_empty } else { :too_short } })
 }
 

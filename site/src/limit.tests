@@ -31,9 +31,9 @@ test "the builder goes on while a safe book would get nearer" {
   expect last_look(stack([-400]), [book(9)], far) is :go_on(Placement { x: -301, pose: :flat, .. })
 }
 
-test "with an empty cart, the limit is the tightest balance" {
+test "with an empty cart, the limit is the end of the arm" {
   expect last_look(stack([-400, -330, -280]), [], far)
-    == :stop(Limit { level: 1, cause: :cart_empty })
+    == :stop(Limit { level: 2, cause: :cart_empty })
 }
 
 test "no book gets nearer to a lamp that's below the tower" {
@@ -120,18 +120,12 @@ test "the limiting book is the highest that the lightest book would tip" (seed: 
     == limit.level
 }
 
-test "with nothing to try, the limiting book is the tightest under the nearest one" (seed: Int) {
+test "with nothing to try, the limiting book is the nearest one" (seed: Int) {
   var rng = random.new(seed)
   tower = jumble(edit rng)
   books = tower.placed
   goal = Goal { x: rng.between(-300, 300), y: rng.between(0, 300) }
   :stop(limit) = last_look(tower, [], goal) else panic("there's no book to go on with")
   nearest = books.min_by(placed => goal.gap_to(placed)) else panic("a jumble has books")
-  arm = books.filter(placed => model.carried_by(placed, books).has(nearest))
-  expect arm.has(books[limit.level])
-  (slack, weight) = model.margin(books[limit.level], books)
-  for placed in arm {
-    (other_slack, other_weight) = model.margin(placed, books)
-    expect slack * other_weight <= other_slack * weight
-  }
+  expect books[limit.level] == nearest
 }

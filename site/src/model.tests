@@ -26,7 +26,7 @@ fn rests_on(upper: Placement, lower: Placement) -> Bool {
   upper.bottom == lower.top() and upper.left() <= lower.right() and lower.left() <= upper.right()
 }
 
-pub fn carried_by(book: Placement, books: [Placement]) -> List<Placement> {
+fn carried_by(book: Placement, books: [Placement]) -> List<Placement> {
   books.filter(other => rests_on(other, book)).flat_map(other => carried_by(other, books)) + [book]
 }
 

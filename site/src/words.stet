@@ -65,8 +65,8 @@ fn objection(world: World, limit: Limit) -> Text {
   match limit.cause {
     :tips(refused) => "{name(world, refused.book)} would tip {limiting}."
     :blocks(refused) => "{limiting} is in the way of {name(world, refused.book)}."
-    :too_short => "No spare book gets nearer, and {limiting} limits the arm."
-    :cart_empty => "The cart is empty, and {limiting} limits the arm."
+    :too_short => "No spare book gets nearer than {limiting}."
+    :cart_empty => "The cart is empty, and the arm ends at {limiting}."
   }
 }
 

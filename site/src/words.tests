@@ -13,9 +13,9 @@ test "each cause of a stop names the limiting book, and any that was refused" {
   expect objection(room, Limit { level: 1, cause: :blocks(next) })
     == "{limiting} is in the way of {refused}."
   expect objection(room, Limit { level: 1, cause: :too_short })
-    == "No spare book gets nearer, and {limiting} limits the arm."
+    == "No spare book gets nearer than {limiting}."
   expect objection(room, Limit { level: 1, cause: :cart_empty })
-    == "The cart is empty, and {limiting} limits the arm."
+    == "The cart is empty, and the arm ends at {limiting}."
 }
 
 test "nobody is invited to build on a tower that's being shelved" {
