@@ -39,6 +39,11 @@ test "a second lamp is reached by a new branch of the same tower" {
   }
 }
 
+test "an arm doesn't pass over a low lamp that the cart can reach" {
+  goal = Goal { x: 1400, y: 90 }
+  expect goal.is_reached_by(plan_for(Tower(), Collection.assorted.books(each(1, 2)), goal))
+}
+
 test "any plan can be built, and keeps out of the lamp" (collection: Collection, x: i8, y: i8) {
   goal = Goal { x: Int(x) * 20, y: Int(y) * 20 }
   var tower = Tower()
