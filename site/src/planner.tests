@@ -1,3 +1,4 @@
+import ./book { Pose }
 import ./collection { Collection }
 
 fn plan_for(
@@ -42,6 +43,25 @@ test "a second lamp is reached by a new branch of the same tower" {
 test "an arm doesn't pass over a low lamp that the cart can reach" {
   goal = Goal { x: 1400, y: 90 }
   expect goal.is_reached_by(plan_for(Tower(), Collection.assorted.books(each(1, 2)), goal))
+}
+
+// A tower only grows upward, so a book that's too high is as far off as it looks.
+test "the search never prefers a book above the lamp to one that's truly nearer" (seed: Int) {
+  var rng = random.new(seed)
+  goal = Goal { x: 0, y: 400 }
+  places = Collection.assorted.books(1).map(book => Placement {
+    book,
+    pose: Pose.all[rng.below(2)],
+    x: rng.between(-600, 600),
+    bottom: rng.between(0, 800),
+    on: none,
+  })
+
+  for high in places.filter(placed => placed.bottom > goal.y) {
+    for nearer in places.filter(placed => goal.gap_to(placed) < goal.gap_to(high)) {
+      expect shortfall(nearer, goal) <= shortfall(high, goal)
+    }
+  }
 }
 
 test "any plan can be built, and keeps out of the lamp" (collection: Collection, x: i8, y: i8) {
