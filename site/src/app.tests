@@ -31,6 +31,9 @@ test "the first tower grows by itself, and each of its books is drawn in its own
   tab = open_room()
   placed = first_world().builder.tower.placed
   expect not shows_book(tab, placed[0])
+
+  // On a coarser screen, a title is blurred over the whole width of the thinnest spines.
+  tab.resize(640, 440, pixel_ratio: 2.0)
   skip(tab, 29s)
   for book in placed { expect shows_book(tab, book) }
   expect caption(tab) == "The lamp is reached. Point somewhere else to grow a branch."

@@ -53,14 +53,17 @@ pub fn first_world(lamp_at: shading.Vec2? = none) -> World {
 }
 
 // Whether the book's cloth shows where it was placed. Light changes a color's brightness far more
-// than its hue, and some of a spine is gilt, so this compares hues at several points along it.
+// than its hue, and some of a spine is gilt, so this compares hues at several points along it. A
+// long title can fill the middle of a thin spine, so two of the points are beside the title.
 pub fn shows_book(tab: BrowserTab, placed: Placement) -> Bool {
   cloth = Spine.of(placed.book, Spot.of(placed)).cloth.to_srgb()
   hue = shading.vec3(cloth.r, cloth.g, cloth.b).normalize_or_zero()
   middle = (placed.bottom + placed.top()) / 2
-  for percent in [-33, 33, -20, 20, 0] {
-    along = placed.book.length * percent / 100
-    (across, up) = if placed.pose == :flat { (along, 0) } else { (0, along) }
+  percents = [(-33, 0), (33, 0), (-20, 0), (20, 0), (0, 0), (0, -35), (0, 35)]
+  for (of_length, of_thickness) in percents {
+    along = placed.book.length * of_length / 100
+    aside = placed.book.thickness * of_thickness / 100
+    (across, up) = if placed.pose == :flat { (along, aside) } else { (aside, along) }
     seen = seen_at(tab, placed.x + across, middle + up)
     if shading.vec3(F32(seen.r), F32(seen.g), F32(seen.b)).normalize_or_zero().dot(hue) > 0.985
         and brightness(seen) > 180 {

@@ -151,10 +151,12 @@ fn price(placed: Placement) -> F64 {
   }
 }
 
-// Height counts for less than reach, since it's far easier to gain. Otherwise the search would rush
-// upward on stilts that can't carry an arm.
+// Height that's still to be gained counts for less than reach, since it's far easier to come by.
+// Otherwise the search would rush upward on stilts that can't carry an arm. Height above the lamp
+// counts in full, since no later book can undo it.
 fn shortfall(placed: Placement, goal: Goal) -> F64 {
   if goal.is_touched_by(placed) { return 0.0 }
   (across, up) = goal.offset_from(placed)
-  (F64(across * across) + 0.12 * F64(up) * F64(up)).sqrt()
+  discount = if up > 0 { 0.12 } else { 1.0 }
+  (F64(across * across) + discount * F64(up) * F64(up)).sqrt()
 }
