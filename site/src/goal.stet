@@ -58,7 +58,10 @@ pub fn Goal.is_reached_by(self, books: [Placement]) -> Bool {
   books.any(placed => @is_touched_by(placed))
 }
 
+// The builder and its claims both go by this, so a slip here would fool them alike.
 pub fn Goal.leaves_room_for(self, placed: Placement) -> Bool {
+  claim result == (placed.top() <= 1280 and @squared_distance(placed) >= 58 * 58)
+
   placed.top() <= ceiling and @gap_to(placed) >= 0
 }
 
