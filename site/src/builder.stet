@@ -36,14 +36,14 @@ pub type Builder {
   claim every method except [start_over, shelve] {
     if @phase is :clearing { old @phase is :clearing or old @is_inherited }
   }
-  // Once shelving has begun, nothing calls it off.
-  claim every method {
-    if old @phase is :clearing { @phase is :clearing or @tower.placed.size == @kept }
-  }
   claim every method {
     if @is_inherited { old @is_inherited or @goal != old @goal }
   }
   claim every method except [aim] { @goal == old @goal }
+  // Once shelving has begun, nothing calls it off.
+  claim every method {
+    if old @phase is :clearing { @phase is :clearing or @tower.placed.size == @kept }
+  }
 
 // What a phase says is so of the tower and the lamp as they are now.
 spec fn Phase.is_true(self, placed: [Placement], books: [Book], goal: Goal) -> Bool {

@@ -6,7 +6,7 @@ import ./collection { Collection }
 import ./goal { Goal }
 
 // While a tower has books to spare, the lamp tempts it to branch. Then it calls for a new tower,
-// now and then from farther out than the cart can reach.
+// on top of any books that a person placed, now and then from farther out than the cart can reach.
 pub fn wander(edit builder: Builder, collection: Collection, edit rng: Rng) {
   if branch_goal(builder, edit rng) is some(goal) { return builder.aim(goal) }
   farthest = if collection == :encyclopedia { 1000 } else { 1900 }
