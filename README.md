@@ -11,12 +11,34 @@ It's written in Stet, and needs a browser that has WebGPU.
     stet test     # runs the tests, some of them in Chromium
     stet prove    # proves the claims
 
+## Open questions for the owner
+
+The spec doesn't settle these.
+
+1. **How far should the builder look before it stops?** It runs a random search, and then tries
+   every single book. On a tower that a person began, it sometimes stops where a counterweight and
+   then a reach would get nearer. That was so in 4 of 368 such stops, by up to 73 mm, and in none of
+   930 on its own towers. It could try pairs too, at the cost of a longer wait before each stop.
+2. **Should the keyboard do all that a pointer can?** It can't place a book, inspect one or zoom,
+   and it moves the lamp in steps of 100 mm. While the Cart menu has the focus, the keys are the
+   menu's, so an arrow hands over another cart.
+3. **Should a tower that you built be saved?** A reload, Start over or another cart discards it,
+   without asking and with no undo.
+4. **Should a click on the furniture be ignored?** Any press that misses the books hangs the lamp at
+   the nearest place that it can, even a press on the table or the cart.
+5. **Should the globe and the ceiling bind you too?** Only the builder keeps clear of them. You can
+   put a book through the globe or above the ceiling, and hang the lamp among the books.
+
 ## What you can do
 
 - **Click or drag in the air** to move the lamp, or use the arrow keys. The tower grows a branch
-  toward it. If the builder finds no branch that reaches, it shelves the books and starts afresh.
+  toward it. If the builder finds no branch that reaches, it shelves its books and starts afresh.
 - **Point at a book** to see what it carries, and where that weight falls. Scroll or pinch to zoom.
-- **Drag a book from the cart** to place it yourself, under the same rules. Pause to build alone.
+- **Drag a book from the cart** to place it yourself, under the same rules of balance. Pause to
+  build alone. The builder never shelves your books, or any that were there before them. It builds
+  on from them, and stops if it can't reach.
+- **Start over** to clear the table. Shelving goes on even in a pause, and no book can be placed
+  until it's done.
 - **Hand over another cart:** assorted books, bricks and feathers, or 48 identical volumes.
 - **Just watch.** Until you hang the lamp or place a book, the lamp wanders by itself.
 
@@ -55,19 +77,22 @@ it's the builder's or yours.
   way up, at any millimeter of any support, outside the lamp and under the ceiling. That's about one
   more book. Several together, such as a counterweight and then a reach, might still get nearer.
 - The reason for a stop is true. A spare book that would get nearer really would tip the limiting
-  book, or has it in the way. Or else no spare book gets nearer from any support, or none is left.
+  book, or has it in the way. Or else no spare book gets nearer from any support, or none is left,
+  and then the limiting book is the one that's nearest the lamp.
+- It gives up a tower of its own accord only if the lamp has moved, and hanging the lamp where it
+  already is doesn't disturb it. Once it has begun shelving, it builds nothing until that's done.
 
 **These are proved** of every control and every frame ([world.stet](site/src/world.stet)):
 
 - No placed book moves. Books leave the tower only while the builder is shelving them, newest first,
   or all at once when you hand over another cart.
+- Only Start over or another cart takes down a book that you placed, or any that came before it.
 - A book that you hold is one of the cart's spare ones. The place that's offered for it has a
   limiting book just when the tower would refuse it.
 
 The proofs say nothing of a call that panics, as it would if its numbers overflowed, or that never
-ends. They take the table's length, the globe's size and the test for room by the lamp and the
-ceiling from the code, and tests check those to the millimeter. They stop at the world's values, so
-none is about what's drawn or written.
+ends. They take the table's length from the code, and tests check that to the millimeter. They stop
+at the world's values, so none is about what's drawn or written.
 
 **This is checked as it runs:** the builder panics if it finds no first book to put on the table, as
 it would with an empty cart. The page's carts all have 48 books.
@@ -78,9 +103,10 @@ it would with an empty cart. The page's carts all have 48 books.
   needs them, and branches when the lamp moves. Its search is random, so a stop doesn't mean that no
   other tower could reach.
 - Which book a stop names, when several limit the tower. It's the highest one that the lightest book
-  would tip, and one that's only in the way comes second. If the cart is empty, or no spare book
-  would get nearer, it's the book with the tightest balance along the arm. These are compared with a
-  slow model, in [model.tests](site/src/model.tests), on random towers.
+  would tip, and one that's only in the way comes second. That's compared with a slow model, in
+  [model.tests](site/src/model.tests), on random towers.
+- Shelving doesn't wait for anything that you do. A press on a book finds a book and never moves the
+  lamp, even if the book is in the air.
 - A placed book is drawn where it was placed, while you and the builder take turns. Each kind of
   stop has its own sentence, and marks its limiting book.
 - The picture matches the tower. Tests look in it for each book of a finished tower, the beads, the
