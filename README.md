@@ -80,7 +80,7 @@ it's the builder's or yours.
   book, or has it in the way. Or else no spare book gets nearer from any support, or none is left,
   and then the limiting book is the one that's nearest the lamp.
 - It gives up a tower of its own accord only if the lamp has moved, and hanging the lamp where it
-  already is doesn't disturb it. Once it has begun shelving, it builds nothing until that's done.
+  already is doesn't disturb it. Once it has begun shelving, nothing calls that off.
 
 **These are proved** of every control and every frame ([world.stet](site/src/world.stet)):
 
