@@ -266,3 +266,34 @@ test "a press on a book, wherever it's drawn, takes or inspects one that's there
     world.let_go()
   }
 }
+
+test "a click on the cart's deck, the table or the floor does nothing" {
+  var world = World(1)
+  run_until(edit world, now => now.builder.is_finished())
+  before = copy world.builder.tower.placed
+  for at in [vec2(900, -605), vec2(-400, -20), vec2(2100, -700)] {
+    world.press(at)
+    world.release()
+    for _ in 0..10 { world.step(0.1) }
+    expect world.builder.goal == Goal { x: 1380, y: 760 }
+    expect world.builder.tower.placed == before and world.is_wandering
+  }
+}
+
+test "a press takes the lamp from the table's top upward, however low it's then dragged" {
+  var world = World(1)
+  world.toggle(:paused)
+  drags = [
+    (vec2(500, -1), vec2(500, -1), Goal { x: 1380, y: 760 }),
+    (vec2(500, -1), vec2(500, 400), Goal { x: 1380, y: 760 }),
+    (vec2(500, 0), vec2(500, 0), Goal { x: 500, y: 90 }),
+    (vec2(700, 400), vec2(700, -300), Goal { x: 700, y: 90 }),
+  ]
+
+  for (from, to, goal) in drags {
+    world.press(from)
+    world.point(to)
+    world.release()
+    expect world.builder.goal == goal
+  }
+}
