@@ -66,6 +66,10 @@ pub type World {
     @builder.kept >= old @builder.kept
       and laws.takes_down(@builder.tower.placed, (old @builder.tower.placed)[..old @builder.kept])
   }
+  // Only a press takes hold of the lamp, so a drag that began on the furniture never does.
+  claim every method except [press] {
+    if @grip is :lamp(_) { old @grip is :lamp(_) }
+  }
 
 pub fn World.new(seed: Int) -> World {
   books = Collection.assorted.books(seed)
@@ -106,6 +110,10 @@ fn World.hang_lamp(edit self, goal: Goal) {
 // ## The pointer
 
 pub fn World.press(edit self, at: Vec2) {
+  claim identical(@builder, old @builder) and @is_wandering == old @is_wandering
+  claim if at.y <= -1 { @grip is not :lamp(_) }
+  claim if at.y >= 0 { @grip != :nothing or @inspected() is not none }
+
   (@grip, @pointer) = (:nothing, at)
   if @browsed() is some(book) {
     @grip = :book(book)
@@ -120,6 +128,7 @@ pub fn World.point(edit self, at: Vec2) {
 }
 
 pub fn World.release(edit self) {
+  claim if old @grip == :nothing { identical(self, old self) }
   claim if @builder.tower.placed != old @builder.tower.placed {
     @builder.kept == @builder.tower.placed.size
   }
