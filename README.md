@@ -24,15 +24,15 @@ The spec doesn't settle these.
    menu's, so an arrow hands over another cart.
 3. **Should a tower that you built be saved?** A reload, Start over or another cart discards it,
    without asking and with no undo.
-4. **Should a click on the furniture be ignored?** Any press that misses the books hangs the lamp at
-   the nearest place that it can, even a press on the table or the cart.
-5. **Should the globe and the ceiling bind you too?** Only the builder keeps clear of them. You can
+4. **Should the globe and the ceiling bind you too?** Only the builder keeps clear of them. You can
    put a book through the globe or above the ceiling, and hang the lamp among the books.
 
 ## What you can do
 
 - **Click or drag in the air** to move the lamp, or use the arrow keys. The tower grows a branch
   toward it. If the builder finds no branch that reaches, it shelves its books and starts afresh.
+  A press that begins below the table's top, to the nearest millimeter, does nothing unless it's on
+  a book.
 - **Point at a book** to see what it carries, and where that weight falls. Scroll or pinch to zoom.
 - **Drag a book from the cart** to place it yourself, under the same rules of balance. Pause to
   build alone. The builder never shelves your books, or any that were there before them. It builds
@@ -87,6 +87,7 @@ it's the builder's or yours.
 - No placed book moves. Books leave the tower only while the builder is shelving them, newest first,
   or all at once when you hand over another cart.
 - Only Start over or another cart takes down a book that you placed, or any that came before it.
+- A press that begins 1 mm or more below the table's top never takes hold of the lamp.
 - A book that you hold is one of the cart's spare ones. The place that's offered for it has a
   limiting book just when the tower would refuse it.
 

@@ -3,7 +3,7 @@ import random { Rng }
 import shading { Vec2, vec2 }
 import ./balance { overhang }
 import ./beads { Bead }
-import ./book { Book, Placement }
+import ./book { Book, Placement, tabletop }
 import ./builder { Builder, Step }
 import ./camera { Camera }
 import ./collection { Collection }
@@ -109,6 +109,7 @@ fn World.hang_lamp(edit self, goal: Goal) {
 
 // ## The pointer
 
+// Below the table's top, only a book can be taken, so that a near miss on the cart costs nothing.
 pub fn World.press(edit self, at: Vec2) {
   claim identical(@builder, old @builder) and @is_wandering == old @is_wandering
   claim if at.y <= -1 { @grip is not :lamp(_) }
@@ -117,7 +118,7 @@ pub fn World.press(edit self, at: Vec2) {
   (@grip, @pointer) = (:nothing, at)
   if @browsed() is some(book) {
     @grip = :book(book)
-  } else if @inspected() is none {
+  } else if @inspected() is none and at.y.round() >= F32(tabletop.y) {
     @grip = :lamp(goal_near(at))
   }
 }

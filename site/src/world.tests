@@ -35,7 +35,7 @@ test "books arrive one at a time, and each is drawn exactly where it was placed"
 test "a book that's in the air when the lamp moves goes back to the cart" {
   var world = World(1)
   run_until(edit world, now => now.flights.any(flight => 0.5 < flight.progress < 1))
-  world.press(vec2(500, -30))
+  world.press(vec2(500, 30))
   world.release()
   expect world.builder.goal == Goal { x: 500, y: 90 }
   for _ in 0..10 { world.step(0.1) }
