@@ -1,0 +1,74 @@
+// The books and the lamp keep out of each other, and the tower keeps under the ceiling.
+import shading { vec2 }
+import ./goal { Goal }
+import ./words { caption }
+import ./world { World }
+
+// A paused world with the Encyclopedia, whose volumes are 300 by 40 mm, and an empty table.
+fn empty_table() -> World {
+  var world = World(1)
+  world.toggle(:paused)
+  world.hand_over(:encyclopedia)
+  settle(edit world)
+  world
+}
+
+// Gives every book time to land.
+fn settle(edit world: World) {
+  for _ in 0..10 { world.step(0.1) }
+}
+
+fn click(edit world: World, x: Int, y: Int) {
+  world.press(vec2(F32(x), F32(y)))
+  world.release()
+}
+
+// Takes the first spare volume from the cart, and holds its middle at a place.
+fn hold(edit world: World, x: Int, y: Int) {
+  world.press(world.flights[world.builder.spare()[0].id].spot().at)
+  world.point(vec2(F32(x), F32(y)))
+  world.step(0.1)
+}
+
+fn put(edit world: World, x: Int, y: Int) {
+  size = world.builder.tower.placed.size
+  hold(edit world, x, y)
+  expect caption(world).ends_with(" would balance there.")
+  world.release()
+  expect world.builder.tower.placed.size == size + 1
+}
+
+// The book is refused in these words, and goes back to the cart.
+fn expect_refusal(edit world: World, x: Int, y: Int, reason: Str) {
+  before = copy world
+  hold(edit world, x, y)
+  expect caption(world) == reason
+  world.release()
+  settle(edit world)
+  expect world.builder.tower.placed == before.builder.tower.placed
+  expect world.builder.goal == before.builder.goal and world.is_wandering == before.is_wandering
+  expect world.flights.map(flight => flight.spot()) == before.flights.map(flight => flight.spot())
+}
+
+fn tops(world: World) -> List<Int> { world.builder.tower.placed.map(placed => placed.top()) }
+
+test "a person's book may touch the globe, but not go into it" {
+  var world = empty_table()
+  click(edit world, -300, 150)
+  for x in [-300, -377] {
+    expect_refusal(edit world, x, 150, "The lamp is in the way of “Volume 1”.")
+    expect world.builder.phase is not :reached
+  }
+
+  put(edit world, -378, 150)
+  expect tops(world) == [300] and world.builder.phase is :reached
+}
+
+test "a person's book may touch the ceiling, but not go above it" {
+  var world = empty_table()
+  for y in [150, 450, 750, 1050] { put(edit world, -300, y) }
+  expect_refusal(edit world, -300, 1350, "“Volume 5” would go above the ceiling.")
+  for y in [1220, 1260] { put(edit world, -300, y) }
+  expect tops(world) == [300, 600, 900, 1200, 1240, 1280]
+  expect_refusal(edit world, -300, 1300, "“Volume 7” would go above the ceiling.")
+}
