@@ -27,6 +27,12 @@ pub type Builder {
   claim every placed in @tower.placed { @books.has(placed.book) }
   claim @phase.is_true(@tower.placed, @books, @goal)
   claim @kept <= @tower.placed.size
+  // Whoever places a book, it goes outside the globe and under the ceiling.
+  claim every method {
+    every level in (old @tower.placed.size)..@tower.placed.size {
+      @goal.leaves_room_for(@tower.placed[level])
+    }
+  }
   claim every method { @books == old @books }
   claim every method except [clear_next] { laws.keeps(old @tower.placed, @tower.placed) }
   claim every method except [place_next, accept, clear_next] { @tower.placed == old @tower.placed }
