@@ -24,8 +24,7 @@ The spec doesn't settle these.
    menu's, so an arrow hands over another cart.
 3. **Should a tower that you built be saved?** A reload, Start over or another cart discards it,
    without asking and with no undo.
-4. **Should the globe and the ceiling bind you too?** Only the builder keeps clear of them. You can
-   put a book through the globe or above the ceiling, and hang the lamp among the books.
+4. **Should the globe and the ceiling bind you too?** You can hang the lamp among the books.
 
 ## What you can do
 
@@ -34,16 +33,18 @@ The spec doesn't settle these.
   A press that begins below the table's top, to the nearest millimeter, does nothing unless it's on
   a book.
 - **Point at a book** to see what it carries, and where that weight falls. Scroll or pinch to zoom.
-- **Drag a book from the cart** to place it yourself, under the same rules of balance. Pause to
-  build alone. The builder never shelves your books, or any that were there before them. It builds
-  on from them, and stops if it can't reach.
+- **Drag a book from the cart** to place it yourself, under the same rules as the builder. A place
+  that's refused is outlined in red, and the caption gives one reason: the tower's if it has one,
+  then the ceiling, and then the lamp. Pause to build alone. The builder never shelves your books,
+  or any that were there before them. It builds on from them, and stops if it can't reach.
 - **Start over** to clear the table. Shelving goes on even in a pause, and no book can be placed
   until it's done.
 - **Hand over another cart:** assorted books, bricks and feathers, or 48 identical volumes.
 - **Just watch.** Until you hang the lamp or place a book, the lamp wanders by itself.
 
 The lamp hangs from 90 to 1,200 mm above the table's top, since a tower only grows upward. It's
-reached when a book is within 14 mm of its globe. A book lies flat or stands on end.
+reached when a book is within 14 mm of its globe. A book lies flat or stands on end. None of it may
+be less than 58 mm from the lamp's middle, which is in the globe, or above the ceiling at 1,280 mm.
 
 ## The rules
 
@@ -88,8 +89,10 @@ it's the builder's or yours.
   or all at once when you hand over another cart.
 - Only Start over or another cart takes down a book that you placed, or any that came before it.
 - A press that begins 1 mm or more below the table's top never takes hold of the lamp.
-- A book that you hold is one of the cart's spare ones. The place that's offered for it has a
-  limiting book just when the tower would refuse it.
+- A book that you hold is one of the cart's spare ones. The place that's offered for it is ruled
+  out just when the tower would refuse it, or it's in the globe or above the ceiling, and the reason
+  is true. Letting go places it just if it isn't ruled out, and otherwise leaves the tower and the
+  lamp as they were.
 
 The proofs say nothing of a call that panics, as it would if its numbers overflowed, or that never
 ends. They take the table's length from the code, and tests check that to the millimeter. They stop

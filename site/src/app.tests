@@ -228,6 +228,19 @@ test "a person can place a book by hand, but not one that would tip the tower" {
   expect figures(tab)[2] == "1 of 48"
 }
 
+test "a book that's held in the globe is marked in red, and isn't placed" {
+  set_time_limit(480s)
+  tab = open_room()
+  tab.click("Pause")
+  click_at(tab, -150, 90)
+  skip(tab, 1s)
+  hold(tab, 0, -20, 60)
+  expect caption(tab) == "The lamp is in the way of “War and Poise”."
+  expect seen_at(tab, -20, 15).r > seen_at(tab, -20, 15).g + 40
+  tab.pointer_up()
+  expect figures(tab)[2] == "0 of 48"
+}
+
 test "a pinch zooms in on what's between the fingers, and leaves the lamp alone" {
   set_time_limit(480s)
   tab = open_room()

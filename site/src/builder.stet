@@ -193,11 +193,13 @@ pub fn Builder.place_next(edit self) {
 // accepted, any plan is out of date.
 pub fn Builder.accept(edit self, next: Placement) -> Bool {
   proved require @books.has(next.book)
-  claim result == (old @phase is not :clearing and laws.is_safe(old @tower.placed, next))
+  spec is_allowed = laws.is_safe(old @tower.placed, next) and (old @goal).leaves_room_for(next)
+  claim result == (old @phase is not :clearing and is_allowed)
   claim if result { @tower.placed == old @tower.placed + [next] } else { identical(self, old self) }
   claim if result { @kept == @tower.placed.size }
 
-  if @phase is :clearing or @tower.place(next) is not none { return false }
+  if @phase is :clearing or not @goal.leaves_room_for(next) { return false }
+  if @tower.place(next) is not none { return false }
   @kept = @tower.placed.size
   @is_inherited = false
   @phase = take_stock(@tower, @books, @goal, edit @seed)

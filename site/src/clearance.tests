@@ -72,3 +72,18 @@ test "a person's book may touch the ceiling, but not go above it" {
   expect tops(world) == [300, 600, 900, 1200, 1240, 1280]
   expect_refusal(edit world, -300, 1300, "“Volume 7” would go above the ceiling.")
 }
+
+test "the tower's reason comes before the ceiling, and the ceiling before the globe" {
+  var world = empty_table()
+  for y in [150, 450, 750, 1050] { put(edit world, -10, y) }
+  click(edit world, 100, 1200)
+  expect_refusal(edit world, -10, 1220, "The lamp is in the way of “Volume 5”.")
+  click(edit world, 68, 1200)
+  expect_refusal(edit world, 9, 1350, "“Volume 5” would go above the ceiling.")
+
+  // The book that would tip this one would be in the globe too.
+  world = empty_table()
+  put(edit world, -10, 20)
+  click(edit world, 100, 110)
+  expect_refusal(edit world, 100, 60, "“Volume 2” would tip “Volume 1”.")
+}

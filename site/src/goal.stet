@@ -6,7 +6,7 @@ pub const lamp_radius = 58
 // A book that's this near to the lamp's globe has reached it.
 const near_enough = 14
 
-// The builder keeps below this, so that the whole tower is in sight.
+// No book goes above this, so that the whole tower is in sight.
 pub const ceiling = 1280
 
 pub data Goal { x: Int, y: Int }

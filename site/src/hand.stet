@@ -2,10 +2,15 @@
 import shading { Vec2 }
 import ./book { Book, Placement, Pose, tabletop }
 import ./flight { Spot }
+import ./goal { Goal, ceiling }
 import ./laws
+import ./limit { Limit }
 import ./tower { Tower }
 
 const snap_distance = 110
+
+// What rules out a place that's offered.
+pub type Veto = tower(Limit) | ceiling | globe
 
 // A book that's held low over a surface lies flat on it, and one that's held higher stands up. The
 // tower may well refuse what's offered.
@@ -26,6 +31,22 @@ pub fn offer(tower: Tower, book: Book, at: Vec2) -> Placement? {
 
   nearby.retain(next => distance(next, at) <= snap_distance)
   nearby.min_by(next => (tower.refusal(next) is some(:blocked(_)), distance(next, at)))
+}
+
+// The tower's reason comes first. The ceiling comes before the globe, since moving the lamp
+// wouldn't help a book that's too high.
+pub fn veto(tower: Tower, goal: Goal, next: Placement) -> Veto? {
+  spec limit = Limit.on(tower, next)
+  claim match result {
+    some(:tower(given)) => limit == given
+    some(:ceiling) => limit is none and next.top() > 1280
+    some(:globe) => limit is none and goal.squared_distance(next) < 58 * 58
+    none => limit is none and goal.leaves_room_for(next)
+  }
+
+  if Limit.on(tower, next) is some(found) { return :tower(found) }
+  if goal.leaves_room_for(next) { return none }
+  if next.top() > ceiling { :ceiling } else { :globe }
 }
 
 spec fn is_supported(placed: [Placement], next: Placement) -> Bool {

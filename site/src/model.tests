@@ -45,6 +45,17 @@ pub fn is_safe(books: [Placement], next: Placement) -> Bool {
   has_room(books, next) and stands(books + [next])
 }
 
+// Whether any of the book is less than 58 mm from the lamp's middle.
+pub fn is_in_globe(placed: Placement, goal: Goal) -> Bool {
+  across = max((goal.x - placed.x).abs() - placed.book.half_width(placed.pose), 0)
+  up = max(max(placed.bottom - goal.y, goal.y - placed.top()), 0)
+  across * across + up * up < 58 * 58
+}
+
+pub fn is_allowed(books: [Placement], next: Placement, goal: Goal) -> Bool {
+  is_safe(books, next) and not is_in_globe(next, goal) and next.top() <= 1280
+}
+
 // Every safe way to get nearer the lamp with one more book.
 pub fn ways_on(books: [Placement], spare: [Book], goal: Goal) -> List<Placement> {
   nearer_places(books, spare, goal).filter(next => is_safe(books, next))

@@ -3,6 +3,7 @@ import shading { Quad, Rgb, Rgba, Vec2, abs, exp, rgb, sin }
 import ./book { Placement }
 import ./builder { Builder }
 import ./flight { Spot }
+import ./hand { Veto }
 import ./limit { Limit }
 import ./scene { Scene, box_distance }
 import ./spine { Spine }
@@ -42,9 +43,12 @@ pub fn of_limit(limit: Limit, tower: Tower) -> List<Outline> {
   }
 }
 
-pub fn of_offer(next: Placement, tower: Tower) -> List<Outline> {
-  if Limit.on(tower, next) is some(limit) { return of_limit(limit, tower) }
-  [Outline.of(next, safe_color)]
+pub fn of_offer(next: Placement, veto: Veto?, tower: Tower) -> List<Outline> {
+  match veto {
+    none => [Outline.of(next, safe_color)]
+    some(:tower(limit)) => of_limit(limit, tower)
+    some(:ceiling | :globe) => [Outline.of(next, alarm_color)]
+  }
 }
 
 pub fn Outline.quad(self, scene: Scene) -> Quad {

@@ -19,3 +19,9 @@ test "whatever the cause, the limiting book glows red, and a refused one is dash
     expect of_limit(Limit { level: 1, cause }, tower) == [glowing]
   }
 }
+
+test "an offer is green if it's allowed, and red if the globe or the ceiling rules it out" {
+  expect of_offer(lying(0), none, Tower()) == [Outline.of(lying(0), safe_color)]
+  expect of_offer(lying(0), each(Veto.globe, Veto.ceiling), Tower())
+    == [Outline.of(lying(0), alarm_color)]
+}

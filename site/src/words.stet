@@ -25,8 +25,12 @@ pub fn caption(world: World) -> Text {
 fn advice(world: World, book: Book) -> Text {
   next =
     world.offer() else return "Hold it low over a surface to lay it flat, or higher to stand it up."
-  limit = Limit.on(world.builder.tower, next) else return "{name(world, book)} would balance there."
-  objection(world, limit)
+  match world.veto(next) {
+    none => "{name(world, book)} would balance there."
+    some(:tower(limit)) => objection(world, limit)
+    some(:ceiling) => "{name(world, book)} would go above the ceiling."
+    some(:globe) => "The lamp is in the way of {name(world, book)}."
+  }
 }
 
 fn progress(world: World) -> Text {

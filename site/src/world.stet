@@ -9,7 +9,7 @@ import ./camera { Camera }
 import ./collection { Collection }
 import ./flight { Flight, Spot }
 import ./goal { Goal }
-import ./hand
+import ./hand { Veto }
 import ./lamp { Lamp, goal_near }
 import ./laws
 import ./limit { Limit }
@@ -130,6 +130,16 @@ pub fn World.point(edit self, at: Vec2) {
 
 pub fn World.release(edit self) {
   claim if old @grip == :nothing { identical(self, old self) }
+
+  // A book is placed if the page said that it would balance, and otherwise nothing changes.
+  claim if old @grip is :book(_) {
+    if (old self).offer() is some(next) and (old self).veto(next) is none {
+      @builder.tower.placed == old @builder.tower.placed + [next]
+    } else {
+      identical(@builder, old @builder)
+    }
+  }
+
   claim if @builder.tower.placed != old @builder.tower.placed {
     @builder.kept == @builder.tower.placed.size
   }
@@ -161,17 +171,22 @@ pub fn World.browsed(self) -> Book? {
   @builder.spare().first_where(book => @flights[book.id].spot().covers(book, at))
 }
 
-// The page says that an offer would balance if it has no limit, and that's just when it's safe.
+// The page says that an offer would balance if it has no veto, and that's just when it's allowed.
 pub fn World.offer(self) -> Placement? {
   claim if @builder.phase is :clearing { result is none }
   claim if result is some(next) {
-    (Limit.on(@builder.tower, next) is none) == laws.is_safe(@builder.tower.placed, next)
+    (@veto(next) is none)
+      == (laws.is_safe(@builder.tower.placed, next) and @builder.goal.leaves_room_for(next))
   }
 
   if @builder.phase is :clearing { return none }
   :book(book) = @grip else return none
-  hand.offer(@builder.tower, book, try @pointer)
+  next = try hand.offer(@builder.tower, book, try @pointer)
+  prove (Limit.on(@builder.tower, next) is none) == laws.is_safe(@builder.tower.placed, next)
+  next
 }
+
+pub fn World.veto(self, next: Placement) -> Veto? { hand.veto(@builder.tower, @builder.goal, next) }
 
 // ## Time
 

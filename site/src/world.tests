@@ -150,7 +150,7 @@ test "while a person and the builder take turns, each placed book is drawn just 
     world.step(0.1)
     offered = world.offer()
     world.release()
-    if offered is some(next) and model.is_safe(before, next) {
+    if offered is some(next) and model.is_allowed(before, next, world.builder.goal) {
       expect next.book == book and world.builder.tower.placed == before + [next]
       accepted += 1
     } else {
