@@ -1,8 +1,14 @@
 // The books and the lamp keep out of each other, and the tower keeps under the ceiling.
+import random
 import shading { vec2 }
+import ./commands { obey }
 import ./goal { Goal }
+import ./model { is_in_globe }
+import ./wander { wander }
 import ./words { caption }
 import ./world { World }
+
+const no_room = "There's no room for the lamp there."
 
 // A paused world with the Encyclopedia, whose volumes are 300 by 40 mm, and an empty table.
 fn empty_table() -> World {
@@ -86,4 +92,74 @@ test "the tower's reason comes before the ceiling, and the ceiling before the gl
   put(edit world, -10, 20)
   click(edit world, 100, 110)
   expect_refusal(edit world, 100, 60, "“Volume 2” would tip “Volume 1”.")
+}
+
+// One volume stands on end at `x`, with the lamp beside it at half its height.
+fn one_volume(x: Int, lamp_x: Int) -> World {
+  var world = empty_table()
+  click(edit world, lamp_x, 150)
+  put(edit world, x, 150)
+  world
+}
+
+test "a click may hang the globe against a book, but not in it" {
+  var world = one_volume(-300, -200)
+  click(edit world, -223, 150)
+  expect world.builder.goal == Goal { x: -200, y: 150 } and world.builder.phase is not :reached
+  expect caption(world) == no_room
+  click(edit world, -222, 150)
+  expect world.builder.goal == Goal { x: -222, y: 150 } and world.builder.phase is :reached
+  expect caption(world).starts_with("The lamp is reached.")
+}
+
+test "an arrow key carries the lamp past a book" {
+  var world = one_volume(-300, -200)
+  click(edit world, -223, 150)
+  obey(edit world, :left)
+  expect world.builder.goal == Goal { x: -400, y: 150 } and caption(world) != no_room
+}
+
+test "an arrow key leaves the lamp where it is if the room ends inside a book" {
+  var world = one_volume(-860, -780)
+  obey(edit world, :left)
+  expect world.builder.goal == Goal { x: -780, y: 150 }
+}
+
+// Sixteen volumes, each a little farther out than the last, as in the classic puzzle.
+fn long_arm() -> World {
+  var world = empty_table(), x = -150
+  for level in 0..16 {
+    x += 149 / (16 - level)
+    put(edit world, x, 40 * level + 20)
+  }
+
+  world.let_go()
+  expect world.builder.tower.placed.any(placed => placed.right() >= 400 and placed.bottom >= 200)
+  world
+}
+
+test "a lamp that wanders for ten minutes keeps out of a person's arm, and leaves it standing" {
+  set_time_limit(240s)
+  var world = long_arm(), places = Set<Goal>()
+  theirs = copy world.builder.tower.placed
+  world.toggle(:paused)
+  world.is_wandering = true
+  for _ in 0..6000 {
+    world.step(0.1)
+    places.add(world.builder.goal)
+    expect world.builder.tower.placed[..16] == theirs
+    expect not theirs.any(placed => is_in_globe(placed, world.builder.goal))
+  }
+
+  expect places.size >= 15
+}
+
+test "wherever the lamp wanders next, it's a new place that's free" {
+  world = long_arm()
+  for seed in 0..300 {
+    var builder = copy world.builder, rng = random.new(seed)
+    wander(edit builder, :encyclopedia, edit rng)
+    expect builder.goal != world.builder.goal
+    expect not builder.tower.placed.any(placed => is_in_globe(placed, builder.goal))
+  }
 }
