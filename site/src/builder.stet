@@ -33,6 +33,10 @@ pub type Builder {
       @goal.leaves_room_for(@tower.placed[level])
     }
   }
+  // However the lamp has moved since, that's still so of every book that isn't being shelved.
+  claim every level in 0..@tower.placed.size {
+    (@phase is :clearing and level >= @kept) or @goal.leaves_room_for(@tower.placed[level])
+  }
   claim every method { @books == old @books }
   claim every method except [clear_next] { laws.keeps(old @tower.placed, @tower.placed) }
   claim every method except [place_next, accept, clear_next] { @tower.placed == old @tower.placed }

@@ -59,7 +59,10 @@ fn spines_of(world: World) -> List<Spine> {
 }
 
 fn outlines_of(world: World) -> List<Outline> {
-  if world.offer() is some(next) { return outline.of_offer(next, world.veto(next), world.builder.tower) }
+  if world.offer() is some(next) {
+    return outline.of_offer(next, world.veto(next), world.builder.tower)
+  }
+
   if world.grip != :nothing { return [] }
   if world.builder.phase is :stopped(limit) { return outline.of_limit(limit, world.builder.tower) }
   outline.of_plan(world.builder)
