@@ -24,7 +24,6 @@ The spec doesn't settle these.
    menu's, so an arrow hands over another cart.
 3. **Should a tower that you built be saved?** A reload, Start over or another cart discards it,
    without asking and with no undo.
-4. **Should the globe and the ceiling bind you too?** You can hang the lamp among the books.
 
 ## What you can do
 
@@ -32,6 +31,11 @@ The spec doesn't settle these.
   toward it. If the builder finds no branch that reaches, it shelves its books and starts afresh.
   A press that begins below the table's top, to the nearest millimeter, does nothing unless it's on
   a book.
+- **The lamp hangs only where there's room,** though it may pass over books on its way, and books
+  that are being shelved don't count. A click or a drag that would hang it in a book changes nothing.
+  The caption says so for four seconds, or until you do something else with the lamp or the books.
+  An arrow key goes on in steps of 100 mm to the first free place, and does nothing if the room ends
+  before one.
 - **Point at a book** to see what it carries, and where that weight falls. Scroll or pinch to zoom.
 - **Drag a book from the cart** to place it yourself, under the same rules as the builder. A place
   that's refused is outlined in red, and the caption gives one reason: the tower's if it has one,
@@ -40,7 +44,8 @@ The spec doesn't settle these.
 - **Start over** to clear the table. Shelving goes on even in a pause, and no book can be placed
   until it's done.
 - **Hand over another cart:** assorted books, bricks and feathers, or 48 identical volumes.
-- **Just watch.** Until you hang the lamp or place a book, the lamp wanders by itself.
+- **Just watch.** Until you hang the lamp or place a book, the lamp wanders by itself, to free
+  places only.
 
 The lamp hangs from 90 to 1,200 mm above the table's top, since a tower only grows upward. It's
 reached when a book is within 14 mm of its globe. A book lies flat or stands on end. None of it may
@@ -71,6 +76,10 @@ it's the builder's or yours.
 [limit.stet](site/src/limit.stet)):
 
 - Each book in its tower is one of the cart's, with the same size and weight.
+- No book is placed in the globe or above the ceiling, by you or by it, and the globe is never in a
+  book unless that book is being shelved. So a book in the globe never counts as reaching it.
+- A place for the lamp is refused just when the globe would be in such a book, and a refusal changes
+  nothing. A wandering lamp never picks such a place.
 - Each step that it plans is one that the tower accepts, outside the lamp and under the ceiling.
 - It calls the lamp reached only if a book is within 14 mm of the globe, and never stops short if
   one is. Gaps are rounded down to whole millimeters.
@@ -89,6 +98,8 @@ it's the builder's or yours.
   or all at once when you hand over another cart.
 - Only Start over or another cart takes down a book that you placed, or any that came before it.
 - A press that begins 1 mm or more below the table's top never takes hold of the lamp.
+- Letting go of the lamp hangs it if there's room. If there isn't, or if an arrow key doesn't move
+  it, the tower and the builder's work stay as they were.
 - A book that you hold is one of the cart's spare ones. The place that's offered for it is ruled
   out just when the tower would refuse it, or it's in the globe or above the ceiling, and the reason
   is true. Letting go places it just if it isn't ruled out, and otherwise leaves the tower and the
@@ -109,6 +120,8 @@ it would with an empty cart. The page's carts all have 48 books.
 - Which book a stop names, when several limit the tower. It's the highest one that the lightest book
   would tip, and one that's only in the way comes second. That's compared with a slow model, in
   [model.tests](site/src/model.tests), on random towers.
+- An arrow key stops at the first free place, and a wandering lamp finds one. The caption and the
+  outline show why a book or a place for the lamp is refused, and a refused book returns to the cart.
 - Shelving doesn't wait for anything that you do. A press on a book finds a book and never moves the
   lamp, even if the book is in the air.
 - A placed book is drawn where it was placed, while you and the builder take turns. Each kind of

@@ -241,6 +241,24 @@ test "a book that's held in the globe is marked in red, and isn't placed" {
   expect figures(tab)[2] == "0 of 48"
 }
 
+test "the lamp stays put for a click on the cart, or one that would hang it in a book" {
+  set_time_limit(480s)
+  tab = open_room()
+  tab.click("Pause")
+  click_at(tab, 900, -605)
+  click_at(tab, 500, -1)
+  expect tab.attribute("Let the lamp wander", "aria-pressed") == "true"
+  hold(tab, 0, -20, 60)
+  tab.pointer_up()
+  click_at(tab, -20, 100)
+  skip(tab, 1s)
+  expect caption(tab) == "There's no room for the lamp there."
+  expect brightness(seen_at(tab, 1380, 760)) > 650
+  click_at(tab, 500, 0)
+  skip(tab, 1s)
+  expect brightness(seen_at(tab, 500, 90)) > 650 and caption(tab).starts_with("Paused.")
+}
+
 test "a pinch zooms in on what's between the fingers, and leaves the lamp alone" {
   set_time_limit(480s)
   tab = open_room()

@@ -103,17 +103,31 @@ pub fn Builder.steps(self) -> List<Step> {
   if @phase is :building(steps) { steps } else { [] }
 }
 
-// The tower grows a branch to the new lamp. If none is found, the builder shelves its own books for
-// a fresh start.
-pub fn Builder.aim(edit self, goal: Goal) {
-  claim @goal == goal
-  claim if goal == old @goal { identical(self, old self) }
+// Whether the lamp could hang there. Books that are being shelved don't count.
+pub fn Builder.has_room_for(self, goal: Goal) -> Bool {
+  claim result == every level in 0..@tower.placed.size {
+    (@phase is :clearing and level >= @kept)
+      or goal.squared_distance(@tower.placed[level]) >= 58 * 58
+  }
 
-  if goal == @goal { return }
+  staying = if @phase is :clearing { @kept } else { @tower.placed.size }
+  goal.is_clear_of(@tower.placed[..staying])
+}
+
+// Moves the lamp, if there's room for it. The tower grows a branch to the new lamp. If none is
+// found, the builder shelves its own books for a fresh start.
+pub fn Builder.aim(edit self, goal: Goal) -> Bool {
+  claim result == (old self).has_room_for(goal)
+  claim if result { @goal == goal }
+  claim if not result or goal == old @goal { identical(self, old self) }
+
+  if not @has_room_for(goal) { return false }
+  if goal == @goal { return true }
   @goal = goal
-  if @phase is :clearing { return }
+  if @phase is :clearing { return true }
   @is_inherited = @tower.placed.size > @kept
   @phase = take_stock(@tower, @books, @goal, edit @seed)
+  true
 }
 
 // Clears the table, a person's books and all.

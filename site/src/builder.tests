@@ -1,6 +1,6 @@
 import random
 import ./collection { Collection }
-import ./model { stands, ways_on }
+import ./model { is_in_globe, stands, ways_on }
 
 fn Builder.work(edit self) {
   match @phase {
@@ -21,6 +21,7 @@ fn watch(edit builder: Builder, turns: Int = 400) {
     expect (after.size - before.size).abs() <= 1 and after[..kept] == before[..kept]
     expect after.size + builder.spare().size == builder.books.size
     expect stands(after)
+    expect builder.phase is :clearing or not after.any(placed => is_in_globe(placed, builder.goal))
   }
 }
 
@@ -48,11 +49,11 @@ test "short of a lamp that's too far, the builder stops and names a book that re
 test "a moved lamp gets a branch if one will reach, and otherwise a new tower" {
   var builder = finished(:assorted, Goal { x: 700, y: 300 })
   first = copy builder.tower.placed
-  builder.aim(Goal { x: 400, y: 1000 })
+  expect builder.aim(Goal { x: 400, y: 1000 })
   watch(edit builder)
   expect builder.phase is :reached and builder.tower.placed[..first.size] == first
 
-  builder.aim(Goal { x: 1550, y: 600 })
+  expect builder.aim(Goal { x: 1550, y: 600 })
   builder.work()
   expect builder.phase is :clearing
   watch(edit builder)
@@ -65,7 +66,7 @@ test "the rules hold however the lamp is moved in the middle of the work" {
   var builder = Builder(Collection.assorted.books(rng.below(99)), Goal { x: 900, y: 500 }, 0)
   for _ in 0..8 {
     watch(edit builder, turns: rng.below(20))
-    builder.aim(Goal { x: rng.between(-900, 1900), y: rng.between(90, 1200) })
+    _ = builder.aim(Goal { x: rng.between(-900, 1900), y: rng.between(90, 1200) })
   }
 
   watch(edit builder)

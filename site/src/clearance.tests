@@ -1,12 +1,12 @@
 // The books and the lamp keep out of each other, and the tower keeps under the ceiling.
 import random
 import shading { vec2 }
-import ./commands { obey }
+import ./commands { Order, obey }
 import ./goal { Goal }
 import ./model { is_in_globe }
 import ./wander { wander }
 import ./words { caption }
-import ./world { World }
+import ./world { World, run_until }
 
 const no_room = "There's no room for the lamp there."
 
@@ -112,6 +112,78 @@ test "a click may hang the globe against a book, but not in it" {
   expect caption(world).starts_with("The lamp is reached.")
 }
 
+test "a drag may pass over a book, but not end in it" {
+  var world = one_volume(-300, -200)
+  world.press(vec2(-200, 150))
+  world.point(vec2(-300, 150))
+  expect caption(world) == no_room
+  world.point(vec2(-500, 150))
+  expect caption(world) == "Let go to hang the lamp here."
+  world.release()
+
+  // The second of these would hang at 90, which is in the book too.
+  for at in [vec2(-300, 150), vec2(-300, -300)] {
+    world.press(vec2(-200, 150))
+    world.point(at)
+    world.release()
+    settle(edit world)
+    expect world.builder.goal == Goal { x: -500, y: 150 } and caption(world) == no_room
+    expect (world.lamp.at - vec2(-500, 150)).length() < 1
+  }
+}
+
+test "the caption says that there's no room for a few seconds, or until the person moves on" {
+  var world = one_volume(-300, -200)
+  click(edit world, -223, 150)
+
+  // A hand trembles, and a finger leaves the screen.
+  world.point(vec2(-220, 152))
+  world.let_go()
+  for _ in 0..3 { settle(edit world) }
+  expect caption(world) == no_room
+  match each(0..5) {
+    0 => for _ in 0..2 { settle(edit world) }
+    1 => world.point(vec2(-300, 150))
+    2 => world.press(vec2(900, -605))
+    3 => world.start_over()
+    else => world.hand_over(:assorted)
+  }
+
+  expect caption(world) != no_room
+}
+
+test "a click that's refused leaves the builder to finish the tower that it had planned" {
+  var world = World(1)
+  run_until(edit world, now => now.builder.tower.placed.size == 3)
+  planned = world.builder.tower.placed + world.builder.steps().map(step => step.placement)
+  click(edit world, planned[2].x, planned[2].top() + 30)
+  expect caption(world) == no_room and world.is_wandering
+  run_until(edit world, now => now.builder.is_finished())
+  expect world.builder.tower.placed == planned and world.builder.goal == Goal { x: 1380, y: 760 }
+}
+
+test "the lamp can hang in a book that's being shelved, but not in one that's staying" {
+  var world = one_volume(-300, -200)
+  click(edit world, -600, 900)
+  world.toggle(:paused)
+  run_until(edit world, now => now.builder.is_finished())
+  last = copy world.builder.tower.placed[world.builder.tower.placed.size - 1]
+  click(edit world, 2100, 500)
+  run_until(edit world, now => now.builder.phase is :clearing)
+  click(edit world, -223, 150)
+  expect world.builder.goal == Goal { x: 2100, y: 500 }
+  world.press(vec2(2100, 500))
+  world.point(vec2(F32(last.x), F32(last.top())))
+  world.release()
+  expect world.builder.goal == Goal { x: last.x, y: last.top() }
+
+  world.start_over()
+  click(edit world, -223, 150)
+  expect world.builder.goal == Goal { x: -223, y: 150 }
+  settle(edit world)
+  expect world.builder.tower.placed.is_empty() and world.builder.phase is not :reached
+}
+
 test "an arrow key carries the lamp past a book" {
   var world = one_volume(-300, -200)
   click(edit world, -223, 150)
@@ -162,4 +234,30 @@ test "wherever the lamp wanders next, it's a new place that's free" {
     expect builder.goal != world.builder.goal
     expect not builder.tower.placed.any(placed => is_in_globe(placed, builder.goal))
   }
+}
+
+test "among a tower's books, each arrow key finds the first free place that way, if there is one" {
+  var first = World(1), rng = random.new(1), skips = 0, stays = 0
+  run_until(edit first, now => now.builder.is_finished())
+  var worlds = [first, long_arm()]
+  arrows = [(Order.left, -100, 0), (:right, 100, 0), (:up, 0, 100), (:down, 0, -100)]
+  for turn in 0..600 {
+    edit world = worlds[turn % 2]
+    for (order, across, up) in arrows {
+      click(edit world, rng.between(-880, 1400), rng.between(90, 1200))
+      from = copy world.builder.goal
+      stops = List.filled_by(40, k => Goal {
+        x: (from.x + (k + 1) * across).clamp(-880, 2180),
+        y: (from.y + (k + 1) * up).clamp(90, 1200),
+      })
+
+      books = copy world.builder.tower.placed
+      free = stops.first_where(stop => not books.any(placed => is_in_globe(placed, stop)))
+      obey(edit world, order)
+      expect world.builder.goal == (free else from)
+      if free is none { stays += 1 } else if free != stops[0] { skips += 1 }
+    }
+  }
+
+  expect skips >= 10 and stays >= 3
 }

@@ -65,6 +65,13 @@ pub fn Goal.leaves_room_for(self, placed: Placement) -> Bool {
   placed.top() <= ceiling and @gap_to(placed) >= 0
 }
 
+// Whether the globe would be in none of these books. It may touch them.
+pub fn Goal.is_clear_of(self, books: [Placement]) -> Bool {
+  claim result == every placed in books { @squared_distance(placed) >= 58 * 58 }
+
+  books.all(placed => @gap_to(placed) >= 0)
+}
+
 // The positions in a plan of the book that's nearest the lamp and of those that it stands on, from
 // the bottom up. The rest are counterweights. `base` is the level of the plan's first book.
 pub fn Goal.arm(self, plan: [Placement], base: Size) -> List<Size> {

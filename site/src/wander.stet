@@ -8,10 +8,26 @@ import ./goal { Goal }
 // While a tower has books to spare, the lamp tempts it to branch. Then it calls for a new tower,
 // on top of any books that a person placed, now and then from farther out than the cart can reach.
 pub fn wander(edit builder: Builder, collection: Collection, edit rng: Rng) {
-  if branch_goal(builder, edit rng) is some(goal) { return builder.aim(goal) }
+  // It picks only free places, so no tower is shelved for a place that's then refused.
+  claim after Builder.aim(_, _) returned is_hung { is_hung }
+
+  if branch_goal(builder, edit rng) is some(goal) {
+    _ = builder.aim(goal)
+  } else if tower_goal(builder, collection, edit rng) is some(goal) {
+    builder.shelve()
+    _ = builder.aim(goal)
+  }
+}
+
+// A place that's clear of the books that shelving would leave.
+fn tower_goal(builder: Builder, collection: Collection, edit rng: Rng) -> Goal? {
   farthest = if collection == :encyclopedia { 1000 } else { 1900 }
-  builder.shelve()
-  builder.aim(Goal { x: rng.between(farthest * 2 / 5, farthest), y: rng.between(200, 950) })
+  for _ in 0..50 {
+    goal = Goal { x: rng.between(farthest * 2 / 5, farthest), y: rng.between(200, 950) }
+    if goal.is_clear_of(builder.tower.placed[..builder.kept]) { return goal }
+  }
+
+  none
 }
 
 // A place that's a few books away from the tower, but not by its tip, which can't bear a branch.

@@ -7,6 +7,7 @@ import ./tower { Tower }
 import ./world { World }
 
 pub fn caption(world: World) -> Text {
+  if world.is_lamp_refused() { return "There's no room for the lamp there." }
   if world.grip is :lamp(_) { return "Let go to hang the lamp here." }
   if world.builder.phase is :clearing { return progress(world) }
   if world.inspected() is some(level) { return inspection(world, level) }

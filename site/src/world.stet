@@ -21,6 +21,7 @@ const trials_per_second = 15_000
 const flight_seconds = 0.8
 const seconds_to_admire = 8
 const seconds_to_clear_a_book = 0.05
+const seconds_to_say_no_room = 4
 
 pub table Pace | speed: F32 {
   paused       | 0
@@ -32,6 +33,7 @@ pub table Pace | speed: F32 {
 pub type Grip = nothing | lamp(Goal) | book(Book)
 
 // `flights` has one flight for each book, by its id. `record` is this cart's longest overhang.
+// `no_room_time` is how much longer to say that there was no room for the lamp.
 pub type World {
   pub readonly collection: Collection = :assorted,
   pub readonly builder: Builder,
@@ -48,6 +50,7 @@ pub type World {
   pub is_wandering: Bool = true,
   idle_time: F32 = 0,
   clearing_time: F32 = 0,
+  no_room_time: F32 = 0,
   rng: Rng,
 }
   // A held book is one of this cart's, and isn't in the tower too.
@@ -88,23 +91,35 @@ pub fn World.hand_over(edit self, collection: Collection) {
   seed = @rng.below(1_000_000)
   @let_go()
   @builder = Builder(collection.books(seed), @builder.goal, seed)
-  (@collection, @record) = (collection, 0)
+  (@collection, @record, @no_room_time) = (collection, 0, 0)
 }
 
 pub fn World.toggle(edit self, pace: Pace) {
   @pace = if @pace == pace { :steady } else { pace }
 }
 
-pub fn World.start_over(edit self) { @builder.start_over() }
+pub fn World.start_over(edit self) {
+  @builder.start_over()
+  @no_room_time = 0
+}
 
+// The lamp goes on in these steps to the first free place, and stays if the room ends before one.
 pub fn World.nudge_lamp(edit self, across: Int, up: Int) {
-  @hang_lamp(goal_near(vec2(F32(@builder.goal.x + across), F32(@builder.goal.y + up))))
+  claim if @builder.goal == old @builder.goal { identical(@builder, old @builder) }
+
+  var from = @builder.goal
+  loop {
+    next = goal_near(vec2(F32(from.x + across), F32(from.y + up)))
+    if @hang_lamp(next) or next == from { return }
+    from = next
+  }
 }
 
 // Once a person has hung the lamp, it stays where they put it.
-fn World.hang_lamp(edit self, goal: Goal) {
-  @builder.aim(goal)
-  @is_wandering = false
+fn World.hang_lamp(edit self, goal: Goal) -> Bool {
+  if not @builder.aim(goal) { return false }
+  (@is_wandering, @no_room_time) = (false, 0)
+  true
 }
 
 // ## The pointer
@@ -115,7 +130,7 @@ pub fn World.press(edit self, at: Vec2) {
   claim if at.y <= -1 { @grip is not :lamp(_) }
   claim if at.y >= 0 { @grip != :nothing or @inspected() is not none }
 
-  (@grip, @pointer) = (:nothing, at)
+  (@grip, @pointer, @no_room_time) = (:nothing, at, 0)
   if @browsed() is some(book) {
     @grip = :book(book)
   } else if @inspected() is none and at.y.round() >= F32(tabletop.y) {
@@ -124,7 +139,9 @@ pub fn World.press(edit self, at: Vec2) {
 }
 
 pub fn World.point(edit self, at: Vec2) {
+  before = (@inspected(), @browsed())
   @pointer = at
+  if (@inspected(), @browsed()) != before { @no_room_time = 0 }
   if @grip is :lamp(_) { @grip = :lamp(goal_near(at)) }
 }
 
@@ -140,12 +157,22 @@ pub fn World.release(edit self) {
     }
   }
 
+  // The lamp is hung if there's room for it, and otherwise nothing changes.
+  claim if old @grip is :lamp(goal) {
+    if (old @builder).has_room_for(goal) {
+      @builder.goal == goal
+    } else {
+      identical(@builder, old @builder) and @is_wandering == old @is_wandering
+    }
+  }
+
   claim if @builder.tower.placed != old @builder.tower.placed {
     @builder.kept == @builder.tower.placed.size
   }
 
-  if @grip is :lamp(goal) { @hang_lamp(goal) }
-  if @offer() is some(next) and @builder.accept(next) {
+  if @grip is :lamp(goal) {
+    if not @hang_lamp(goal) { @no_room_time = seconds_to_say_no_room }
+  } else if @offer() is some(next) and @builder.accept(next) {
     @flights[next.book.id] = Flight.at_rest(Spot.of(next))
     @is_wandering = false
   }
@@ -155,6 +182,12 @@ pub fn World.release(edit self) {
 
 // The pointer has gone, so any press ends without being acted on.
 pub fn World.let_go(edit self) { (@grip, @pointer) = (:nothing, none) }
+
+// Whether the lamp is held where there's no room for it, or has just been let go there. That lasts
+// a few seconds, since a click is too quick to read by, unless the person turns to something else.
+pub fn World.is_lamp_refused(self) -> Bool {
+  if @grip is :lamp(goal) { not @builder.has_room_for(goal) } else { @no_room_time > 0 }
+}
 
 // The level of the book in the tower that the pointer is on.
 pub fn World.inspected(self) -> Size? {
@@ -192,6 +225,7 @@ pub fn World.veto(self, next: Placement) -> Veto? { hand.veto(@builder.tower, @b
 
 pub fn World.step(edit self, seconds: F32) {
   @time += seconds
+  @no_room_time = max(@no_room_time - seconds, 0)
   @fly(seconds)
 
   // Shelving waits for neither a pause nor a person's hand, so that they can clear the table to
