@@ -289,6 +289,28 @@ test "the keys move the lamp and pause the work, and the help lists them" {
   expect not tab.is_visible("Lamp left")
 }
 
+test "the keys move the lamp after a cart is picked, and choose carts after a tab to the menu" {
+  set_time_limit(480s)
+  tab = open_room()
+  tab.click("Let the lamp wander")
+
+  // No pointer of a test's can reach the browser's own list, but this picks from it with no key.
+  tab.type("Cart", "Bricks and feathers")
+  tab.press("down")
+  expect tab.value("Cart") == "extremes"
+  skip(tab, 1s)
+  expect brightness(seen_at(tab, 1380, 660)) > 650 and brightness(seen_at(tab, 1380, 760)) < 650
+
+  tab.press("tab")
+  expect tab.is_focused("Cart")
+  tab.press("down")
+  expect tab.value("Cart") == "encyclopedia"
+  tab.press("up")
+  expect tab.value("Cart") == "extremes"
+  skip(tab, 1s)
+  expect brightness(seen_at(tab, 1380, 660)) > 650
+}
+
 test "a ginger cat sleeps under the table" {
   set_time_limit(480s)
   fur = seen_at(open_room(), -480, -630)
