@@ -20,8 +20,7 @@ The spec doesn't settle these.
    then a reach would get nearer. That was so in 4 of 368 such stops, by up to 73 mm, and in none of
    930 on its own towers. It could try pairs too, at the cost of a longer wait before each stop.
 2. **Should the keyboard do all that a pointer can?** It can't place a book, inspect one or zoom,
-   and it moves the lamp in steps of 100 mm. While the Cart menu has the focus, the keys are the
-   menu's, so an arrow hands over another cart.
+   and it moves the lamp in steps of 100 mm.
 3. **Should a tower that you built be saved?** A reload, Start over or another cart discards it,
    without asking and with no undo.
 
@@ -43,7 +42,8 @@ The spec doesn't settle these.
   or any that were there before them. It builds on from them, and stops if it can't reach.
 - **Start over** to clear the table. Shelving goes on even in a pause, and no book can be placed
   until it's done.
-- **Hand over another cart:** assorted books, bricks and feathers, or 48 identical volumes.
+- **Hand over another cart:** assorted books, bricks and feathers, or 48 identical volumes. After
+  a pointer has used the Cart menu, the keys do what Help lists. Tab to it to choose with the keys.
 - **Just watch.** Until you hang the lamp or place a book, the lamp wanders by itself, to free
   places only.
 
@@ -124,6 +124,8 @@ it would with an empty cart. The page's carts all have 48 books.
   outline show why a book or a place for the lamp is refused, and a refused book returns to the cart.
 - Shelving doesn't wait for anything that you do. A press on a book finds a book and never moves the
   lamp, even if the book is in the air.
+- The keys do what Help lists after a pointer has used the Cart menu. A test's pointer can't reach
+  the browser's own list, so the tests pick from it in other ways.
 - A placed book is drawn where it was placed, while you and the builder take turns. Each kind of
   stop has its own sentence, and marks its limiting book.
 - The picture matches the tower. Tests look in it for each book of a finished tower, the beads, the
@@ -144,4 +146,5 @@ It's all in site/src.
 
 The page uses Stet's look, icons, dialog, tooltips, shortcuts and extra/gestures. It leaves toasts,
 since the caption is one line that changes with every book, and extra/zoomable, since the shaders
-redraw the room at each scale in place of enlarging a picture.
+redraw the room at each scale in place of enlarging a picture. The Cart menu is the browser's own
+select, and not widgets/menus, since its options are plain text.

@@ -4,7 +4,7 @@
 :root { --font-heading: Georgia, "Times New Roman", serif; }
 html, body { margin: 0; height: 100%; overflow: hidden; background: #150d18; }
 main { color: #f4e6cc; }
-canvas { position: fixed; inset: 0; width: 100%; height: 100%; touch-action: none; cursor: crosshair; }
+canvas { position: fixed; inset: 0; width: 100%; height: 100%; touch-action: none; cursor: crosshair; outline: none; }
 
 canvas.grabbable { cursor: grab; }
 canvas.grabbing { cursor: grabbing; }

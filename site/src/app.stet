@@ -89,6 +89,8 @@ view Room() {
   }
 
   <canvas
+    id="room"
+    tabindex="-1"
     role="img"
     aria-label="A tower of books that reaches from the edge of a table toward a lamp"
     class.grabbable={@world.browsed() is not none}

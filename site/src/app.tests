@@ -309,6 +309,11 @@ test "the keys move the lamp after a cart is picked, and choose carts after a ta
   expect tab.value("Cart") == "extremes"
   skip(tab, 1s)
   expect brightness(seen_at(tab, 1380, 660)) > 650
+
+  // A click on the room takes the keys back, even one that does nothing else.
+  click_at(tab, 2100, -300)
+  tab.press("down")
+  expect tab.value("Cart") == "extremes"
 }
 
 test "a ginger cat sleeps under the table" {

@@ -1,8 +1,9 @@
 // The figures and controls that lie over the picture.
 import icons { Icon }
+import widgets/shortcuts
 import ./balance { overhang }
 import ./collection { Collection }
-import ./commands { Help }
+import ./commands { Help, obey }
 import ./words
 import ./world { World }
 
@@ -28,11 +29,7 @@ pub view Controls(edit world: World) {
     // A screen reader hears how a tower ends, and not every book on the way.
     <p role="status" aria-busy={not @world.builder.is_finished()}>{words.caption(@world)}</p>
     <div class="row">
-      <select aria-label="Cart" value={@world.collection} on.change={@world.hand_over(value)}>
-        for collection in Collection.all {
-          <option value={collection.name}>{collection.label}</option>
-        }
-      </select>
+      <CartMenu world={edit @world}/>
       <Tool
         label="Let the lamp wander"
         icon={icons.shuffle}
@@ -56,6 +53,46 @@ pub view Controls(edit world: World) {
     </div>
   </footer>
   if @shows_help { <Help on.close={@shows_help = false}/> }
+}
+
+type Device = pointer | keyboard
+
+// A menu takes every key while it has the focus. That suits only someone who works it with the
+// keys, so for anyone else it passes the focus to the room.
+view CartMenu(edit world: World) {
+  var worked_with: Device? = none
+  var keys = shortcuts.Listener()
+
+  fn choose(collection: Collection) {
+    @world.hand_over(collection)
+    if @worked_with != :keyboard { Window.focus("room") }
+  }
+
+  // If a pointer picks the same cart or closes the list, the menu says nothing. So the focus is
+  // still here at the next key, which was meant for the room.
+  fn press(event: KeyEvent) {
+    if @worked_with != :pointer {
+      @worked_with = :keyboard
+    } else if event.key != "Tab" and not @keys.is_free_in_field(event) {
+      event.prevent_default()
+      Window.focus("room")
+      in_room = KeyEvent { ..event, in_text_field: false }
+      if @keys.press(in_room, commands.all) is some(order) { obey(edit @world, order) }
+    }
+  }
+
+  <select
+    aria-label="Cart"
+    value={@world.collection}
+    on.change={choose(value)}
+    on.pointerdown={@worked_with = :pointer}
+    on.keydown={press(event)}
+    on.blur={@worked_with = none}
+  >
+    for collection in Collection.all {
+      <option value={collection.name}>{collection.label}</option>
+    }
+  </select>
 }
 
 view Tool(label: Str, icon: icons.Drawing, ...button) {
