@@ -11,19 +11,6 @@ It's written in Stet, and needs a browser that has WebGPU.
     stet test     # runs the tests, some of them in Chromium
     stet prove    # proves the claims
 
-## Open questions for the owner
-
-The spec doesn't settle these.
-
-1. **How far should the builder look before it stops?** It runs a random search, and then tries
-   every single book. On a tower that a person began, it sometimes stops where a counterweight and
-   then a reach would get nearer. That was so in 4 of 368 such stops, by up to 73 mm, and in none of
-   930 on its own towers. It could try pairs too, at the cost of a longer wait before each stop.
-2. **Should the keyboard do all that a pointer can?** It can't place a book, inspect one or zoom,
-   and it moves the lamp in steps of 100 mm.
-3. **Should a tower that you built be saved?** A reload, Start over or another cart discards it,
-   without asking and with no undo.
-
 ## What you can do
 
 - **Click or drag in the air** to move the lamp, or use the arrow keys. The tower grows a branch
@@ -31,10 +18,10 @@ The spec doesn't settle these.
   A press that begins below the table's top, to the nearest millimeter, does nothing unless it's on
   a book.
 - **The lamp hangs only where there's room,** though it may pass over books on its way, and books
-  that are being shelved don't count. A click or a drag that would hang it in a book changes nothing.
-  The caption says so for four seconds, or until you do something else with the lamp or the books.
-  An arrow key goes on in steps of 100 mm to the first free place, and does nothing if the room ends
-  before one.
+  that are being shelved don't count. A click or a drag that would hang it in a book changes
+  nothing. The caption says so for four seconds, or until you do something else with the lamp or the
+  books. An arrow key goes on in steps of 100 mm to the first free place, and does nothing if the
+  room ends before one.
 - **Point at a book** to see what it carries, and where that weight falls. Scroll or pinch to zoom.
 - **Drag a book from the cart** to place it yourself, under the same rules as the builder. A place
   that's refused is outlined in red, and the caption gives one reason: the tower's if it has one,
@@ -51,6 +38,14 @@ The lamp hangs from 90 to 1,200 mm above the table's top, since a tower only gro
 reached when a book is within 14 mm of its globe. A book lies flat or stands on end. None of it may
 be less than 58 mm from the lamp's middle, which is in the globe, or above the ceiling at 1,280 mm.
 
+## Limits
+
+- "No safe placement" means no single book that gets nearer. The builder doesn't try every pair, so
+  it may stop where a counterweight and then a reach would get nearer.
+- The keyboard can't place a book, inspect one or zoom.
+- Nothing is saved, and there's no undo. A reload, Start over or another cart discards the tower
+  without asking.
+
 ## The rules
 
 Lengths are whole millimeters and weights are whole grams. [laws.stet](site/src/laws.stet) says what
@@ -66,10 +61,10 @@ it's the builder's or yours.
   that was there before it. No two overlap.
 - No book is in the tower twice.
 - Placed books never slide. Placing a book changes no other, and only the newest can be taken back.
-- A placement is refused just when it would break one of those rules, or would leave less than 8 mm
-  of air above or below a book that isn't its support. A refusal changes nothing, and its reason is
-  true: the book has no seat, is already used, would tip the named book, or is too close to the
-  named book, which is never its own support.
+- The tower refuses a placement just when it would break one of those rules, or would leave less
+  than 8 mm of air above or below a book that isn't its support. A refusal changes nothing, and its
+  reason is true: the book has no seat, is already used, would tip the named book, or is too close
+  to the named book, which is never its own support.
 - A book's outline has its length and thickness, and its weight acts at its middle.
 
 **These are proved** of the builder ([builder.stet](site/src/builder.stet) and
@@ -78,8 +73,8 @@ it's the builder's or yours.
 - Each book in its tower is one of the cart's, with the same size and weight.
 - No book is placed in the globe or above the ceiling, by you or by it, and the globe is never in a
   book unless that book is being shelved. So a book in the globe never counts as reaching it.
-- A place for the lamp is refused just when the globe would be in such a book, and a refusal changes
-  nothing. A wandering lamp never picks such a place.
+- A place for the lamp is refused just when the globe would be in a book that's staying, and a
+  refusal changes nothing. A wandering lamp never picks such a place.
 - Each step that it plans is one that the tower accepts, outside the lamp and under the ceiling.
 - It calls the lamp reached only if a book is within 14 mm of the globe, and never stops short if
   one is. Gaps are rounded down to whole millimeters.
@@ -121,7 +116,8 @@ it would with an empty cart. The page's carts all have 48 books.
   would tip, and one that's only in the way comes second. That's compared with a slow model, in
   [model.tests](site/src/model.tests), on random towers.
 - An arrow key stops at the first free place, and a wandering lamp finds one. The caption and the
-  outline show why a book or a place for the lamp is refused, and a refused book returns to the cart.
+  outline show why a book or a place for the lamp is refused, and a refused book returns to the
+  cart.
 - Shelving doesn't wait for anything that you do. A press on a book finds a book and never moves the
   lamp, even if the book is in the air.
 - The keys do what Help lists after a pointer has used the Cart menu. A test's pointer can't reach
