@@ -3,7 +3,7 @@
 Hang a lamp somewhere beyond a table's edge, and a crew of moths builds a tower of books toward it,
 adding counterweights before each daring reach. A bead under each book marks the center of the
 weight above, and glows as it nears the brink. If the lamp is too far, the builder stops and marks
-the limiting book in red.
+the limiting book in red. That's free play. There are also eight puzzles to solve by hand.
 
 It's written in Stet, and needs a browser that has WebGPU.
 
@@ -11,7 +11,7 @@ It's written in Stet, and needs a browser that has WebGPU.
     stet test     # runs the tests, some of them in Chromium
     stet prove    # proves the claims
 
-## What you can do
+## Free play
 
 - **Click or drag in the air** to move the lamp, or use the arrow keys. The tower grows a branch
   toward it. If the builder finds no branch that reaches, it shelves its books and starts afresh.
@@ -27,6 +27,11 @@ It's written in Stet, and needs a browser that has WebGPU.
   that's refused is outlined in red, and the caption gives one reason: the tower's if it has one,
   then the ceiling, and then the lamp. Pause to build alone. The builder never shelves your books,
   or any that were there before them. It builds on from them, and stops if it can't reach.
+- **Undo,** by its button or U, sends your newest book back to the cart, with any that the moths
+  placed after it, and pauses. The moths may again shelve their books that came after your last
+  remaining one, which they do, as ever, only if the lamp has moved since they placed them. Undo
+  does nothing, not even pause, if no book is yours, you're holding something, or books are being
+  shelved.
 - **Start over** to clear the table. Shelving goes on even in a pause, and no book can be placed
   until it's done.
 - **Hand over another cart:** assorted books, bricks and feathers, or 48 identical volumes. After
@@ -38,13 +43,42 @@ The lamp hangs from 90 to 1,200 mm above the table's top, since a tower only gro
 reached when a book is within 14 mm of its globe. A book lies flat or stands on end. None of it may
 be less than 58 mm from the lamp's middle, which is in the globe, or above the ceiling at 1,280 mm.
 
+## Puzzles
+
+**Puzzles** lists eight, each with a fixed lamp and cart, and leads back to free play, which stands
+still while you're away. Par is the number of books in the page's own solution, which needn't be the
+fewest possible.
+
+- **You place every book,** under the rules above, paused or not. The moths place none, and nothing
+  moves the lamp. Undo doesn't pause. The view opens fitted to the puzzle, and zooms out to the
+  whole table.
+- **Reaching the lamp solves it.** Your best is the fewest books with which you've reached it, and
+  Undo and Start over leave that alone. You can go on building, and under, at or over par goes by
+  the books that are in the tower now.
+- **Show me** sets your tower aside while the moths build the solution, obeying Pause and Hurry. You
+  can inspect books, but not place, undo or start over, and it never counts as solving. **Back to
+  mine** restores your tower.
+
+**The browser keeps** each puzzle's tower, its best with the tower that earned it, and which puzzle
+is open. A reload during Show me gives your own tower.
+
+- Of two tabs, the better best is kept, the tower that was changed last, and the puzzle that was
+  opened last. A tower doesn't change under your hands: another tab's shows when you next open that
+  puzzle.
+- As the page opens, it builds each saved tower again, book by book. One that's damaged or breaks a
+  rule is dropped, as is a best that doesn't reach its lamp, and the page says so once. A dropped
+  best comes back only when you next change a tower so that it reaches.
+- If the browser can't save, the page says so, and keeps your work until it's closed. It tries again
+  at each change.
+
 ## Limits
 
 - "No safe placement" means no single book that gets nearer. The builder doesn't try every pair, so
   it may stop where a counterweight and then a reach would get nearer.
 - The keyboard can't place a book, inspect one or zoom.
-- Nothing is saved, and there's no undo. A reload, Start over or another cart discards the tower
-  without asking.
+- Free play isn't saved. A reload or another cart discards its tower without asking, and Start over
+  can't be undone.
+- A Cart menu that was opened by a key may keep the keys. A click on the room takes them back.
 
 ## The rules
 
