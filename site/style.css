@@ -25,6 +25,7 @@ main > footer p { margin: 0; font: italic 1.15rem/1.25 var(--font-heading); }
 main > footer .row { flex: none; pointer-events: auto; --gap: 0.25rem; }
 main > footer select { width: auto; }
 main > footer [aria-pressed="true"] { color: #ffdf9e; background: #e0a03038; }
+main > footer [aria-disabled="true"] { opacity: 0.4; }
 
 main > [role="alert"] { position: fixed; inset: 45% 1rem auto; text-align: center; }
 

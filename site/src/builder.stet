@@ -12,21 +12,25 @@ pub data Step { placement: Placement, purpose: Purpose }
 
 pub type Phase = thinking(Planner) | building(List<Step>) | clearing | reached | stopped(Limit)
 
-// `kept` counts the levels up to the last book that a person placed. `is_inherited` is true while
-// the builder has later books of its own, which it placed for some earlier lamp.
+// `by_hand` has the levels of the books that a person placed, and `kept` counts the levels up to
+// the last of those. `inherited` counts the levels that were built for some earlier lamp.
 pub type Builder {
   pub readonly books: List<Book>,
   pub readonly tower: Tower,
   pub readonly goal: Goal,
   pub readonly phase: Phase,
+  pub readonly by_hand: List<Size> = [],
   pub readonly kept: Size = 0,
-  is_inherited: Bool = false,
+  inherited: Size = 0,
   seed: Int,
 }
   // Each book in the tower is one of the cart's, with the same size and weight.
   claim every placed in @tower.placed { @books.has(placed.book) }
   claim @phase.is_true(@tower.placed, @books, @goal)
-  claim @kept <= @tower.placed.size
+  claim @kept <= @tower.placed.size and @kept == levels_through(@by_hand)
+  claim every later in 0..@by_hand.size {
+    every earlier in 0..later { @by_hand[earlier] < @by_hand[later] }
+  }
   // Whoever places a book, it goes outside the globe and under the ceiling.
   claim every method {
     every level in (old @tower.placed.size)..@tower.placed.size {
@@ -38,16 +42,19 @@ pub type Builder {
     (@phase is :clearing and level >= @kept) or @goal.leaves_room_for(@tower.placed[level])
   }
   claim every method { @books == old @books }
-  claim every method except [clear_next] { laws.keeps(old @tower.placed, @tower.placed) }
-  claim every method except [place_next, accept, clear_next] { @tower.placed == old @tower.placed }
-  // A person's books, and those that were there before them, stay until they ask to start over.
-  claim every method except [start_over] { @kept >= old @kept }
+  claim every method except [clear_next, undo] { laws.keeps(old @tower.placed, @tower.placed) }
+  claim every method except [place_next, accept, clear_next, undo] {
+    @tower.placed == old @tower.placed
+  }
+  // A person's books, and those that were there before them, stay until they undo or start over.
+  claim every method except [start_over, undo] { @kept >= old @kept }
+  claim every method except [start_over, undo, accept] { @by_hand == old @by_hand }
   // Unless it's told to, the builder only gives up a tower whose lamp has been moved.
   claim every method except [start_over, shelve] {
-    if @phase is :clearing { old @phase is :clearing or old @is_inherited }
+    if @phase is :clearing { old @phase is :clearing or old @inherited > old @kept }
   }
   claim every method {
-    if @is_inherited { old @is_inherited or @goal != old @goal }
+    if @inherited > old @inherited { @goal != old @goal }
   }
   claim every method except [aim] { @goal == old @goal }
   // Once shelving has begun, nothing calls it off.
@@ -74,6 +81,11 @@ spec fn Phase.is_true(self, placed: [Placement], books: [Book], goal: Goal) -> B
 
 spec fn unused(books: [Book], placed: [Placement]) -> [Book] {
   books.filter(book => not placed.any(other => other.book.id == book.id))
+}
+
+// How many levels there are, up to and including the last of these.
+fn levels_through(levels: [Size]) -> Size {
+  if levels.last() is some(level) { level + 1 } else { 0 }
 }
 
 pub fn Builder.new(books: List<Book>, goal: Goal, seed: Int) -> Builder {
@@ -124,9 +136,8 @@ pub fn Builder.aim(edit self, goal: Goal) -> Bool {
   if not @has_room_for(goal) { return false }
   if goal == @goal { return true }
   @goal = goal
-  if @phase is :clearing { return true }
-  @is_inherited = @tower.placed.size > @kept
-  @phase = take_stock(@tower, @books, @goal, edit @seed)
+  @inherited = if @phase is :clearing { @kept } else { @tower.placed.size }
+  if @phase is not :clearing { @phase = take_stock(@tower, @books, @goal, edit @seed) }
   true
 }
 
@@ -134,7 +145,7 @@ pub fn Builder.aim(edit self, goal: Goal) -> Bool {
 pub fn Builder.start_over(edit self) {
   claim @phase is :clearing and @kept == 0
 
-  @kept = 0
+  (@by_hand, @kept) = ([], 0)
   @shelve()
 }
 
@@ -142,7 +153,7 @@ pub fn Builder.start_over(edit self) {
 pub fn Builder.shelve(edit self) {
   claim @phase is :clearing and @kept == old @kept
 
-  @is_inherited = false
+  @inherited = min(@inherited, @kept)
   @phase = :clearing
 }
 
@@ -153,10 +164,10 @@ pub fn Builder.think(edit self, trials: Int) {
 
 fn Builder.adopt(edit self, take plan: List<Placement>) {
   proved require @phase is :thinking(_) and is_workable(plan, @tower.placed, @books, @goal)
-  claim (@phase is :clearing) == (old @is_inherited and not @goal.is_reached_by(old plan))
+  claim (@phase is :clearing) == (old @inherited > @kept and not @goal.is_reached_by(old plan))
 
-  if @is_inherited and not @goal.is_reached_by(plan) { return @shelve() }
-  @is_inherited = false
+  if @inherited > @kept and not @goal.is_reached_by(plan) { return @shelve() }
+  @inherited = min(@inherited, @kept)
   if plan.is_empty() {
     @phase = match last_look(@tower, @spare(), @goal) {
       :go_on(placement) => {
@@ -214,14 +225,37 @@ pub fn Builder.accept(edit self, next: Placement) -> Bool {
   spec is_allowed = laws.is_safe(old @tower.placed, next) and (old @goal).leaves_room_for(next)
   claim result == (old @phase is not :clearing and is_allowed)
   claim if result { @tower.placed == old @tower.placed + [next] } else { identical(self, old self) }
-  claim if result { @kept == @tower.placed.size }
+  claim if result {
+    @kept == @tower.placed.size and @by_hand == old @by_hand + [@kept - 1]
+  }
 
   if @phase is :clearing or not @goal.leaves_room_for(next) { return false }
   if @tower.place(next) is not none { return false }
+  @by_hand.push(@tower.placed.size - 1)
   @kept = @tower.placed.size
-  @is_inherited = false
   @phase = take_stock(@tower, @books, @goal, edit @seed)
   true
+}
+
+pub fn Builder.can_undo(self) -> Bool { not @by_hand.is_empty() and @phase is not :clearing }
+
+// Takes back a person's newest book, with any that came after it.
+pub fn Builder.undo(edit self) {
+  proved require @can_undo()
+  spec newest = (old @by_hand)[old @by_hand.size - 1]
+  claim @tower.placed == (old @tower.placed)[..newest] and @by_hand + [newest] == old @by_hand
+  claim @phase is :reached | :thinking(_)
+
+  level = @by_hand.remove(@by_hand.size - 1)
+  while @tower.placed.size > level {
+    invariant level <= @tower.placed.size and laws.takes_down(old @tower.placed, @tower.placed)
+
+    _ = @tower.take_back()
+  }
+
+  @kept = levels_through(@by_hand)
+  @inherited = min(@inherited, level)
+  @phase = take_stock(@tower, @books, @goal, edit @seed)
 }
 
 // Books leave in the opposite order to how they came, so the tower is always one that has stood.

@@ -3,58 +3,13 @@ import random
 import shading { vec2 }
 import ./commands { Order, obey }
 import ./goal { Goal }
+import ./handling { click, empty_table, expect_refusal, put, settle }
 import ./model { is_in_globe }
 import ./wander { wander }
 import ./words { caption }
 import ./world { World, run_until }
 
 const no_room = "There's no room for the lamp there."
-
-// A paused world with the Encyclopedia, whose volumes are 300 by 40 mm, and an empty table.
-fn empty_table() -> World {
-  var world = World(1)
-  world.toggle(:paused)
-  world.hand_over(:encyclopedia)
-  settle(edit world)
-  world
-}
-
-// Gives every book time to land.
-fn settle(edit world: World) {
-  for _ in 0..10 { world.step(0.1) }
-}
-
-fn click(edit world: World, x: Int, y: Int) {
-  world.press(vec2(F32(x), F32(y)))
-  world.release()
-}
-
-// Takes the first spare volume from the cart, and holds its middle at a place.
-fn hold(edit world: World, x: Int, y: Int) {
-  world.press(world.flights[world.builder.spare()[0].id].spot().at)
-  world.point(vec2(F32(x), F32(y)))
-  world.step(0.1)
-}
-
-fn put(edit world: World, x: Int, y: Int) {
-  size = world.builder.tower.placed.size
-  hold(edit world, x, y)
-  expect caption(world).ends_with(" would balance there.")
-  world.release()
-  expect world.builder.tower.placed.size == size + 1
-}
-
-// The book is refused in these words, and goes back to the cart.
-fn expect_refusal(edit world: World, x: Int, y: Int, reason: Str) {
-  before = copy world
-  hold(edit world, x, y)
-  expect caption(world) == reason
-  world.release()
-  settle(edit world)
-  expect world.builder.tower.placed == before.builder.tower.placed
-  expect world.builder.goal == before.builder.goal and world.is_wandering == before.is_wandering
-  expect world.flights.map(flight => flight.spot()) == before.flights.map(flight => flight.spot())
-}
 
 fn tops(world: World) -> List<Int> { world.builder.tower.placed.map(placed => placed.top()) }
 

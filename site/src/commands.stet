@@ -5,7 +5,7 @@ import ./world { World }
 
 const lamp_step = 100
 
-pub type Order = left | right | up | down | pause | hurry | start_over | wander
+pub type Order = left | right | up | down | pause | hurry | undo | start_over | wander
 
 pub const all: List<Command<Order>> = [
   Command { id: :left, label: "Lamp left", keys: "left" },
@@ -14,6 +14,7 @@ pub const all: List<Command<Order>> = [
   Command { id: :down, label: "Lamp down", keys: "down" },
   Command { id: :pause, label: "Pause", keys: "p" },
   Command { id: :hurry, label: "Hurry", keys: "h" },
+  Command { id: :undo, label: "Undo", keys: "u" },
   Command { id: :start_over, label: "Start over", keys: "r" },
   Command { id: :wander, label: "Let the lamp wander", keys: "w" },
 ]
@@ -26,6 +27,7 @@ pub fn obey(edit world: World, order: Order) {
     :down => world.nudge_lamp(0, -lamp_step)
     :pause => world.toggle(:paused)
     :hurry => world.toggle(:hurried)
+    :undo => world.undo()
     :start_over => world.start_over()
     :wander => world.is_wandering = not world.is_wandering
   }

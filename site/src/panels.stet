@@ -48,6 +48,12 @@ pub view Controls(edit world: World) {
         aria-pressed={@world.pace == :hurried}
         on.click={@world.toggle(:hurried)}
       />
+      <Tool
+        label="Undo"
+        icon={icons.undo_2}
+        aria-disabled={not @world.can_undo()}
+        on.click={@world.undo()}
+      />
       <Tool label="Start over" icon={icons.rotate_ccw} on.click={@world.start_over()}/>
       <Tool label="Help" icon={icons.info} on.click={@shows_help = true}/>
     </div>

@@ -1,6 +1,6 @@
 import test_tabs { BrowserTab, wait }
 import ./commands
-import ./looking { caption, open_room }
+import ./looking { caption, figures, open_room, point_at }
 
 with test_tabs
 
@@ -31,12 +31,38 @@ fn use_menu(tab: BrowserTab, visit: Visit) {
 
 fn is_on(tab: BrowserTab, label: Str) -> Bool { tab.attribute(label, "aria-pressed") == "true" }
 
+fn can_undo(tab: BrowserTab) -> Bool { tab.attribute("Undo", "aria-disabled") != "true" }
+
+// Lays the first book of any cart on an empty table, and leaves the page unpaused.
+fn lay_a_book(tab: BrowserTab) {
+  if not is_on(tab, "Pause") { tab.click("Pause") }
+  tab.click("Start over")
+  wait(1s)
+  point_at(tab, 15, -552)
+  tab.pointer_down()
+  point_at(tab, -300, 20)
+  tab.pointer_up()
+  tab.click("Pause")
+  expect can_undo(tab)
+}
+
+test "the Undo button takes back a person's book, and is dimmed when there's none" {
+  set_time_limit(480s)
+  tab = open_room()
+  tab.set_gpu_drawing(false)
+  expect not can_undo(tab)
+  lay_a_book(tab)
+  tab.click("Undo")
+  expect not can_undo(tab) and is_on(tab, "Pause") and figures(tab)[2] == "0 of 48"
+}
+
 test "however a pointer has used the Cart menu, each key does what Help lists" {
   set_time_limit(480s)
   tab = open_room()
   tab.set_gpu_drawing(false)
   for visit in Visit.all {
     for command in commands.all {
+      if command.id == :undo { lay_a_book(tab) }
       if not is_on(tab, "Let the lamp wander") { tab.click("Let the lamp wander") }
       use_menu(tab, visit)
       cart = tab.value("Cart")
@@ -46,9 +72,12 @@ test "however a pointer has used the Cart menu, each key does what Help lists" {
         :left | :right | :up | :down | :wander => not is_on(tab, "Let the lamp wander")
         :pause => is_on(tab, "Pause")
         :hurry => is_on(tab, "Hurry")
+        :undo => not can_undo(tab)
         :start_over => caption(tab).starts_with("Shelving")
       }
 
+      // Undo pauses too, which the next P would end.
+      if command.id == :undo and is_on(tab, "Pause") { tab.click("Pause") }
       wait(200ms)
     }
   }

@@ -58,14 +58,14 @@ pub type World {
     @builder.books.has(held) and not laws.is_used(@builder.tower.placed, held)
   }
   claim every method except [hand_over] { @builder.books == old @builder.books }
-  // Nothing moves a placed book, and books only leave while the builder is shelving them.
-  claim every method except [hand_over] {
+  // Nothing moves a placed book, and books only leave by Undo or while they're being shelved.
+  claim every method except [hand_over, undo] {
     laws.keeps(old @builder.tower.placed, @builder.tower.placed)
       or (old @builder.phase is :clearing
         and laws.takes_down(old @builder.tower.placed, @builder.tower.placed))
   }
-  // Only Start over and another cart take down what a person has built.
-  claim every method except [start_over, hand_over] {
+  // Only Undo, Start over and another cart take down what a person has built.
+  claim every method except [start_over, hand_over, undo] {
     @builder.kept >= old @builder.kept
       and laws.takes_down(@builder.tower.placed, (old @builder.tower.placed)[..old @builder.kept])
   }
@@ -101,6 +101,28 @@ pub fn World.toggle(edit self, pace: Pace) {
 pub fn World.start_over(edit self) {
   @builder.start_over()
   @no_room_time = 0
+}
+
+pub fn World.can_undo(self) -> Bool {
+  claim result
+    == (not @builder.by_hand.is_empty() and @grip == :nothing and @builder.phase is not :clearing)
+
+  @grip == :nothing and @builder.can_undo()
+}
+
+// It pauses, or the moths would soon build where the book was.
+pub fn World.undo(edit self) {
+  claim if (old self).can_undo() and (old @builder.by_hand).last() is some(newest) {
+    @builder.tower.placed == (old @builder.tower.placed)[..newest]
+      and @builder.by_hand + [newest] == old @builder.by_hand
+      and @pace == :paused
+  } else {
+    identical(self, old self)
+  }
+
+  if not @can_undo() { return }
+  @builder.undo()
+  (@pace, @no_room_time) = (:paused, 0)
 }
 
 // The lamp goes on in these steps to the first free place, and stays if the room ends before one.

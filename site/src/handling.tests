@@ -1,0 +1,50 @@
+// Helpers for tests that work on a world as a person would, with no page around it.
+import shading { vec2 }
+import ./words { caption }
+import ./world { World }
+
+// A paused world with the Encyclopedia, whose volumes are 300 by 40 mm, and an empty table.
+pub fn empty_table() -> World {
+  var world = World(1)
+  world.toggle(:paused)
+  world.hand_over(:encyclopedia)
+  settle(edit world)
+  world
+}
+
+// Gives every book time to land.
+pub fn settle(edit world: World) {
+  for _ in 0..10 { world.step(0.1) }
+}
+
+pub fn click(edit world: World, x: Int, y: Int) {
+  world.press(vec2(F32(x), F32(y)))
+  world.release()
+}
+
+// Takes the first spare volume from the cart, and holds its middle at a place.
+pub fn hold(edit world: World, x: Int, y: Int) {
+  world.press(world.flights[world.builder.spare()[0].id].spot().at)
+  world.point(vec2(F32(x), F32(y)))
+  world.step(0.1)
+}
+
+pub fn put(edit world: World, x: Int, y: Int) {
+  size = world.builder.tower.placed.size
+  hold(edit world, x, y)
+  expect caption(world).ends_with(" would balance there.")
+  world.release()
+  expect world.builder.tower.placed.size == size + 1
+}
+
+// The book is refused in these words, and goes back to the cart.
+pub fn expect_refusal(edit world: World, x: Int, y: Int, reason: Str) {
+  before = copy world
+  hold(edit world, x, y)
+  expect caption(world) == reason
+  world.release()
+  settle(edit world)
+  expect world.builder.tower.placed == before.builder.tower.placed
+  expect world.builder.goal == before.builder.goal and world.is_wandering == before.is_wandering
+  expect world.flights.map(flight => flight.spot()) == before.flights.map(flight => flight.spot())
+}
