@@ -11,7 +11,7 @@ pub table Collection | label: Str {
 }
 
 // A book is up to a quarter longer and thicker than its format's least size.
-table Format | length: Int | thickness: Int | grams_per_square_cm: Int {
+pub table Format | length: Int | thickness: Int | grams_per_square_cm: Int {
   folio      | 420         | 48             | 24
   tome       | 240         | 70             | 22
   atlas      | 400         | 26             | 11
@@ -50,6 +50,12 @@ pub fn place_in_row(books: [Book], id: Size) -> Int {
 
 fn Format.book(self, id: Size, edit rng: Rng) -> Book {
   (length, thickness) = (@vary(@length, edit rng), @vary(@thickness, edit rng))
+  @sized(id, length, thickness)
+}
+
+pub fn Format.least(self, id: Size) -> Book { @sized(id, @length, @thickness) }
+
+fn Format.sized(self, id: Size, length: Int, thickness: Int) -> Book {
   Book { id, length, thickness, weight: length * thickness * @grams_per_square_cm / 100 }
 }
 
