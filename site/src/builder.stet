@@ -100,6 +100,21 @@ pub fn Builder.new(books: List<Book>, goal: Goal, seed: Int) -> Builder {
   }
 }
 
+// A builder whose tower is already there, and is all a person's.
+pub fn Builder.resume(books: List<Book>, goal: Goal, tower: Tower) -> Builder {
+  proved require every placed in tower.placed {
+    books.has(placed.book) and goal.leaves_room_for(placed)
+  }
+
+  claim result.books == books and result.goal == goal and result.tower.placed == tower.placed
+  claim result.by_hand.size == tower.placed.size and result.phase is :reached | :thinking(_)
+
+  var seed = 0
+  phase = take_stock(tower, books, goal, edit seed)
+  by_hand: List<Size> = List.filled_by(tower.placed.size, level => level)
+  Builder { books, tower, goal, phase, by_hand, kept: tower.placed.size, seed }
+}
+
 pub fn Builder.spare(self) -> List<Book> { spare_books(@books, @tower) }
 
 fn spare_books(books: [Book], tower: Tower) -> List<Book> {

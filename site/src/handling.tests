@@ -1,5 +1,7 @@
 // Helpers for tests that work on a world as a person would, with no page around it.
 import shading { vec2 }
+import ./book { Placement }
+import ./flight { Spot }
 import ./words { caption }
 import ./world { World }
 
@@ -47,4 +49,13 @@ pub fn expect_refusal(edit world: World, x: Int, y: Int, reason: Str) {
   expect world.builder.tower.placed == before.builder.tower.placed
   expect world.builder.goal == before.builder.goal and world.is_wandering == before.is_wandering
   expect world.flights.map(flight => flight.spot()) == before.flights.map(flight => flight.spot())
+}
+
+// Drags each of these books from the cart to its place.
+pub fn copy_tower(edit world: World, books: [Placement]) {
+  for placed in books {
+    world.press(world.flights[placed.book.id].spot().at)
+    world.point(Spot.of(placed).at)
+    world.release()
+  }
 }

@@ -2,6 +2,7 @@
 import ./balance { Balance, carried_by }
 import ./book { Book }
 import ./limit { Limit }
+import ./puzzle { Puzzle }
 import ./titles { title }
 import ./tower { Tower }
 import ./world { World }
@@ -10,17 +11,43 @@ pub fn caption(world: World) -> Text {
   if world.is_lamp_refused() { return "There's no room for the lamp there." }
   if world.grip is :lamp(_) { return "Let go to hang the lamp here." }
   if world.builder.phase is :clearing { return progress(world) }
-  if world.inspected() is some(level) { return inspection(world, level) }
+  if world.inspected() is some(level) {
+    // The pointer is on a book that's just been placed, which is when the gap matters most.
+    return if world.mode is :solving(puzzle) {
+      "{standing(world, puzzle)} {inspection(world, level)}"
+    } else {
+      inspection(world, level)
+    }
+  }
+
   if world.grip is :book(book) { return advice(world, book) }
   if world.browsed() is some(book) {
     return "{name(world, book)} weighs {grams(book.weight)}. Drag it up to place it yourself."
   }
 
+  if world.mode is :solving(puzzle) { return standing(world, puzzle) }
   if world.pace == :paused and not world.builder.is_finished() {
     return "Paused. Drag books from the cart to build by hand."
   }
 
   progress(world)
+}
+
+// How a person is getting on with a puzzle.
+fn standing(world: World, puzzle: Puzzle) -> Text {
+  placed = world.builder.tower.placed
+  gap = puzzle.lamp.gap(placed) else return "Drag books from the cart to reach the lamp."
+  if world.builder.phase is :reached {
+    return "Solved with {placed.size.with_noun("book", "books")}, {against(placed.size, puzzle.par())}."
+  }
+
+  lead = if world.builder.spare().is_empty() { "The cart is empty, and you're" } else { "You're" }
+  "{lead} {millimeters(gap)} short."
+}
+
+fn against(count: Int, par: Int) -> Text {
+  if count == par { return "at par" }
+  if count < par { "{par - count} under par" } else { "{count - par} over par" }
 }
 
 fn advice(world: World, book: Book) -> Text {

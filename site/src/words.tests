@@ -30,3 +30,7 @@ test "nobody is invited to build on a tower that's being shelved" {
   room.let_go()
   expect caption(room) == "Paused. Drag books from the cart to build by hand."
 }
+
+test "a count is under, at or over par" {
+  expect [7, 9, 10].map(count => against(count, 9)) == ["2 under par", "at par", "1 over par"]
+}

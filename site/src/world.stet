@@ -14,6 +14,8 @@ import ./lamp { Lamp, goal_near }
 import ./laws
 import ./limit { Limit }
 import ./moths { Errand, Moth }
+import ./puzzle { Puzzle }
+import ./tower { Tower }
 import ./wander { wander }
 
 const first_goal = Goal { x: 1380, y: 760 }
@@ -32,9 +34,20 @@ pub table Pace | speed: F32 {
 // What the pointer has hold of.
 pub type Grip = nothing | lamp(Goal) | book(Book)
 
+// In a puzzle, the lamp and the cart are fixed, and a person places every book.
+pub type Mode = free | solving(Puzzle)
+
+pub fn Mode.puzzle(self) -> Puzzle? {
+  match self {
+    :free => none
+    :solving(puzzle) => puzzle
+  }
+}
+
 // `flights` has one flight for each book, by its id. `record` is this cart's longest overhang.
 // `no_room_time` is how much longer to say that there was no room for the lamp.
 pub type World {
+  pub readonly mode: Mode = :free,
   pub readonly collection: Collection = :assorted,
   pub readonly builder: Builder,
   pub readonly flights: List<Flight>,
@@ -73,6 +86,17 @@ pub type World {
   claim every method except [press] {
     if @grip is :lamp(_) { old @grip is :lamp(_) }
   }
+  // Nothing changes a puzzle's cart, or moves its lamp.
+  claim every method { @mode == old @mode }
+  claim if @mode.puzzle() is some(puzzle) {
+    @builder.books == puzzle.books() and @builder.goal == puzzle.lamp and @grip is not :lamp(_)
+  }
+  // The moths place no book in a puzzle, so a tower there only grows when a person lets go of one.
+  claim every method except [release] {
+    if @mode is :solving(_) {
+      laws.takes_down(old @builder.tower.placed, @builder.tower.placed)
+    }
+  }
 
 pub fn World.new(seed: Int) -> World {
   books = Collection.assorted.books(seed)
@@ -83,11 +107,29 @@ pub fn World.new(seed: Int) -> World {
   }
 }
 
+// A puzzle, with a person's tower already standing.
+pub fn World.solving(puzzle: Puzzle, tower: Tower) -> World {
+  proved require puzzle.allows(tower)
+  claim result.mode == :solving(puzzle) and result.builder.tower.placed == tower.placed
+
+  builder = Builder.resume(puzzle.books(), puzzle.lamp, tower)
+  World {
+    mode: :solving(puzzle),
+    collection: puzzle.collection(),
+    flights: resting_spots(builder).map(spot => Flight.at_rest(spot)),
+    builder,
+    lamp: Lamp { at: vec2(F32(puzzle.lamp.x), F32(puzzle.lamp.y)) },
+    is_wandering: false,
+    rng: random.new(0),
+  }
+}
+
 // ## The controls
 
 pub fn World.hand_over(edit self, collection: Collection) {
-  claim @builder.tower.placed.is_empty()
+  claim if @mode == :free { @builder.tower.placed.is_empty() } else { identical(self, old self) }
 
+  if @mode != :free { return }
   seed = @rng.below(1_000_000)
   @let_go()
   @builder = Builder(collection.books(seed), @builder.goal, seed)
@@ -110,19 +152,19 @@ pub fn World.can_undo(self) -> Bool {
   @grip == :nothing and @builder.can_undo()
 }
 
-// It pauses, or the moths would soon build where the book was.
+// In free play it pauses, or the moths would soon build where the book was.
 pub fn World.undo(edit self) {
   claim if (old self).can_undo() and (old @builder.by_hand).last() is some(newest) {
     @builder.tower.placed == (old @builder.tower.placed)[..newest]
       and @builder.by_hand + [newest] == old @builder.by_hand
-      and @pace == :paused
+      and @pace == (if @mode == :free { Pace.paused } else { old @pace })
   } else {
     identical(self, old self)
   }
 
   if not @can_undo() { return }
   @builder.undo()
-  (@pace, @no_room_time) = (:paused, 0)
+  if @mode == :free { (@pace, @no_room_time) = (:paused, 0) }
 }
 
 // The lamp goes on in these steps to the first free place, and stays if the room ends before one.
@@ -139,7 +181,7 @@ pub fn World.nudge_lamp(edit self, across: Int, up: Int) {
 
 // Once a person has hung the lamp, it stays where they put it.
 fn World.hang_lamp(edit self, goal: Goal) -> Bool {
-  if not @builder.aim(goal) { return false }
+  if @mode != :free or not @builder.aim(goal) { return false }
   (@is_wandering, @no_room_time) = (false, 0)
   true
 }
@@ -150,12 +192,12 @@ fn World.hang_lamp(edit self, goal: Goal) -> Bool {
 pub fn World.press(edit self, at: Vec2) {
   claim identical(@builder, old @builder) and @is_wandering == old @is_wandering
   claim if at.y <= -1 { @grip is not :lamp(_) }
-  claim if at.y >= 0 { @grip != :nothing or @inspected() is not none }
+  claim if at.y >= 0 and @mode == :free { @grip != :nothing or @inspected() is not none }
 
   (@grip, @pointer, @no_room_time) = (:nothing, at, 0)
   if @browsed() is some(book) {
     @grip = :book(book)
-  } else if @inspected() is none and at.y.round() >= F32(tabletop.y) {
+  } else if @mode == :free and @inspected() is none and at.y.round() >= F32(tabletop.y) {
     @grip = :lamp(goal_near(at))
   }
 }
@@ -269,6 +311,8 @@ pub fn World.step(edit self, seconds: F32) {
 fn World.work(edit self, seconds: F32) {
   proved require @grip == :nothing
 
+  if @mode is :solving(_) { return }
+
   // A slow machine thinks for more frames, and not for much longer in each.
   trials = (seconds * @pace.speed * trials_per_second).to_int_clamped(0, 750)
   match @builder.phase {
@@ -279,6 +323,7 @@ fn World.work(edit self, seconds: F32) {
 }
 
 fn World.idle(edit self, seconds: F32) {
+  if @mode != :free { return }
   is_idle = @is_wandering and @builder.is_finished() and @grip == :nothing and @inspected() is none
   @idle_time = if is_idle { @idle_time + seconds * @pace.speed } else { 0 }
   if @idle_time >= seconds_to_admire { wander(edit @builder, @collection, edit @rng) }
@@ -294,10 +339,16 @@ fn World.clear(edit self, seconds: F32) {
   }
 }
 
+// Where each book belongs, by its id.
+fn resting_spots(builder: Builder) -> List<Spot> {
+  var spots = builder.books.map(book => Spot.on_cart(builder.books, book.id))
+  for placed in builder.tower.placed { spots[placed.book.id] = Spot.of(placed) }
+  spots
+}
+
 // Each book heads for where it belongs now, so one that's no longer wanted turns back in midair.
 fn World.fly(edit self, seconds: F32) {
-  var spots = @builder.books.map(book => Spot.on_cart(@builder.books, book.id))
-  for placed in @builder.tower.placed { spots[placed.book.id] = Spot.of(placed) }
+  var spots = resting_spots(@builder)
   carried = @steps().first()?.placement
   if carried is some(next) { spots[next.book.id] = Spot.of(next) }
   for id, spot in spots {
