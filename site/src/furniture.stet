@@ -1,6 +1,6 @@
 // The table and the cart.
 import shading { Rgb, Vec2, abs, exp, noise, rgb, sin, smoothstep, vec2 }
-import ./book { tabletop }
+import ./book { Book, tabletop }
 import ./scene { Scene, box_distance, brass, floor_y, repeat, stroke_distance }
 
 // Where the first book on the cart stands.
@@ -36,7 +36,9 @@ fn leg_radius(down: F32) -> F32 {
   max(28 - down * 0.016, 10) + bulb + 13 * rings
 }
 
-// The cart is just long enough for a row of books that's `length` long.
+// The cart is just long enough for its row of books, and for its two wheels.
+pub fn cart_length(books: [Book]) -> F32 { F32(max(books.sum(book => Int(book.thickness)), 350)) }
+
 pub fn paint_cart(behind: Rgb, place: Vec2, length: F32, scene: Scene) -> Rgb {
   // Its two ends are alike, so x is measured outward from the nearer one.
   at = vec2(abs(place.x - shelf_start.x - length / 2) - length / 2, place.y - shelf_start.y)

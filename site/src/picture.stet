@@ -25,7 +25,7 @@ pub fn draw(world: World, lettering: Lettering, canvas: HTMLCanvasElement) {
   scene = Scene { view, pixel: view.size.x / F32(frame.width), time: F32(world.time) }
   spines = Buffer.of(spines_of(world))
   light = Light(edit frame, world.lamp, spines)
-  cart_length = F32(world.builder.books.sum(book => Int(book.thickness)))
+  cart_length = furniture.cart_length(world.builder.books)
 
   frame.render_to_screen(shading.black, (edit pass) => {
     pass.camera = view

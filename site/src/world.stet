@@ -119,6 +119,7 @@ pub fn World.solving(puzzle: Puzzle, tower: Tower) -> World {
     flights: resting_spots(builder).map(spot => Flight.at_rest(spot)),
     builder,
     lamp: Lamp { at: vec2(F32(puzzle.lamp.x), F32(puzzle.lamp.y)) },
+    camera: Camera.fitted_to(puzzle),
     is_wandering: false,
     rng: random.new(0),
   }
