@@ -1,0 +1,62 @@
+// Free play and the puzzles together: the world that's in view, and the work that's kept meanwhile.
+import ./puzzle { Puzzle }
+import ./tower { Tower }
+import ./world { World }
+
+// `free` is free play's world, while a puzzle is open. `towers` has a person's tower for each
+// puzzle that they've begun, and `bests` the smallest with which they've reached its lamp.
+pub type Game {
+  pub world: World,
+  pub readonly free: World? = none,
+  pub readonly towers: Map<Puzzle, Tower> = Map(),
+  pub readonly bests: Map<Puzzle, Tower> = Map(),
+}
+  claim every puzzle, tower in @towers { puzzle.allows(tower) }
+  claim every puzzle, best in @bests {
+    puzzle.allows(best) and puzzle.lamp.is_reached_by(best.placed)
+  }
+  // A best is never lost, and never gets worse.
+  claim every method {
+    every puzzle, before in old @bests {
+      @bests.get(puzzle) is some(best) and best.placed.size <= before.placed.size
+    }
+  }
+
+pub fn Game.new(seed: Int) -> Game { Game { world: World(seed) } }
+
+pub fn Game.tower(self, puzzle: Puzzle) -> Tower { @towers.get(puzzle) else Tower() }
+
+pub fn Game.best(self, puzzle: Puzzle) -> Size? { @bests.get(puzzle)?.placed.size }
+
+// Opens a puzzle, or free play if there's none.
+pub fn Game.open(edit self, choice: Puzzle?) {
+  @world.let_go()
+  window = @world.camera.window
+  if choice is some(puzzle) {
+    left = replace(edit @world, World.solving(puzzle, @tower(puzzle)))
+    if left.mode == :free { @free = left }
+  } else if @free.take() is some(free) {
+    @world = free
+  }
+
+  @world.camera.window = window
+}
+
+// Takes note of any change that a person has made to a puzzle's tower, and gives that puzzle.
+pub fn Game.note_work(edit self) -> Puzzle? {
+  :solving(puzzle) = @world.mode else return none
+
+  // Start over counts at once, though the shelving takes a moment.
+  tower = if @world.builder.phase is :clearing { Tower() } else { @world.builder.tower }
+  if tower.placed == @tower(puzzle).placed { return none }
+  @towers[puzzle] = tower
+  if puzzle.lamp.is_reached_by(tower.placed) { @offer_best(puzzle, tower) }
+  puzzle
+}
+
+fn Game.offer_best(edit self, puzzle: Puzzle, tower: Tower) {
+  proved require puzzle.allows(tower) and puzzle.lamp.is_reached_by(tower.placed)
+
+  if @best(puzzle) is some(count) and count <= tower.placed.size { return }
+  @bests[puzzle] = tower
+}

@@ -1,0 +1,80 @@
+import ./handling { copy_tower, expect_refusal, put, settle }
+import ./words { caption }
+import ./world { run_until }
+
+// Places books with their middles at these places, and gives the caption.
+pub fn play(edit game: Game, places: [(Int, Int)]) -> Text {
+  for (x, y) in places {
+    put(edit game.world, x, y)
+    _ = game.note_work()
+  }
+
+  game.world.let_go()
+  caption(game.world)
+}
+
+fn start_over(edit game: Game) {
+  game.world.start_over()
+  _ = game.note_work()
+  for _ in 0..2 { settle(edit game.world) }
+}
+
+pub const one_over_par = [(-110, 20), (-70, 60), (0, 100), (140, 140)]
+
+test "a best is the fewest books that have reached the lamp, and outlasts starting over" {
+  var game = Game(1)
+  game.open(:counterweight)
+  expect play(edit game, one_over_par[..3]).ends_with(" short.") and game.bests.is_empty()
+  expect play(edit game, one_over_par[3..]) == "Solved with 4 books, 1 over par."
+  expect game.best(:counterweight) == 4
+  start_over(edit game)
+  expect game.best(:counterweight) == 4 and game.world.builder.tower.placed.is_empty()
+
+  _ = play(edit game, [(-5, 20)])
+  expect_refusal(edit game.world, 132, 60, "“Volume 2” would tip “Volume 1”.")
+  expect play(edit game, [(-145, 190), (132, 60)]) == "Solved with 3 books, at par."
+  expect game.best(:counterweight) == 3
+  expect play(edit game, [(-145, 360)]) == "Solved with 4 books, 1 over par."
+  start_over(edit game)
+  _ = play(edit game, one_over_par)
+  expect game.best(:counterweight) == 3 and game.bests.size == 1
+}
+
+test "each puzzle keeps its tower while I'm elsewhere, unless I had just started over" {
+  var game = Game(1)
+  for puzzle in Puzzle.all {
+    game.open(puzzle)
+    copy_tower(edit game.world, puzzle.solution().placed[..2])
+    if puzzle == :relay { game.world.start_over() }
+    expect game.note_work() == (if puzzle == :relay { none } else { some(puzzle) })
+  }
+
+  game.open(none)
+  for puzzle in Puzzle.all {
+    game.open(puzzle)
+    mine = puzzle.solution().placed[..if puzzle == :relay { 0 } else { 2 }]
+    expect game.world.builder.tower.placed == mine and game.note_work() is none
+  }
+}
+
+test "free play is just as it was left, and earns no best" {
+  set_time_limit(120s)
+  var game = Game(1)
+  run_until(edit game.world, now => now.builder.is_finished())
+  game.world.is_wandering = false
+  game.world.toggle(:hurried)
+  expect game.note_work() is none
+  before = copy game.world
+
+  game.open(:first_step)
+  _ = play(edit game, [(-75, 20), (48, 60)])
+  game.open(:counterweight)
+  settle(edit game.world)
+  for _ in 0..2 { game.open(none) }
+  after = game.world
+  expect after.builder.tower == before.builder.tower and after.builder.tower.placed.size == 24
+  expect after.builder.books == before.builder.books and after.builder.goal == before.builder.goal
+  expect after.record == before.record and after.camera == before.camera
+  expect after.mode == :free and after.pace == :hurried and not after.is_wandering
+  expect game.bests.keys() == [:first_step]
+}
