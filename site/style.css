@@ -20,9 +20,10 @@ main > header dl div { width: 5.4rem; }
 main > header dt { font-size: 0.68rem; letter-spacing: 0.08em; text-transform: uppercase; color: #c9b394; }
 main > header dd { margin: 0; font-variant-numeric: tabular-nums; white-space: nowrap; }
 
-main > footer { inset: auto 0 0; display: flex; gap: 0.5rem 1.5rem; align-items: center; justify-content: space-between; padding: 0.6rem 1.5rem; }
-main > footer p { margin: 0; font: italic 1.15rem/1.25 var(--font-heading); }
-main > footer .row { flex: none; pointer-events: auto; --gap: 0.25rem; }
+main > footer { inset: auto 0 0; display: flex; flex-wrap: wrap; gap: 0.25rem 1.5rem; align-items: center; justify-content: space-between; padding: 0.6rem 1.5rem; }
+main > footer p { flex: 1 1 18rem; margin: 0; font: italic 1.15rem/1.25 var(--font-heading); }
+main > footer .controls { display: flex; flex-wrap: wrap; justify-content: center; gap: 0.25rem; margin-left: auto; }
+main > footer .row { justify-content: center; pointer-events: auto; --gap: 0.25rem; }
 main > footer select { width: auto; }
 main > footer [aria-pressed="true"] { color: #ffdf9e; background: #e0a03038; }
 main > footer [aria-disabled="true"] { opacity: 0.4; }
@@ -32,7 +33,9 @@ main > [role="alert"] { position: fixed; inset: 45% 1rem auto; text-align: cente
 @media (max-width: 620px) {
   main > header { left: 0; padding: 1rem 0.5rem 2.5rem; text-align: center; background: linear-gradient(#100812d0, transparent); }
   main > header dl { justify-content: center; }
-  main > footer { flex-direction: column; padding: 1rem 0.5rem; text-align: center; }
+  main > footer { padding: 1rem 0.5rem; text-align: center; }
+  main > footer p { flex-basis: 100%; }
+  main > footer .controls { margin: auto; }
 }
 
 /* A low window has no room to spare, so it keeps just the figures and the controls. */

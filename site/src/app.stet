@@ -6,16 +6,16 @@ import shading { vec2 }
 import extra/gestures
 import widgets/shortcuts
 import widgets/tooltips
-import ./commands { obey }
+import ./commands { play }
+import ./game { Game }
 import ./lettering { Lettering }
 import ./panels { Controls, Figures }
 import ./picture
-import ./world { World }
 
 var screen: HTMLCanvasElement? = none
 var has_gpu: Bool? = none
-var world = World(1)
-live cartload = @world.builder.books
+var game = Game(1)
+live cartload = @game.world.builder.books
 
 // A browser may take its GPU away, as after a long sleep, and then have none for a while.
 task find_gpu {
@@ -30,21 +30,22 @@ task find_gpu {
   }
 }
 
-task play {
+task animate {
   run while @has_gpu == true and @screen is some(canvas)
   restart on @cartload
 
-  lettering = Lettering(@world.collection, @cartload)
+  lettering = Lettering(@game.world.collection, @cartload)
   var last_frame = await Window.next_frame()
   loop {
     now = await Window.next_frame()
     graphics.resize_to_display(canvas)
-    @world.camera.window = vec2(F32(max(canvas.client_width, 1)), F32(max(canvas.client_height, 1)))
+    @game.world.camera.window =
+      vec2(F32(max(canvas.client_width, 1)), F32(max(canvas.client_height, 1)))
 
     // A hidden tab gets no frames, so the gap is limited.
-    @world.step(F32(min(now - last_frame, 100.0) / 1000.0))
+    @game.world.step(F32(min(now - last_frame, 100.0) / 1000.0))
     last_frame = now
-    picture.draw(@world, lettering, canvas)
+    picture.draw(@game.world, lettering, canvas)
   }
 }
 
@@ -53,14 +54,14 @@ view Page() {
 
   <main
     class="dark"
-    on.keydown={if @keys.press(event, commands.all) is some(order) { obey(edit @world, order) }}
+    on.keydown={if @keys.press(event, commands.all) is some(order) { play(edit @game, order) }}
   >
     <Room/>
     if @has_gpu == false {
       <p role="alert">"This page needs WebGPU."</p>
     } else {
-      <Figures world={@world}/>
-      <Controls world={edit @world}/>
+      <Figures game={@game}/>
+      <Controls game={edit @game}/>
     }
     <tooltips.Tooltips/>
   </main>
@@ -74,17 +75,17 @@ view Room() {
     if event.button != 0 { return }
     @pointers.press(event)
     if @pointers.count() == 1 {
-      @world.press(@world.camera.place_at(event.x, event.y))
+      @game.world.press(@game.world.camera.place_at(event.x, event.y))
     } else {
-      @world.let_go()
+      @game.world.let_go()
     }
   }
 
   fn move(event: PointerEvent) {
     if @pointers.move(event) is some(motion) and motion.pointer_count > 1 {
-      @world.camera.follow(motion)
+      @game.world.camera.follow(motion)
     } else {
-      @world.point(@world.camera.place_at(event.x, event.y))
+      @game.world.point(@game.world.camera.place_at(event.x, event.y))
     }
   }
 
@@ -93,20 +94,21 @@ view Room() {
     tabindex="-1"
     role="img"
     aria-label="A tower of books that reaches from the edge of a table toward a lamp"
-    class.grabbable={@world.browsed() is not none}
-    class.grabbing={@world.grip != :nothing}
+    class.grabbable={@game.world.browsed() is not none}
+    class.grabbing={@game.world.grip != :nothing}
     on.mount={@screen = element}
     on.pointerdown={press(event)}
     on.pointermove={move(event)}
     on.pointerup={
       @pointers.lift(event)
-      @world.release()
+      @game.world.release()
+      _ = @game.note_work()
     }
     on.pointercancel={
       @pointers.cancel(event)
-      @world.let_go()
+      @game.world.let_go()
     }
-    on.pointerleave={@world.let_go()}
-    on.wheel.prevent={@world.camera.follow(gestures.wheel(event, always_zooms: true))}
+    on.pointerleave={@game.world.let_go()}
+    on.wheel.prevent={@game.world.camera.follow(gestures.wheel(event, always_zooms: true))}
   ></canvas>
 }

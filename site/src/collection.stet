@@ -12,13 +12,13 @@ pub table Collection | label: Str {
 
 // A book is up to a quarter longer and thicker than its format's least size.
 pub table Format | length: Int | thickness: Int | grams_per_square_cm: Int {
-  folio      | 420         | 48             | 24
-  tome       | 240         | 70             | 22
-  atlas      | 400         | 26             | 11
-  volume     | 300         | 40             | 12
-  novel      | 210         | 38             | 10
-  score      | 310         | 18             | 5
-  paperback  | 170         | 22             | 4
+  folio          | 420         | 48             | 24
+  tome           | 240         | 70             | 22
+  atlas          | 400         | 26             | 11
+  volume         | 300         | 40             | 12
+  novel          | 210         | 38             | 10
+  score          | 310         | 18             | 5
+  paperback      | 170         | 22             | 4
 }
 
 table format_of(collection: Collection, number: Int) -> Format {

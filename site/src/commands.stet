@@ -1,7 +1,8 @@
 // What the keyboard can do, and the help that lists it.
 import widgets/dialog
 import widgets/shortcuts { Command }
-import ./world { World }
+import ./game { Game }
+import ./world { Mode, World }
 
 const lamp_step = 100
 
@@ -19,6 +20,17 @@ pub const all: List<Command<Order>> = [
   Command { id: :wander, label: "Let the lamp wander", keys: "w" },
 ]
 
+// The commands that apply, for Help to list.
+fn offered_in(mode: Mode) -> List<Command<Order>> {
+  all.filter(command => mode == :free or command.id is :pause | :hurry | :undo | :start_over)
+}
+
+// Obeys an order, and keeps any change that it makes to a puzzle's tower.
+pub fn play(edit game: Game, order: Order) {
+  obey(edit game.world, order)
+  _ = game.note_work()
+}
+
 pub fn obey(edit world: World, order: Order) {
   match order {
     :left => world.nudge_lamp(-lamp_step, 0)
@@ -33,18 +45,27 @@ pub fn obey(edit world: World, order: Order) {
   }
 }
 
-pub view Help(on.close) {
+pub view Help(mode: Mode, on.close) {
   <dialog.Dialog aria-label="How to play" on.close={on.close()}>
     <div class="stack">
       <h2>"How to play"</h2>
-      <p>"Click or drag in the air to hang the lamp, and the moths build toward it."</p>
+      <p>
+        "In free play, click or drag in the air to hang the lamp, and the moths build toward it."
+      </p>
       <p>
         "Under each book, a bead marks the center of all the weight above. "
         "It has to stay on its support, and glows as it nears the brink. "
         "Point at a book to see what it carries, and scroll or pinch to look closer."
       </p>
-      <p>"Can you do better? Pause, start over, and drag books from the cart yourself."</p>
-      <shortcuts.Sheet commands={all}/>
+      <p>
+        "Drag a book from the cart to place it yourself. Hold it low to lay it flat, or higher to "
+        "stand it up. Undo takes back your newest book, with any that the moths placed after it."
+      </p>
+      <p>
+        "Can you do better? In Puzzles you place every book, and try to reach a fixed lamp with "
+        "no more books than par."
+      </p>
+      <shortcuts.Sheet commands={offered_in(mode)}/>
       <button class="primary" on.click={on.close()}>"Close"</button>
     </div>
   </dialog.Dialog>

@@ -28,6 +28,12 @@ pub fn Game.tower(self, puzzle: Puzzle) -> Tower { @towers.get(puzzle) else Towe
 
 pub fn Game.best(self, puzzle: Puzzle) -> Size? { @bests.get(puzzle)?.placed.size }
 
+// The puzzle to offer, once the one that's open is solved.
+pub fn Game.next_puzzle(self) -> Puzzle? {
+  :solving(puzzle) = @world.mode else return none
+  if @world.builder.phase is :reached { puzzle.next() } else { none }
+}
+
 // Opens a puzzle, or free play if there's none.
 pub fn Game.open(edit self, choice: Puzzle?) {
   @world.let_go()

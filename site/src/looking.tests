@@ -2,7 +2,9 @@
 import shading
 import test_tabs { BrowserTab, TestColor, css, open_blank_tab, wait }
 import ./book { Placement }
+import ./camera { Camera }
 import ./flight { Spot }
+import ./puzzle { Puzzle }
 import ./spine { Spine }
 import ./world { World }
 
@@ -85,3 +87,60 @@ pub fn figures(tab: BrowserTab) -> List<Text> { tab.texts(css("header dd")) }
 pub fn brightness(color: TestColor) -> Int { color.r + color.g + color.b }
 
 pub fn is_wood(color: TestColor) -> Bool { color.r > color.g > color.b and color.r > 60 }
+
+// ## Puzzles
+
+// The same window, with nothing drawn, which is far quicker.
+pub fn open_undrawn() -> BrowserTab {
+  tab = open_blank_tab()
+  tab.add_gpu()
+  tab.resize(640, 440)
+  tab.set_frame_rate(10)
+  tab.set_gpu_drawing(false)
+  tab.visit("/")
+  wait(300ms)
+  tab
+}
+
+pub fn choose(tab: BrowserTab, title: Str) {
+  tab.click("Puzzles")
+  tab.click(title)
+  wait(300ms)
+}
+
+// The point of the window at which a puzzle shows a place in the room.
+pub fn pixel_in(puzzle: Puzzle, x: Int, y: Int, window: shading.Vec2 = shading.vec2(640, 440))
+    -> (F64, F64) {
+  view = Camera { ..Camera.fitted_to(puzzle), window }.view()
+  at = (shading.vec2(F32(x), F32(y)) - view.top_left) / view.size * window
+  (F64(at.x), F64(at.y))
+}
+
+pub fn point_in(tab: BrowserTab, puzzle: Puzzle, x: Int, y: Int) {
+  (across, down) = pixel_in(puzzle, x, y)
+  tab.point_at(css("canvas"), across, down)
+}
+
+// Drags a book from the cart until its middle is at a place. Gives the caption before letting go.
+pub fn drag_in(tab: BrowserTab, puzzle: Puzzle, id: Size, x: Int, y: Int) -> Text {
+  point_in(tab, puzzle, Spot.on_cart(puzzle.books(), id).at.x.to_int_clamped(), -500)
+  tab.pointer_down()
+  point_in(tab, puzzle, x, y)
+  advice = caption(tab)
+  tab.pointer_up()
+  advice
+}
+
+// Places the cart's first books, in order.
+pub fn build_in(tab: BrowserTab, puzzle: Puzzle, places: [(Int, Int)]) {
+  for id, (x, y) in places {
+    expect drag_in(tab, puzzle, id, x, y).ends_with(" would balance there.")
+  }
+}
+
+pub fn listed(tab: BrowserTab) -> List<Text> {
+  tab.click("Puzzles")
+  rows = tab.texts(css("tbody tr"))
+  tab.click("Close")
+  rows
+}

@@ -3,62 +3,93 @@ import icons { Icon }
 import widgets/shortcuts
 import ./balance { overhang }
 import ./collection { Collection }
-import ./commands { Help, obey }
+import ./commands { Help, obey, play }
+import ./game { Game }
+import ./puzzle { Puzzle, idea }
+import ./puzzle_list { PuzzleList }
 import ./words
 import ./world { World }
 
-pub view Figures(world: World) {
+pub view Figures(game: Game) {
   <header>
-    <h1>"Books Over the Edge"</h1>
-    <p>"Point into empty air to hang the lamp."</p>
+    builder = game.world.builder
+    puzzle = game.world.mode.puzzle()
+    <h1>{puzzle?.title else "Books Over the Edge"}</h1>
+    <p>{puzzle.map(open => idea(open)) else "Point into empty air to hang the lamp."}</p>
     <dl>
-      <div><dt>"Overhang"</dt><dd>{words.millimeters(overhang(world.builder.tower))}</dd></div>
-      <div><dt>"Record"</dt><dd>{words.millimeters(world.record)}</dd></div>
-      <div>
-        <dt>"Books"</dt><dd>"{world.builder.tower.placed.size} of {world.builder.books.size}"</dd>
-      </div>
-      <div><dt>"Tightest"</dt><dd>{words.tightest(world.builder.tower)}</dd></div>
+      if puzzle is none {
+        <div><dt>"Overhang"</dt><dd>{words.millimeters(overhang(builder.tower))}</dd></div>
+        <div><dt>"Record"</dt><dd>{words.millimeters(game.world.record)}</dd></div>
+      }
+      <div><dt>"Books"</dt><dd>"{builder.tower.placed.size} of {builder.books.size}"</dd></div>
+      <div><dt>"Tightest"</dt><dd>{words.tightest(builder.tower)}</dd></div>
+      if puzzle is some(open) {
+        <div><dt>"Par"</dt><dd>"{open.par()}"</dd></div>
+        <div><dt>"Best"</dt><dd>{words.best(game.best(open))}</dd></div>
+      }
     </dl>
   </header>
 }
 
-pub view Controls(edit world: World) {
+pub view Controls(edit game: Game) {
   var shows_help = false
+  var shows_puzzles = false
+  live mode = @game.world.mode
+
+  // A screen reader hears how the moths' tower ends, and not every book on the way.
+  live is_busy = @mode is not :solving(_) and not @game.world.builder.is_finished()
+
+  fn open(choice: Puzzle?) {
+    @game.open(choice)
+    @shows_puzzles = false
+  }
 
   <footer>
-    // A screen reader hears how a tower ends, and not every book on the way.
-    <p role="status" aria-busy={not @world.builder.is_finished()}>{words.caption(@world)}</p>
-    <div class="row">
-      <CartMenu world={edit @world}/>
-      <Tool
-        label="Let the lamp wander"
-        icon={icons.shuffle}
-        aria-pressed={@world.is_wandering}
-        on.click={@world.is_wandering = not @world.is_wandering}
-      />
-      <Tool
-        label="Pause"
-        icon={icons.pause}
-        aria-pressed={@world.pace == :paused}
-        on.click={@world.toggle(:paused)}
-      />
-      <Tool
-        label="Hurry"
-        icon={icons.fast_forward}
-        aria-pressed={@world.pace == :hurried}
-        on.click={@world.toggle(:hurried)}
-      />
-      <Tool
-        label="Undo"
-        icon={icons.undo_2}
-        aria-disabled={not @world.can_undo()}
-        on.click={@world.undo()}
-      />
-      <Tool label="Start over" icon={icons.rotate_ccw} on.click={@world.start_over()}/>
-      <Tool label="Help" icon={icons.info} on.click={@shows_help = true}/>
+    <p role="status" aria-busy={@is_busy}>{words.caption(@game.world)}</p>
+    <div class="controls">
+      <div class="row">
+        if @game.next_puzzle() is some(next) {
+          <button class="primary" on.click={open(next)}>"Next: {next.title}"</button>
+        }
+        <button on.click={@shows_puzzles = true}>"Puzzles"</button>
+        if @mode == :free { <CartMenu world={edit @game.world}/> }
+      </div>
+      <div class="row">
+        if @mode == :free {
+          <Tool
+            label="Let the lamp wander"
+            icon={icons.shuffle}
+            aria-pressed={@game.world.is_wandering}
+            on.click={play(edit @game, :wander)}
+          />
+        }
+        <Tool
+          label="Pause"
+          icon={icons.pause}
+          aria-pressed={@game.world.pace == :paused}
+          on.click={play(edit @game, :pause)}
+        />
+        <Tool
+          label="Hurry"
+          icon={icons.fast_forward}
+          aria-pressed={@game.world.pace == :hurried}
+          on.click={play(edit @game, :hurry)}
+        />
+        <Tool
+          label="Undo"
+          icon={icons.undo_2}
+          aria-disabled={not @game.world.can_undo()}
+          on.click={play(edit @game, :undo)}
+        />
+        <Tool label="Start over" icon={icons.rotate_ccw} on.click={play(edit @game, :start_over)}/>
+        <Tool label="Help" icon={icons.info} on.click={@shows_help = true}/>
+      </div>
     </div>
   </footer>
-  if @shows_help { <Help on.close={@shows_help = false}/> }
+  if @shows_help { <Help mode={@mode} on.close={@shows_help = false}/> }
+  if @shows_puzzles {
+    <PuzzleList game={@game} on.open={open(value)} on.close={@shows_puzzles = false}/>
+  }
 }
 
 type Device = pointer | keyboard

@@ -108,6 +108,8 @@ fn grams(weight: Int) -> Text { "{weight.with_commas()} g" }
 
 pub fn millimeters(length: Int) -> Text { "{length.with_commas()} mm" }
 
+pub fn best(count: Size?) -> Text { count.map(books => "{books}") else "–" }
+
 pub fn tightest(tower: Tower) -> Text {
   if tower.placed.is_empty() { return "–" }
   var least = Balance.at(tower, 0).margin()
