@@ -38,6 +38,10 @@ main > [role="alert"] { position: fixed; inset: 45% 1rem auto; text-align: cente
   main > footer .controls { margin: auto; }
 }
 
+@media (max-width: 380px) {
+  main > footer .row:last-child { --gap: 0px; }
+}
+
 /* A low window has no room to spare, so it keeps just the figures and the controls. */
 @media (max-height: 500px) {
   main > header { padding: 0.3rem 0.75rem; background: none; font-size: 0.8rem; }

@@ -94,7 +94,7 @@ view Room() {
     tabindex="-1"
     role="img"
     aria-label="A tower of books that reaches from the edge of a table toward a lamp"
-    class.grabbable={@game.world.browsed() is not none}
+    class.grabbable={@game.world.mode is not :showing(_) and @game.world.browsed() is not none}
     class.grabbing={@game.world.grip != :nothing}
     on.mount={@screen = element}
     on.pointerdown={press(event)}

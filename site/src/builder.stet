@@ -115,6 +115,20 @@ pub fn Builder.resume(books: List<Book>, goal: Goal, tower: Tower) -> Builder {
   Builder { books, tower, goal, phase, by_hand, kept: tower.placed.size, seed }
 }
 
+// A builder that has this tower as its plan, and an empty table.
+pub fn Builder.copying(books: List<Book>, goal: Goal, tower: Tower) -> Builder {
+  proved require every placed in tower.placed {
+    books.has(placed.book) and goal.leaves_room_for(placed)
+  }
+
+  claim result.books == books and result.goal == goal and result.tower.placed.is_empty()
+  claim result.by_hand.is_empty() and result.phase is not :clearing
+
+  var builder = Builder(books, goal, 0)
+  builder.adopt(tower.placed)
+  builder
+}
+
 pub fn Builder.spare(self) -> List<Book> { spare_books(@books, @tower) }
 
 fn spare_books(books: [Book], tower: Tower) -> List<Book> {

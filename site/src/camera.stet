@@ -42,8 +42,9 @@ pub fn Camera.fitted_to(puzzle: Puzzle) -> Camera {
 // follow style.css, and a test compares them.
 fn Camera.panels(self) -> (F32, F32) {
   if not @stage.is_fitted { return (0, 0) }
-  if @window.y <= 500 { return (40, 45) }
-  if @window.x <= 620 { (140, 150) } else { (135, 65) }
+  if @window.y <= 500 { return (40, 65) }
+  if @window.x <= 620 { return (125, 195) }
+  (125, if @window.x <= 1150 { 110 } else { 65 })
 }
 
 // The height is negative, which makes y run up the screen.

@@ -63,7 +63,8 @@ pub view Help(mode: Mode, on.close) {
       </p>
       <p>
         "Can you do better? In Puzzles you place every book, and try to reach a fixed lamp with "
-        "no more books than par."
+        "no more books than par. Show me has the moths build a solution, and Back to mine "
+        "restores your tower."
       </p>
       <shortcuts.Sheet commands={offered_in(mode)}/>
       <button class="primary" on.click={on.close()}>"Close"</button>

@@ -48,6 +48,24 @@ pub fn Game.open(edit self, choice: Puzzle?) {
   @world.camera.window = window
 }
 
+// Sets a person's tower aside, for the moths to build the solution.
+pub fn Game.show_solution(edit self) {
+  if @world.mode is :solving(puzzle) { @change_table(World.showing(puzzle)) }
+}
+
+pub fn Game.back_to_mine(edit self) {
+  claim if old @world.mode is :showing(puzzle) {
+    @world.mode == :solving(puzzle) and @world.builder.tower.placed == @tower(puzzle).placed
+  }
+
+  if @world.mode is :showing(puzzle) { @change_table(World.solving(puzzle, @tower(puzzle))) }
+}
+
+fn Game.change_table(edit self, take next: World) {
+  next.take_over_from(@world)
+  @world = next
+}
+
 // Takes note of any change that a person has made to a puzzle's tower, and gives that puzzle.
 pub fn Game.note_work(edit self) -> Puzzle? {
   :solving(puzzle) = @world.mode else return none

@@ -1,3 +1,4 @@
+import shading
 import ./handling { copy_tower, expect_refusal, put, settle }
 import ./words { caption }
 import ./world { run_until }
@@ -77,4 +78,74 @@ test "free play is just as it was left, and earns no best" {
   expect after.record == before.record and after.camera == before.camera
   expect after.mode == :free and after.pace == :hurried and not after.is_wandering
   expect game.bests.keys() == [:first_step]
+}
+
+test "Show me builds each solution book by book on an empty table, and earns no best" {
+  puzzle = each(Puzzle.all)
+  solution = puzzle.solution().placed
+  var game = Game(1), size = 0
+  game.open(puzzle)
+  copy_tower(edit game.world, solution[..1])
+  _ = game.note_work()
+  game.show_solution()
+  expect game.world.builder.tower.placed.is_empty()
+  run_until(edit game.world, now => {
+    placed = now.builder.tower.placed
+    expect size <= placed.size <= size + 1 and placed == solution[..placed.size]
+    size = placed.size
+    now.builder.is_finished()
+  })
+
+  for _ in 0..20 { settle(edit game.world) }
+  expect caption(game.world) == "The moths reach the lamp with {puzzle.par()} books."
+  expect game.note_work() is none and game.bests.is_empty() and game.next_puzzle() is none
+  game.back_to_mine()
+  expect game.note_work() is none and game.bests.is_empty()
+}
+
+test "during Show me I can inspect a book, but not place, undo or start over" {
+  var game = Game(1)
+  game.open(:counterweight)
+  game.show_solution()
+  run_until(edit game.world, now => now.builder.tower.placed.size == 1)
+  game.world.toggle(:paused)
+  game.world.press(game.world.flights[4].spot().at)
+  expect caption(game.world) == "“Volume 5” weighs 1,440 g."
+  game.world.point(shading.vec2(-50, 60))
+  game.world.release()
+  game.world.undo()
+  game.world.start_over()
+  game.world.nudge_lamp(100, 0)
+  for _ in 0..5 { settle(edit game.world) }
+  expect game.world.builder.tower.placed.size == 1 and caption(game.world) == "Paused."
+  game.world.point(shading.vec2(-50, 20))
+  expect caption(game.world) == "“Volume 1” weighs 1,440 g, and is 8.0 mm from tipping."
+}
+
+test "Hurry speeds the moths' solution up threefold" {
+  (pace, frames) = each((world.Pace.steady, 80), (:hurried, 28))
+  var game = Game(1)
+  game.open(:counterweight)
+  game.world.toggle(pace)
+  game.show_solution()
+  for _ in 0..frames - 6 { game.world.step(0.03) }
+  expect not game.world.builder.is_finished()
+  for _ in 0..10 { game.world.step(0.03) }
+  expect game.world.builder.is_finished()
+}
+
+test "at any moment of Show me, Back to mine gives my tower, which I can still undo" {
+  var game = Game(1)
+  game.open(:counterweight)
+  _ = play(edit game, [(-5, 20)])
+  mine = copy game.world
+  for frames in 0..30 {
+    game.show_solution()
+    for _ in 0..frames { game.world.step(0.1) }
+    game.back_to_mine()
+    expect game.world.builder.tower == mine.builder.tower and game.world.flights == mine.flights
+  }
+
+  game.world.undo()
+  expect game.world.builder.tower.placed.is_empty()
 }

@@ -91,8 +91,9 @@ pub fn is_wood(color: TestColor) -> Bool { color.r > color.g > color.b and color
 // ## Puzzles
 
 // The same window, with nothing drawn, which is far quicker.
-pub fn open_undrawn() -> BrowserTab {
+pub fn open_undrawn(has_touch_screen: Bool = false) -> BrowserTab {
   tab = open_blank_tab()
+  if has_touch_screen { tab.add_touch_screen() }
   tab.add_gpu()
   tab.resize(640, 440)
   tab.set_frame_rate(10)

@@ -51,10 +51,17 @@ pub view Controls(edit game: Game) {
         if @game.next_puzzle() is some(next) {
           <button class="primary" on.click={open(next)}>"Next: {next.title}"</button>
         }
-        <button on.click={@shows_puzzles = true}>"Puzzles"</button>
+        if @mode != :free {
+          // It's one button, so that it keeps the focus.
+          is_showing = @mode is :showing(_)
+          <button on.click={if is_showing { @game.back_to_mine() } else { @game.show_solution() }}>
+            if is_showing { "Back to mine" } else { "Show me" }
+          </button>
+        }
         if @mode == :free { <CartMenu world={edit @game.world}/> }
       </div>
       <div class="row">
+        <button on.click={@shows_puzzles = true}>"Puzzles"</button>
         if @mode == :free {
           <Tool
             label="Let the lamp wander"
@@ -81,7 +88,7 @@ pub view Controls(edit game: Game) {
           aria-disabled={not @game.world.can_undo()}
           on.click={play(edit @game, :undo)}
         />
-        <Tool label="Start over" icon={icons.rotate_ccw} on.click={play(edit @game, :start_over)}/>
+        <Tool label="Start over" icon={icons.rotate_ccw} aria-disabled={@mode is :showing(_)} on.click={play(edit @game, :start_over)}/>
         <Tool label="Help" icon={icons.info} on.click={@shows_help = true}/>
       </div>
     </div>

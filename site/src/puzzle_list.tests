@@ -1,6 +1,9 @@
 // The puzzles, as they're played on the page.
-import test_tabs { css, wait }
-import ./looking { build_in, caption, choose, drag_in, figures, listed, open_undrawn, point_in }
+import shading { vec2 }
+import test_tabs { becomes_true, css, wait }
+import ./looking {
+  build_in, caption, choose, drag_in, figures, listed, open_undrawn, pixel_in, point_in,
+}
 
 with test_tabs
 
@@ -81,4 +84,52 @@ test "the last puzzle offers no next one" {
 
   expect caption(tab).starts_with("Solved with 9 books, at par.")
   expect figures(tab)[3] == "9" and tab.count(css("footer button"), showing: "Next") == 0
+}
+
+test "Show me reaches each lamp in par, 3 mm or more from tipping, and isn't my solving it" {
+  set_time_limit(480s)
+  tab = open_undrawn()
+  for puzzle in Puzzle.all {
+    choose(tab, puzzle.title)
+    tab.click("Hurry")
+    tab.click("Show me")
+    expect becomes_true(10s, () => {
+      expect (figures(tab)[1].strip_suffix(" mm")?.to_float() else 3.0) >= 3.0
+      caption(tab) == "The moths reach the lamp with {puzzle.par()} books."
+    })
+
+    tab.press("u")
+    expect figures(tab)[0] == "{puzzle.par()} of {puzzle.books().size}" and figures(tab)[3] == "–"
+    tab.click("Back to mine")
+    expect figures(tab)[0].starts_with("0 of ") and figures(tab)[3] == "–"
+  }
+}
+
+test "in any window, a puzzle's figures and controls keep off its lamp, cart and solution" {
+  set_time_limit(480s)
+  tab = open_undrawn(has_touch_screen: each(false, true))
+  choose(tab, "Tightrope")
+  for placed in Puzzle.tightrope.solution().placed {
+    _ = drag_in(tab, :tightrope, placed.book.id, placed.x, (placed.bottom + placed.top()) / 2)
+  }
+
+  // This makes for the longest caption, and the most buttons.
+  expect tab.is_visible("Next: Grand cantilever") and caption(tab).ends_with(" from tipping.")
+  for (width, height) in [
+    (1280, 800), (1151, 700), (1001, 700), (700, 900), (390, 800), (320, 568), (740, 360),
+  ] {
+    tab.resize(width, height)
+    wait(200ms)
+    window = vec2(F32(width), F32(height))
+    (across, down) = pixel_in(:tightrope, 461, 349, window)
+    tab.point_at(css("canvas"), across, down)
+    expect caption(tab).ends_with(" from tipping.")
+
+    (header, footer) = (tab.bounding_box(css("header dl")), tab.bounding_box(css("footer")))
+    expect header.y + header.height <= pixel_in(:tightrope, 0, 498, window).1
+    expect pixel_in(:tightrope, 0, -740, window).1 <= footer.y
+    for box in tab.bounding_boxes(css("footer button, header dd")) {
+      expect box.x >= 0.0 and box.x + box.width <= F64(width)
+    }
+  }
 }

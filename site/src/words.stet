@@ -22,11 +22,13 @@ pub fn caption(world: World) -> Text {
 
   if world.grip is :book(book) { return advice(world, book) }
   if world.browsed() is some(book) {
-    return "{name(world, book)} weighs {grams(book.weight)}. Drag it up to place it yourself."
+    invitation = if world.mode is :showing(_) { "" } else { " Drag it up to place it yourself." }
+    return "{name(world, book)} weighs {grams(book.weight)}.{invitation}"
   }
 
   if world.mode is :solving(puzzle) { return standing(world, puzzle) }
   if world.pace == :paused and not world.builder.is_finished() {
+    if world.mode is :showing(_) { return "Paused." }
     return "Paused. Drag books from the cart to build by hand."
   }
 
@@ -70,6 +72,8 @@ fn progress(world: World) -> Text {
     }
     :thinking(_) | :building(_) => "Working out the balance…"
     :clearing => "Shelving the books for a fresh start…"
+    :reached if world.mode is :showing(_) =>
+      "The moths reach the lamp with {world.builder.tower.placed.size} books."
     :reached => "The lamp is reached. Point somewhere else to grow a branch."
     :stopped(limit) => {
       gap = world.builder.goal.gap(world.builder.tower.placed) else 0

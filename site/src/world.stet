@@ -34,13 +34,14 @@ pub table Pace | speed: F32 {
 // What the pointer has hold of.
 pub type Grip = nothing | lamp(Goal) | book(Book)
 
-// In a puzzle, the lamp and the cart are fixed, and a person places every book.
-pub type Mode = free | solving(Puzzle)
+// In a puzzle, the lamp and the cart are fixed. A person places every book, unless the moths are
+// showing the solution, and then they do.
+pub type Mode = free | solving(Puzzle) | showing(Puzzle)
 
 pub fn Mode.puzzle(self) -> Puzzle? {
   match self {
     :free => none
-    :solving(puzzle) => puzzle
+    :solving(puzzle) | :showing(puzzle) => puzzle
   }
 }
 
@@ -91,6 +92,10 @@ pub type World {
   claim if @mode.puzzle() is some(puzzle) {
     @builder.books == puzzle.books() and @builder.goal == puzzle.lamp and @grip is not :lamp(_)
   }
+  // A person can't add to the moths' solution, or take from it.
+  claim if @mode is :showing(_) {
+    @grip == :nothing and @builder.by_hand.is_empty()
+  }
   // The moths place no book in a puzzle, so a tower there only grows when a person lets go of one.
   claim every method except [release] {
     if @mode is :solving(_) {
@@ -112,9 +117,24 @@ pub fn World.solving(puzzle: Puzzle, tower: Tower) -> World {
   proved require puzzle.allows(tower)
   claim result.mode == :solving(puzzle) and result.builder.tower.placed == tower.placed
 
-  builder = Builder.resume(puzzle.books(), puzzle.lamp, tower)
+  World.in_puzzle(:solving(puzzle), puzzle, Builder.resume(puzzle.books(), puzzle.lamp, tower))
+}
+
+// A puzzle whose solution the moths are about to build.
+pub fn World.showing(puzzle: Puzzle) -> World {
+  claim result.mode == :showing(puzzle) and result.builder.tower.placed.is_empty()
+
+  builder = Builder.copying(puzzle.books(), puzzle.lamp, puzzle.solution())
+  World.in_puzzle(:showing(puzzle), puzzle, builder)
+}
+
+fn World.in_puzzle(mode: Mode, puzzle: Puzzle, take builder: Builder) -> World {
+  proved require mode.puzzle() == puzzle
+  proved require builder.books == puzzle.books() and builder.goal == puzzle.lamp
+  proved require mode is :solving(_) or builder.by_hand.is_empty()
+
   World {
-    mode: :solving(puzzle),
+    mode,
     collection: puzzle.collection(),
     flights: resting_spots(builder).map(spot => Flight.at_rest(spot)),
     builder,
@@ -123,6 +143,13 @@ pub fn World.solving(puzzle: Puzzle, tower: Tower) -> World {
     is_wandering: false,
     rng: random.new(0),
   }
+}
+
+// Goes on with the view, the pace and the moths of the world that this one replaces.
+pub fn World.take_over_from(edit self, other: World) {
+  claim identical(@builder, old @builder)
+
+  (@camera, @pace, @moths, @time) = (other.camera, other.pace, other.moths, other.time)
 }
 
 // ## The controls
@@ -142,6 +169,9 @@ pub fn World.toggle(edit self, pace: Pace) {
 }
 
 pub fn World.start_over(edit self) {
+  claim if @mode is :showing(_) { identical(self, old self) }
+
+  if @mode is :showing(_) { return }
   @builder.start_over()
   @no_room_time = 0
 }
@@ -196,6 +226,7 @@ pub fn World.press(edit self, at: Vec2) {
   claim if at.y >= 0 and @mode == :free { @grip != :nothing or @inspected() is not none }
 
   (@grip, @pointer, @no_room_time) = (:nothing, at, 0)
+  if @mode is :showing(_) { return }
   if @browsed() is some(book) {
     @grip = :book(book)
   } else if @mode == :free and @inspected() is none and at.y.round() >= F32(tabletop.y) {
