@@ -63,7 +63,7 @@ fewest possible.
 is open. A reload during Show me gives your own tower.
 
 - Of two tabs, the better best is kept, the tower that was changed last, and the puzzle that was
-  opened last. A tower doesn't change under your hands: another tab's shows when you next open that
+  opened or played last. A tower doesn't change under your hands: another tab's shows when you next open that
   puzzle.
 - As the page opens, it builds each saved tower again, book by book. One that's damaged or breaks a
   rule is dropped, as is a best that doesn't reach its lamp, and the page says so once. A dropped

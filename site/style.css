@@ -28,6 +28,9 @@ main > footer select { width: auto; }
 main > footer [aria-pressed="true"] { color: #ffdf9e; background: #e0a03038; }
 main > footer [aria-disabled="true"] { opacity: 0.4; }
 
+/* A notice stays until it's dismissed, so it keeps off the controls. */
+.toasts { --toasts-inset: 1rem auto auto 1rem; }
+
 main > [role="alert"] { position: fixed; inset: 45% 1rem auto; text-align: center; }
 
 @media (max-width: 620px) {

@@ -3,19 +3,25 @@ import browser
 import gpu
 import graphics
 import shading { vec2 }
+import storage
 import extra/gestures
 import widgets/shortcuts
+import widgets/toasts
 import widgets/tooltips
-import ./commands { play }
+import ./commands { Order, obey }
 import ./game { Game }
 import ./lettering { Lettering }
 import ./panels { Controls, Figures }
 import ./picture
+import ./saving
 
 var screen: HTMLCanvasElement? = none
 var has_gpu: Bool? = none
 var game = Game(1)
 live cartload = @game.world.builder.books
+live other_tabs = storage.watch(saving.prefix, on.outside_change: saving.take_in_bests(edit @game))
+
+task restore { saving.restore(edit @game) }
 
 // A browser may take its GPU away, as after a long sleep, and then have none for a while.
 task find_gpu {
@@ -49,20 +55,26 @@ task animate {
   }
 }
 
+fn play(order: Order) {
+  obey(edit @game.world, order)
+  saving.keep(edit @game)
+}
+
 view Page() {
   var keys = shortcuts.Listener()
 
   <main
     class="dark"
-    on.keydown={if @keys.press(event, commands.all) is some(order) { play(edit @game, order) }}
+    on.keydown={if @keys.press(event, commands.all) is some(order) { play(order) }}
   >
     <Room/>
     if @has_gpu == false {
       <p role="alert">"This page needs WebGPU."</p>
     } else {
       <Figures game={@game}/>
-      <Controls game={edit @game}/>
+      <Controls game={edit @game} on.order={play(value)} on.open={saving.open(edit @game, value)}/>
     }
+    <toasts.ToastList/>
     <tooltips.Tooltips/>
   </main>
 }
@@ -102,7 +114,7 @@ view Room() {
     on.pointerup={
       @pointers.lift(event)
       @game.world.release()
-      _ = @game.note_work()
+      saving.keep(edit @game)
     }
     on.pointercancel={
       @pointers.cancel(event)

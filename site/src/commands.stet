@@ -1,7 +1,6 @@
 // What the keyboard can do, and the help that lists it.
 import widgets/dialog
 import widgets/shortcuts { Command }
-import ./game { Game }
 import ./world { Mode, World }
 
 const lamp_step = 100
@@ -23,12 +22,6 @@ pub const all: List<Command<Order>> = [
 // The commands that apply, for Help to list.
 fn offered_in(mode: Mode) -> List<Command<Order>> {
   all.filter(command => mode == :free or command.id is :pause | :hurry | :undo | :start_over)
-}
-
-// Obeys an order, and keeps any change that it makes to a puzzle's tower.
-pub fn play(edit game: Game, order: Order) {
-  obey(edit game.world, order)
-  _ = game.note_work()
 }
 
 pub fn obey(edit world: World, order: Order) {
@@ -64,7 +57,7 @@ pub view Help(mode: Mode, on.close) {
       <p>
         "Can you do better? In Puzzles you place every book, and try to reach a fixed lamp with "
         "no more books than par. Show me has the moths build a solution, and Back to mine "
-        "restores your tower."
+        "restores your tower. This browser keeps your puzzles' towers and bests, but not free play."
       </p>
       <shortcuts.Sheet commands={offered_in(mode)}/>
       <button class="primary" on.click={on.close()}>"Close"</button>

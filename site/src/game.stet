@@ -1,5 +1,5 @@
 // Free play and the puzzles together: the world that's in view, and the work that's kept meanwhile.
-import ./puzzle { Puzzle }
+import ./puzzle { Move, Puzzle }
 import ./tower { Tower }
 import ./world { World }
 
@@ -76,6 +76,23 @@ pub fn Game.note_work(edit self) -> Puzzle? {
   @towers[puzzle] = tower
   if puzzle.lamp.is_reached_by(tower.placed) { @offer_best(puzzle, tower) }
   puzzle
+}
+
+// This and `restore_best` return false, and change nothing, if the moves break a rule.
+pub fn Game.restore_tower(edit self, puzzle: Puzzle, moves: [Move]) -> Bool {
+  claim if not result { identical(self, old self) }
+
+  @towers[puzzle] = puzzle.build(moves) else return false
+  true
+}
+
+pub fn Game.restore_best(edit self, puzzle: Puzzle, moves: [Move]) -> Bool {
+  claim if not result { identical(self, old self) }
+
+  tower = puzzle.build(moves) else return false
+  if not puzzle.lamp.is_reached_by(tower.placed) { return false }
+  @offer_best(puzzle, tower)
+  true
 }
 
 fn Game.offer_best(edit self, puzzle: Puzzle, tower: Tower) {

@@ -110,8 +110,12 @@ pub fn choose(tab: BrowserTab, title: Str) {
 }
 
 // The point of the window at which a puzzle shows a place in the room.
-pub fn pixel_in(puzzle: Puzzle, x: Int, y: Int, window: shading.Vec2 = shading.vec2(640, 440))
-    -> (F64, F64) {
+pub fn pixel_in(
+  puzzle: Puzzle,
+  x: Int,
+  y: Int,
+  window: shading.Vec2 = shading.vec2(640, 440),
+) -> (F64, F64) {
   view = Camera { ..Camera.fitted_to(puzzle), window }.view()
   at = (shading.vec2(F32(x), F32(y)) - view.top_left) / view.size * window
   (F64(at.x), F64(at.y))

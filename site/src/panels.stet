@@ -3,7 +3,7 @@ import icons { Icon }
 import widgets/shortcuts
 import ./balance { overhang }
 import ./collection { Collection }
-import ./commands { Help, obey, play }
+import ./commands { Help, Order, obey }
 import ./game { Game }
 import ./puzzle { Puzzle, idea }
 import ./puzzle_list { PuzzleList }
@@ -31,7 +31,7 @@ pub view Figures(game: Game) {
   </header>
 }
 
-pub view Controls(edit game: Game) {
+pub view Controls(edit game: Game, on.order: Order, on.open: Puzzle?) {
   var shows_help = false
   var shows_puzzles = false
   live mode = @game.world.mode
@@ -40,7 +40,7 @@ pub view Controls(edit game: Game) {
   live is_busy = @mode is not :solving(_) and not @game.world.builder.is_finished()
 
   fn open(choice: Puzzle?) {
-    @game.open(choice)
+    on.open(choice)
     @shows_puzzles = false
   }
 
@@ -67,28 +67,33 @@ pub view Controls(edit game: Game) {
             label="Let the lamp wander"
             icon={icons.shuffle}
             aria-pressed={@game.world.is_wandering}
-            on.click={play(edit @game, :wander)}
+            on.click={on.order(:wander)}
           />
         }
         <Tool
           label="Pause"
           icon={icons.pause}
           aria-pressed={@game.world.pace == :paused}
-          on.click={play(edit @game, :pause)}
+          on.click={on.order(:pause)}
         />
         <Tool
           label="Hurry"
           icon={icons.fast_forward}
           aria-pressed={@game.world.pace == :hurried}
-          on.click={play(edit @game, :hurry)}
+          on.click={on.order(:hurry)}
         />
         <Tool
           label="Undo"
           icon={icons.undo_2}
           aria-disabled={not @game.world.can_undo()}
-          on.click={play(edit @game, :undo)}
+          on.click={on.order(:undo)}
         />
-        <Tool label="Start over" icon={icons.rotate_ccw} aria-disabled={@mode is :showing(_)} on.click={play(edit @game, :start_over)}/>
+        <Tool
+          label="Start over"
+          icon={icons.rotate_ccw}
+          aria-disabled={@mode is :showing(_)}
+          on.click={on.order(:start_over)}
+        />
         <Tool label="Help" icon={icons.info} on.click={@shows_help = true}/>
       </div>
     </div>

@@ -44,6 +44,12 @@ table cart(puzzle: Puzzle) -> List<Format> {
 // A placement, with its book given by its place on the cart. Its height follows from its support.
 pub data Move { book: Size, pose: Pose, x: i32, on: Size? }
 
+pub fn Move.of(placed: Placement) -> Move {
+  claim result.gives(placed)
+
+  Move { book: placed.book.id, pose: placed.pose, x: i32(placed.x), on: placed.on }
+}
+
 fn flat(book: Size, x: i32, on: Size? = none) -> Move { Move { book, pose: :flat, x, on } }
 
 fn on_end(book: Size, x: i32, on: Size? = none) -> Move { Move { book, pose: :upright, x, on } }

@@ -76,3 +76,9 @@ test "any moves at all are either refused or make a tower that stands" (
 ) {
   expect stands((puzzle.build(moves) else return).placed)
 }
+
+test "a tower's moves build it again" {
+  puzzle = each(Puzzle.all)
+  tower = puzzle.solution()
+  expect puzzle.build(tower.placed.map(placed => Move.of(placed))) == tower
+}

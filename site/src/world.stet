@@ -93,9 +93,7 @@ pub type World {
     @builder.books == puzzle.books() and @builder.goal == puzzle.lamp and @grip is not :lamp(_)
   }
   // A person can't add to the moths' solution, or take from it.
-  claim if @mode is :showing(_) {
-    @grip == :nothing and @builder.by_hand.is_empty()
-  }
+  claim if @mode is :showing(_) { @grip == :nothing and @builder.by_hand.is_empty() }
   // The moths place no book in a puzzle, so a tower there only grows when a person lets go of one.
   claim every method except [release] {
     if @mode is :solving(_) {
