@@ -27,7 +27,9 @@ pub type Builder {
   // Each book in the tower is one of the cart's, with the same size and weight.
   claim every placed in @tower.placed { @books.has(placed.book) }
   claim @phase.is_true(@tower.placed, @books, @goal)
-  claim @kept <= @tower.placed.size and @kept == levels_through(@by_hand)
+  claim @kept <= @tower.placed.size
+  claim @kept == (if @by_hand.last() is some(newest) { newest + 1 } else { 0 })
+  claim every level in @by_hand { level < @kept }
   claim every later in 0..@by_hand.size {
     every earlier in 0..later { @by_hand[earlier] < @by_hand[later] }
   }
@@ -81,11 +83,6 @@ spec fn Phase.is_true(self, placed: [Placement], books: [Book], goal: Goal) -> B
 
 spec fn unused(books: [Book], placed: [Placement]) -> [Book] {
   books.filter(book => not placed.any(other => other.book.id == book.id))
-}
-
-// How many levels there are, up to and including the last of these.
-fn levels_through(levels: [Size]) -> Size {
-  if levels.last() is some(level) { level + 1 } else { 0 }
 }
 
 pub fn Builder.new(books: List<Book>, goal: Goal, seed: Int) -> Builder {
@@ -282,7 +279,7 @@ pub fn Builder.undo(edit self) {
     _ = @tower.take_back()
   }
 
-  @kept = levels_through(@by_hand)
+  @kept = if @by_hand.last() is some(earlier) { earlier + 1 } else { 0 }
   @inherited = min(@inherited, level)
   @phase = take_stock(@tower, @books, @goal, edit @seed)
 }

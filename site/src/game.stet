@@ -21,6 +21,10 @@ pub type Game {
       @bests.get(puzzle) is some(best) and best.placed.size <= before.placed.size
     }
   }
+  claim every method except [open] { identical(@free, old @free) }
+  // Only a person's own work, or what was saved of it, changes what's kept.
+  claim every method except [note_work, restore_best, offer_best] { identical(@bests, old @bests) }
+  claim every method except [note_work, restore_tower] { identical(@towers, old @towers) }
 
 pub fn Game.new(seed: Int) -> Game { Game { world: World(seed) } }
 
@@ -36,6 +40,18 @@ pub fn Game.next_puzzle(self) -> Puzzle? {
 
 // Opens a puzzle, or free play if there's none.
 pub fn Game.open(edit self, choice: Puzzle?) {
+  claim if choice is some(puzzle) {
+    @world.mode == :solving(puzzle) and @world.builder.tower.placed == @tower(puzzle).placed
+  }
+
+  // Free play is set aside whole, and comes back the same.
+  claim if choice is not none and old @world.mode == :free {
+    @free is some(free) and is_same_work(free, old @world)
+  }
+
+  claim if choice is not none and old @world.mode != :free { identical(@free, old @free) }
+  claim if choice is none { is_same_work(@world, old @free else old @world) }
+
   @world.let_go()
   window = @world.camera.window
   if choice is some(puzzle) {
@@ -46,6 +62,12 @@ pub fn Game.open(edit self, choice: Puzzle?) {
   }
 
   @world.camera.window = window
+}
+
+spec fn is_same_work(a: World, b: World) -> Bool {
+  identical(a.builder, b.builder)
+    and (a.mode, a.collection, a.record) == (b.mode, b.collection, b.record)
+    and (a.pace, a.is_wandering) == (b.pace, b.is_wandering)
 }
 
 // Sets a person's tower aside, for the moths to build the solution.
@@ -68,6 +90,24 @@ fn Game.change_table(edit self, take next: World) {
 
 // Takes note of any change that a person has made to a puzzle's tower, and gives that puzzle.
 pub fn Game.note_work(edit self) -> Puzzle? {
+  spec built = old @world.builder.tower.placed
+  claim identical(@world, old @world)
+  claim if result is none { identical(self, old self) }
+  claim if result is some(puzzle) { @world.mode == :solving(puzzle) }
+  claim if @world.mode is :solving(puzzle) and @world.builder.phase is not :clearing {
+    @tower(puzzle).placed == built
+  }
+
+  // A new best is the tower that they've built, and a new tower that reaches is no better than the
+  // best.
+  claim every puzzle, best in @bests {
+    (old @bests).get(puzzle)?.placed == best.placed or (result == puzzle and best.placed == built)
+  }
+
+  claim if result is some(puzzle) and puzzle.lamp.is_reached_by(@tower(puzzle).placed) {
+    @bests.get(puzzle) is some(best) and best.placed.size <= built.size
+  }
+
   :solving(puzzle) = @world.mode else return none
 
   // Start over counts at once, though the shelving takes a moment.

@@ -101,10 +101,16 @@ pub spec fn Puzzle.allows(self, tower: Tower) -> Bool {
   every placed in tower.placed { @books().has(placed.book) and @lamp.leaves_room_for(placed) }
 }
 
-pub fn Puzzle.solution(self) -> Tower {
-  claim @allows(result) and result.placed.size == @par()
+// These are built as the page is compiled, so a solution that breaks a rule stops the build.
+const solutions: List<Tower> = Puzzle.all.map(
+  puzzle => puzzle.build(solving_moves(puzzle)) else panic("a solution breaks a rule")
+)
 
-  @build(solving_moves(self)) else panic("a puzzle's solution keeps the rules")
+pub fn Puzzle.solution(self) -> Tower {
+  // Every puzzle can be solved in its par.
+  claim @allows(result) and result.placed.size == @par() and @lamp.is_reached_by(result.placed)
+
+  solutions[Int(self)]
 }
 
 // The tower that these moves make, or none if any of them breaks a rule.
