@@ -1,8 +1,9 @@
 // The puzzles, as they're played on the page.
 import shading { vec2 }
-import test_tabs { becomes_true, css, wait }
+import test_tabs { BrowserTab, TestColor, becomes_true, css, wait }
 import ./looking {
-  build_in, caption, choose, drag_in, figures, listed, open_undrawn, pixel_in, point_in,
+  brightness, build_in, caption, choose, drag_in, figures, first_world, listed, open_undrawn,
+  pixel_in, point_in, seen_at, shows_book, skip,
 }
 
 with test_tabs
@@ -132,4 +133,38 @@ test "in any window, a puzzle's figures and controls keep off its lamp, cart and
       expect box.x >= 0.0 and box.x + box.width <= F64(width)
     }
   }
+}
+
+fn seen_in(tab: BrowserTab, puzzle: Puzzle, x: Int, y: Int) -> TestColor {
+  (across, down) = pixel_in(puzzle, x, y)
+  tab.color_at(css("canvas"), across, down)
+}
+
+test "a puzzle is drawn close up, and free play comes back as it was" {
+  set_time_limit(480s)
+  tab = open_undrawn()
+  wait(29s)
+  tab.click("Let the lamp wander")
+  tab.click("Undo")
+  before = figures(tab)
+  expect before[2] == "24 of 48" and tab.attribute("Pause", "aria-pressed") == "false"
+
+  choose(tab, "First step")
+  build_in(tab, :first_step, [(-75, 20), (48, 60)])
+  point_in(tab, :first_step, -300, 100)
+  skip(tab, 1s)
+  expect brightness(seen_in(tab, :first_step, 270, 90)) > 650
+
+  // The first volume is red and the second teal, and the third, in gold, is still on the cart.
+  (first, second) = (seen_in(tab, :first_step, -150, 20), seen_in(tab, :first_step, -25, 60))
+  expect first.r > 2 * first.g and second.g > second.r
+  expect brightness(seen_in(tab, :first_step, 110, -515))
+    > brightness(seen_in(tab, :first_step, 70, -515)) + 100
+
+  tab.set_gpu_drawing(false)
+  choose(tab, "Free play")
+  skip(tab, 1s)
+  expect figures(tab) == before and tab.value("Cart") == "assorted"
+  expect brightness(seen_at(tab, 1380, 760)) > 650
+  expect shows_book(tab, first_world().builder.tower.placed[0])
 }
