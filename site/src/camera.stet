@@ -10,6 +10,9 @@ import ./scene { floor_y }
 const closest_zoom: F32 = 6
 const border: F32 = 25
 
+// Even under a low lamp, there's room to stand a volume on end.
+const least_headroom: F32 = 300
+
 // Until someone zooms, this much is in sight, whatever the window's shape. A stage that's fitted
 // has nothing to spare, so it's kept clear of the panels, and can be zoomed out from.
 pub data Stage { center: Vec2, size: Vec2, is_fitted: Bool = false }
@@ -28,7 +31,7 @@ pub data Camera {
 pub fn Camera.fitted_to(puzzle: Puzzle) -> Camera {
   var least = vec2(F32(tabletop.left) / 2, floor_y)
   var most = vec2(F32(puzzle.lamp.x), F32(puzzle.lamp.y)) + F32(lamp_radius)
-  most.x = max(most.x, shelf_start.x + cart_length(puzzle.books()) + 40)
+  most = most.max(vec2(shelf_start.x + cart_length(puzzle.books()) + 40, least_headroom))
   for placed in puzzle.solution().placed {
     least.x = min(least.x, F32(placed.left()))
     most = most.max(vec2(F32(placed.right()), F32(placed.top())))

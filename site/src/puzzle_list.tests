@@ -62,7 +62,7 @@ test "clicks and keys leave a puzzle's lamp alone, and U empties the table" {
   tab = open_undrawn()
   choose(tab, "First step")
   build_in(tab, :first_step, [(-300, 20), (-300, 60), (-300, 100)])
-  point_in(tab, :first_step, 200, 200)
+  point_in(tab, :first_step, 200, 400)
   tab.pointer_down()
   tab.pointer_up()
   for key in ["left", "up", "right", "down", "left", "w"] { tab.press(key) }
