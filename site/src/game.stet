@@ -120,7 +120,11 @@ pub fn Game.note_work(edit self) -> Puzzle? {
 
 // This and `restore_best` return false, and change nothing, if the moves break a rule.
 pub fn Game.restore_tower(edit self, puzzle: Puzzle, moves: [Move]) -> Bool {
-  claim if not result { identical(self, old self) }
+  claim if puzzle.build(moves) is some(tower) {
+    result and @tower(puzzle).placed == tower.placed
+  } else {
+    not result and identical(self, old self)
+  }
 
   @towers[puzzle] = puzzle.build(moves) else return false
   true
