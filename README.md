@@ -68,7 +68,7 @@ is open. A reload during Show me gives your own tower.
 - As the page opens, it builds each saved tower again, book by book. One that's damaged or breaks a
   rule is dropped, as is a best that doesn't reach its lamp, and the page says so once. A dropped
   best comes back only when you next change a tower so that it reaches.
-- If the browser can't save, the page says so, and keeps your work until it's closed. It tries again
+- If the browser can't save, the page says so, and keeps your work until a reload. It tries again
   at each change.
 
 ## Limits
@@ -123,9 +123,12 @@ it's the builder's or yours.
 
 **These are proved** of every control and every frame ([world.stet](site/src/world.stet)):
 
-- No placed book moves. Books leave the tower only while the builder is shelving them, newest first,
-  or all at once when you hand over another cart.
-- Only Start over or another cart takes down a book that you placed, or any that came before it.
+- No placed book moves. Books leave the tower only by Undo, or while the builder is shelving them,
+  newest first, or all at once when you hand over another cart.
+- Only Undo, Start over or another cart takes down a book that you placed, or any that came before
+  it.
+- Undo leaves just the books that came before your newest, and pauses in free play. It changes
+  nothing if no book is yours, you're holding something, or books are being shelved.
 - A press that begins 1 mm or more below the table's top never takes hold of the lamp.
 - Letting go of the lamp hangs it if there's room. If there isn't, or if an arrow key doesn't move
   it, the tower and the builder's work stay as they were.
@@ -134,12 +137,31 @@ it's the builder's or yours.
   is true. Letting go places it just if it isn't ruled out, and otherwise leaves the tower and the
   lamp as they were.
 
+**These are proved** of the puzzles ([puzzle.stet](site/src/puzzle.stet) and
+[game.stet](site/src/game.stet)):
+
+- Every puzzle can be solved in its par.
+- Every tower, whether it's undone, shown or restored, keeps the rules above, with its own puzzle's
+  books and lamp. One that's restored has each book just where the saved moves put it.
+- Nothing moves a puzzle's lamp or changes its cart, and your tower only grows when you let go of a
+  book. During Show me you can't take hold of anything, undo or start over.
+- A best is a tower of that puzzle's books that stands and reaches its lamp. While the page is open,
+  it's never lost and never gets worse. It comes only from a tower of yours, never during Show me or
+  free play, or else from one that was saved. Once a change that reaches the lamp is noted, your
+  best is no worse than that tower.
+- Opening a puzzle, or Back to mine, gives the tower that was last noted or restored for it. Free
+  play comes back with the same cart, lamp, tower, plan, record, pace and wandering.
+
+That the page notes each change, and all that it reads from the browser or writes there, are only
+tested. It can't tell who built a saved tower that keeps the rules, so one that's written there by
+hand would count as yours.
+
 The proofs say nothing of a call that panics, as it would if its numbers overflowed, or that never
 ends. They take the table's length from the code, and tests check that to the millimeter. They stop
 at the world's values, so none is about what's drawn or written.
 
 **This is checked as it runs:** the builder panics if it finds no first book to put on the table, as
-it would with an empty cart. The page's carts all have 48 books.
+it would with an empty cart. Free play's carts all have 48 books.
 
 **These are only tested:**
 
@@ -158,6 +180,11 @@ it would with an empty cart. The page's carts all have 48 books.
   the browser's own list, so the tests pick from it in other ways.
 - A placed book is drawn where it was placed, while you and the builder take turns. Each kind of
   stop has its own sentence, and marks its limiting book.
+- Each solution stays 3 mm or more from tipping, by the slow model, and still works if any one book
+  is 3 mm out. Five would fall without their counterweights. The moths build each one book by book,
+  and dragging its books to the same places solves it at par.
+- A puzzle's view fits between the figures and the controls, in windows from 320 pixels wide.
+- What's kept outlasts a reload, two tabs, damage to any one part, and a browser that's full.
 - The picture matches the tower. Tests look in it for each book of a finished tower, the beads, the
   plan, the red marks, the plumb line, the lamp, a shadow and the moths, and read the caption and
   the figures. They use a software GPU, so the frame rate on a real one hasn't been measured.
@@ -170,11 +197,13 @@ It's all in site/src.
 |-|-|
 | The rules | book, laws and tower |
 | The builder | design works out places from weights, revise and planner search among designs, limit explains a stop, and builder ties them together |
+| The puzzles | puzzle has the eight, game keeps your work and free play, and saving puts that work in the browser |
 | Time and input | world, with flight, hand, wander and camera |
 | The picture | picture, which draws the room, furniture, spines, beads and the rest, each from its own file |
-| The page | app, panels, commands and words |
+| The page | app, panels, puzzle_list, commands and words |
 
-The page uses Stet's look, icons, dialog, tooltips, shortcuts and extra/gestures. It leaves toasts,
-since the caption is one line that changes with every book, and extra/zoomable, since the shaders
-redraw the room at each scale in place of enlarging a picture. The Cart menu is the browser's own
-select, and not widgets/menus, since its options are plain text.
+The page uses Stet's look, icons, dialog, toasts, tooltips, shortcuts, extra/data_table and
+extra/gestures. It leaves extra/zoomable, since the shaders redraw the room at each scale in place
+of enlarging a picture, and extra/undo, since a tower is already its own history. It saves with
+`Storage`, and not a slot, since each part has to be checked and dropped by itself. The Cart menu is
+the browser's own select, and not widgets/menus, since its options are plain text.
