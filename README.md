@@ -27,11 +27,20 @@ It's written in Stet, and needs a browser that has WebGPU.
   that's refused is outlined in red, and the caption gives one reason: the tower's if it has one,
   then the ceiling, and then the lamp. Pause to build alone. The builder never shelves your books,
   or any that were there before them. It builds on from them, and stops if it can't reach.
+- **Drag a book of yours back to the cart,** even if it isn't your newest. Letting go anywhere below
+  the table's top sends it to its place there, and pauses as Undo does. Until then it counts as in
+  the tower, and the moths wait. Letting go anywhere else, a pinch or Start over puts it back, and a
+  click only inspects. Undo doesn't bring it back, and goes on with your newest book that remains.
+- **A book that can't be taken stays,** and the caption gives one reason while you drag, and for
+  four seconds after: Show me, shelving, that the moths placed it, that a book is on it, or that the
+  tower needs its weight. The tower needs it if it would tip without it, now or as later books are
+  undone or shelved. So you can take a book out just when the rest could have been placed without
+  it, in the same order.
 - **Undo,** by its button or U, sends your newest book back to the cart, with any that the moths
-  placed after it, and pauses. The moths may again shelve their books that came after your last
-  remaining one, which they do, as ever, only if the lamp has moved since they placed them. Undo
-  does nothing, not even pause, if no book is yours, you're holding something, or books are being
-  shelved.
+  placed after it, and pauses. After that, or after you take a book out, the moths may again shelve
+  their books that came after your last remaining one, which they do, as ever, only if the lamp has
+  moved since they placed them. Undo does nothing, not even pause, if no book is yours, you're
+  holding something, or books are being shelved.
 - **Start over** to clear the table. Shelving goes on even in a pause, and no book can be placed
   until it's done.
 - **Hand over another cart:** assorted books, bricks and feathers, or 48 identical volumes. After
@@ -50,14 +59,14 @@ still while you're away. Par is the number of books in the page's own solution, 
 fewest possible.
 
 - **You place every book,** under the rules above, paused or not. The moths place none, and nothing
-  moves the lamp. Undo doesn't pause. The view opens fitted to the puzzle, and zooms out to the
-  whole table.
+  moves the lamp. Neither Undo nor taking a book out pauses. The view opens fitted to the puzzle,
+  and zooms out to the whole table.
 - **Reaching the lamp solves it.** Your best is the fewest books with which you've reached it, and
-  Undo and Start over leave that alone. You can go on building, and under, at or over par goes by
-  the books that are in the tower now.
+  Undo and Start over leave that alone. You can go on building, or take books out, and a tower that
+  still reaches counts. Under, at or over par goes by the books that are in the tower now.
 - **Show me** sets your tower aside while the moths build the solution, obeying Pause and Hurry. You
-  can inspect books, but not place, undo or start over, and it never counts as solving. **Back to
-  mine** restores your tower.
+  can inspect books, but not place or take one, undo or start over, and it never counts as solving.
+  **Back to mine** restores your tower.
 
 **The browser keeps** each puzzle's tower, its best with the tower that earned it, and which puzzle
 is open. A reload during Show me gives your own tower.
@@ -75,7 +84,7 @@ is open. A reload during Show me gives your own tower.
 
 - "No safe placement" means no single book that gets nearer. The builder doesn't try every pair, so
   it may stop where a counterweight and then a reach would get nearer.
-- The keyboard can't place a book, inspect one or zoom.
+- The keyboard can't place a book, take one out, inspect one or zoom.
 - Free play isn't saved. A reload or another cart discards its tower without asking, and Start over
   can't be undone.
 - A Cart menu that was opened by a key may keep the keys. A click on the room takes them back.
