@@ -43,6 +43,14 @@ pub fn Placement.top(self) -> Int {
   @bottom + @book.height(@pose)
 }
 
+// What a level is called once the book at `gone` has been taken out.
+pub fn level_without(level: Size, gone: Size) -> Size { if level > gone { level - 1 } else { level } }
+
+// The same book in the same place, on the same support, once the book at `gone` has been taken out.
+pub fn Placement.renumbered(self, gone: Size) -> Placement {
+  Placement { ..self, on: @on.map(below => level_without(below, gone)) }
+}
+
 // Anyone can see that a book doesn't lean on one that's this far beneath it.
 const headroom = 8
 

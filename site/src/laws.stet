@@ -112,6 +112,15 @@ pub spec fn takes_down(before: [Placement], after: [Placement]) -> Bool {
   after.size <= before.size and after == before[..after.size]
 }
 
+pub spec fn has_a_book_on_it(placed: [Placement], level: Size) -> Bool {
+  any other in placed { other.on == level }
+}
+
+// The other books, in the same order and the same places.
+pub spec fn without(placed: [Placement], level: Size) -> [Placement] {
+  placed[..level] + placed[level + 1..].map(later => later.renumbered(level))
+}
+
 pub spec fn overlap(a: Placement, b: Placement) -> Bool {
   max(a.left(), b.left()) < min(a.right(), b.right())
     and max(a.bottom, b.bottom) < min(a.top(), b.top())

@@ -45,6 +45,20 @@ pub fn is_safe(books: [Placement], next: Placement) -> Bool {
   has_room(books, next) and stands(books + [next])
 }
 
+pub fn is_covered(book: Placement, books: [Placement]) -> Bool {
+  books.any(other => rests_on(other, book))
+}
+
+// Whether the books stand, and go on standing as they're taken down newest first.
+pub fn comes_down_safely(books: [Placement]) -> Bool {
+  List.filled_by(books.size, last => stands(books[..last + 1])).all(is_standing => is_standing)
+}
+
+// Where each book is, whatever its level is called.
+pub fn places(books: [Placement]) -> List<(Book, Pose, Int, Int)> {
+  books.map(placed => (placed.book, placed.pose, placed.x, placed.bottom))
+}
+
 // Whether any of the book is less than 58 mm from the lamp's middle.
 pub fn is_in_globe(placed: Placement, goal: Goal) -> Bool {
   across = max((goal.x - placed.x).abs() - placed.book.half_width(placed.pose), 0)

@@ -1,5 +1,6 @@
-// A tower of books. Only `place` and `take_back` can change one, so no other module can topple it.
-import ./book { Placement, Surface, tabletop }
+// A tower of books. Only `place`, `take_back` and `take_out` can change one, so no other module can
+// topple it.
+import ./book { Book, Placement, Surface, tabletop }
 import ./laws {
   bears, fits, is_balanced, is_balanced_at, moment_above, was_built_safely, weight_above,
 }
@@ -22,6 +23,10 @@ fn Load.is_over(self, support: Surface) -> Bool {
 
 // The level in `tips` is the tower's size if it's the new book itself that would fall.
 pub type Refusal = unseated | used | blocked(level: Size) | tips(level: Size)
+
+// Why a book can't be taken out. Without it, the book that's named would tip at once, or else as
+// later ones were taken back.
+pub type Snag = covered | tips(Book) | tips_later(Book)
 
 // `loads` has the load on each book's support, which is that book and all that it carries.
 pub type Tower { pub readonly placed: List<Placement>, pub readonly loads: List<Load> }
@@ -79,6 +84,47 @@ pub fn Tower.take_back(edit self) -> Placement? {
   load = Load.of(last)
   press_down(edit @loads, @placed, last.on, Load { weight: -load.weight, moment: -load.moment })
   last
+}
+
+// Removes any one book, or else says why it can't. The later ones are placed again where they were,
+// which shows that the tower can still be taken down newest first, and built again from a save.
+pub fn Tower.take_out(edit self, level: Size) -> Snag? {
+  if @placed.any(other => other.on == level) { return :covered }
+  rest = @placed[..level] + @placed[level + 1..].map(later => later.renumbered(level))
+  if first_off_balance(rest) is some(at) { return :tips(rest[at].book) }
+
+  var rebuilt = Tower()
+  for next in rest {
+    match rebuilt.place(next) {
+      none => {}
+      some(:tips(at)) => return :tips_later(rest[at].book)
+      else => panic("a book that fitted still fits among fewer")
+    }
+  }
+
+  self = rebuilt
+  none
+}
+
+pub fn Tower.snag(self, level: Size) -> Snag? {
+  var trial = copy self
+  trial.take_out(level)
+}
+
+// Weighs these books all at once, whether or not they could have been placed one by one.
+fn first_off_balance(placed: [Placement]) -> Size? {
+  var loads = List<Load>()
+  for level, next in placed {
+    press_down(edit loads, placed[..level], next.on, Load.of(next))
+    loads.push(Load.of(next))
+  }
+
+  for level, upper in placed {
+    surface = if upper.on is some(below) { placed[below].upper_face() } else { tabletop }
+    if not loads[level].is_over(surface.under(upper)) { return level }
+  }
+
+  none
 }
 
 pub fn Tower.refusal(self, next: Placement) -> Refusal? {

@@ -1,4 +1,6 @@
-import ./book { Book, Grams, Pose }
+import random
+import ./book { Grams, Pose }
+import ./model
 
 // Every book here is 200 mm by 20 mm.
 fn Tower.next(self, x: Int, on: Size?, weight: Grams = 100, pose: Pose = :flat) -> Placement {
@@ -89,4 +91,86 @@ test "taking a book back leaves the tower as it was" (moves: List<(i8, u8, Grams
     expect tower.take_back() == next and tower == before
     expect tower.place(next) is none
   }
+}
+
+test "an early book can be taken out, and later ones stay on their own supports" {
+  var tower = Tower()
+  expect tower.put(-200, none) is none
+  expect tower.put(-280, 0, pose: :upright) is none
+  expect tower.put(-120, 0) is none
+  expect tower.put(-110, 2) is none
+  before = copy tower.placed
+  expect tower.take_out(1) is none
+  expect tower.placed == [before[0], before[2], Placement { ..before[3], on: 1 }]
+  expect tower.loads[0] == Load { weight: 300, moment: -43_000 }
+  expect tower.take_out(0) == :covered and tower.take_out(1) == :covered
+  for level in [2, 1, 0] { expect tower.take_out(level) is none }
+  expect tower == Tower()
+}
+
+test "a counterweight stays if the tower needs it now, or would as it's taken down" {
+  var tower = Tower()
+  expect tower.put(-20, none) is none
+  expect tower.put(-100, 0, pose: :upright) is none
+  expect tower.put(70, 0) is none
+  base = copy tower.placed[0].book
+  expect tower.take_out(1) == :tips(base)
+
+  // A second counterweight would hold the reach, but it's the first to be taken back.
+  expect tower.put(-70, 0, pose: :upright) is none
+  before = copy tower
+  expect tower.take_out(1) == :tips_later(base) and tower == before
+  expect tower.take_out(3) is none
+}
+
+test "a counterweight stays if the center of weight would be right on the edge without it" {
+  (x, is_free) = each((19, true), (20, false))
+  var tower = Tower()
+  expect tower.put(-20, none) is none
+  expect tower.put(-110, 0, pose: :upright) is none
+  expect tower.put(x, 0) is none
+  expect (tower.take_out(1) is none) == is_free
+}
+
+fn random_tower(seed: Int) -> Tower {
+  var rng = random.new(seed), tower = Tower()
+  expect tower.put(-30, none) is none
+  for _ in 0..80 {
+    on = rng.below(tower.placed.size)
+    x = tower.placed[on].x + rng.between(-99, 99)
+    _ = tower.put(x, on, rng.between(20, 400), Pose.all[rng.below(2)])
+  }
+
+  tower
+}
+
+test "on random towers, a book is taken out or refused just as the slow model says" {
+  set_time_limit(120s)
+  var counts = [0; 4]
+  for seed in 0..60 {
+    built = random_tower(seed)
+    for level, gone in built.placed {
+      rest = built.placed.filter(other => other != gone)
+      var tower = copy built
+      snag = tower.take_out(level)
+      expect snag == built.snag(level)
+      if model.is_covered(gone, built.placed) {
+        expect snag == :covered and tower == built
+        counts[0] += 1
+      } else if not model.stands(rest) {
+        expect snag is some(:tips(book))
+          and tower == built
+          and rest.any(other => other.book == book and model.margin(other, rest).0 <= 0)
+        counts[1] += 1
+      } else if not model.comes_down_safely(rest) {
+        expect snag is some(:tips_later(_)) and tower == built
+        counts[2] += 1
+      } else {
+        expect snag is none and model.places(tower.placed) == model.places(rest)
+        counts[3] += 1
+      }
+    }
+  }
+
+  expect counts.all(count => count >= 5)
 }
