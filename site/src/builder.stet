@@ -1,6 +1,6 @@
 // The builder, who plans, builds and knows when to stop. It has no clock, so the world sets its
 // pace.
-import ./book { Book, Placement }
+import ./book { Book, Placement, level_without }
 import ./goal { Goal }
 import ./laws
 import ./limit { Limit, is_stuck, last_look }
@@ -44,13 +44,13 @@ pub type Builder {
     (@phase is :clearing and level >= @kept) or @goal.leaves_room_for(@tower.placed[level])
   }
   claim every method { @books == old @books }
-  claim every method except [clear_next, undo] { laws.keeps(old @tower.placed, @tower.placed) }
-  claim every method except [place_next, accept, clear_next, undo] {
+  claim every method except [clear_next, undo, take_out] { laws.keeps(old @tower.placed, @tower.placed) }
+  claim every method except [place_next, accept, clear_next, undo, take_out] {
     @tower.placed == old @tower.placed
   }
-  // A person's books, and those that were there before them, stay until they undo or start over.
-  claim every method except [start_over, undo] { @kept >= old @kept }
-  claim every method except [start_over, undo, accept] { @by_hand == old @by_hand }
+  // A person's books, and those that were there before them, stay until that person says otherwise.
+  claim every method except [start_over, undo, take_out] { @kept >= old @kept }
+  claim every method except [start_over, undo, take_out, accept] { @by_hand == old @by_hand }
   // Unless it's told to, the builder only gives up a tower whose lamp has been moved.
   claim every method except [start_over, shelve] {
     if @phase is :clearing { old @phase is :clearing or old @inherited > old @kept }
@@ -281,6 +281,15 @@ pub fn Builder.undo(edit self) {
 
   @kept = if @by_hand.last() is some(earlier) { earlier + 1 } else { 0 }
   @inherited = min(@inherited, level)
+  @phase = take_stock(@tower, @books, @goal, edit @seed)
+}
+
+// Takes out one of a person's books, and leaves the rest standing.
+pub fn Builder.take_out(edit self, level: Size) {
+  if @tower.take_out(level) is not none { panic("only a book that's free is taken hold of") }
+  @by_hand = @by_hand.filter(own => own != level).map(own => level_without(own, level))
+  @kept = if @by_hand.last() is some(newest) { newest + 1 } else { 0 }
+  @inherited = level_without(@inherited, level)
   @phase = take_stock(@tower, @books, @goal, edit @seed)
 }
 

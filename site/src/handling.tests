@@ -59,3 +59,30 @@ pub fn copy_tower(edit world: World, books: [Placement]) {
     world.release()
   }
 }
+
+// Puts a spare book wherever on the tower it's accepted.
+pub fn add_a_book(edit world: World) {
+  before = copy world.builder.tower.placed
+  for below in before {
+    hold(edit world, below.x, below.top() + 20)
+    world.release()
+    if world.builder.tower.placed.size > before.size { return world.let_go() }
+    settle(edit world)
+  }
+
+  panic("no book has room on top")
+}
+
+// Presses on the book at this level of the tower, and drags it to a place without letting go.
+pub fn pull(edit world: World, level: Size, x: Int = 100, y: Int = -500) {
+  world.press(Spot.of(world.builder.tower.placed[level]).at)
+  world.drag(vec2(F32(x), F32(y)))
+  world.step(0.1)
+}
+
+pub fn take_out(edit world: World, level: Size) {
+  size = world.builder.tower.placed.size
+  pull(edit world, level)
+  world.release()
+  expect world.builder.tower.placed.size == size - 1
+}

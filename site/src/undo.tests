@@ -3,24 +3,11 @@ import random
 import shading { vec2 }
 import ./book { Placement }
 import ./flight { Spot }
-import ./handling { click, empty_table, hold, put, settle }
+import ./handling { add_a_book, click, empty_table, hold, put, settle }
 import ./model { is_in_globe, stands }
 import ./world { World, run_until }
 
 fn size(world: World) -> Size { world.builder.tower.placed.size }
-
-// Puts a spare book wherever on the tower it's accepted.
-fn add_a_book(edit world: World) {
-  before = copy world.builder.tower.placed
-  for below in before {
-    hold(edit world, below.x, below.top() + 20)
-    world.release()
-    if size(world) > before.size { return world.let_go() }
-    settle(edit world)
-  }
-
-  panic("no book has room on top")
-}
 
 test "Undo takes back a person's newest book with the moths' later ones, and pauses" {
   var world = empty_table()

@@ -21,6 +21,7 @@ pub fn caption(world: World) -> Text {
   }
 
   if world.grip is :book(book) { return advice(world, book) }
+  if world.grip is :placed(level) { return prospect(world, level) }
   if world.browsed() is some(book) {
     invitation = if world.mode is :showing(_) { "" } else { " Drag it up to place it yourself." }
     return "{name(world, book)} weighs {grams(book.weight)}.{invitation}"
@@ -61,6 +62,13 @@ fn advice(world: World, book: Book) -> Text {
     some(:ceiling) => "{name(world, book)} would go above the ceiling."
     some(:globe) => "The lamp is in the way of {name(world, book)}."
   }
+}
+
+// What letting go of a book of the tower will do.
+fn prospect(world: World, level: Size) -> Text {
+  held = name(world, world.builder.tower.placed[level].book)
+  if world.is_over_cart() { return "Let go to send {held} back to the cart." }
+  "Let go to leave {held} in the tower, or drag it down to the cart."
 }
 
 fn progress(world: World) -> Text {

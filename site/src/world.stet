@@ -15,7 +15,7 @@ import ./laws
 import ./limit { Limit }
 import ./moths { Errand, Moth }
 import ./puzzle { Puzzle }
-import ./tower { Tower }
+import ./tower { Snag, Tower }
 import ./wander { wander }
 
 const first_goal = Goal { x: 1380, y: 760 }
@@ -31,8 +31,11 @@ pub table Pace | speed: F32 {
   hurried      | 3
 }
 
-// What the pointer has hold of.
-pub type Grip = nothing | lamp(Goal) | book(Book)
+// What the pointer has hold of. `book` is a spare one, and `placed` is still in the tower.
+pub type Grip = nothing | lamp(Goal) | book(Book) | placed(level: Size)
+
+// Why a book can't be taken back to the cart.
+pub type Hindrance = showing | shelving | not_mine | tower(Snag)
 
 // In a puzzle, the lamp and the cart are fixed. A person places every book, unless the moths are
 // showing the solution, and then they do.
@@ -46,6 +49,7 @@ pub fn Mode.puzzle(self) -> Puzzle? {
 }
 
 // `flights` has one flight for each book, by its id. `record` is this cart's longest overhang.
+// `pressed` is the book of the tower that a press began on, until the pointer takes hold of it.
 // `no_room_time` is how much longer to say that there was no room for the lamp.
 pub type World {
   pub readonly mode: Mode = :free,
@@ -57,6 +61,7 @@ pub type World {
   pub readonly lamp: Lamp = Lamp { at: vec2(1380, 1400) },
   pub readonly grip: Grip = :nothing,
   pointer: Vec2? = none,
+  pressed: Book? = none,
   pub camera: Camera = Camera {},
   pub readonly pace: Pace = :steady,
   pub readonly record: Int = 0,
@@ -170,6 +175,7 @@ pub fn World.start_over(edit self) {
   claim if @mode is :showing(_) { identical(self, old self) }
 
   if @mode is :showing(_) { return }
+  if @grip is :placed(_) { @loosen() }
   @builder.start_over()
   @no_room_time = 0
 }
@@ -181,7 +187,6 @@ pub fn World.can_undo(self) -> Bool {
   @grip == :nothing and @builder.can_undo()
 }
 
-// In free play it pauses, or the moths would soon build where the book was.
 pub fn World.undo(edit self) {
   claim if (old self).can_undo() and (old @builder.by_hand).last() is some(newest) {
     @builder.tower.placed == (old @builder.tower.placed)[..newest]
@@ -193,6 +198,11 @@ pub fn World.undo(edit self) {
 
   if not @can_undo() { return }
   @builder.undo()
+  @hold_off_moths()
+}
+
+// Free play pauses when a person's book leaves, or the moths would soon build where it was.
+fn World.hold_off_moths(edit self) {
   if @mode == :free { (@pace, @no_room_time) = (:paused, 0) }
 }
 
@@ -223,11 +233,13 @@ pub fn World.press(edit self, at: Vec2) {
   claim if at.y <= -1 { @grip is not :lamp(_) }
   claim if at.y >= 0 and @mode == :free { @grip != :nothing or @inspected() is not none }
 
-  (@grip, @pointer, @no_room_time) = (:nothing, at, 0)
+  @loosen()
+  (@pointer, @no_room_time) = (at, 0)
+  @pressed = @inspected().map(level => @builder.tower.placed[level].book)
   if @mode is :showing(_) { return }
   if @browsed() is some(book) {
     @grip = :book(book)
-  } else if @mode == :free and @inspected() is none and at.y.round() >= F32(tabletop.y) {
+  } else if @mode == :free and @inspected() is none and not is_below_table(at) {
     @grip = :lamp(goal_near(at))
   }
 }
@@ -237,6 +249,15 @@ pub fn World.point(edit self, at: Vec2) {
   @pointer = at
   if (@inspected(), @browsed()) != before { @no_room_time = 0 }
   if @grip is :lamp(_) { @grip = :lamp(goal_near(at)) }
+}
+
+// The pointer has gone too far for its press to be a click, so it takes hold of a book in the tower
+// if it may.
+pub fn World.drag(edit self, at: Vec2) {
+  @point(at)
+  if @pressed is some(book) and @level_of(book) is some(level) and @hindrance(level) is none {
+    (@grip, @pressed) = (:placed(level), none)
+  }
 }
 
 pub fn World.release(edit self) {
@@ -269,13 +290,54 @@ pub fn World.release(edit self) {
   } else if @offer() is some(next) and @builder.accept(next) {
     @flights[next.book.id] = Flight.at_rest(Spot.of(next))
     @is_wandering = false
+  } else if @grip is :placed(level) and @is_over_cart() {
+    @take_out(level)
+  }
+
+  @loosen()
+  @pressed = none
+}
+
+fn World.take_out(edit self, level: Size) {
+  @grip = :nothing
+  @builder.take_out(level)
+  @hold_off_moths()
+
+  // Beads go by level, so the later ones would otherwise glide to each other's places.
+  if level < @beads.size { _ = @beads.remove(level) }
+}
+
+// A book of the tower is back in its place at once, so that nothing is ever built on empty air.
+fn World.loosen(edit self) {
+  if @grip is :placed(level) {
+    placed = @builder.tower.placed[level]
+    @flights[placed.book.id] = Flight.at_rest(Spot.of(placed))
   }
 
   @grip = :nothing
 }
 
 // The pointer has gone, so any press ends without being acted on.
-pub fn World.let_go(edit self) { (@grip, @pointer) = (:nothing, none) }
+pub fn World.let_go(edit self) {
+  @loosen()
+  (@pointer, @pressed) = (none, none)
+}
+
+fn is_below_table(at: Vec2) -> Bool { at.y.round() < F32(tabletop.y) }
+
+// Anywhere below the table's top counts as the cart.
+pub fn World.is_over_cart(self) -> Bool { @pointer is some(at) and is_below_table(at) }
+
+pub fn World.hindrance(self, level: Size) -> Hindrance? {
+  if @mode is :showing(_) { return :showing }
+  if @builder.phase is :clearing { return :shelving }
+  if not @builder.by_hand.has(level) { return :not_mine }
+  :tower(try @builder.tower.snag(level))
+}
+
+fn World.level_of(self, book: Book) -> Size? {
+  @builder.tower.placed.find_where(placed => placed.book == book)
+}
 
 // Whether the lamp is held where there's no room for it, or has just been let go there. That lasts
 // a few seconds, since a click is too quick to read by, unless the person turns to something else.
@@ -382,14 +444,24 @@ fn World.fly(edit self, seconds: F32) {
   carried = @steps().first()?.placement
   if carried is some(next) { spots[next.book.id] = Spot.of(next) }
   for id, spot in spots {
-    if @grip is :book(held) and held.id == id and @pointer is some(at) {
-      angle = @offer().map(next => Spot.of(next).angle) else -0.3
+    if @held()?.id == id and @pointer is some(at) {
+      loose_angle = if @grip is :placed(_) { spot.angle } else { -0.3 }
+      angle = @offer().map(next => Spot.of(next).angle) else loose_angle
       @flights[id].hold(Spot { at, angle }, min(12 * seconds, 1))
     } else {
       // A pause holds the builder's book in the air, and lets any others finish going home.
       speed = if carried?.book.id == id { @pace.speed } else { max(@pace.speed, 1) }
       @flights[id].head_for(spot, seconds * speed / flight_seconds)
     }
+  }
+}
+
+// The book that's in a person's hand, from the cart or from the tower.
+pub fn World.held(self) -> Book? {
+  match @grip {
+    :book(book) => book
+    :placed(level) => @builder.tower.placed[level].book
+    :nothing | :lamp(_) => none
   }
 }
 

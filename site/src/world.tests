@@ -258,6 +258,7 @@ test "a press on a book, wherever it's drawn, takes or inspects one that's there
         :book(held) => held
         :nothing => world.builder.tower.placed[world.inspected() else panic("no answer")].book
         :lamp(_) => panic("the press took the lamp")
+        :placed(_) => panic("the press took a placed book before it was a drag")
       }
 
       expect world.flights[found.id].spot().covers(found, at)
