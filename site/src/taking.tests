@@ -1,8 +1,10 @@
 // Dragging a book of the tower back to the cart.
+import random
 import shading { vec2 }
 import ./flight { Spot }
 import ./goal { Goal }
-import ./handling { add_a_book, click, empty_table, pull, put, settle, take_out }
+import ./handling { add_a_book, click, empty_table, hold, pull, put, settle, take_out }
+import ./model
 import ./tower { Tower }
 import ./words { caption }
 import ./world { World, run_until }
@@ -150,4 +152,145 @@ test "once my book is out, the moths may shelve theirs, if those were for anothe
   run_until(edit world, now => now.builder.phase is :clearing or now.builder.is_finished())
   run_until(edit world, now => now.builder.phase is not :clearing)
   expect if has_moved { size(world) == 1 } else { world.builder.tower.placed[..4] == theirs }
+}
+
+// The book stays where it is, and the caption gives this reason, before and after letting go.
+fn expect_it_stays(edit world: World, level: Size, reason: Str) {
+  before = copy world
+  pull(edit world, level)
+  expect caption(world) == reason and world.held() is none
+  world.release()
+  expect caption(world) == reason and world.pace == before.pace
+  expect world.builder.tower == before.builder.tower and world.builder.goal == before.builder.goal
+}
+
+test "a book with others on it stays" {
+  var world = goalposts()
+  expect_it_stays(edit world, 0, "“Volume 1” has to stay, since it has books on it.")
+  expect is_at_rest(world)
+  take_out(edit world, 1)
+  expect_it_stays(edit world, 0, "“Volume 1” has to stay, since it has a book on it.")
+}
+
+test "a counterweight stays while the tower needs it, or would as later books are undone" {
+  var world = World.solving(:counterweight, Tower())
+  for (x, y) in [(-5, 20), (-145, 190), (132, 60)] { put(edit world, x, y) }
+  expect_it_stays(edit world, 1, "“Volume 2” has to stay, or “Volume 1” would tip.")
+  for (x, y) in [(-100, 190), (-100, 490)] { put(edit world, x, y) }
+  expect model.stands(world.builder.tower.placed.filter(placed => placed.x != -145))
+  reason = "“Volume 2” has to stay, or “Volume 1” would tip as later books are undone."
+  expect_it_stays(edit world, 1, reason)
+  take_out(edit world, 2)
+  take_out(edit world, 1)
+  expect xs(world) == [-5, -100, -100]
+}
+
+test "a book that the moths placed stays, even if it came before one of mine" {
+  var world = empty_table()
+  world.toggle(:paused)
+  run_until(edit world, now => size(now) == 3)
+  world.toggle(:paused)
+  add_a_book(edit world)
+  for level in 0..3 {
+    title = "“Volume {world.builder.tower.placed[level].book.id + 1}”"
+    expect_it_stays(edit world, level, "{title} has to stay, since the moths placed it.")
+  }
+}
+
+test "no book can be taken while books are being shelved, and the shelving doesn't wait" {
+  var world = goalposts()
+  world.start_over()
+  world.press(vec2(-320, 190))
+  world.drag(vec2(100, -500))
+  expect caption(world) == "No book can be taken while books are being shelved."
+  world.step(0.06)
+  world.release()
+  expect xs(world) == [-200, -320]
+  for _ in 0..2 { settle(edit world) }
+  expect size(world) == 0 and is_at_rest(world)
+}
+
+test "the reason lasts through the drag, and then for a few seconds or until I move on" {
+  var world = goalposts()
+  pull(edit world, 0)
+  for _ in 0..9 { settle(edit world) }
+  world.release()
+
+  // A hand drifts over the cart's books, and a finger leaves the screen.
+  for x in [150, 190] { world.point(vec2(F32(x), -500)) }
+  world.let_go()
+  for _ in 0..3 { settle(edit world) }
+  expect caption(world).ends_with("has books on it.")
+  match each(0..4) {
+    0 => for _ in 0..2 { settle(edit world) }
+    1 => world.point(vec2(-320, 190))
+    2 => world.press(vec2(900, -605))
+    else => world.undo()
+  }
+
+  expect caption(world).starts_with("You're ")
+}
+
+test "the caption follows the tower, though the pointer is left on the cart's books" {
+  var world = World.solving(:first_step, Tower())
+  for (x, y) in [(-75, 20), (-200, 190), (48, 60)] { put(edit world, x, y) }
+  pull(edit world, 1, 70, -500)
+  world.release()
+  expect caption(world) == "Solved with 2 books, at par."
+  for _ in 0..9 { settle(edit world) }
+  world.point(vec2(72, -500))
+  expect caption(world) == "Solved with 2 books, at par."
+  for x in [200, 70] { world.point(vec2(F32(x), -500)) }
+  expect caption(world) == "“Volume 2” weighs 1,440 g. Drag it up to place it yourself."
+}
+
+test "while the moths and I take turns, books come out and are undone as a slow model says" {
+  set_time_limit(120s)
+  var rng = random.new(each(0..3)), world = World(1), mine = List<Size>(), taken = 0, refused = 0
+  for _ in 0..120 {
+    (before, goal) = (copy world.builder.tower.placed, copy world.builder.goal)
+    wanted = if rng.chance(0.8) { rng.choice(mine) } else { rng.choice(before)?.book.id }
+    level = before.find_where(placed => placed.book.id == wanted) else 0
+    choice = rng.below(10)
+    if choice < 4 and not before.is_empty() {
+      gone = before[level]
+      rest = before.filter(placed => placed != gone)
+      pull(edit world, level)
+      world.release()
+      if mine.has(gone.book.id)
+          and not model.is_covered(gone, before)
+          and model.comes_down_safely(rest) {
+        expect model.places(world.builder.tower.placed) == model.places(rest)
+        mine.retain(id => id != gone.book.id)
+        if level < rest.size { taken += 1 }
+      } else {
+        expect world.builder.tower.placed[..before.size] == before
+        refused += 1
+      }
+    } else if choice == 4 {
+      world.undo()
+      newest = mine.pop()
+      left = before.find_where(placed => placed.book.id == newest) else before.size
+      expect world.builder.tower.placed == before[..left]
+    } else {
+      // Books on end, on flat ones, make for a tower with many tips to take.
+      below = rng.choice(before.filter(placed => placed.pose == :flat))
+      (x, y) = below.map(flat => (flat.x, flat.top() + rng.between(0, 250))) else (-200, 20)
+      hold(edit world, x + rng.between(-150, 150), y)
+      world.release()
+      if size(world) > before.size { mine.push(world.builder.tower.placed[before.size].book.id) }
+    }
+
+    placed = copy world.builder.tower.placed
+    expect model.stands(placed) and world.builder.goal == goal
+    spare = world.builder.spare()
+    expect world.builder.books.all(
+      book => spare.has(book) != placed.any(other => other.book == book)
+    )
+    expect placed.all(other => world.flights[other.book.id].spot() == Spot.of(other))
+    if world.pace == :paused and rng.chance(0.3) { world.toggle(:steady) }
+    for _ in 0..rng.between(1, 10) { world.step(0.1) }
+  }
+
+  expect taken >= 2 and refused >= 2
 }

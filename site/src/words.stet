@@ -5,11 +5,12 @@ import ./limit { Limit }
 import ./puzzle { Puzzle }
 import ./titles { title }
 import ./tower { Tower }
-import ./world { World }
+import ./world { Hindrance, World }
 
 pub fn caption(world: World) -> Text {
   if world.is_lamp_refused() { return "There's no room for the lamp there." }
   if world.grip is :lamp(_) { return "Let go to hang the lamp here." }
+  if world.stuck() is some((level, hindrance)) { return excuse(world, level, hindrance) }
   if world.builder.phase is :clearing { return progress(world) }
   if world.inspected() is some(level) {
     // The pointer is on a book that's just been placed, which is when the gap matters most.
@@ -22,7 +23,9 @@ pub fn caption(world: World) -> Text {
 
   if world.grip is :book(book) { return advice(world, book) }
   if world.grip is :placed(level) { return prospect(world, level) }
-  if world.browsed() is some(book) {
+
+  // A book that's taken out is let go over the cart, just when the tower's news matters most.
+  if not world.has_just_taken_out and world.browsed() is some(book) {
     invitation = if world.mode is :showing(_) { "" } else { " Drag it up to place it yourself." }
     return "{name(world, book)} weighs {grams(book.weight)}.{invitation}"
   }
@@ -69,6 +72,22 @@ fn prospect(world: World, level: Size) -> Text {
   held = name(world, world.builder.tower.placed[level].book)
   if world.is_over_cart() { return "Let go to send {held} back to the cart." }
   "Let go to leave {held} in the tower, or drag it down to the cart."
+}
+
+fn excuse(world: World, level: Size, hindrance: Hindrance) -> Text {
+  stays = "{name(world, world.builder.tower.placed[level].book)} has to stay"
+  match hindrance {
+    :showing => "No book can be taken during Show me."
+    :shelving => "No book can be taken while books are being shelved."
+    :not_mine => "{stays}, since the moths placed it."
+    :tower(:covered) => {
+      others = carried_by(world.builder.tower, level).size - 1
+      "{stays}, since it has {if others == 1 { "a book" } else { "books" }} on it."
+    }
+    :tower(:tips(book)) => "{stays}, or {name(world, book)} would tip."
+    :tower(:tips_later(book)) =>
+      "{stays}, or {name(world, book)} would tip as later books are undone."
+  }
 }
 
 fn progress(world: World) -> Text {

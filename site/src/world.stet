@@ -23,7 +23,7 @@ const trials_per_second = 15_000
 const flight_seconds = 0.8
 const seconds_to_admire = 8
 const seconds_to_clear_a_book = 0.05
-const seconds_to_say_no_room = 4
+const seconds_to_say_why = 4
 
 pub table Pace | speed: F32 {
   paused       | 0
@@ -36,6 +36,9 @@ pub type Grip = nothing | lamp(Goal) | book(Book) | placed(level: Size)
 
 // Why a book can't be taken back to the cart.
 pub type Hindrance = showing | shelving | not_mine | tower(Snag)
+
+// What a person has tried to move, and couldn't.
+type Refused = lamp | book(Book)
 
 // In a puzzle, the lamp and the cart are fixed. A person places every book, unless the moths are
 // showing the solution, and then they do.
@@ -50,7 +53,8 @@ pub fn Mode.puzzle(self) -> Puzzle? {
 
 // `flights` has one flight for each book, by its id. `record` is this cart's longest overhang.
 // `pressed` is the book of the tower that a press began on, until the pointer takes hold of it.
-// `no_room_time` is how much longer to say that there was no room for the lamp.
+// `refusal_time` is how much longer to say why `refused` stayed where it was. `has_just_taken_out`
+// lasts from taking a book out until the person turns to another.
 pub type World {
   pub readonly mode: Mode = :free,
   pub readonly collection: Collection = :assorted,
@@ -69,7 +73,9 @@ pub type World {
   pub is_wandering: Bool = true,
   idle_time: F32 = 0,
   clearing_time: F32 = 0,
-  no_room_time: F32 = 0,
+  refused: Refused = :lamp,
+  refusal_time: F32 = 0,
+  pub readonly has_just_taken_out: Bool = false,
   rng: Rng,
 }
   // A held book is one of this cart's, and isn't in the tower too.
@@ -164,7 +170,7 @@ pub fn World.hand_over(edit self, collection: Collection) {
   seed = @rng.below(1_000_000)
   @let_go()
   @builder = Builder(collection.books(seed), @builder.goal, seed)
-  (@collection, @record, @no_room_time) = (collection, 0, 0)
+  (@collection, @record, @refusal_time) = (collection, 0, 0)
 }
 
 pub fn World.toggle(edit self, pace: Pace) {
@@ -177,7 +183,7 @@ pub fn World.start_over(edit self) {
   if @mode is :showing(_) { return }
   if @grip is :placed(_) { @loosen() }
   @builder.start_over()
-  @no_room_time = 0
+  @refusal_time = 0
 }
 
 pub fn World.can_undo(self) -> Bool {
@@ -199,11 +205,12 @@ pub fn World.undo(edit self) {
   if not @can_undo() { return }
   @builder.undo()
   @hold_off_moths()
+  @refusal_time = 0
 }
 
 // Free play pauses when a person's book leaves, or the moths would soon build where it was.
 fn World.hold_off_moths(edit self) {
-  if @mode == :free { (@pace, @no_room_time) = (:paused, 0) }
+  if @mode == :free { @pace = :paused }
 }
 
 // The lamp goes on in these steps to the first free place, and stays if the room ends before one.
@@ -221,7 +228,7 @@ pub fn World.nudge_lamp(edit self, across: Int, up: Int) {
 // Once a person has hung the lamp, it stays where they put it.
 fn World.hang_lamp(edit self, goal: Goal) -> Bool {
   if @mode != :free or not @builder.aim(goal) { return false }
-  (@is_wandering, @no_room_time) = (false, 0)
+  (@is_wandering, @refusal_time) = (false, 0)
   true
 }
 
@@ -234,7 +241,7 @@ pub fn World.press(edit self, at: Vec2) {
   claim if at.y >= 0 and @mode == :free { @grip != :nothing or @inspected() is not none }
 
   @loosen()
-  (@pointer, @no_room_time) = (at, 0)
+  (@pointer, @refusal_time, @has_just_taken_out) = (at, 0, false)
   @pressed = @inspected().map(level => @builder.tower.placed[level].book)
   if @mode is :showing(_) { return }
   if @browsed() is some(book) {
@@ -245,9 +252,12 @@ pub fn World.press(edit self, at: Vec2) {
 }
 
 pub fn World.point(edit self, at: Vec2) {
-  before = (@inspected(), @browsed())
+  (inspected, browsed) = (@inspected(), @browsed())
   @pointer = at
-  if (@inspected(), @browsed()) != before { @no_room_time = 0 }
+
+  // A refused book's drag ends among the cart's, so drifting over those doesn't cut its reason short.
+  if @inspected() != inspected or (@browsed() != browsed and @refused == :lamp) { @refusal_time = 0 }
+  if (@inspected(), @browsed()) != (inspected, browsed) { @has_just_taken_out = false }
   if @grip is :lamp(_) { @grip = :lamp(goal_near(at)) }
 }
 
@@ -255,9 +265,16 @@ pub fn World.point(edit self, at: Vec2) {
 // if it may.
 pub fn World.drag(edit self, at: Vec2) {
   @point(at)
-  if @pressed is some(book) and @level_of(book) is some(level) and @hindrance(level) is none {
-    (@grip, @pressed) = (:placed(level), none)
+  book = @pressed else return
+  if @level_of(book) is some(level) and @hindrance(level) is none {
+    (@grip, @pressed, @refusal_time) = (:placed(level), none, 0)
+  } else {
+    @refuse(:book(book))
   }
+}
+
+fn World.refuse(edit self, what: Refused) {
+  (@refused, @refusal_time) = (what, seconds_to_say_why)
 }
 
 pub fn World.release(edit self) {
@@ -286,7 +303,7 @@ pub fn World.release(edit self) {
   }
 
   if @grip is :lamp(goal) {
-    if not @hang_lamp(goal) { @no_room_time = seconds_to_say_no_room }
+    if not @hang_lamp(goal) { @refuse(:lamp) }
   } else if @offer() is some(next) and @builder.accept(next) {
     @flights[next.book.id] = Flight.at_rest(Spot.of(next))
     @is_wandering = false
@@ -299,7 +316,7 @@ pub fn World.release(edit self) {
 }
 
 fn World.take_out(edit self, level: Size) {
-  @grip = :nothing
+  (@grip, @has_just_taken_out) = (:nothing, true)
   @builder.take_out(level)
   @hold_off_moths()
 
@@ -328,7 +345,7 @@ fn is_below_table(at: Vec2) -> Bool { at.y.round() < F32(tabletop.y) }
 // Anywhere below the table's top counts as the cart.
 pub fn World.is_over_cart(self) -> Bool { @pointer is some(at) and is_below_table(at) }
 
-pub fn World.hindrance(self, level: Size) -> Hindrance? {
+fn World.hindrance(self, level: Size) -> Hindrance? {
   if @mode is :showing(_) { return :showing }
   if @builder.phase is :clearing { return :shelving }
   if not @builder.by_hand.has(level) { return :not_mine }
@@ -342,7 +359,17 @@ fn World.level_of(self, book: Book) -> Size? {
 // Whether the lamp is held where there's no room for it, or has just been let go there. That lasts
 // a few seconds, since a click is too quick to read by, unless the person turns to something else.
 pub fn World.is_lamp_refused(self) -> Bool {
-  if @grip is :lamp(goal) { not @builder.has_room_for(goal) } else { @no_room_time > 0 }
+  if @grip is :lamp(goal) { return not @builder.has_room_for(goal) }
+  @refusal_time > 0 and @refused == :lamp
+}
+
+// The level of a book that's being dragged in vain, or has just been, and why it stays. The reason
+// is worked out afresh, since the tower may have changed meanwhile.
+pub fn World.stuck(self) -> (Size, Hindrance)? {
+  if @refusal_time <= 0 { return none }
+  :book(book) = @refused else return none
+  level = try @level_of(book)
+  (level, try @hindrance(level))
 }
 
 // The level of the book in the tower that the pointer is on.
@@ -381,7 +408,7 @@ pub fn World.veto(self, next: Placement) -> Veto? { hand.veto(@builder.tower, @b
 
 pub fn World.step(edit self, seconds: F32) {
   @time += seconds
-  @no_room_time = max(@no_room_time - seconds, 0)
+  if @pressed is none { @refusal_time = max(@refusal_time - seconds, 0) }
   @fly(seconds)
 
   // Shelving waits for neither a pause nor a person's hand, so that they can clear the table to
