@@ -93,11 +93,13 @@ view Room() {
     }
   }
 
+  // There's no motion while the pointer is up, or while its press may still be a click.
   fn move(event: PointerEvent) {
-    if @pointers.move(event) is some(motion) and motion.pointer_count > 1 {
-      @game.world.camera.follow(motion)
-    } else {
-      @game.world.point(@game.world.camera.place_at(event.x, event.y))
+    at = @game.world.camera.place_at(event.x, event.y)
+    match @pointers.move(event) {
+      some(motion) if motion.pointer_count > 1 => @game.world.camera.follow(motion)
+      some(_) => @game.world.drag(at)
+      none => @game.world.point(at)
     }
   }
 

@@ -55,6 +55,11 @@ pub view Help(mode: Mode, on.close) {
         "stand it up. Undo takes back your newest book, with any that the moths placed after it."
       </p>
       <p>
+        "To take out any one book of yours, drag it back to the cart, and let go below the table's "
+        "top. It has to stay if a book is on it, or if the tower would tip without it, now or as "
+        "later books are undone. In free play this pauses, as Undo does."
+      </p>
+      <p>
         "Can you do better? In Puzzles you place every book, and try to reach a fixed lamp with "
         "no more books than par. Show me has the moths build a solution, and Back to mine "
         "restores your tower. This browser keeps your puzzles' towers and bests, but not free play."

@@ -126,6 +126,11 @@ pub fn point_in(tab: BrowserTab, puzzle: Puzzle, x: Int, y: Int) {
   tab.point_at(css("canvas"), across, down)
 }
 
+pub fn seen_in(tab: BrowserTab, puzzle: Puzzle, x: Int, y: Int) -> TestColor {
+  (across, down) = pixel_in(puzzle, x, y)
+  tab.color_at(css("canvas"), across, down)
+}
+
 // Drags a book from the cart until its middle is at a place. Gives the caption before letting go.
 pub fn drag_in(tab: BrowserTab, puzzle: Puzzle, id: Size, x: Int, y: Int) -> Text {
   point_in(tab, puzzle, Spot.on_cart(puzzle.books(), id).at.x.to_int_clamped(), -500)

@@ -51,6 +51,9 @@ pub fn of_offer(next: Placement, veto: Veto?, tower: Tower) -> List<Outline> {
   }
 }
 
+// The place of a book that's held, and still counts as in the tower.
+pub fn of_home(placed: Placement) -> Outline { Outline.of(placed, safe_color) }
+
 pub fn Outline.quad(self, scene: Scene) -> Quad {
   @spine.quad(if @glows { glow_width } else { 2 * scene.pixel })
 }

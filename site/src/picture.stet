@@ -47,7 +47,8 @@ pub fn draw(world: World, lettering: Lettering, canvas: HTMLCanvasElement) {
 fn spines_of(world: World) -> List<Spine> {
   load = world.inspected().map(level => carried_by(world.builder.tower, level))
   books = world.builder.books
-  books.sorted_by(book => not world.flights[book.id].has_landed()).map(book => Spine {
+  pulled = if world.grip is :placed(_) { world.held() } else { none }
+  books.sorted_by(book => book == pulled or not world.flights[book.id].has_landed()).map(book => Spine {
     ..Spine.of(book, world.flights[book.id].spot()),
     title_row: F32(place_in_row(books, book.id)),
     brightness: if load is some(lit) and not lit.any(placed => placed.book == book) {
@@ -63,6 +64,7 @@ fn outlines_of(world: World) -> List<Outline> {
     return outline.of_offer(next, world.veto(next), world.builder.tower)
   }
 
+  if world.grip is :placed(level) { return [outline.of_home(world.builder.tower.placed[level])] }
   if world.grip != :nothing { return [] }
   if world.builder.phase is :stopped(limit) { return outline.of_limit(limit, world.builder.tower) }
   outline.of_plan(world.builder)

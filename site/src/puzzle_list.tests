@@ -1,9 +1,9 @@
 // The puzzles, as they're played on the page.
 import shading { vec2 }
-import test_tabs { BrowserTab, TestColor, becomes_true, css, wait }
+import test_tabs { becomes_true, css, wait }
 import ./looking {
   brightness, build_in, caption, choose, drag_in, figures, first_world, listed, open_undrawn,
-  pixel_in, point_in, seen_at, shows_book, skip,
+  pixel_in, point_in, seen_at, seen_in, shows_book, skip,
 }
 
 with test_tabs
@@ -133,11 +133,6 @@ test "in any window, a puzzle's figures and controls keep off its lamp, cart and
       expect box.x >= 0.0 and box.x + box.width <= F64(width)
     }
   }
-}
-
-fn seen_in(tab: BrowserTab, puzzle: Puzzle, x: Int, y: Int) -> TestColor {
-  (across, down) = pixel_in(puzzle, x, y)
-  tab.color_at(css("canvas"), across, down)
 }
 
 test "a puzzle is drawn close up, and free play comes back as it was" {

@@ -1,0 +1,177 @@
+// Dragging a book back to the cart, as it's done on the page.
+import test_tabs { BrowserTab, becomes_true, css, wait }
+import ./looking {
+  brightness, build_in, caption, choose, click_at, drag_in, figures, first_world, open_undrawn,
+  pixel_in, point_at, point_in, seen_at, seen_in, skip,
+}
+import ./puzzle { Puzzle }
+import ./titles { title }
+
+with test_tabs
+
+const goalposts = [(-200, 20), (-320, 190), (-80, 190)]
+const one_over_par = [(-75, 20), (-200, 190), (48, 60)]
+const cart = (70, -500)
+
+// Drags from one place to another, in a puzzle or else in free play.
+fn drag(tab: BrowserTab, puzzle: Puzzle?, from: (Int, Int), to: (Int, Int)) {
+  for step, (x, y) in [from, to] {
+    if puzzle is some(open) { point_in(tab, open, x, y) } else { point_at(tab, x, y) }
+    if step == 0 { tab.pointer_down() } else { tab.pointer_up() }
+  }
+}
+
+fn has_volume_at(tab: BrowserTab, puzzle: Puzzle, number: Int, x: Int, y: Int) -> Bool {
+  point_in(tab, puzzle, x, y)
+  caption(tab).contains("“Volume {number}”") and caption(tab).ends_with(" from tipping.")
+}
+
+fn is_paused(tab: BrowserTab) -> Bool { tab.attribute("Pause", "aria-pressed") == "true" }
+
+fn open_with(puzzle: Puzzle, places: [(Int, Int)]) -> BrowserTab {
+  tab = open_undrawn()
+  choose(tab, puzzle.title)
+  build_in(tab, puzzle, places)
+  tab
+}
+
+test "the middle one of three books goes to the cart, and Undo takes the other two" {
+  set_time_limit(480s)
+  tab = open_with(:counterweight, goalposts)
+  drag(tab, :counterweight, (-320, 190), cart)
+  expect figures(tab)[0] == "2 of 5" and not is_paused(tab)
+  expect has_volume_at(tab, :counterweight, 1, -200, 20)
+  expect has_volume_at(tab, :counterweight, 3, -80, 190)
+  tab.click("Undo")
+  expect figures(tab)[0] == "1 of 5" and has_volume_at(tab, :counterweight, 1, -200, 20)
+  tab.click("Undo")
+  expect figures(tab)[0] == "0 of 5"
+  tab.click("Help")
+  expect tab.has_text(css("dialog"), "drag it back to the cart")
+}
+
+test "a covered book stays, a click inspects, and letting go in the air changes nothing" {
+  set_time_limit(480s)
+  tab = open_with(:counterweight, goalposts)
+  drag(tab, :counterweight, (-200, 20), cart)
+  wait(1s)
+  expect caption(tab) == "“Volume 1” has to stay, since it has books on it."
+  expect figures(tab)[0] == "3 of 5"
+  drag(tab, :counterweight, (-320, 190), (-320, 190))
+  expect caption(tab).contains("“Volume 2” weighs 1,440 g") and figures(tab)[0] == "3 of 5"
+  drag(tab, :counterweight, (-320, 190), (-400, 200))
+  expect figures(tab)[0] == "3 of 5" and has_volume_at(tab, :counterweight, 2, -320, 190)
+}
+
+test "a tower that still reaches is a new best, and both outlast a reload" {
+  set_time_limit(480s)
+  tab = open_with(:first_step, one_over_par)
+  expect caption(tab).starts_with("Solved with 3 books, 1 over par.") and figures(tab)[3] == "3"
+  drag(tab, :first_step, (-200, 190), cart)
+  expect caption(tab) == "Solved with 2 books, at par."
+  expect figures(tab) == ["2 of 3", "13.5 mm", "2", "2"]
+  tab.reload()
+  wait(300ms)
+  expect figures(tab) == ["2 of 3", "13.5 mm", "2", "2"] and tab.count(css(".toast")) == 0
+  expect has_volume_at(tab, :first_step, 1, -75, 20) and has_volume_at(tab, :first_step, 3, 48, 60)
+}
+
+test "taking out the book that reaches keeps the best, and the same books solve it again" {
+  set_time_limit(480s)
+  tab = open_with(:first_step, [(-75, 20), (48, 60)])
+  expect tab.is_visible("Next: Counterweight")
+  drag(tab, :first_step, (48, 60), (-300, -200))
+  expect caption(tab) == "You're 143 mm short." and figures(tab)[3] == "2"
+  expect not tab.is_visible("Next: Counterweight")
+  drag(tab, :first_step, (-75, 20), cart)
+  expect figures(tab) == ["0 of 3", "–", "2", "2"]
+  wait(1s)
+  build_in(tab, :first_step, [(-75, 20), (48, 60)])
+  expect caption(tab).starts_with("Solved with 2 books, at par.")
+}
+
+test "free play pauses, with its lamp still reached, even if I let go over the controls" {
+  set_time_limit(480s)
+  tab = open_undrawn()
+  tab.click("Pause")
+  tab.type("Cart", "Encyclopedia")
+  wait(1s)
+  click_at(tab, 270, 90)
+  for id, place in one_over_par { drag(tab, none, (30 + 40 * id, -500), place) }
+  tab.click("Pause")
+  expect figures(tab)[2] == "3 of 48" and not is_paused(tab)
+
+  point_at(tab, -200, 190)
+  tab.pointer_down()
+  if each(true, false) { point_at(tab, 70, -500) } else { tab.point_at("Hurry", 10.0, 10.0) }
+  expect caption(tab) == "Let go to send “Volume 2” back to the cart."
+  tab.pointer_up()
+  expect is_paused(tab) and figures(tab)[2] == "2 of 48"
+  expect caption(tab).starts_with("The lamp is reached.")
+  skip(tab, 1s)
+  expect brightness(seen_at(tab, 270, 90)) > 650
+}
+
+test "the moths' books stay, in free play and during Show me" {
+  set_time_limit(480s)
+  tab = open_undrawn()
+  wait(29s)
+  tab.click("Let the lamp wander")
+  last = first_world().builder.tower.placed.last() else panic("no books")
+  drag(tab, none, (last.x, (last.bottom + last.top()) / 2), cart)
+  expect caption(tab)
+    == "“{title(:assorted, last.book.id)}” has to stay, since the moths placed it."
+  expect figures(tab)[2] == "24 of 48" and not is_paused(tab)
+
+  choose(tab, "First step")
+  build_in(tab, :first_step, [(-75, 20)])
+  tab.click("Show me")
+  expect becomes_true(5s, () => caption(tab).starts_with("The moths reach the lamp"))
+  drag(tab, :first_step, (55, 60), cart)
+  expect caption(tab) == "No book can be taken during Show me." and figures(tab)[0] == "2 of 3"
+  tab.click("Back to mine")
+  expect figures(tab) == ["1 of 3", "75.0 mm", "2", "–"]
+}
+
+test "a finger takes a book out, but not by a tap that slips or by a pinch" {
+  set_time_limit(480s)
+  tab = open_undrawn(has_touch_screen: true)
+  choose(tab, "First step")
+  _ = drag_in(tab, :first_step, 0, -75, 20)
+  (room, (x, y)) = (css("canvas"), pixel_in(:first_step, -75, 0))
+  tab.finger_down(room, x, y - 1.0)
+  tab.finger_move(room, x, y + 2.0)
+  tab.finger_up()
+  expect figures(tab)[0] == "1 of 3"
+
+  for pinches in [true, false] {
+    tab.finger_down(room, x, y - 5.0, finger: 1)
+    tab.finger_move(room, x, y + 80.0, finger: 1)
+    expect caption(tab) == "Let go to send “Volume 1” back to the cart."
+    if pinches {
+      tab.finger_down(room, x + 90.0, y + 80.0, finger: 2)
+      tab.finger_up(finger: 2)
+      tab.finger_move(room, x, y + 120.0, finger: 1)
+    }
+
+    tab.finger_up(finger: 1)
+    expect figures(tab)[0] == (if pinches { "1 of 3" } else { "0 of 3" })
+  }
+}
+
+test "a held book is drawn in front of the cart's, with its place marked, and then goes home" {
+  set_time_limit(480s)
+  tab = open_with(:first_step, [(-75, 20)])
+  point_in(tab, :first_step, -75, 20)
+  tab.pointer_down()
+  point_in(tab, :first_step, 180, -515)
+  skip(tab, 200ms)
+
+  // The first volume is red, and the second, which it's held over, is teal.
+  (held, place) = (seen_in(tab, :first_step, 70, -515), seen_in(tab, :first_step, -150, 20))
+  expect held.r > 2 * held.g and place.g > place.r
+  tab.pointer_up()
+  skip(tab, 1s)
+  (home, beside) = (seen_in(tab, :first_step, 30, -515), seen_in(tab, :first_step, 70, -515))
+  expect home.r > 2 * home.g and beside.g > beside.r
+}
