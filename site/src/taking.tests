@@ -178,7 +178,7 @@ test "a counterweight stays while the tower needs it, or would as later books ar
   expect_it_stays(edit world, 1, "“Volume 2” has to stay, or “Volume 1” would tip.")
   for (x, y) in [(-100, 190), (-100, 490)] { put(edit world, x, y) }
   expect model.stands(world.builder.tower.placed.filter(placed => placed.x != -145))
-  reason = "“Volume 2” has to stay, or “Volume 1” would tip as later books are undone."
+  reason = "“Volume 2” has to stay, or “Volume 1” would tip as later books are undone or shelved."
   expect_it_stays(edit world, 1, reason)
   take_out(edit world, 2)
   take_out(edit world, 1)

@@ -86,7 +86,7 @@ fn excuse(world: World, level: Size, hindrance: Hindrance) -> Text {
     }
     :tower(:tips(book)) => "{stays}, or {name(world, book)} would tip."
     :tower(:tips_later(book)) =>
-      "{stays}, or {name(world, book)} would tip as later books are undone."
+      "{stays}, or {name(world, book)} would tip as later books are undone or shelved."
   }
 }
 
