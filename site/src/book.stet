@@ -44,7 +44,9 @@ pub fn Placement.top(self) -> Int {
 }
 
 // What a level is called once the book at `gone` has been taken out.
-pub fn level_without(level: Size, gone: Size) -> Size { if level > gone { level - 1 } else { level } }
+pub fn level_without(level: Size, gone: Size) -> Size {
+  if level > gone { level - 1 } else { level }
+}
 
 // The same book in the same place, on the same support, once the book at `gone` has been taken out.
 pub fn Placement.renumbered(self, gone: Size) -> Placement {

@@ -44,7 +44,9 @@ pub type Builder {
     (@phase is :clearing and level >= @kept) or @goal.leaves_room_for(@tower.placed[level])
   }
   claim every method { @books == old @books }
-  claim every method except [clear_next, undo, take_out] { laws.keeps(old @tower.placed, @tower.placed) }
+  claim every method except [clear_next, undo, take_out] {
+    laws.keeps(old @tower.placed, @tower.placed)
+  }
   claim every method except [place_next, accept, clear_next, undo, take_out] {
     @tower.placed == old @tower.placed
   }
@@ -126,7 +128,12 @@ pub fn Builder.copying(books: List<Book>, goal: Goal, tower: Tower) -> Builder {
   builder
 }
 
-pub fn Builder.spare(self) -> List<Book> { spare_books(@books, @tower) }
+pub fn Builder.spare(self) -> List<Book> {
+  // Every book is in the tower or on the cart, and never both.
+  claim every book in @books { result.has(book) != laws.is_used(@tower.placed, book) }
+
+  spare_books(@books, @tower)
+}
 
 fn spare_books(books: [Book], tower: Tower) -> List<Book> {
   claim result == unused(books, tower.placed)
@@ -284,8 +291,21 @@ pub fn Builder.undo(edit self) {
   @phase = take_stock(@tower, @books, @goal, edit @seed)
 }
 
+pub spec fn Builder.can_take_out(self, level: Size) -> Bool {
+  @phase is not :clearing and @by_hand.has(level) and laws.can_do_without(@tower.placed, level)
+}
+
 // Takes out one of a person's books, and leaves the rest standing.
 pub fn Builder.take_out(edit self, level: Size) {
+  proved require @can_take_out(level)
+  claim @tower.placed == laws.without(old @tower.placed, level)
+  claim @phase is :reached | :thinking(_)
+
+  // The books that remain are a person's just if they were before.
+  claim every at in 0..@tower.placed.size {
+    @by_hand.has(at) == (old @by_hand).has(if at < level { at } else { at + 1 })
+  }
+
   if @tower.take_out(level) is not none { panic("only a book that's free is taken hold of") }
   @by_hand = @by_hand.filter(own => own != level).map(own => level_without(own, level))
   @kept = if @by_hand.last() is some(newest) { newest + 1 } else { 0 }

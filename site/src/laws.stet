@@ -121,6 +121,21 @@ pub spec fn without(placed: [Placement], level: Size) -> [Placement] {
   placed[..level] + placed[level + 1..].map(later => later.renumbered(level))
 }
 
+// The book is uncovered, and the rest could have been placed without it, in the same order.
+pub spec fn can_do_without(placed: [Placement], level: Size) -> Bool {
+  level < placed.size
+    and not has_a_book_on_it(placed, level)
+    and was_built_safely(without(placed, level))
+}
+
+// One book has gone, and each of the others has its size, pose and place.
+pub spec fn moves_no_other(before: [Placement], after: [Placement], level: Size) -> Bool {
+  after.size == before.size - 1 and every at in 0..after.size {
+    was = before[if at < level { at } else { at + 1 }]
+    after[at] == Placement { ..was, on: after[at].on }
+  }
+}
+
 pub spec fn overlap(a: Placement, b: Placement) -> Bool {
   max(a.left(), b.left()) < min(a.right(), b.right())
     and max(a.bottom, b.bottom) < min(a.top(), b.top())
@@ -143,6 +158,12 @@ pub proof fn adding(placed: [Placement], next: Placement, level: Int) {
 pub proof fn building_on(placed: [Placement], next: Placement) {
   require was_built_safely(placed) and fits(placed, next) and is_balanced(placed + [next])
   claim was_built_safely(placed + [next])
+}
+
+pub proof fn still_fits(placed: [Placement], level: Size, at: Size) {
+  require was_built_safely(placed) and level < placed.size and not has_a_book_on_it(placed, level)
+  require at < placed.size - 1
+  claim fits(without(placed, level)[..at], without(placed, level)[at])
 }
 
 pub proof fn safe_is_perched(placed: [Placement], next: Placement) {

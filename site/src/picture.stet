@@ -48,15 +48,17 @@ fn spines_of(world: World) -> List<Spine> {
   load = world.inspected().map(level => carried_by(world.builder.tower, level))
   books = world.builder.books
   pulled = if world.grip is :placed(_) { world.held() } else { none }
-  books.sorted_by(book => book == pulled or not world.flights[book.id].has_landed()).map(book => Spine {
-    ..Spine.of(book, world.flights[book.id].spot()),
-    title_row: F32(place_in_row(books, book.id)),
-    brightness: if load is some(lit) and not lit.any(placed => placed.book == book) {
-      0.22
-    } else {
-      1
-    },
-  })
+  books
+    .sorted_by(book => book == pulled or not world.flights[book.id].has_landed())
+    .map(book => Spine {
+      ..Spine.of(book, world.flights[book.id].spot()),
+      title_row: F32(place_in_row(books, book.id)),
+      brightness: if load is some(lit) and not lit.any(placed => placed.book == book) {
+        0.22
+      } else {
+        1
+      },
+    })
 }
 
 fn outlines_of(world: World) -> List<Outline> {

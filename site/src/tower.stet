@@ -28,6 +28,19 @@ pub type Refusal = unseated | used | blocked(level: Size) | tips(level: Size)
 // later ones were taken back.
 pub type Snag = covered | tips(Book) | tips_later(Book)
 
+pub spec fn Snag.is_true(self, placed: [Placement], level: Size) -> Bool {
+  rest = laws.without(placed, level)
+  match self {
+    :covered => laws.has_a_book_on_it(placed, level)
+    :tips(book) => any at in 0..rest.size { rest[at].book == book and not is_balanced_at(rest, at) }
+    :tips_later(book) => is_balanced(rest) and any next in 0..rest.size {
+      any at in 0..=next {
+        rest[at].book == book and not is_balanced_at(rest[..next + 1], at)
+      }
+    }
+  }
+}
+
 // `loads` has the load on each book's support, which is that book and all that it carries.
 pub type Tower { pub readonly placed: List<Placement>, pub readonly loads: List<Load> }
   claim is_balanced(@placed)
@@ -89,15 +102,30 @@ pub fn Tower.take_back(edit self) -> Placement? {
 // Removes any one book, or else says why it can't. The later ones are placed again where they were,
 // which shows that the tower can still be taken down newest first, and built again from a save.
 pub fn Tower.take_out(edit self, level: Size) -> Snag? {
+  require level < @placed.size
+  claim (result is none) == laws.can_do_without(old @placed, level)
+  claim if result is some(snag) {
+    snag.is_true(old @placed, level) and identical(self, old self)
+  } else {
+    @placed == laws.without(old @placed, level)
+  }
+
   if @placed.any(other => other.on == level) { return :covered }
   rest = @placed[..level] + @placed[level + 1..].map(later => later.renumbered(level))
   if first_off_balance(rest) is some(at) { return :tips(rest[at].book) }
 
   var rebuilt = Tower()
-  for next in rest {
+  for count, next in rest {
+    invariant rebuilt.placed == rest[..count]
+
+    proof laws.still_fits(@placed, level, count)
     match rebuilt.place(next) {
       none => {}
-      some(:tips(at)) => return :tips_later(rest[at].book)
+      some(:tips(at)) => {
+        prove rest[..count + 1] == rebuilt.placed + [next]
+        prove at <= count and not is_balanced_at(rest[..count + 1], at)
+        return :tips_later(rest[at].book)
+      }
       else => panic("a book that fitted still fits among fewer")
     }
   }
@@ -107,14 +135,32 @@ pub fn Tower.take_out(edit self, level: Size) -> Snag? {
 }
 
 pub fn Tower.snag(self, level: Size) -> Snag? {
+  require level < @placed.size
+  claim (result is none) == laws.can_do_without(@placed, level)
+  claim if result is some(snag) { snag.is_true(@placed, level) }
+
   var trial = copy self
   trial.take_out(level)
 }
 
 // Weighs these books all at once, whether or not they could have been placed one by one.
 fn first_off_balance(placed: [Placement]) -> Size? {
+  proved require every level in 0..placed.size {
+    if placed[level].on is some(below) { below < level }
+  }
+
+  claim match result {
+    none => is_balanced(placed)
+    some(level) => level < placed.size and not is_balanced_at(placed, level)
+  }
+
   var loads = List<Load>()
   for level, next in placed {
+    invariant loads.size == level and every k in 0..level {
+      loads[k].weight == weight_above(placed[..level], k)
+        and loads[k].moment == moment_above(placed[..level], k)
+    }
+
     press_down(edit loads, placed[..level], next.on, Load.of(next))
     loads.push(Load.of(next))
   }

@@ -82,17 +82,24 @@ pub type World {
   claim if @grip is :book(held) {
     @builder.books.has(held) and not laws.is_used(@builder.tower.placed, held)
   }
+  // A book of the tower is only held while it can be taken out.
+  claim if @grip is :placed(level) { @builder.can_take_out(level) }
   claim every method except [hand_over] { @builder.books == old @builder.books }
-  // Nothing moves a placed book, and books only leave by Undo or while they're being shelved.
-  claim every method except [hand_over, undo] {
+  // Nothing moves a placed book, and books only leave by Undo, while they're being shelved, or when
+  // a person lets go of one, which `release` has its own claims about.
+  claim every method except [hand_over, undo, release, take_out] {
     laws.keeps(old @builder.tower.placed, @builder.tower.placed)
       or (old @builder.phase is :clearing
         and laws.takes_down(old @builder.tower.placed, @builder.tower.placed))
   }
-  // Only Undo, Start over and another cart take down what a person has built.
-  claim every method except [start_over, hand_over, undo] {
+  // Only Undo, Start over, another cart and their own hand take down what a person has built.
+  claim every method except [start_over, hand_over, undo, release, take_out] {
     @builder.kept >= old @builder.kept
       and laws.takes_down(@builder.tower.placed, (old @builder.tower.placed)[..old @builder.kept])
+  }
+  // Only a drag takes hold of a book of the tower, so a click never takes one out.
+  claim every method except [drag] {
+    if @grip is :placed(_) { @grip == old @grip }
   }
   // Only a press takes hold of the lamp, so a drag that began on the furniture never does.
   claim every method except [press] {
@@ -106,7 +113,7 @@ pub type World {
   // A person can't add to the moths' solution, or take from it.
   claim if @mode is :showing(_) { @grip == :nothing and @builder.by_hand.is_empty() }
   // The moths place no book in a puzzle, so a tower there only grows when a person lets go of one.
-  claim every method except [release] {
+  claim every method except [release, take_out] {
     if @mode is :solving(_) {
       laws.takes_down(old @builder.tower.placed, @builder.tower.placed)
     }
@@ -252,11 +259,18 @@ pub fn World.press(edit self, at: Vec2) {
 }
 
 pub fn World.point(edit self, at: Vec2) {
+  claim identical(@builder, old @builder) and @pace == old @pace and @pressed == old @pressed
+  claim @grip == old @grip or old @grip is :lamp(_)
+
   (inspected, browsed) = (@inspected(), @browsed())
   @pointer = at
 
-  // A refused book's drag ends among the cart's, so drifting over those doesn't cut its reason short.
-  if @inspected() != inspected or (@browsed() != browsed and @refused == :lamp) { @refusal_time = 0 }
+  // A refused book's drag ends among the cart's, so drifting over those doesn't cut its reason
+  // short.
+  if @inspected() != inspected or (@browsed() != browsed and @refused == :lamp) {
+    @refusal_time = 0
+  }
+
   if (@inspected(), @browsed()) != (inspected, browsed) { @has_just_taken_out = false }
   if @grip is :lamp(_) { @grip = :lamp(goal_near(at)) }
 }
@@ -264,21 +278,27 @@ pub fn World.point(edit self, at: Vec2) {
 // The pointer has gone too far for its press to be a click, so it takes hold of a book in the tower
 // if it may.
 pub fn World.drag(edit self, at: Vec2) {
+  claim identical(@builder, old @builder) and @pace == old @pace
+  claim if old @pressed is some(book) and @level_of(book) is some(level) {
+    @grip == :placed(level) or @hindrance(level) is not none
+  }
+
+  claim if @grip is :placed(level) and old @grip is not :placed(_) {
+    old @pressed == @builder.tower.placed[level].book
+  }
+
   @point(at)
   book = @pressed else return
-  if @level_of(book) is some(level) and @hindrance(level) is none {
+  level = @level_of(book) else return
+  if @hindrance(level) is none {
     (@grip, @pressed, @refusal_time) = (:placed(level), none, 0)
   } else {
-    @refuse(:book(book))
+    (@refused, @refusal_time) = (:book(book), seconds_to_say_why)
   }
 }
 
-fn World.refuse(edit self, what: Refused) {
-  (@refused, @refusal_time) = (what, seconds_to_say_why)
-}
-
 pub fn World.release(edit self) {
-  claim if old @grip == :nothing { identical(self, old self) }
+  claim if old @grip == :nothing { identical(self, World { ..old self, pressed: none }) }
 
   // A book is placed if the page said that it would balance, and otherwise nothing changes.
   claim if old @grip is :book(_) {
@@ -298,24 +318,57 @@ pub fn World.release(edit self) {
     }
   }
 
-  claim if @builder.tower.placed != old @builder.tower.placed {
+  // A book of the tower goes to the cart if it's let go there, and otherwise nothing changes.
+  claim if old @grip is :placed(level) {
+    if (old self).is_over_cart() {
+      @builder.tower.placed == laws.without(old @builder.tower.placed, level)
+        and not laws.is_used(@builder.tower.placed, (old @builder.tower.placed)[level].book)
+        and @pace == (if @mode == :free { Pace.paused } else { old @pace })
+    } else {
+      identical(@builder, old @builder) and @pace == old @pace
+    }
+  }
+
+  // Taking a book out moves no other book, and never the lamp.
+  claim if old @grip is :placed(level) {
+    @builder.goal == old @builder.goal
+      and (@builder.tower.placed == old @builder.tower.placed
+        or laws.moves_no_other(old @builder.tower.placed, @builder.tower.placed, level))
+  }
+
+  // Letting go of anything else takes down no book.
+  claim if old @grip is not :placed(_) {
+    laws.keeps(old @builder.tower.placed, @builder.tower.placed)
+      and @builder.kept >= old @builder.kept
+  }
+
+  claim if old @grip is not :placed(_) and @builder.tower.placed != old @builder.tower.placed {
     @builder.kept == @builder.tower.placed.size
   }
 
+  @pressed = none
+  if @grip is :placed(level) {
+    return if @is_over_cart() { @take_out(level) } else { @loosen() }
+  }
+
   if @grip is :lamp(goal) {
-    if not @hang_lamp(goal) { @refuse(:lamp) }
+    if not @hang_lamp(goal) { (@refused, @refusal_time) = (:lamp, seconds_to_say_why) }
   } else if @offer() is some(next) and @builder.accept(next) {
     @flights[next.book.id] = Flight.at_rest(Spot.of(next))
     @is_wandering = false
-  } else if @grip is :placed(level) and @is_over_cart() {
-    @take_out(level)
   }
 
-  @loosen()
-  @pressed = none
+  @grip = :nothing
 }
 
 fn World.take_out(edit self, level: Size) {
+  proved require @grip == :placed(level)
+  spec before = old @builder.tower.placed
+  claim @builder.tower.placed == laws.without(before, level) and @builder.goal == old @builder.goal
+  claim laws.moves_no_other(before, @builder.tower.placed, level)
+  claim not laws.is_used(@builder.tower.placed, before[level].book)
+  claim @pace == (if @mode == :free { Pace.paused } else { old @pace })
+
   (@grip, @has_just_taken_out) = (:nothing, true)
   @builder.take_out(level)
   @hold_off_moths()
@@ -326,6 +379,8 @@ fn World.take_out(edit self, level: Size) {
 
 // A book of the tower is back in its place at once, so that nothing is ever built on empty air.
 fn World.loosen(edit self) {
+  claim identical(self, World { ..old self, grip: :nothing, flights: @flights })
+
   if @grip is :placed(level) {
     placed = @builder.tower.placed[level]
     @flights[placed.book.id] = Flight.at_rest(Spot.of(placed))
@@ -336,6 +391,8 @@ fn World.loosen(edit self) {
 
 // The pointer has gone, so any press ends without being acted on.
 pub fn World.let_go(edit self) {
+  claim identical(@builder, old @builder) and @pace == old @pace and @grip == :nothing
+
   @loosen()
   (@pointer, @pressed) = (none, none)
 }
@@ -343,9 +400,24 @@ pub fn World.let_go(edit self) {
 fn is_below_table(at: Vec2) -> Bool { at.y.round() < F32(tabletop.y) }
 
 // Anywhere below the table's top counts as the cart.
-pub fn World.is_over_cart(self) -> Bool { @pointer is some(at) and is_below_table(at) }
+pub fn World.is_over_cart(self) -> Bool {
+  claim if @pointer is some(at) and at.y <= -1 { result }
+  claim if @pointer is none or (@pointer is some(at) and at.y >= 0) { not result }
+
+  @pointer is some(at) and is_below_table(at)
+}
 
 fn World.hindrance(self, level: Size) -> Hindrance? {
+  require level < @builder.tower.placed.size
+  claim (result is none) == @builder.can_take_out(level)
+  claim match result {
+    none => true
+    some(:showing) => @mode is :showing(_)
+    some(:shelving) => @builder.phase is :clearing
+    some(:not_mine) => not @builder.by_hand.has(level)
+    some(:tower(snag)) => snag.is_true(@builder.tower.placed, level)
+  }
+
   if @mode is :showing(_) { return :showing }
   if @builder.phase is :clearing { return :shelving }
   if not @builder.by_hand.has(level) { return :not_mine }
@@ -353,6 +425,9 @@ fn World.hindrance(self, level: Size) -> Hindrance? {
 }
 
 fn World.level_of(self, book: Book) -> Size? {
+  claim if result is some(level) { level < @builder.tower.placed.size }
+  claim every level, placed in @builder.tower.placed { (result == level) == (placed.book == book) }
+
   @builder.tower.placed.find_where(placed => placed.book == book)
 }
 
@@ -407,6 +482,9 @@ pub fn World.veto(self, next: Placement) -> Veto? { hand.veto(@builder.tower, @b
 // ## Time
 
 pub fn World.step(edit self, seconds: F32) {
+  // The moths wait while a book of the tower is held.
+  claim if old @grip is :placed(_) { identical(@builder, old @builder) and @grip == old @grip }
+
   @time += seconds
   if @pressed is none { @refusal_time = max(@refusal_time - seconds, 0) }
   @fly(seconds)
