@@ -294,3 +294,29 @@ test "while the moths and I take turns, books come out and are undone as a slow 
 
   expect taken >= 2 and refused >= 2
 }
+
+test "a tower of all 48 books can be taken apart by hand, earliest free book first" {
+  set_time_limit(120s)
+  var world = empty_table()
+
+  // One flat volume bears four columns of volumes on end, and a pile up to the ceiling.
+  put(edit world, -450, 20)
+  for x in [-428, -387, -346, -305] {
+    for row in 0..4 { put(edit world, x, 190 + 300 * row) }
+  }
+
+  for row in 0..31 { put(edit world, -599, 60 + 40 * row) }
+  expect world.builder.spare().is_empty()
+  for left in reverse 0..48 {
+    for level in 0..=left {
+      pull(edit world, level)
+      world.release()
+      if size(world) == left { break }
+    }
+
+    expect size(world) == left and model.stands(world.builder.tower.placed)
+  }
+
+  settle(edit world)
+  expect is_at_rest(world)
+}
