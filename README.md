@@ -84,6 +84,8 @@ is open. A reload during Show me gives your own tower.
 
 - "No safe placement" means no single book that gets nearer. The builder doesn't try every pair, so
   it may stop where a counterweight and then a reach would get nearer.
+- A counterweight that a later book needed when it was placed has to stay while that book does, even
+  if a newer counterweight would hold the tower up.
 - The keyboard can't place a book, take one out, inspect one or zoom.
 - Free play isn't saved. A reload or another cart discards its tower without asking, and Start over
   can't be undone.
@@ -103,7 +105,10 @@ it's the builder's or yours.
 - The first book rests on the table. Each later one rests on a single book, and touches no other
   that was there before it. No two overlap.
 - No book is in the tower twice.
-- Placed books never slide. Placing a book changes no other, and only the newest can be taken back.
+- Placed books never slide. Placing a book changes no other, and nor does taking one out.
+- A book can be taken out just when none is on it and the rest could have been placed without it, in
+  the same order. Otherwise nothing changes, and the reason is true: a book is on it, or the named
+  book would tip, at once or as the tower is taken down.
 - The tower refuses a placement just when it would break one of those rules, or would leave less
   than 8 mm of air above or below a book that isn't its support. A refusal changes nothing, and its
   reason is true: the book has no seat, is already used, would tip the named book, or is too close
@@ -113,7 +118,9 @@ it's the builder's or yours.
 **These are proved** of the builder ([builder.stet](site/src/builder.stet) and
 [limit.stet](site/src/limit.stet)):
 
-- Each book in its tower is one of the cart's, with the same size and weight.
+- Each book in its tower is one of the cart's, with the same size and weight. Every book is in the
+  tower or spare, and never both. That a spare one is drawn on the cart is only tested.
+- When one of your books is taken out, the rest that were yours are still yours, and no others.
 - No book is placed in the globe or above the ceiling, by you or by it, and the globe is never in a
   book unless that book is being shelved. So a book in the globe never counts as reaching it.
 - A place for the lamp is refused just when the globe would be in a book that's staying, and a
@@ -132,19 +139,25 @@ it's the builder's or yours.
 
 **These are proved** of every control and every frame ([world.stet](site/src/world.stet)):
 
-- No placed book moves. Books leave the tower only by Undo, or while the builder is shelving them,
-  newest first, or all at once when you hand over another cart.
-- Only Undo, Start over or another cart takes down a book that you placed, or any that came before
-  it.
+- No placed book moves. Books leave the tower only by Undo, or when you take one out, or while the
+  builder is shelving them, newest first, or all at once when you hand over another cart.
+- Only Undo, Start over, another cart or taking it out removes a book that you placed. The same goes
+  for the moths' books that came before one of yours, except that you can't take those out.
+- Only a drag takes hold of a book in the tower. It takes the one that was pressed, just when that's
+  yours, the tower can do without it, and no books are being shelved. Otherwise the reason is true.
+  While you hold it, the moths change nothing.
+- Letting go of that book 1 mm or more below the table's top takes it out, and pauses in free play.
+  That moves no other book, and never the lamp. Letting go at the table's top or above changes
+  neither the tower nor the builder's work.
 - Undo leaves just the books that came before your newest, and pauses in free play. It changes
   nothing if no book is yours, you're holding something, or books are being shelved.
 - A press that begins 1 mm or more below the table's top never takes hold of the lamp.
 - Letting go of the lamp hangs it if there's room. If there isn't, or if an arrow key doesn't move
   it, the tower and the builder's work stay as they were.
-- A book that you hold is one of the cart's spare ones. The place that's offered for it is ruled
-  out just when the tower would refuse it, or it's in the globe or above the ceiling, and the reason
-  is true. Letting go places it just if it isn't ruled out, and otherwise leaves the tower and the
-  lamp as they were.
+- A book that you take from the cart is one of its spare ones. The place that's offered for it is
+  ruled out just when the tower would refuse it, or it's in the globe or above the ceiling, and the
+  reason is true. Letting go places it just if it isn't ruled out, and otherwise leaves the tower
+  and the lamp as they were.
 
 **These are proved** of the puzzles ([puzzle.stet](site/src/puzzle.stet) and
 [game.stet](site/src/game.stet)):
@@ -162,8 +175,7 @@ it's the builder's or yours.
   play comes back with the same cart, lamp, tower, plan, record, pace and wandering.
 
 That the page notes each change, and all that it reads from the browser or writes there, are only
-tested. It can't tell who built a saved tower that keeps the rules, so one that's written there by
-hand would count as yours.
+tested. Any saved tower that keeps the rules counts as yours.
 
 The proofs say nothing of a call that panics, as it would if its numbers overflowed, or that never
 ends. They take the table's length from the code, and tests check that to the millimeter. They stop
@@ -187,8 +199,11 @@ it would with an empty cart. Free play's carts all have 48 books.
   lamp, even if the book is in the air.
 - The keys do what Help lists after a pointer has used the Cart menu. A test's pointer can't reach
   the browser's own list, so the tests pick from it in other ways.
-- A placed book is drawn where it was placed, while you and the builder take turns. Each kind of
-  stop has its own sentence, and marks its limiting book.
+- A placed book is drawn where it was placed, unless you're holding it, while you and the builder
+  take turns. Each kind of stop has its own sentence, and marks its limiting book.
+- Which book of the tower a press finds, and telling a drag from a click or a pinch. What the
+  caption says of a book that's held or has to stay, and that the moths may shelve again once yours
+  is out.
 - Each solution stays 3 mm or more from tipping, by the slow model, and still works if any one book
   is 3 mm out. Five would fall without their counterweights. The moths build each one book by book,
   and dragging its books to the same places solves it at par.
