@@ -95,7 +95,13 @@ is open. A reload during Show me gives your own tower.
 
 Lengths are whole millimeters and weights are whole grams. [laws.stet](site/src/laws.stet) says what
 it means for a tower to stand, and [tower.stet](site/src/tower.stet) checks every placement, whether
-it's the builder's or yours.
+it's the builder's or yours. The builder is the code that plans for the moths.
+
+The proofs are about the game's state. None covers what's drawn or written, or what the browser
+stores. Nor do they cover which control a key or a button works, or where in the room your pointer
+is. All of that is only tested. They also say nothing of a call that panics, as it would if its
+numbers overflowed, or that never ends. They take the table's length from the code, and tests check
+that to the millimeter.
 
 **These are proved** of every tower:
 
@@ -106,9 +112,9 @@ it's the builder's or yours.
   that was there before it. No two overlap.
 - No book is in the tower twice.
 - Placed books never slide. Placing a book changes no other, and nor does taking one out.
-- A book can be taken out just when none is on it and the rest could have been placed without it, in
-  the same order. Otherwise nothing changes, and the reason is true: a book is on it, or the named
-  book would tip, at once or as the tower is taken down.
+- The tower can do without a book just when none is on it and the rest could have been placed
+  without it, in the same order. Any other book stays, and the reason is true: a book is on it, or
+  the named book would tip, at once or as the tower is taken down.
 - The tower refuses a placement just when it would break one of those rules, or would leave less
   than 8 mm of air above or below a book that isn't its support. A refusal changes nothing, and its
   reason is true: the book has no seat, is already used, would tip the named book, or is too close
@@ -119,8 +125,8 @@ it's the builder's or yours.
 [limit.stet](site/src/limit.stet)):
 
 - Each book in its tower is one of the cart's, with the same size and weight. Every book is in the
-  tower or spare, and never both. That a spare one is drawn on the cart is only tested.
-- When one of your books is taken out, the rest that were yours are still yours, and no others.
+  tower or spare, and never both.
+- Taking a book out doesn't change which of the others are yours.
 - No book is placed in the globe or above the ceiling, by you or by it, and the globe is never in a
   book unless that book is being shelved. So a book in the globe never counts as reaching it.
 - A place for the lamp is refused just when the globe would be in a book that's staying, and a
@@ -131,21 +137,25 @@ it's the builder's or yours.
 - While it's stopped, no spare book can safely go nearer the lamp than the tower already is, either
   way up, at any millimeter of any support, outside the lamp and under the ceiling. That's about one
   more book. Several together, such as a counterweight and then a reach, might still get nearer.
-- The reason for a stop is true. A spare book that would get nearer really would tip the limiting
-  book, or has it in the way. Or else no spare book gets nearer from any support, or none is left,
-  and then the limiting book is the one that's nearest the lamp.
-- It gives up a tower of its own accord only if the lamp has moved, and hanging the lamp where it
-  already is doesn't disturb it. Once it has begun shelving, nothing calls that off.
+- The reason for a stop is true. Either a spare book that would get nearer would tip the limiting
+  book, or has it in the way. Or no spare book could get nearer from any support, and the limiting
+  book is the one that's nearest the lamp.
+- Wandering aside, it gives up a tower by itself only if the lamp has moved since the page opened or
+  the cart was changed. That it never gives up one that was built for the present lamp is only
+  tested, and so is when the lamp wanders.
+- Hanging the lamp where it already is changes nothing. Once shelving has begun, nothing calls it
+  off.
 
-**These are proved** of every control and every frame ([world.stet](site/src/world.stet)):
+**These are proved** of play, at every control and every frame ([world.stet](site/src/world.stet)).
+They don't cover opening a puzzle, Show me or Back to mine, which swap one tower for another.
 
 - No placed book moves. Books leave the tower only by Undo, or when you take one out, or while the
   builder is shelving them, newest first, or all at once when you hand over another cart.
 - Only Undo, Start over, another cart or taking it out removes a book that you placed. The same goes
   for the moths' books that came before one of yours, except that you can't take those out.
 - Only a drag takes hold of a book in the tower. It takes the one that was pressed, just when that's
-  yours, the tower can do without it, and no books are being shelved. Otherwise the reason is true.
-  While you hold it, the moths change nothing.
+  yours, the tower can do without it, and no books are being shelved. If the book stays, the reason
+  is true. While you hold it, the moths change nothing.
 - Letting go of that book 1 mm or more below the table's top takes it out, and pauses in free play.
   That moves no other book, and never the lamp. Letting go at the table's top or above changes
   neither the tower nor the builder's work.
@@ -154,32 +164,33 @@ it's the builder's or yours.
 - A press that begins 1 mm or more below the table's top never takes hold of the lamp.
 - Letting go of the lamp hangs it if there's room. If there isn't, or if an arrow key doesn't move
   it, the tower and the builder's work stay as they were.
-- A book that you take from the cart is one of its spare ones. The place that's offered for it is
-  ruled out just when the tower would refuse it, or it's in the globe or above the ceiling, and the
-  reason is true. Letting go places it just if it isn't ruled out, and otherwise leaves the tower
-  and the lamp as they were.
+- A book that you take from the cart is a spare one. If a place is outlined for it, that place is
+  refused just when it breaks a rule of the tower, or is in the globe or above the ceiling, and the
+  reason is true. Letting go puts the book there unless it's refused, and otherwise changes neither
+  the tower nor the lamp. Finding the place to outline is only tested.
 
 **These are proved** of the puzzles ([puzzle.stet](site/src/puzzle.stet) and
 [game.stet](site/src/game.stet)):
 
 - Every puzzle can be solved in its par.
 - Every tower, whether it's undone, shown or restored, keeps the rules above, with its own puzzle's
-  books and lamp. One that's restored has each book just where the saved moves put it.
-- Nothing moves a puzzle's lamp or changes its cart, and your tower only grows when you let go of a
-  book. During Show me you can't take hold of anything, undo or start over.
+  books and lamp. A restored tower has each book just where the save says. That no sound save is
+  dropped is only tested.
+- Nothing moves a puzzle's lamp or changes its cart. As you play, your tower only grows when you let
+  go of a book.
 - A best is a tower of that puzzle's books that stands and reaches its lamp. While the page is open,
-  it's never lost and never gets worse. It comes only from a tower of yours, never during Show me or
-  free play, or else from one that was saved. Once a change that reaches the lamp is noted, your
-  best is no worse than that tower.
-- Opening a puzzle, or Back to mine, gives the tower that was last noted or restored for it. Free
-  play comes back with the same cart, lamp, tower, plan, record, pace and wandering.
+  it's never lost and never gets worse.
+- When the page records a change to your tower, only that tower can become a new best. If it reaches
+  the lamp, your best is then no worse than it.
+- While the moths have the table for Show me, you can't take hold of anything, undo or start over,
+  and nothing is recorded. Nor is anything in free play.
+- Opening a puzzle, or Back to mine, gives the tower that the page has on record for it.
+- Free play comes back with the same cart, lamp, tower, plan, longest overhang, pace and wandering.
 
-That the page notes each change, and all that it reads from the browser or writes there, are only
-tested. Any saved tower that keeps the rules counts as yours.
-
-The proofs say nothing of a call that panics, as it would if its numbers overflowed, or that never
-ends. They take the table's length from the code, and tests check that to the millimeter. They stop
-at the world's values, so none is about what's drawn or written.
+So it's proved that a best keeps the rules, but not that you earned it, or that your towers are
+kept. It's only tested that the page records each change, that this leaves the other puzzles' towers
+alone, that Show me gives the table to the moths, and that a restored best is the one that was
+saved. Any saved tower that keeps the rules counts as yours.
 
 **This is checked as it runs:** the builder panics if it finds no first book to put on the table, as
 it would with an empty cart. Free play's carts all have 48 books.
