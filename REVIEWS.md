@@ -48,3 +48,63 @@ README.md gives each of these, so none counts as a bug. Places are in millimeter
   README.md called more proved than is. The program itself has none of the eight.
 
 I had no real GPU or phone, and no other browser.
+
+## 2027-01-08, second review, of f1f1609
+
+Two small bugs. I found none in the balance, or in the rules for taking a book out. The code hasn't
+changed since the review above, so its bug in Help is still open. Places are in millimeters.
+
+### Bugs
+
+**1. With no WebGPU, keys erase a saved tower that can't be seen.**
+
+- Input: solve Counterweight, and leave it open. Open the page again while the browser has no
+  WebGPU, which I did by removing `navigator.gpu`. Press U, and then R.
+- Right answer: what's saved stays as it was. The page shows no tower and no controls, so nothing
+  tells you that a puzzle is open, or that keys work. README.md says that the browser keeps each
+  puzzle's tower.
+- What it did: it showed only "This page needs WebGPU." throughout. U saved the tower without its
+  third book, and R saved an empty one. With WebGPU back, Books was 0 of 5. Best was still 3.
+
+**2. A click on a book that the moths are setting down moves it, and makes it yours.**
+
+- Input: open the page with nothing saved, in a window of 1366 by 650. About 0.7 seconds after Books
+  says 9 of 48, press P. "Anna Careening" then looks as if it's in its place. Click its left end, at
+  (370, 258), without moving the pointer. It also happens with no pause, if the click is well timed.
+- Right answer: no book is placed. README.md, Help and the caption all say that you place a book by
+  dragging it, and a click on the books beside it only inspects them.
+- What it did: the book jumped 125 mm to the left, and was placed as mine. Undo lit up, wandering
+  went off, and the moths could no longer shelve the first ten books. After their tower was done, I
+  hung the lamp at (1300, 90), and they stopped 178 mm short. Without the click, they reach it.
+  Undo takes the book back, but the caption doesn't say that you've placed one.
+
+### For the owner to decide
+
+- **Nothing on the page says that only one book may rest on the table.** In Counterweight, lay a
+  volume at -75, and hold another just over the bare table at -600. There's no outline, and the
+  caption says "Hold it low over a surface to lay it flat", which is what you're doing. Letting go
+  sends it to the cart with no reason. README.md gives the rule, but Help doesn't.
+- **Taking a book out can have the moths shelve books that they placed for the present lamp.** With
+  nothing saved, hang the lamp at (700, 300), and let them finish. Put "Jane Air" at (-130, 500),
+  and hang the lamp at (-880, 90). They add five books and stop. Take yours out and unpause, and
+  they shelve all eleven, and then reach the lamp. The ticket allows that. But README.md says that
+  they shelve books "only if the lamp has moved since they placed them", which isn't so of the five.
+- **Large text covers a puzzle in a small window.** At 390 by 664, with the browser's font size at
+  24, Relay's figures lie over its lamp and the top of its tower. It can still be solved.
+
+### What I tried
+
+All of it was on the site that `stet build` makes, in Chromium. Most of it had frames stepped by
+hand, and drawn only for pictures.
+
+- The proved rules, as they run in a browser. I made about 1,300 random moves in the puzzles, by
+  mouse and by finger, with 424 books placed, 165 taken out and 22 reloads, and Undo, Start over and
+  Show me among them. After each, the saved towers, the bests and the figures agreed with a separate
+  model in exact fractions. All 328 legal places that I aimed at were taken to the millimeter.
+- All eight puzzles at par by dragging, the puzzle list by keyboard and in a low window, keys after
+  Next has gone, and leaving the page and coming Back.
+- Lamps in three corners of the room, with each cart. Every build ended, and its slowest frame took
+  150 ms at most, on a busy machine and without drawing. Twenty changes of cart left no old
+  lettering in memory.
+
+I had no real GPU or phone, and no other browser.
