@@ -84,6 +84,10 @@ pub fn caption(tab: BrowserTab) -> Text { tab.texts(css("footer p")).join("") }
 
 pub fn figures(tab: BrowserTab) -> List<Text> { tab.texts(css("header dd")) }
 
+pub fn is_on(tab: BrowserTab, label: Str) -> Bool { tab.attribute(label, "aria-pressed") == "true" }
+
+pub fn can_undo(tab: BrowserTab) -> Bool { tab.attribute("Undo", "aria-disabled") != "true" }
+
 pub fn brightness(color: TestColor) -> Int { color.r + color.g + color.b }
 
 pub fn is_wood(color: TestColor) -> Bool { color.r > color.g > color.b and color.r > 60 }

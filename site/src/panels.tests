@@ -1,6 +1,6 @@
 import test_tabs { BrowserTab, wait }
 import ./commands
-import ./looking { caption, figures, open_room, point_at }
+import ./looking { can_undo, caption, figures, is_on, open_room, point_at }
 
 with test_tabs
 
@@ -28,10 +28,6 @@ fn use_menu(tab: BrowserTab, visit: Visit) {
     }
   }
 }
-
-fn is_on(tab: BrowserTab, label: Str) -> Bool { tab.attribute(label, "aria-pressed") == "true" }
-
-fn can_undo(tab: BrowserTab) -> Bool { tab.attribute("Undo", "aria-disabled") != "true" }
 
 // Lays the first book of any cart on an empty table, and leaves the page unpaused.
 fn lay_a_book(tab: BrowserTab) {
