@@ -113,19 +113,20 @@ pub fn choose(tab: BrowserTab, title: Str) {
   wait(300ms)
 }
 
-// The point of the window at which a puzzle shows a place in the room.
+// The point of the window at which a puzzle, or else free play, shows a place in the room.
 pub fn pixel_in(
-  puzzle: Puzzle,
+  puzzle: Puzzle?,
   x: Int,
   y: Int,
   window: shading.Vec2 = shading.vec2(640, 440),
 ) -> (F64, F64) {
-  view = Camera { ..Camera.fitted_to(puzzle), window }.view()
+  camera = puzzle.map(open => Camera.fitted_to(open)) else Camera {}
+  view = Camera { ..camera, window }.view()
   at = (shading.vec2(F32(x), F32(y)) - view.top_left) / view.size * window
   (F64(at.x), F64(at.y))
 }
 
-pub fn point_in(tab: BrowserTab, puzzle: Puzzle, x: Int, y: Int) {
+pub fn point_in(tab: BrowserTab, puzzle: Puzzle?, x: Int, y: Int) {
   (across, down) = pixel_in(puzzle, x, y)
   tab.point_at(css("canvas"), across, down)
 }
@@ -133,6 +134,13 @@ pub fn point_in(tab: BrowserTab, puzzle: Puzzle, x: Int, y: Int) {
 pub fn seen_in(tab: BrowserTab, puzzle: Puzzle, x: Int, y: Int) -> TestColor {
   (across, down) = pixel_in(puzzle, x, y)
   tab.color_at(css("canvas"), across, down)
+}
+
+pub fn drag(tab: BrowserTab, puzzle: Puzzle?, from: (Int, Int), to: (Int, Int)) {
+  point_in(tab, puzzle, from.0, from.1)
+  tab.pointer_down()
+  point_in(tab, puzzle, to.0, to.1)
+  tab.pointer_up()
 }
 
 // Drags a book from the cart until its middle is at a place. Gives the caption before letting go.

@@ -1,7 +1,7 @@
 // Dragging a book back to the cart, as it's done on the page.
 import test_tabs { BrowserTab, becomes_true, css, wait }
 import ./looking {
-  brightness, build_in, caption, choose, click_at, drag_in, figures, first_world, open_undrawn,
+  brightness, build_in, caption, choose, click_at, drag, drag_in, figures, first_world, open_undrawn,
   pixel_in, point_at, point_in, seen_at, seen_in, skip,
 }
 import ./puzzle { Puzzle }
@@ -12,14 +12,6 @@ with test_tabs
 const goalposts = [(-200, 20), (-320, 190), (-80, 190)]
 const one_over_par = [(-75, 20), (-200, 190), (48, 60)]
 const cart = (70, -500)
-
-// Drags from one place to another, in a puzzle or else in free play.
-fn drag(tab: BrowserTab, puzzle: Puzzle?, from: (Int, Int), to: (Int, Int)) {
-  for step, (x, y) in [from, to] {
-    if puzzle is some(open) { point_in(tab, open, x, y) } else { point_at(tab, x, y) }
-    if step == 0 { tab.pointer_down() } else { tab.pointer_up() }
-  }
-}
 
 fn has_volume_at(tab: BrowserTab, puzzle: Puzzle, number: Int, x: Int, y: Int) -> Bool {
   point_in(tab, puzzle, x, y)

@@ -1,11 +1,16 @@
 // What a person does while the page says that it needs WebGPU.
-import test_tabs { BrowserTab, becomes_true, open_blank_tab }
-import ./looking { build_in, choose, figures, is_on, open_undrawn, point_in }
+import test_tabs { BrowserTab, becomes_true, css, open_blank_tab, wait }
+import ./commands
+import ./looking {
+  build_in, caption, choose, drag, figures, is_on, open_undrawn, pixel_in, point_in,
+}
+import ./puzzle { Puzzle }
 
 with test_tabs
 
 const message = "This page needs WebGPU."
 const at_par = [(-5, 20), (-145, 190), (132, 60)]
+const cart = (70, -500)
 
 fn saved(tab: BrowserTab) -> List<(Text, Text?)> {
   tab.stored_keys(:local).sorted().map(key => (key, tab.stored(:local, key)))
@@ -33,14 +38,11 @@ test "keys and a drag leave a solved puzzle alone until the GPU is back" {
   before = saved(tab)
   unseen(tab, () => {
     for key in ["u", "r", "p"] { tab.press(key) }
-    point_in(tab, :counterweight, 132, 60)
-    tab.pointer_down()
-    point_in(tab, :counterweight, 70, -500)
-    tab.pointer_up()
+    drag(tab, :counterweight, (132, 60), cart)
     expect saved(tab) == before
   })
 
-  expect figures(tab) == ["3 of 5", "1.0 mm", "3", "3"] and not is_on(tab, "Pause")
+  expect figures(tab) == ["3 of 5", "6.0 mm", "3", "3"] and not is_on(tab, "Pause")
   tab.press("u")
   expect figures(tab)[0] == "2 of 5"
 }
@@ -54,4 +56,113 @@ test "keys leave a saved tower alone in a browser that never had a GPU" {
   expect becomes_true(1s, () => tab.is_visible(message))
   for key in ["u", "r"] { tab.press(key) }
   expect before.size == 3 and saved(tab) == before
+}
+
+// The same tower in Counterweight, or else in free play, which is paused, with wandering on.
+fn open_with_tower(puzzle: Puzzle?) -> BrowserTab {
+  if puzzle is not none { return solve_counterweight() }
+  tab = open_undrawn()
+  tab.click("Pause")
+  tab.type("Cart", "Encyclopedia")
+  wait(1s)
+  for id, place in at_par { drag(tab, none, (30 + 40 * id, -500), place) }
+  tab.click("Let the lamp wander")
+  expect figures(tab)[2] == "3 of 48" and is_on(tab, "Let the lamp wander")
+  tab
+}
+
+// All that's saved and shown. What the pointer finds at two corners of the tower depends on the
+// zoom, and hanging the lamp would end its wandering.
+fn work(tab: BrowserTab, puzzle: Puzzle?) -> Text {
+  wait(1s)
+  var seen = saved(tab).map(((key, text)) => "{key} {text else ""}")
+  for (x, y) in [(-145, 330), (275, 60)] {
+    point_in(tab, puzzle, x, y)
+    expect caption(tab).ends_with(" from tipping.")
+    seen.push(caption(tab))
+  }
+
+  (seen + [tab.screen()]).join("\n")
+}
+
+type Device = mouse | finger
+type Step = press | move | lift
+data Way { from: (Int, Int), to: (Int, Int) }
+
+// These hang the lamp if it's free play, place a book, and take one out.
+const ways = [
+  Way { from: (300, 200), to: (300, 300) },
+  Way { from: (150, -500), to: (-100, 190) },
+  Way { from: (132, 60), to: cart },
+]
+
+// Takes some of the steps of a drag.
+fn Device.drag(self, tab: BrowserTab, puzzle: Puzzle?, way: Way, steps: [Step]) {
+  for step in steps {
+    place = if step == :press { way.from } else { way.to }
+    (x, y) = pixel_in(puzzle, place.0, place.1)
+    match (self, step) {
+      (:mouse, :press) => {
+        tab.point_at(css("canvas"), x, y)
+        tab.pointer_down()
+      }
+      (:mouse, :move) => tab.point_at(css("canvas"), x, y)
+      (:mouse, :lift) => tab.pointer_up()
+      (:finger, :press) => tab.finger_down(css("canvas"), x, y)
+      (:finger, :move) => tab.finger_move(css("canvas"), x, y)
+      (:finger, :lift) => tab.finger_up()
+    }
+  }
+}
+
+test "no key, wheel or pinch changes anything while the message shows" {
+  set_time_limit(480s)
+  puzzle = each(some(Puzzle.counterweight), none)
+  tab = open_with_tower(puzzle)
+  before = work(tab, puzzle)
+  for command in commands.all {
+    unseen(tab, () => tab.press(command.keys))
+    expect work(tab, puzzle) == before
+  }
+
+  room = css("canvas")
+  unseen(tab, () => tab.scroll_by(room, 0.0, -300.0))
+  expect work(tab, puzzle) == before
+  unseen(tab, () => {
+    for finger in 1..=2 {
+      tab.finger_down(room, 300.0 + 40.0 * F64(finger), 100.0, finger: finger)
+    }
+
+    tab.finger_move(room, 500.0, 100.0, finger: 2)
+    for finger in 1..=2 { tab.finger_up(finger: finger) }
+  })
+
+  expect work(tab, puzzle) == before
+}
+
+test "a drag changes nothing if the message shows at any time between its press and its end" {
+  set_time_limit(480s)
+  puzzle = each(some(Puzzle.counterweight), none)
+  device = each(Device.all)
+  tab = open_with_tower(puzzle)
+  before = work(tab, puzzle)
+  for way in ways {
+    // The message shows for the steps from `first` up to `end`, which may be none of them.
+    for first in 0..3 {
+      for end in max(first, 1)..=3 {
+        device.drag(tab, puzzle, way, Step.all[..first])
+        unseen(tab, () => device.drag(tab, puzzle, way, Step.all[first..end]))
+        device.drag(tab, puzzle, way, Step.all[end..])
+        expect work(tab, puzzle) == before
+      }
+    }
+  }
+
+  // In sight, the same drags do their work.
+  device.drag(tab, puzzle, ways[0], Step.all)
+  expect puzzle is not none or not is_on(tab, "Let the lamp wander")
+  device.drag(tab, puzzle, ways[1], Step.all)
+  expect figures(tab).any(figure => figure.starts_with("4 of "))
+  device.drag(tab, puzzle, ways[2], Step.all)
+  expect figures(tab).any(figure => figure.starts_with("3 of "))
 }
