@@ -5,7 +5,9 @@ adding counterweights before each daring reach. A bead under each book marks the
 weight above, and glows as it nears the brink. If the lamp is too far, the builder stops and marks
 the limiting book in red. That's free play. There are also eight puzzles to solve by hand.
 
-It's written in Stet, and needs a browser that has WebGPU.
+It's written in Stet, and needs a browser that has WebGPU. While the page says so, whether the GPU
+was lost or never there, no key, pointer or finger changes anything. A drag that's under way is
+called off. When the picture returns, you go on where you were.
 
     stet run      # serves it at http://127.0.0.1:8080
     stet test     # runs the tests, some of them in Chromium
@@ -219,6 +221,7 @@ it would with an empty cart. Free play's carts all have 48 books.
   is 3 mm out. Five would fall without their counterweights. The moths build each one book by book,
   and dragging its books to the same places solves it at par.
 - A puzzle's view fits between the figures and the controls, in windows from 320 pixels wide.
+- Nothing that you do while the page says that it needs WebGPU changes your work, saved or not.
 - What's kept outlasts a reload, two tabs, damage to any one part, and a browser that's full.
 - The picture matches the tower. Tests look in it for each book of a finished tower, the beads, the
   plan, the red marks, the plumb line, the lamp, a shadow and the moths, and read the caption and

@@ -17,9 +17,13 @@ import ./saving
 
 var screen: HTMLCanvasElement? = none
 var has_gpu: Bool? = none
+var pointers = gestures.Pointers()
 var game = Game(1)
 live cartload = @game.world.builder.books
 live other_tabs = storage.watch(saving.prefix, on.outside_change: saving.take_in_bests(edit @game))
+
+// With no GPU, the page shows only a message. It takes no input, since nobody could see the result.
+live needs_gpu = @has_gpu == false
 
 task restore { saving.restore(edit @game) }
 
@@ -27,7 +31,11 @@ task restore { saving.restore(edit @game) }
 task find_gpu {
   loop {
     @has_gpu = await gpu.start()
-    if @has_gpu == true {
+    if @needs_gpu {
+      // This calls off any drag or pinch that's under way.
+      @pointers = gestures.Pointers()
+      @game.world.let_go()
+    } else {
       await gpu.lost()
       @has_gpu = none
     }
@@ -63,12 +71,14 @@ fn play(order: Order) {
 view Page() {
   var keys = shortcuts.Listener()
 
-  <main
-    class="dark"
-    on.keydown={if @keys.press(event, commands.all) is some(order) { play(order) }}
-  >
+  fn press(event: KeyEvent) {
+    if @needs_gpu { return }
+    if @keys.press(event, commands.all) is some(order) { play(order) }
+  }
+
+  <main class="dark" on.keydown={press(event)}>
     <Room/>
-    if @has_gpu == false {
+    if @needs_gpu {
       <p role="alert">"This page needs WebGPU."</p>
     } else {
       <Figures game={@game}/>
@@ -80,11 +90,9 @@ view Page() {
 }
 
 view Room() {
-  var pointers = gestures.Pointers()
-
   // One finger works on the world, and a second makes it a pinch.
   fn press(event: PointerEvent) {
-    if event.button != 0 { return }
+    if @needs_gpu or event.button != 0 { return }
     @pointers.press(event)
     if @pointers.count() == 1 {
       @game.world.press(@game.world.camera.place_at(event.x, event.y))
@@ -95,12 +103,18 @@ view Room() {
 
   // There's no motion while the pointer is up, or while its press may still be a click.
   fn move(event: PointerEvent) {
+    if @needs_gpu { return }
     at = @game.world.camera.place_at(event.x, event.y)
     match @pointers.move(event) {
       some(motion) if motion.pointer_count > 1 => @game.world.camera.follow(motion)
       some(_) => @game.world.drag(at)
       none => @game.world.point(at)
     }
+  }
+
+  fn turn_wheel(event: PointerEvent) {
+    if @needs_gpu { return }
+    @game.world.camera.follow(gestures.wheel(event, always_zooms: true))
   }
 
   <canvas
@@ -123,6 +137,6 @@ view Room() {
       @game.world.let_go()
     }
     on.pointerleave={@game.world.let_go()}
-    on.wheel.prevent={@game.world.camera.follow(gestures.wheel(event, always_zooms: true))}
+    on.wheel.prevent={turn_wheel(event)}
   ></canvas>
 }

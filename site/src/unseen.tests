@@ -128,15 +128,15 @@ test "no key, wheel or pinch changes anything while the message shows" {
   room = css("canvas")
   unseen(tab, () => tab.scroll_by(room, 0.0, -300.0))
   expect work(tab, puzzle) == before
-  unseen(tab, () => {
-    for finger in 1..=2 {
-      tab.finger_down(room, 300.0 + 40.0 * F64(finger), 100.0, finger: finger)
-    }
 
-    tab.finger_move(room, 500.0, 100.0, finger: 2)
-    for finger in 1..=2 { tab.finger_up(finger: finger) }
-  })
+  // The pinch begins before the message, and ends after it.
+  for finger in 1..=2 {
+    tab.finger_down(room, 300.0 + 40.0 * F64(finger), 100.0, finger: finger)
+  }
 
+  unseen(tab, () => tab.finger_move(room, 500.0, 100.0, finger: 2))
+  tab.finger_move(room, 510.0, 100.0, finger: 2)
+  for finger in 1..=2 { tab.finger_up(finger: finger) }
   expect work(tab, puzzle) == before
 }
 
