@@ -111,7 +111,7 @@ test "during Show me I can inspect a book, but not place, undo or start over" {
   game.world.toggle(:paused)
   game.world.press(game.world.flights[4].spot().at)
   expect caption(game.world) == "“Volume 5” weighs 1,440 g."
-  game.world.point(shading.vec2(-50, 60))
+  game.world.drag(shading.vec2(-50, 60))
   game.world.release()
   game.world.undo()
   game.world.start_over()

@@ -27,7 +27,7 @@ pub fn click(edit world: World, x: Int, y: Int) {
 // Takes the first spare volume from the cart, and holds its middle at a place.
 pub fn hold(edit world: World, x: Int, y: Int) {
   world.press(world.flights[world.builder.spare()[0].id].spot().at)
-  world.point(vec2(F32(x), F32(y)))
+  world.drag(vec2(F32(x), F32(y)))
   world.step(0.1)
 }
 
@@ -55,7 +55,7 @@ pub fn expect_refusal(edit world: World, x: Int, y: Int, reason: Str) {
 pub fn copy_tower(edit world: World, books: [Placement]) {
   for placed in books {
     world.press(world.flights[placed.book.id].spot().at)
-    world.point(Spot.of(placed).at)
+    world.drag(Spot.of(placed).at)
     world.release()
   }
 }

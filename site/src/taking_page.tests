@@ -1,8 +1,8 @@
 // Dragging a book back to the cart, as it's done on the page.
 import test_tabs { BrowserTab, becomes_true, css, wait }
 import ./looking {
-  brightness, build_in, caption, choose, click_at, drag, drag_in, figures, first_world, open_undrawn,
-  pixel_in, point_at, point_in, seen_at, seen_in, skip,
+  brightness, build_in, caption, choose, click_at, drag, drag_in, figures, first_world,
+  open_undrawn, pixel_in, point_at, point_in, seen_at, seen_in, skip,
 }
 import ./puzzle { Puzzle }
 import ./titles { title }

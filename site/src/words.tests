@@ -1,3 +1,4 @@
+import shading
 import ./book { Placement }
 import ./world { run_until }
 
@@ -25,6 +26,7 @@ test "nobody is invited to build on a tower that's being shelved" {
   room.start_over()
   expect caption(room) == "Shelving the books for a fresh start…"
   room.press(room.flights[0].spot().at)
+  room.drag(shading.vec2(-300, 20))
   expect room.grip is :book(_) and caption(room) == "Shelving the books for a fresh start…"
   for _ in 0..5 { room.step(0.1) }
   room.let_go()

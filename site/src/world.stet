@@ -97,9 +97,13 @@ pub type World {
     @builder.kept >= old @builder.kept
       and laws.takes_down(@builder.tower.placed, (old @builder.tower.placed)[..old @builder.kept])
   }
-  // Only a drag takes hold of a book of the tower, so a click never takes one out.
+  // Only a drag takes hold of a book, and a book only becomes a person's from their hand. So a
+  // click never places one or takes one out.
   claim every method except [drag] {
-    if @grip is :placed(_) { @grip == old @grip }
+    if @grip is :book(_) | :placed(_) { @grip == old @grip }
+  }
+  claim every method {
+    if @builder.by_hand.size > old @builder.by_hand.size { old @grip is :book(_) }
   }
   // Only a press takes hold of the lamp, so a drag that began on the furniture never does.
   claim every method except [press] {
@@ -244,6 +248,7 @@ fn World.hang_lamp(edit self, goal: Goal) -> Bool {
 // Below the table's top, only a book can be taken, so that a near miss on the cart costs nothing.
 pub fn World.press(edit self, at: Vec2) {
   claim identical(@builder, old @builder) and @is_wandering == old @is_wandering
+  claim @pace == old @pace and @grip is :nothing | :lamp(_)
   claim if at.y <= -1 { @grip is not :lamp(_) }
   claim if at.y >= 0 and @mode == :free { @grip != :nothing or @inspected() is not none }
 
@@ -299,6 +304,9 @@ pub fn World.drag(edit self, at: Vec2) {
 
 pub fn World.release(edit self) {
   claim if old @grip == :nothing { identical(self, World { ..old self, pressed: none }) }
+
+  // With no book in hand, as at the end of a click, none enters the tower or leaves it.
+  claim if old @grip is :nothing | :lamp(_) { @builder.tower.placed == old @builder.tower.placed }
 
   // A book is placed if the page said that it would balance, and otherwise nothing changes.
   claim if old @grip is :book(_) {

@@ -14,7 +14,7 @@ fn fiddle(edit world: World, edit rng: Rng) {
   tip = world.builder.tower.placed.last().map(placed => Spot.of(placed).at) else vec2(-200, 0)
   match rng.below(8) {
     0 | 1 => world.press(world.flights[rng.below(48)].spot().at)
-    2 | 3 => world.point(tip + vec2(F32(rng.between(-60, 60)), F32(rng.between(20, 150))))
+    2 | 3 => world.drag(tip + vec2(F32(rng.between(-60, 60)), F32(rng.between(20, 150))))
     4 | 5 => world.release()
     6 => world.nudge_lamp(100 * rng.between(-9, 9), 100 * rng.between(-9, 9))
     else => world.toggle(Pace.all[rng.below(3)])
@@ -47,7 +47,7 @@ test "the builder goes on from a book that a person has placed" {
   run_until(edit world, now => now.builder.tower.placed.size == 1)
   first = world.builder.tower.placed[0]
   world.press(world.flights[0].spot().at)
-  world.point(vec2(F32(first.x), F32(first.top() + 20)))
+  world.drag(vec2(F32(first.x), F32(first.top() + 20)))
   world.release()
   run_until(edit world, now => now.builder.is_finished())
   expect world.builder.phase is :reached
@@ -76,8 +76,9 @@ test "a lamp that a person has hung is left alone" {
 test "a held book is dropped when the cart is changed" {
   var world = World(1)
   world.press(world.flights[0].spot().at)
+  if each(true, false) { world.drag(vec2(-300, 100)) }
   world.hand_over(:encyclopedia)
-  world.point(vec2(-300, 20))
+  world.drag(vec2(-300, 20))
   world.release()
   expect world.builder.tower.placed.is_empty()
 }
@@ -107,7 +108,7 @@ test "starting over clears the table, even if a person is quick to bring a book"
   world.toggle(:paused)
   world.start_over()
   world.press(world.flights[0].spot().at)
-  world.point(vec2(F32(first.x), F32(first.top() + 20)))
+  world.drag(vec2(F32(first.x), F32(first.top() + 20)))
   lets_go = each(true, false)
   if lets_go { world.release() }
   for _ in 0..50 { world.step(0.1) }
@@ -146,7 +147,7 @@ test "while a person and the builder take turns, each placed book is drawn just 
     book = rng.choice(spare) else break
     (x, y) = if rng.choice(before) is some(below) { (below.x, below.top()) } else { (-100, 0) }
     world.press(world.flights[book.id].spot().at)
-    world.point(vec2(F32(x + rng.between(-150, 150)), F32(y + rng.between(0, 150))))
+    world.drag(vec2(F32(x + rng.between(-150, 150)), F32(y + rng.between(0, 150))))
     world.step(0.1)
     offered = world.offer()
     world.release()
@@ -195,7 +196,7 @@ fn built_by_hand() -> World {
   world.toggle(:paused)
   for id in 0..2 {
     world.press(world.flights[id].spot().at)
-    world.point(vec2(-100, F32(20 + 50 * id)))
+    world.drag(vec2(-100, F32(20 + 50 * id)))
     world.release()
   }
 
@@ -240,6 +241,7 @@ test "in a pause, the book that the builder wants next can still be taken from t
   on_cart = Spot.on_cart(world.builder.books, wanted.id)
   expect world.flights[wanted.id].spot() == on_cart
   world.press(on_cart.at)
+  world.drag(on_cart.at + vec2(0, 100))
   expect world.grip == :book(wanted)
 }
 
