@@ -29,6 +29,9 @@ called off. When the picture returns, you go on where you were.
   that's refused is outlined in red, and the caption gives one reason: the tower's if it has one,
   then the ceiling, and then the lamp. Pause to build alone. The builder never shelves your books,
   or any that were there before them. It builds on from them, and stops if it can't reach.
+- **Only a drag places a book,** and it can take one out of the air too. A click or a tap on a spare
+  book, whether it's on the cart, carried or flying home, leaves the tower, the lamp, the moths'
+  plan, wandering and the pace as they were. The moths don't set a book down while it's pressed.
 - **Drag a book of yours back to the cart,** even if it isn't your newest. Letting go anywhere below
   the table's top sends it to its place there, and pauses as Undo does. Until then it counts as in
   the tower, and the moths wait. Letting go anywhere else, a pinch or Start over puts it back, and a
@@ -155,9 +158,11 @@ They don't cover opening a puzzle, Show me or Back to mine, which swap one tower
   builder is shelving them, newest first, or all at once when you hand over another cart.
 - Only Undo, Start over, another cart or taking it out removes a book that you placed. The same goes
   for the moths' books that came before one of yours, except that you can't take those out.
-- Only a drag takes hold of a book in the tower. It takes the one that was pressed, just when that's
-  yours, the tower can do without it, and no books are being shelved. If the book stays, the reason
-  is true. While you hold it, the moths change nothing.
+- Only a drag takes hold of a book. Pressing changes no tower, and nor does letting go with no book
+  in hand, so a click or a tap never puts a book in the tower or takes one out.
+- A drag takes the spare book that was pressed. It takes a pressed book of the tower just when
+  that's yours, the tower can do without it, and no books are being shelved. If the book stays, the
+  reason is true. While you hold it, the moths change nothing.
 - Letting go of that book 1 mm or more below the table's top takes it out, and pauses in free play.
   That moves no other book, and never the lamp. Letting go at the table's top or above changes
   neither the tower nor the builder's work.
@@ -209,7 +214,7 @@ it would with an empty cart. Free play's carts all have 48 books.
   outline show why a book or a place for the lamp is refused, and a refused book returns to the
   cart.
 - Shelving doesn't wait for anything that you do. A press on a book finds a book and never moves the
-  lamp, even if the book is in the air.
+  lamp, even if the book is in the air. After a click on a spare book, the moths go on as before.
 - The keys do what Help lists after a pointer has used the Cart menu. A test's pointer can't reach
   the browser's own list, so the tests pick from it in other ways.
 - A placed book is drawn where it was placed, unless you're holding it, while you and the builder

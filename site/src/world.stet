@@ -34,6 +34,9 @@ pub table Pace | speed: F32 {
 // What the pointer has hold of. `book` is a spare one, and `placed` is still in the tower.
 pub type Grip = nothing | lamp(Goal) | book(Book) | placed(level: Size)
 
+// The book that a press began on, until a drag takes hold of it.
+type Pressed = spare(Book) | placed(Book)
+
 // Why a book can't be taken back to the cart.
 pub type Hindrance = showing | shelving | not_mine | tower(Snag)
 
@@ -52,7 +55,6 @@ pub fn Mode.puzzle(self) -> Puzzle? {
 }
 
 // `flights` has one flight for each book, by its id. `record` is this cart's longest overhang.
-// `pressed` is the book of the tower that a press began on, until the pointer takes hold of it.
 // `refusal_time` is how much longer to say why `refused` stayed where it was. `has_just_taken_out`
 // lasts from taking a book out until the person turns to another.
 pub type World {
@@ -65,7 +67,7 @@ pub type World {
   pub readonly lamp: Lamp = Lamp { at: vec2(1380, 1400) },
   pub readonly grip: Grip = :nothing,
   pointer: Vec2? = none,
-  pressed: Book? = none,
+  pressed: Pressed? = none,
   pub camera: Camera = Camera {},
   pub readonly pace: Pace = :steady,
   pub readonly record: Int = 0,
@@ -81,6 +83,13 @@ pub type World {
   // A held book is one of this cart's, and isn't in the tower too.
   claim if @grip is :book(held) {
     @builder.books.has(held) and not laws.is_used(@builder.tower.placed, held)
+  }
+  // A spare book that's pressed stays spare, so a drag can always take it.
+  claim if @pressed is some(:spare(book)) {
+    @builder.books.has(book)
+      and not laws.is_used(@builder.tower.placed, book)
+      and @grip == :nothing
+      and @mode is not :showing(_)
   }
   // A book of the tower is only held while it can be taken out.
   claim if @grip is :placed(level) { @builder.can_take_out(level) }
@@ -250,14 +259,14 @@ pub fn World.press(edit self, at: Vec2) {
   claim identical(@builder, old @builder) and @is_wandering == old @is_wandering
   claim @pace == old @pace and @grip is :nothing | :lamp(_)
   claim if at.y <= -1 { @grip is not :lamp(_) }
-  claim if at.y >= 0 and @mode == :free { @grip != :nothing or @inspected() is not none }
+  claim if at.y >= 0 and @mode == :free { @grip != :nothing or @pressed is not none }
 
   @loosen()
   (@pointer, @refusal_time, @has_just_taken_out) = (at, 0, false)
-  @pressed = @inspected().map(level => @builder.tower.placed[level].book)
+  @pressed = @inspected().map(level => Pressed.placed(@builder.tower.placed[level].book))
   if @mode is :showing(_) { return }
   if @browsed() is some(book) {
-    @grip = :book(book)
+    @pressed = :spare(book)
   } else if @mode == :free and @inspected() is none and not is_below_table(at) {
     @grip = :lamp(goal_near(at))
   }
@@ -280,20 +289,22 @@ pub fn World.point(edit self, at: Vec2) {
   if @grip is :lamp(_) { @grip = :lamp(goal_near(at)) }
 }
 
-// The pointer has gone too far for its press to be a click, so it takes hold of a book in the tower
-// if it may.
+// The pointer has gone too far for its press to be a click, so it takes hold of the book that was
+// pressed, if it may.
 pub fn World.drag(edit self, at: Vec2) {
   claim identical(@builder, old @builder) and @pace == old @pace
-  claim if old @pressed is some(book) and @level_of(book) is some(level) {
+  claim if old @pressed is some(:spare(book)) { @grip == :book(book) }
+  claim if old @pressed is some(:placed(book)) and @level_of(book) is some(level) {
     @grip == :placed(level) or @hindrance(level) is not none
   }
 
   claim if @grip is :placed(level) and old @grip is not :placed(_) {
-    old @pressed == @builder.tower.placed[level].book
+    old @pressed == Pressed.placed(@builder.tower.placed[level].book)
   }
 
   @point(at)
-  book = @pressed else return
+  if @pressed is some(:spare(book)) { (@grip, @pressed) = (:book(book), none) }
+  some(:placed(book)) = @pressed else return
   level = @level_of(book) else return
   if @hindrance(level) is none {
     (@grip, @pressed, @refusal_time) = (:placed(level), none, 0)
@@ -522,9 +533,15 @@ fn World.work(edit self, seconds: F32) {
   trials = (seconds * @pace.speed * trials_per_second).to_int_clamped(0, 750)
   match @builder.phase {
     :thinking(_) => @builder.think(trials)
-    :building([step, ..]) if @flights[step.placement.book.id].has_landed() => @builder.place_next()
+    :building([step, ..]) if @can_set_down(step.placement.book) => @builder.place_next()
     else => {}
   }
+}
+
+// The moths keep hold of a book while it's pressed, since the press may yet become a drag.
+fn World.can_set_down(self, book: Book) -> Bool {
+  if @pressed is some(:spare(pressed)) and pressed.id == book.id { return false }
+  @flights[book.id].has_landed()
 }
 
 fn World.idle(edit self, seconds: F32) {

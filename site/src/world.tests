@@ -122,7 +122,7 @@ test "a person who meddles at random never makes a placed book move" {
     at = vec2(F32(rng.between(-600, 1500)), F32(rng.between(-600, 700)))
     match rng.below(40) {
       0..=3 => world.press(at)
-      4..=11 => world.point(at * vec2(0.2, 0.5))
+      4..=11 => world.drag(at * vec2(0.2, 0.5))
       12..=19 => world.release()
       20 => world.toggle(Pace.all[rng.below(3)])
       21 if rng.chance(0.2) => world.start_over()
@@ -256,13 +256,10 @@ test "a press on a book, wherever it's drawn, takes or inspects one that's there
     for book in copy world.builder.books {
       at = world.flights[book.id].spot().at
       world.press(at)
-      found = match world.grip {
-        :book(held) => held
-        :nothing => world.builder.tower.placed[world.inspected() else panic("no answer")].book
-        :lamp(_) => panic("the press took the lamp")
-        :placed(_) => panic("the press took a placed book before it was a drag")
-      }
-
+      expect world.grip == :nothing
+      inspected = world.inspected().map(level => world.builder.tower.placed[level].book)
+      world.drag(at)
+      found = inspected else world.held() else panic("no answer")
       expect world.flights[found.id].spot().covers(found, at)
     }
 
