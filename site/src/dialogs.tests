@@ -1,0 +1,37 @@
+// Help and the list of puzzles, in windows that are too low for them.
+import test_tabs { BrowserTab, css, wait }
+import ./looking { choose, open_undrawn }
+
+with test_tabs
+
+// Whether all of the first match is inside both the dialog and the window.
+fn is_in_sight(tab: BrowserTab, target: Str) -> Bool {
+  (box, dialog) = (tab.bounding_boxes(target)[0], tab.bounding_box(css("dialog")))
+  bottom = min(dialog.y + dialog.height, tab.bounding_box(css("canvas")).height)
+  box.y >= max(dialog.y, 0.0) and box.y + box.height <= bottom
+}
+
+test "Help opens with its heading and first paragraph in sight, even after it's been scrolled" {
+  set_time_limit(480s)
+  tab = open_undrawn()
+  for (width, height) in [(1366, 650), (1280, 800), (390, 664), (640, 440)] {
+    tab.resize(width, height)
+    if width == 640 { choose(tab, "Counterweight") }
+    for _ in 0..2 {
+      tab.click("Help")
+      expect is_in_sight(tab, css("h2", text: "How to play")) and is_in_sight(tab, css("dialog p"))
+      tab.scroll_by(css("dialog"), 0.0, 2000.0)
+      wait(500ms)
+      expect is_in_sight(tab, "Close") and not is_in_sight(tab, css("h2"))
+      tab.click("Close")
+    }
+  }
+}
+
+test "the list of puzzles opens with its heading in sight" {
+  set_time_limit(480s)
+  tab = open_undrawn()
+  tab.resize(844, 390)
+  tab.click("Puzzles")
+  expect is_in_sight(tab, css("h2", text: "Choose a puzzle"))
+}
