@@ -1,5 +1,6 @@
 // Help and the list of puzzles, in windows that are too low for them.
-import test_tabs { BrowserTab, css, wait }
+import random
+import test_tabs { BrowserTab, becomes_true, css, wait }
 import ./looking { choose, open_undrawn }
 
 with test_tabs
@@ -34,4 +35,44 @@ test "the list of puzzles opens with its heading in sight" {
   tab.resize(844, 390)
   tab.click("Puzzles")
   expect is_in_sight(tab, css("h2", text: "Choose a puzzle"))
+}
+
+fn heading_y(tab: BrowserTab) -> F64 { tab.bounding_box(css("dialog h2")).y }
+
+test "in any window, a dialog opens at its top, and the keys scroll it, cross it and close it" {
+  set_time_limit(480s)
+  tab = open_undrawn()
+  tab.click("Pause")
+  var rng = random.new(1)
+  for round in 0..12 {
+    tab.resize(rng.between(320, 1600), 200 + 70 * round)
+    if round % 3 == 2 {
+      choose(tab, if round % 2 == 0 { "Relay" } else { "Free play" })
+    }
+
+    for opener in ["Help", "Puzzles"] {
+      for by_key in [false, true] {
+        if by_key { tab.press_in(opener, "enter") } else { tab.click(opener) }
+        (top, fits) = (heading_y(tab), is_in_sight(tab, "Close"))
+        expect is_in_sight(tab, css("dialog h2"))
+        tab.scroll_by(css("dialog h2"), 0.0, -2000.0)
+        expect heading_y(tab) == top
+        if by_key {
+          tab.press("pagedown")
+          expect fits or becomes_true(2s, () => heading_y(tab) < top)
+          tab.press("escape")
+        } else {
+          // Tab goes past each of the eight puzzles, and Free play.
+          for _ in 0..12 {
+            if not tab.is_focused("Close") { tab.press("tab") }
+          }
+
+          expect tab.is_focused("Close") and is_in_sight(tab, "Close")
+          tab.press("enter")
+        }
+
+        expect tab.count(css("dialog")) == 0 and tab.is_focused(opener)
+      }
+    }
+  }
 }
