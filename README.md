@@ -226,6 +226,8 @@ it would with an empty cart. Free play's carts all have 48 books.
   is 3 mm out. Five would fall without their counterweights. The moths build each one book by book,
   and dragging its books to the same places solves it at par.
 - A puzzle's view fits between the figures and the controls, in windows from 320 pixels wide.
+- Help and the list of puzzles open at their top in any window, and the keyboard scrolls them,
+  reaches their buttons and closes them.
 - Nothing that you do while the page says that it needs WebGPU changes your work, saved or not.
 - What's kept outlasts a reload, two tabs, damage to any one part, and a browser that's full.
 - The picture matches the tower. Tests look in it for each book of a finished tower, the beads, the
@@ -243,7 +245,7 @@ It's all in site/src.
 | The puzzles | puzzle has the eight, game keeps your work and free play, and saving puts that work in the browser |
 | Time and input | world, with flight, hand, wander and camera |
 | The picture | picture, which draws the room, furniture, spines, beads and the rest, each from its own file |
-| The page | app, panels, puzzle_list, commands and words |
+| The page | app, panels, leaflet, puzzle_list, commands and words |
 
 The page uses Stet's look, icons, dialog, toasts, tooltips, shortcuts, extra/data_table and
 extra/gestures. It leaves extra/zoomable, since the shaders redraw the room at each scale in place

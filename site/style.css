@@ -31,6 +31,9 @@ main > footer [aria-disabled="true"] { opacity: 0.4; }
 /* A notice stays until it's dismissed, so it keeps off the controls. */
 .toasts { --toasts-inset: 1rem auto auto 1rem; }
 
+/* A dialog's heading has the focus at first, but isn't a control. */
+dialog h2:focus-visible { outline: none; }
+
 main > [role="alert"] { position: fixed; inset: 45% 1rem auto; text-align: center; }
 
 @media (max-width: 620px) {

@@ -1,6 +1,6 @@
 // What the keyboard can do, and the help that lists it.
-import widgets/dialog
 import widgets/shortcuts { Command }
+import ./leaflet { Leaflet }
 import ./world { Mode, World }
 
 const lamp_step = 100
@@ -39,33 +39,30 @@ pub fn obey(edit world: World, order: Order) {
 }
 
 pub view Help(mode: Mode, on.close) {
-  <dialog.Dialog aria-label="How to play" on.close={on.close()}>
-    <div class="stack">
-      <h2>"How to play"</h2>
-      <p>
-        "In free play, click or drag in the air to hang the lamp, and the moths build toward it."
-      </p>
-      <p>
-        "Under each book, a bead marks the center of all the weight above. "
-        "It has to stay on its support, and glows as it nears the brink. "
-        "Point at a book to see what it carries, and scroll or pinch to look closer."
-      </p>
-      <p>
-        "Drag a book from the cart to place it yourself. Hold it low to lay it flat, or higher to "
-        "stand it up. Undo takes back your newest book, with any that the moths placed after it."
-      </p>
-      <p>
-        "To take out any one book of yours, drag it back to the cart, and let go below the table's "
-        "top. It has to stay if a book is on it, or if the tower would tip without it, now or as "
-        "later books are undone. In free play this pauses, as Undo does."
-      </p>
-      <p>
-        "Can you do better? In Puzzles you place every book, and try to reach a fixed lamp with "
-        "no more books than par. Show me has the moths build a solution, and Back to mine "
-        "restores your tower. This browser keeps your puzzles' towers and bests, but not free play."
-      </p>
-      <shortcuts.Sheet commands={offered_in(mode)}/>
-      <button class="primary" on.click={on.close()}>"Close"</button>
-    </div>
-  </dialog.Dialog>
+  <Leaflet title="How to play" on.close={on.close()}>
+    <p>
+      "In free play, click or drag in the air to hang the lamp, and the moths build toward it."
+    </p>
+    <p>
+      "Under each book, a bead marks the center of all the weight above. "
+      "It has to stay on its support, and glows as it nears the brink. "
+      "Point at a book to see what it carries, and scroll or pinch to look closer."
+    </p>
+    <p>
+      "Drag a book from the cart to place it yourself. Hold it low to lay it flat, or higher to "
+      "stand it up. Undo takes back your newest book, with any that the moths placed after it."
+    </p>
+    <p>
+      "To take out any one book of yours, drag it back to the cart, and let go below the table's "
+      "top. It has to stay if a book is on it, or if the tower would tip without it, now or as "
+      "later books are undone. In free play this pauses, as Undo does."
+    </p>
+    <p>
+      "Can you do better? In Puzzles you place every book, and try to reach a fixed lamp with "
+      "no more books than par. Show me has the moths build a solution, and Back to mine "
+      "restores your tower. This browser keeps your puzzles' towers and bests, but not free play."
+    </p>
+    <shortcuts.Sheet commands={offered_in(mode)}/>
+    <button class="primary" on.click={on.close()}>"Close"</button>
+  </Leaflet>
 }

@@ -1,8 +1,8 @@
 // The list that the Puzzles button opens.
 import fields
 import extra/data_table
-import widgets/dialog
 import ./game { Game }
+import ./leaflet { Leaflet }
 import ./puzzle { Puzzle }
 import ./words
 
@@ -26,29 +26,26 @@ pub view PuzzleList(game: Game, on.open: Puzzle?, on.close) {
 
   live table = data_table.table(@rows, row => row.title, columns, is_paged: false)
 
-  <dialog.Dialog aria-label="Choose a puzzle" on.close={on.close()}>
-    <div class="stack">
-      <h2>"Choose a puzzle"</h2>
-      <data_table.Table table={@table} label="Puzzles, from easy to hard" cards={false}>
-        view cell(row, field) {
-          puzzle = Puzzle.all[row.number]
-          if field == "title" {
-            <button
-              class="link row-link"
-              aria-current={game.world.mode.puzzle() == puzzle}
-              on.click={on.open(puzzle)}
-            >
-              {row.title}
-            </button>
-          } else {
-            "{@table.cell_text(row, field)}"
-          }
+  <Leaflet title="Choose a puzzle" on.close={on.close()}>
+    <data_table.Table table={@table} label="Puzzles, from easy to hard" cards={false}>
+      view cell(row, field) {
+        puzzle = Puzzle.all[row.number]
+        if field == "title" {
+          <button
+            class="link row-link"
+            aria-current={game.world.mode.puzzle() == puzzle}
+            on.click={on.open(puzzle)}
+          >
+            {row.title}
+          </button>
+        } else {
+          "{@table.cell_text(row, field)}"
         }
-      </data_table.Table>
-      <div class="row">
-        <button on.click={on.open(none)}>"Free play"</button>
-        <button class="ghost end" on.click={on.close()}>"Close"</button>
-      </div>
+      }
+    </data_table.Table>
+    <div class="row">
+      <button on.click={on.open(none)}>"Free play"</button>
+      <button class="ghost end" on.click={on.close()}>"Close"</button>
     </div>
-  </dialog.Dialog>
+  </Leaflet>
 }
