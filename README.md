@@ -27,8 +27,10 @@ called off. When the picture returns, you go on where you were.
 - **Point at a book** to see what it carries, and where that weight falls. Scroll or pinch to zoom.
 - **Drag a book from the cart** to place it yourself, under the same rules as the builder. A place
   that's refused is outlined in red, and the caption gives one reason: the tower's if it has one,
-  then the ceiling, and then the lamp. Pause to build alone. The builder never shelves your books,
-  or any that were there before them. It builds on from them, and stops if it can't reach.
+  then the ceiling, and then the lamp. Only one book may rest on the table, and the caption says so
+  if a book is offered no place where an empty table would have offered it one. Pause to build
+  alone. The builder never shelves your books, or any that were there before them. It builds on from
+  them, and stops if it can't reach.
 - **Only a drag places a book,** and it can take one out of the air too. A click or a tap on a spare
   book, whether it's on the cart, carried or flying home, leaves the tower, the lamp, the moths'
   plan, wandering and the pace as they were. The moths don't set a book down while it's pressed.
@@ -212,7 +214,7 @@ it would with an empty cart. Free play's carts all have 48 books.
   [model.tests](site/src/model.tests), on random towers.
 - An arrow key stops at the first free place, and a wandering lamp finds one. The caption and the
   outline show why a book or a place for the lamp is refused, and a refused book returns to the
-  cart.
+  cart. The caption says when the table already has its book.
 - Shelving doesn't wait for anything that you do. A press on a book finds a book and never moves the
   lamp, even if the book is in the air. After a click on a spare book, the moths go on as before.
 - The keys do what Help lists after a pointer has used the Cart menu. A test's pointer can't reach

@@ -50,7 +50,8 @@ pub view Help(mode: Mode, on.close) {
     </p>
     <p>
       "Drag a book from the cart to place it yourself. Hold it low to lay it flat, or higher to "
-      "stand it up. Undo takes back your newest book, with any that the moths placed after it."
+      "stand it up. Only one book may rest on the table, and the rest go on other books. "
+      "Undo takes back your newest book, with any that the moths placed after it."
     </p>
     <p>
       "To take out any one book of yours, drag it back to the cart, and let go below the table's "

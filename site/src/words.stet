@@ -57,8 +57,14 @@ fn against(count: Int, par: Int) -> Text {
 }
 
 fn advice(world: World, book: Book) -> Text {
-  next =
-    world.offer() else return "Hold it low over a surface to lay it flat, or higher to stand it up."
+  next = world.offer() else {
+    if world.is_held_over_table() {
+      return "Only one book may rest on the table. Put this one on another book."
+    }
+
+    return "Hold it low over a surface to lay it flat, or higher to stand it up."
+  }
+
   match world.veto(next) {
     none => "{name(world, book)} would balance there."
     some(:tower(limit)) => objection(world, limit)

@@ -496,6 +496,11 @@ pub fn World.offer(self) -> Placement? {
   next
 }
 
+// Whether an empty table would offer the held book a place.
+pub fn World.is_held_over_table(self) -> Bool {
+  @grip is :book(book) and @pointer is some(at) and hand.offer(Tower(), book, at) is not none
+}
+
 pub fn World.veto(self, next: Placement) -> Veto? { hand.veto(@builder.tower, @builder.goal, next) }
 
 // ## Time
