@@ -44,10 +44,13 @@ called off. When the picture returns, you go on where you were.
   undone or shelved. So you can take a book out just when the rest could have been placed without
   it, in the same order.
 - **Undo,** by its button or U, sends your newest book back to the cart, with any that the moths
-  placed after it, and pauses. After that, or after you take a book out, the moths may again shelve
-  their books that came after your last remaining one, which they do, as ever, only if the lamp has
-  moved since they placed them. Undo does nothing, not even pause, if no book is yours, you're
-  holding something, or books are being shelved.
+  placed after it, and pauses. It does nothing, not even pause, if no book is yours, you're holding
+  something, or books are being shelved.
+- **The moths may shelve their books that came after your last remaining one,** or all of them if
+  none is yours. They do so only when they find no way to reach the lamp, and at least one of those
+  books was placed before the lamp last moved. They then shelve all of those books, even any that
+  they placed for the present lamp. So after Undo, or after you take a book out, they may shelve
+  books that they couldn't before. A wandering lamp also has them shelve, to begin a new tower.
 - **Start over** to clear the table. Shelving goes on even in a pause, and no book can be placed
   until it's done.
 - **Hand over another cart:** assorted books, bricks and feathers, or 48 identical volumes. After
@@ -148,8 +151,8 @@ that to the millimeter.
   book, or has it in the way. Or no spare book could get nearer from any support, and the limiting
   book is the one that's nearest the lamp.
 - Wandering aside, it gives up a tower by itself only if the lamp has moved since the page opened or
-  the cart was changed. That it never gives up one that was built for the present lamp is only
-  tested, and so is when the lamp wanders.
+  the cart was changed. That one of the books that it then shelves was placed before the lamp last
+  moved is only tested, and so is when the lamp wanders.
 - Hanging the lamp where it already is changes nothing. Once shelving has begun, nothing calls it
   off.
 
