@@ -96,6 +96,8 @@ is open. A reload during Show me gives your own tower.
   it may stop where a counterweight and then a reach would get nearer.
 - A counterweight that a later book needed when it was placed has to stay while that book does, even
   if a newer counterweight would hold the tower up.
+- When the GPU is lost, the page waits two seconds before it looks for one again, and only then says
+  that it needs WebGPU. Until then the figures and the controls show, and input still works.
 - The keyboard can't place a book, take one out, inspect one or zoom.
 - Free play isn't saved. A reload or another cart discards its tower without asking, and Start over
   can't be undone.
@@ -164,7 +166,8 @@ They don't cover opening a puzzle, Show me or Back to mine, which swap one tower
 - Only Undo, Start over, another cart or taking it out removes a book that you placed. The same goes
   for the moths' books that came before one of yours, except that you can't take those out.
 - Only a drag takes hold of a book. Pressing changes no tower, and nor does letting go with no book
-  in hand, so a click or a tap never puts a book in the tower or takes one out.
+  in hand, so a click or a tap never puts a book in the tower or takes one out. Telling a click from
+  a drag is only tested.
 - A drag takes the spare book that was pressed. It takes a pressed book of the tower just when
   that's yours, the tower can do without it, and no books are being shelved. If the book stays, the
   reason is true. While you hold it, the moths change nothing.

@@ -40,9 +40,7 @@ pub fn obey(edit world: World, order: Order) {
 
 pub view Help(mode: Mode, on.close) {
   <Leaflet title="How to play" on.close={on.close()}>
-    <p>
-      "In free play, click or drag in the air to hang the lamp, and the moths build toward it."
-    </p>
+    <p>"In free play, click or drag in the air to hang the lamp, and the moths build toward it."</p>
     <p>
       "Under each book, a bead marks the center of all the weight above. "
       "It has to stay on its support, and glows as it nears the brink. "
