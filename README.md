@@ -98,6 +98,8 @@ is open. A reload during Show me gives your own tower.
   if a newer counterweight would hold the tower up.
 - When the GPU is lost, the page waits two seconds before it looks for one again, and only then says
   that it needs WebGPU. Until then the figures and the controls show, and input still works.
+- A puzzle's view fits between the figures and the controls only at the usual text size. At 390 by
+  664 pixels, with a font size of 24, Relay's figures lie over its lamp.
 - The keyboard can't place a book, take one out, inspect one or zoom.
 - Free play isn't saved. A reload or another cart discards its tower without asking, and Start over
   can't be undone.
@@ -233,7 +235,8 @@ it would with an empty cart. Free play's carts all have 48 books.
 - Each solution stays 3 mm or more from tipping, by the slow model, and still works if any one book
   is 3 mm out. Five would fall without their counterweights. The moths build each one book by book,
   and dragging its books to the same places solves it at par.
-- A puzzle's view fits between the figures and the controls, in windows from 320 pixels wide.
+- At the usual text size, a puzzle's view fits between the figures and the controls, in windows from
+  320 pixels wide.
 - Help and the list of puzzles open at their top in any window, and the keyboard scrolls them,
   reaches their buttons and closes them.
 - Nothing that you do while the page says that it needs WebGPU changes your work, saved or not.
