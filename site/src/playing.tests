@@ -1,0 +1,188 @@
+// Stretches of play on the page, in which the pointer, the keys, the caption and saving all meet.
+import test_tabs { BrowserTab, becomes_true, css, wait }
+import ./looking {
+  brightness, build_in, caption, choose, click_at, drag, drag_in, figures, is_on, open_undrawn,
+  pixel_in, point_at, point_in, seen_at, skip,
+}
+
+with test_tabs
+
+const at_par = [(-5, 20), (-145, 190), (132, 60)]
+const cart = (70, -500)
+
+fn reload(tab: BrowserTab) {
+  tab.reload()
+  wait(300ms)
+}
+
+test "a millimeter decides whether a book would tip the one below" {
+  set_time_limit(480s)
+  tab = open_undrawn()
+  choose(tab, "Featherweight")
+  expect drag_in(tab, :featherweight, 2, -1, 24) == "“The Lean Years” would balance there."
+  expect drag_in(tab, :featherweight, 3, 33, 59) == "“Jane Air” would tip “The Lean Years”."
+  wait(1s)
+  _ = drag_in(tab, :featherweight, 3, 32, 59)
+  expect figures(tab)[..2] == ["2 of 5", "< 0.1 mm"]
+}
+
+// Free play is paused, with one volume lying on another.
+fn open_with_two_volumes() -> BrowserTab {
+  tab = open_undrawn()
+  tab.click("Pause")
+  tab.type("Cart", "Encyclopedia")
+  wait(1s)
+  for id, place in [(-75, 20), (48, 60)] { drag(tab, none, (30 + 40 * id, -500), place) }
+  tab
+}
+
+test "pointing at the cart ends the lamp's refusal at once, but not a book's" {
+  set_time_limit(480s)
+  stays = "“Volume 1” has to stay, since it has a book on it."
+  weight = "“Volume 4” weighs 1,440 g. Drag it up to place it yourself."
+  tab = open_with_two_volumes()
+  drag(tab, none, (-75, 20), cart)
+  expect caption(tab) == stays
+  click_at(tab, 48, 120)
+  expect caption(tab) == "There's no room for the lamp there."
+  point_at(tab, 150, -500)
+  expect caption(tab) == weight
+
+  drag(tab, none, (-75, 20), cart)
+  point_at(tab, 150, -500)
+  expect caption(tab) == stays
+  wait(5s)
+  expect caption(tab) == weight
+}
+
+test "the record outlasts Undo and taking a book out" {
+  set_time_limit(480s)
+  tab = open_with_two_volumes()
+  wait(200ms)
+  expect figures(tab)[..2] == ["198 mm", "198 mm"]
+  tab.press("u")
+  wait(200ms)
+  expect figures(tab)[..2] == ["75 mm", "198 mm"]
+  drag(tab, none, (-75, 20), cart)
+  wait(200ms)
+  expect figures(tab)[..2] == ["0 mm", "198 mm"]
+}
+
+fn hold_by_finger(tab: BrowserTab, from: (Int, Int), to: (Int, Int)) {
+  (start, end) = (pixel_in(:counterweight, from.0, from.1), pixel_in(:counterweight, to.0, to.1))
+  tab.finger_down(css("canvas"), start.0, start.1)
+  tab.finger_move(css("canvas"), end.0, end.1)
+}
+
+test "a touch that the browser cancels neither places a book nor takes one out" {
+  set_time_limit(480s)
+  tab = open_undrawn(has_touch_screen: true)
+  choose(tab, "Counterweight")
+  build_in(tab, :counterweight, at_par[..1])
+  hold_by_finger(tab, cart, at_par[1])
+  expect caption(tab) == "“Volume 2” would balance there."
+  tab.cancel_touch()
+  expect figures(tab)[0] == "1 of 5" and caption(tab) == "You're 153 mm short."
+
+  wait(1s)
+  for id in 1..3 {
+    _ = drag_in(tab, :counterweight, id, at_par[id].0, at_par[id].1)
+  }
+
+  hold_by_finger(tab, at_par[2], cart)
+  expect caption(tab) == "Let go to send “Volume 3” back to the cart."
+  tab.cancel_touch()
+  expect figures(tab)[0] == "3 of 5"
+  reload(tab)
+  expect figures(tab)[0] == "3 of 5"
+}
+
+test "a dialog keeps the keys from the tower, until the loss of the GPU closes it" {
+  set_time_limit(480s)
+  tab = open_undrawn()
+  choose(tab, "Counterweight")
+  build_in(tab, :counterweight, at_par)
+  tab.click("Puzzles")
+  for key in ["u", "r"] { tab.press(key) }
+  tab.click("Close")
+  tab.click("Help")
+  for key in ["u", "r"] { tab.press(key) }
+  wait(1s)
+  expect figures(tab)[0] == "3 of 5"
+
+  tab.lose_gpu()
+  expect becomes_true(3s, () => tab.is_visible("This page needs WebGPU."))
+  expect becomes_true(5s, () => not tab.is_visible("This page needs WebGPU."))
+  expect tab.count(css("dialog")) == 0
+  tab.press("u")
+  expect figures(tab)[0] == "2 of 5"
+}
+
+fn paces_on(tab: BrowserTab) -> List<Str> { ["Pause", "Hurry"].filter(pace => is_on(tab, pace)) }
+
+test "Pause ends Hurry, and a puzzle has a pace of its own, which Show me shares" {
+  set_time_limit(480s)
+  tab = open_undrawn()
+  for key in ["h", "p"] { tab.press(key) }
+  expect paces_on(tab) == ["Pause"]
+  tab.press("p")
+  expect paces_on(tab).is_empty()
+  tab.press("h")
+  choose(tab, "First step")
+  expect paces_on(tab).is_empty()
+
+  tab.press("p")
+  tab.click("Show me")
+  wait(3s)
+  expect figures(tab)[0] == "0 of 3" and caption(tab) == "Paused."
+  tab.click("Back to mine")
+  expect paces_on(tab) == ["Pause"]
+  choose(tab, "Free play")
+  expect paces_on(tab) == ["Hurry"]
+}
+
+test "a book from the cart stays in hand through Start over, and then goes on the empty table" {
+  set_time_limit(480s)
+  tab = open_undrawn()
+  choose(tab, "First step")
+  build_in(tab, :first_step, [(-75, 20)])
+  point_in(tab, :first_step, 70, -500)
+  tab.pointer_down()
+  point_in(tab, :first_step, 48, 60)
+  tab.press("r")
+  wait(1s)
+  expect figures(tab)[0] == "0 of 3" and caption(tab) == "“Volume 2” would balance there."
+  tab.pointer_up()
+  expect figures(tab)[..2] == ["1 of 3", "1.0 mm"] and caption(tab) == "You're 72 mm short."
+  reload(tab)
+  expect figures(tab)[..2] == ["1 of 3", "1.0 mm"]
+}
+
+test "a right click leaves the lamp alone" {
+  set_time_limit(480s)
+  tab = open_undrawn()
+  tab.right_click(css("canvas"))
+  skip(tab, 1s)
+  expect is_on(tab, "Let the lamp wander") and brightness(seen_at(tab, 1380, 760)) > 650
+}
+
+// What the pointer finds at points across the cart, which depends on the view.
+fn browse(tab: BrowserTab) -> List<Text> {
+  List.filled_by(30, step => {
+    point_at(tab, 15 + 50 * step, -552)
+    caption(tab)
+  })
+}
+
+test "the wheel zooms out no farther than free play's opening view" {
+  set_time_limit(480s)
+  tab = open_undrawn()
+  tab.click("Pause")
+  opening = browse(tab)
+  tab.scroll_by(css("canvas"), 0.0, 300.0)
+  expect browse(tab) == opening
+  tab.scroll_by(css("canvas"), 0.0, -300.0)
+  expect browse(tab) != opening
+  for _ in 0..3 { tab.scroll_by(css("canvas"), 0.0, 300.0) }
+  expect browse(tab) == opening
+}
