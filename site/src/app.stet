@@ -34,7 +34,7 @@ task find_gpu {
     if @needs_gpu {
       // This calls off any drag or pinch that's under way.
       @pointers = gestures.Pointers()
-      @game.world.let_go()
+      @game.world.call_off()
     } else {
       await gpu.lost()
       @has_gpu = none
@@ -97,7 +97,7 @@ view Room() {
     if @pointers.count() == 1 {
       @game.world.press(@game.world.camera.place_at(event.x, event.y))
     } else {
-      @game.world.let_go()
+      @game.world.call_off()
     }
   }
 
@@ -129,14 +129,14 @@ view Room() {
     on.pointermove={move(event)}
     on.pointerup={
       @pointers.lift(event)
-      @game.world.release()
+      @game.world.let_go()
       saving.keep(edit @game)
     }
     on.pointercancel={
       @pointers.cancel(event)
-      @game.world.let_go()
+      @game.world.call_off()
     }
-    on.pointerleave={@game.world.let_go()}
+    on.pointerleave={@game.world.call_off()}
     on.wheel.prevent={turn_wheel(event)}
   ></canvas>
 }

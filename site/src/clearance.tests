@@ -74,13 +74,13 @@ test "a drag may pass over a book, but not end in it" {
   expect caption(world) == no_room
   world.point(vec2(-500, 150))
   expect caption(world) == "Let go to hang the lamp here."
-  world.release()
+  world.let_go()
 
   // The second of these would hang at 90, which is in the book too.
   for at in [vec2(-300, 150), vec2(-300, -300)] {
     world.press(vec2(-200, 150))
     world.point(at)
-    world.release()
+    world.let_go()
     settle(edit world)
     expect world.builder.goal == Goal { x: -500, y: 150 } and caption(world) == no_room
     expect (world.lamp.at - vec2(-500, 150)).length() < 1
@@ -93,7 +93,7 @@ test "the caption says that there's no room for a few seconds, or until the pers
 
   // A hand trembles, and a finger leaves the screen.
   world.point(vec2(-220, 152))
-  world.let_go()
+  world.call_off()
   for _ in 0..3 { settle(edit world) }
   expect caption(world) == no_room
   match each(0..5) {
@@ -129,7 +129,7 @@ test "the lamp can hang in a book that's being shelved, but not in one that's st
   expect world.builder.goal == Goal { x: 2100, y: 500 }
   world.press(vec2(2100, 500))
   world.point(vec2(F32(last.x), F32(last.top())))
-  world.release()
+  world.let_go()
   expect world.builder.goal == Goal { x: last.x, y: last.top() }
 
   world.start_over()
@@ -160,7 +160,7 @@ fn long_arm() -> World {
     put(edit world, x, 40 * level + 20)
   }
 
-  world.let_go()
+  world.call_off()
   expect world.builder.tower.placed.any(placed => placed.right() >= 400 and placed.bottom >= 200)
   world
 }

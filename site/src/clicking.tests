@@ -22,7 +22,7 @@ test "after a click on any spare book, the world goes on just as it would have" 
       0..=2 => {
         top = world.builder.tower.placed.last()
         hold(edit world, top?.x else -200, (top?.top() else 0) + 20)
-        world.release()
+        world.let_go()
       }
       3 | 4 => world.undo()
       5 | 6 => world.toggle(:paused)
@@ -31,7 +31,7 @@ test "after a click on any spare book, the world goes on just as it would have" 
       }
     }
 
-    world.let_go()
+    world.call_off()
     for _ in 0..rng.between(1, 7) { world.step(0.1) }
     spare = world.builder.spare()
     flying = spare.filter(book => not world.flights[book.id].has_landed())
@@ -46,7 +46,7 @@ test "after a click on any spare book, the world goes on just as it would have" 
       seconds = (1 - world.flights[book.id].progress) / 2
       clicked.step(seconds)
       twin.step(seconds)
-      clicked.release()
+      clicked.let_go()
       expect_same_work(clicked, twin)
     }
   }
@@ -63,11 +63,11 @@ test "however long a carried book is pressed, a drag takes it, and a click leave
   settle(edit world)
   if each(true, false) {
     world.drag(vec2(-300, 20))
-    world.release()
+    world.let_go()
     expect world.builder.tower.placed is [Placement { x: -300, .. }] and world.can_undo()
     expect world.builder.tower.placed[0].book == carried.book
   } else {
-    world.release()
+    world.let_go()
     run_until(edit world, now => now.builder.is_finished())
     expect world.builder.tower.placed == plan.map(step => step.placement) and not world.can_undo()
   }
@@ -79,6 +79,6 @@ test "a book that was pressed in the tower isn't taken once it has left" {
   world.press(vec2(-75, 20))
   world.undo()
   world.drag(vec2(-150, 20))
-  world.release()
+  world.let_go()
   expect world.builder.tower.placed.is_empty()
 }

@@ -52,7 +52,7 @@ pub fn Game.open(edit self, choice: Puzzle?) {
   claim if choice is not none and old @world.mode != :free { identical(@free, old @free) }
   claim if choice is none { is_same_work(@world, old @free else old @world) }
 
-  @world.let_go()
+  @world.call_off()
   window = @world.camera.window
   if choice is some(puzzle) {
     left = replace(edit @world, World.solving(puzzle, @tower(puzzle)))

@@ -10,7 +10,7 @@ pub fn play(edit game: Game, places: [(Int, Int)]) -> Text {
     _ = game.note_work()
   }
 
-  game.world.let_go()
+  game.world.call_off()
   caption(game.world)
 }
 
@@ -112,7 +112,7 @@ test "during Show me I can inspect a book, but not place, undo or start over" {
   game.world.press(game.world.flights[4].spot().at)
   expect caption(game.world) == "“Volume 5” weighs 1,440 g."
   game.world.drag(shading.vec2(-50, 60))
-  game.world.release()
+  game.world.let_go()
   game.world.undo()
   game.world.start_over()
   game.world.nudge_lamp(100, 0)

@@ -21,7 +21,7 @@ pub fn settle(edit world: World) {
 
 pub fn click(edit world: World, x: Int, y: Int) {
   world.press(vec2(F32(x), F32(y)))
-  world.release()
+  world.let_go()
 }
 
 // Takes the first spare volume from the cart, and holds its middle at a place.
@@ -35,7 +35,7 @@ pub fn put(edit world: World, x: Int, y: Int) {
   size = world.builder.tower.placed.size
   hold(edit world, x, y)
   expect caption(world).ends_with(" would balance there.")
-  world.release()
+  world.let_go()
   expect world.builder.tower.placed.size == size + 1
 }
 
@@ -44,7 +44,7 @@ pub fn expect_refusal(edit world: World, x: Int, y: Int, reason: Str) {
   before = copy world
   hold(edit world, x, y)
   expect caption(world) == reason
-  world.release()
+  world.let_go()
   settle(edit world)
   expect world.builder.tower.placed == before.builder.tower.placed
   expect world.builder.goal == before.builder.goal and world.is_wandering == before.is_wandering
@@ -56,7 +56,7 @@ pub fn copy_tower(edit world: World, books: [Placement]) {
   for placed in books {
     world.press(world.flights[placed.book.id].spot().at)
     world.drag(Spot.of(placed).at)
-    world.release()
+    world.let_go()
   }
 }
 
@@ -65,8 +65,8 @@ pub fn add_a_book(edit world: World) {
   before = copy world.builder.tower.placed
   for below in before {
     hold(edit world, below.x, below.top() + 20)
-    world.release()
-    if world.builder.tower.placed.size > before.size { return world.let_go() }
+    world.let_go()
+    if world.builder.tower.placed.size > before.size { return world.call_off() }
     settle(edit world)
   }
 
@@ -83,6 +83,6 @@ pub fn pull(edit world: World, level: Size, x: Int = 100, y: Int = -500) {
 pub fn take_out(edit world: World, level: Size) {
   size = world.builder.tower.placed.size
   pull(edit world, level)
-  world.release()
+  world.let_go()
   expect world.builder.tower.placed.size == size - 1
 }

@@ -47,7 +47,7 @@ pub fn first_world(lamp_at: shading.Vec2? = none) -> World {
   var twin = World(1)
   if lamp_at is some(at) {
     twin.press(at)
-    twin.release()
+    twin.let_go()
   }
 
   while twin.builder.phase is not :reached | :stopped(_) { twin.step(0.1) }

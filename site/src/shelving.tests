@@ -18,7 +18,7 @@ test "once my book is out, the moths shelve those for the present lamp along wit
     else panic("it's not on the cart")
   world.press(world.flights[jane.id].spot().at)
   world.drag(vec2(-130, 500))
-  world.release()
+  world.let_go()
   click(edit world, -880, 90)
   run_until(edit world, now => now.builder.is_finished())
   expect size(world) == 12 and world.builder.phase is :stopped(_)
@@ -45,12 +45,12 @@ test "the moths only shelve if a book after my last is older than the lamp's las
       0 | 1 => click(edit world, rng.between(-880, 2100), rng.between(90, 1200))
       2 | 3 => if rng.choice(world.builder.tower.placed) is some(below) {
         hold(edit world, below.x, below.top() + 20)
-        world.release()
+        world.let_go()
       }
       4 => world.undo()
       else => if rng.choice(world.builder.by_hand) is some(level) {
         pull(edit world, level)
-        world.release()
+        world.let_go()
       }
     }
 
@@ -60,7 +60,7 @@ test "the moths only shelve if a book after my last is older than the lamp's las
     mine.retain(book => books.has(book))
     older.retain(book => books.has(book))
 
-    world.let_go()
+    world.call_off()
     if world.pace != :hurried { world.toggle(:hurried) }
     run_until(edit world, now => now.builder.phase is not :thinking(_))
     if world.builder.phase is :clearing {

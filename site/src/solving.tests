@@ -16,7 +16,7 @@ test "the caption gives the gap, even while the pointer is on the book that's ju
   expect caption(world)
     == "You're 143 mm short. “Volume 1” weighs 1,440 g, and is 75.0 mm from tipping."
   put(edit world, 47, 60)
-  world.let_go()
+  world.call_off()
   expect caption(world) == "You're 15 mm short."
 
   pace = world.pace
@@ -25,7 +25,7 @@ test "the caption gives the gap, even while the pointer is on the book that's ju
   expect world.pace == pace
   expect_refusal(edit world, 63, 60, "The lamp is in the way of “Volume 2”.")
   put(edit world, 48, 60)
-  world.let_go()
+  world.call_off()
   expect caption(world) == "Solved with 2 books, at par."
 }
 
@@ -56,7 +56,7 @@ test "the moths leave a puzzle alone, with books to spare or with its lamp reach
   var world = World.solving(puzzle, Tower())
   mine = puzzle.solution().placed[..each(0..=3)]
   copy_tower(edit world, mine)
-  world.let_go()
+  world.call_off()
   obey(edit world, :wander)
   for _ in 0..20 { settle(edit world) }
   expect world.builder.tower.placed == mine and world.builder.goal == puzzle.lamp
@@ -66,7 +66,7 @@ test "dragging a solution's books to their places solves its puzzle at par" {
   puzzle = each(Puzzle.all)
   var world = World.solving(puzzle, Tower())
   copy_tower(edit world, puzzle.solution().placed)
-  world.let_go()
+  world.call_off()
   expect world.builder.tower.placed == puzzle.solution().placed
   expect caption(world) == "Solved with {puzzle.par()} books, at par."
 }

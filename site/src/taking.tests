@@ -56,7 +56,7 @@ test "a held book follows the pointer, and only goes to the cart from below the 
       "Let go to leave “Volume 2” in the tower, or drag it down to the cart."
     }
 
-  world.release()
+  world.let_go()
   if goes { settle(edit world) }
   expect xs(world) == (if goes { [-200, -80] } else { [-200, -320, -80] }) and is_at_rest(world)
 }
@@ -67,7 +67,7 @@ test "a click only inspects, even if it slips below the table's top" {
   world.press(vec2(-75, 1))
   expect caption(world).ends_with("“Volume 1” weighs 1,440 g, and is 75.0 mm from tipping.")
   world.point(vec2(-75, -2))
-  world.release()
+  world.let_go()
   expect xs(world) == [-75]
 }
 
@@ -75,9 +75,9 @@ test "a drag that's cut short leaves the book in its place, and Undo waits until
   var world = goalposts()
   pull(edit world, 1)
   world.undo()
-  world.let_go()
+  world.call_off()
   world.drag(vec2(100, -500))
-  world.release()
+  world.let_go()
   expect xs(world) == [-200, -320, -80] and is_at_rest(world)
 }
 
@@ -88,7 +88,7 @@ test "Start over takes a held book too" {
   expect is_at_rest(world)
   world.drag(vec2(100, -400))
   if each(true, false) { settle(edit world) }
-  world.release()
+  world.let_go()
   for _ in 0..2 { settle(edit world) }
   expect size(world) == 0 and is_at_rest(world)
 }
@@ -107,7 +107,7 @@ test "in free play, taking a book out pauses, and leaves the lamp reached where 
   for (x, y) in [(-75, 20), (-200, 190), (48, 60)] { put(edit world, x, y) }
   world.toggle(:paused)
   pull(edit world, 1, -400, 200)
-  world.release()
+  world.let_go()
   expect world.pace == :steady
   take_out(edit world, 1)
   expect world.pace == :paused and xs(world) == [-75, 48]
@@ -129,7 +129,7 @@ test "the moths wait while I hold a book, which still keeps the lamp out of its 
   expect world.builder.goal == Goal { x: -400, y: 150 }
 
   world.nudge_lamp(0, 500)
-  world.let_go()
+  world.call_off()
   run_until(edit world, now => size(now) == 2)
 }
 
@@ -159,7 +159,7 @@ fn expect_it_stays(edit world: World, level: Size, reason: Str) {
   before = copy world
   pull(edit world, level)
   expect caption(world) == reason and world.held() is none
-  world.release()
+  world.let_go()
   expect caption(world) == reason and world.pace == before.pace
   expect world.builder.tower == before.builder.tower and world.builder.goal == before.builder.goal
 }
@@ -204,7 +204,7 @@ test "no book can be taken while books are being shelved, and the shelving doesn
   world.drag(vec2(100, -500))
   expect caption(world) == "No book can be taken while books are being shelved."
   world.step(0.06)
-  world.release()
+  world.let_go()
   expect xs(world) == [-200, -320]
   for _ in 0..2 { settle(edit world) }
   expect size(world) == 0 and is_at_rest(world)
@@ -214,11 +214,11 @@ test "the reason lasts through the drag, and then for a few seconds or until I m
   var world = goalposts()
   pull(edit world, 0)
   for _ in 0..9 { settle(edit world) }
-  world.release()
+  world.let_go()
 
   // A hand drifts over the cart's books, and a finger leaves the screen.
   for x in [150, 190] { world.point(vec2(F32(x), -500)) }
-  world.let_go()
+  world.call_off()
   for _ in 0..3 { settle(edit world) }
   expect caption(world).ends_with("has books on it.")
   match each(0..4) {
@@ -235,7 +235,7 @@ test "the caption follows the tower, though the pointer is left on the cart's bo
   var world = World.solving(:first_step, Tower())
   for (x, y) in [(-75, 20), (-200, 190), (48, 60)] { put(edit world, x, y) }
   pull(edit world, 1, 70, -500)
-  world.release()
+  world.let_go()
   expect caption(world) == "Solved with 2 books, at par."
   for _ in 0..9 { settle(edit world) }
   world.point(vec2(72, -500))
@@ -256,7 +256,7 @@ test "while the moths and I take turns, books come out and are undone as a slow 
       gone = before[level]
       rest = before.filter(placed => placed != gone)
       pull(edit world, level)
-      world.release()
+      world.let_go()
       if mine.has(gone.book.id)
           and not model.is_covered(gone, before)
           and model.comes_down_safely(rest) {
@@ -277,7 +277,7 @@ test "while the moths and I take turns, books come out and are undone as a slow 
       below = rng.choice(before.filter(placed => placed.pose == :flat))
       (x, y) = below.map(flat => (flat.x, flat.top() + rng.between(0, 250))) else (-200, 20)
       hold(edit world, x + rng.between(-150, 150), y)
-      world.release()
+      world.let_go()
       if size(world) > before.size { mine.push(world.builder.tower.placed[before.size].book.id) }
     }
 
@@ -310,7 +310,7 @@ test "a tower of all 48 books can be taken apart by hand, earliest free book fir
   for left in reverse 0..48 {
     for level in 0..=left {
       pull(edit world, level)
-      world.release()
+      world.let_go()
       if size(world) == left { break }
     }
 

@@ -41,7 +41,7 @@ test "Undo does nothing if no book is mine, while I hold something, or during sh
     2 => world.press(vec2(500, 500))
     3 => world.start_over()
     else => {
-      world.let_go()
+      world.call_off()
       world.is_wandering = true
       run_until(edit world, now => now.builder.phase is :clearing)
     }
@@ -104,7 +104,7 @@ test "while a person and the moths take turns, each Undo gives the tower as it w
     } else {
       (x, y) = if rng.choice(before) is some(below) { (below.x, below.top()) } else { (-100, 0) }
       hold(edit world, x + rng.between(-60, 60), y + rng.between(0, 150))
-      world.release()
+      world.let_go()
       if size(world) > before.size { history.push(before) }
     }
 

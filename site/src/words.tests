@@ -29,7 +29,7 @@ test "nobody is invited to build on a tower that's being shelved" {
   room.drag(shading.vec2(-300, 20))
   expect room.grip is :book(_) and caption(room) == "Shelving the books for a fresh start…"
   for _ in 0..5 { room.step(0.1) }
-  room.let_go()
+  room.call_off()
   expect caption(room) == "Paused. Drag books from the cart to build by hand."
 }
 

@@ -95,14 +95,14 @@ pub type World {
   claim if @grip is :placed(level) { @builder.can_take_out(level) }
   claim every method except [hand_over] { @builder.books == old @builder.books }
   // Nothing moves a placed book, and books only leave by Undo, while they're being shelved, or when
-  // a person lets go of one, which `release` has its own claims about.
-  claim every method except [hand_over, undo, release, take_out] {
+  // a person lets go of one, which `let_go` has its own claims about.
+  claim every method except [hand_over, undo, let_go, take_out] {
     laws.keeps(old @builder.tower.placed, @builder.tower.placed)
       or (old @builder.phase is :clearing
         and laws.takes_down(old @builder.tower.placed, @builder.tower.placed))
   }
   // Only Undo, Start over, another cart and their own hand take down what a person has built.
-  claim every method except [start_over, hand_over, undo, release, take_out] {
+  claim every method except [start_over, hand_over, undo, let_go, take_out] {
     @builder.kept >= old @builder.kept
       and laws.takes_down(@builder.tower.placed, (old @builder.tower.placed)[..old @builder.kept])
   }
@@ -126,7 +126,7 @@ pub type World {
   // A person can't add to the moths' solution, or take from it.
   claim if @mode is :showing(_) { @grip == :nothing and @builder.by_hand.is_empty() }
   // The moths place no book in a puzzle, so a tower there only grows when a person lets go of one.
-  claim every method except [release, take_out] {
+  claim every method except [let_go, take_out] {
     if @mode is :solving(_) {
       laws.takes_down(old @builder.tower.placed, @builder.tower.placed)
     }
@@ -188,7 +188,7 @@ pub fn World.hand_over(edit self, collection: Collection) {
 
   if @mode != :free { return }
   seed = @rng.below(1_000_000)
-  @let_go()
+  @call_off()
   @builder = Builder(collection.books(seed), @builder.goal, seed)
   (@collection, @record, @refusal_time) = (collection, 0, 0)
 }
@@ -201,7 +201,7 @@ pub fn World.start_over(edit self) {
   claim if @mode is :showing(_) { identical(self, old self) }
 
   if @mode is :showing(_) { return }
-  if @grip is :placed(_) { @loosen() }
+  if @grip is :placed(_) { @put_back() }
   @builder.start_over()
   @refusal_time = 0
 }
@@ -261,7 +261,7 @@ pub fn World.press(edit self, at: Vec2) {
   claim if at.y <= -1 { @grip is not :lamp(_) }
   claim if at.y >= 0 and @mode == :free { @grip != :nothing or @pressed is not none }
 
-  @loosen()
+  @put_back()
   (@pointer, @refusal_time, @has_just_taken_out) = (at, 0, false)
   @pressed = @inspected().map(level => Pressed.placed(@builder.tower.placed[level].book))
   if @mode is :showing(_) { return }
@@ -313,7 +313,7 @@ pub fn World.drag(edit self, at: Vec2) {
   }
 }
 
-pub fn World.release(edit self) {
+pub fn World.let_go(edit self) {
   claim if old @grip == :nothing { identical(self, World { ..old self, pressed: none }) }
 
   // With no book in hand, as at the end of a click, none enters the tower or leaves it.
@@ -367,7 +367,7 @@ pub fn World.release(edit self) {
 
   @pressed = none
   if @grip is :placed(level) {
-    return if @is_over_cart() { @take_out(level) } else { @loosen() }
+    return if @is_over_cart() { @take_out(level) } else { @put_back() }
   }
 
   if @grip is :lamp(goal) {
@@ -397,7 +397,7 @@ fn World.take_out(edit self, level: Size) {
 }
 
 // A book of the tower is back in its place at once, so that nothing is ever built on empty air.
-fn World.loosen(edit self) {
+fn World.put_back(edit self) {
   claim identical(self, World { ..old self, grip: :nothing, flights: @flights })
 
   if @grip is :placed(level) {
@@ -408,11 +408,11 @@ fn World.loosen(edit self) {
   @grip = :nothing
 }
 
-// The pointer has gone, so any press ends without being acted on.
-pub fn World.let_go(edit self) {
+// The pointer has left or been interrupted, so any press ends without being acted on.
+pub fn World.call_off(edit self) {
   claim identical(@builder, old @builder) and @pace == old @pace and @grip == :nothing
 
-  @loosen()
+  @put_back()
   (@pointer, @pressed) = (none, none)
 }
 

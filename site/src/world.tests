@@ -15,7 +15,7 @@ fn fiddle(edit world: World, edit rng: Rng) {
   match rng.below(8) {
     0 | 1 => world.press(world.flights[rng.below(48)].spot().at)
     2 | 3 => world.drag(tip + vec2(F32(rng.between(-60, 60)), F32(rng.between(20, 150))))
-    4 | 5 => world.release()
+    4 | 5 => world.let_go()
     6 => world.nudge_lamp(100 * rng.between(-9, 9), 100 * rng.between(-9, 9))
     else => world.toggle(Pace.all[rng.below(3)])
   }
@@ -36,7 +36,7 @@ test "a book that's in the air when the lamp moves goes back to the cart" {
   var world = World(1)
   run_until(edit world, now => now.flights.any(flight => 0.5 < flight.progress < 1))
   world.press(vec2(500, 30))
-  world.release()
+  world.let_go()
   expect world.builder.goal == Goal { x: 500, y: 90 }
   for _ in 0..10 { world.step(0.1) }
   expect world.flights.map(flight => flight.spot()) == World(1).flights.map(flight => flight.spot())
@@ -48,7 +48,7 @@ test "the builder goes on from a book that a person has placed" {
   first = world.builder.tower.placed[0]
   world.press(world.flights[0].spot().at)
   world.drag(vec2(F32(first.x), F32(first.top() + 20)))
-  world.release()
+  world.let_go()
   run_until(edit world, now => now.builder.is_finished())
   expect world.builder.phase is :reached
   expect world.builder.tower.placed[0] == first and world.builder.tower.placed[1].book.id == 0
@@ -68,7 +68,7 @@ test "left alone, the lamp leads to branches and to new towers" {
 test "a lamp that a person has hung is left alone" {
   var world = World(1)
   world.press(vec2(500, 500))
-  world.release()
+  world.let_go()
   run_until(edit world, now => now.time > 60.0)
   expect world.builder.goal == Goal { x: 500, y: 500 } and world.builder.phase is :reached
 }
@@ -79,7 +79,7 @@ test "a held book is dropped when the cart is changed" {
   if each(true, false) { world.drag(vec2(-300, 100)) }
   world.hand_over(:encyclopedia)
   world.drag(vec2(-300, 20))
-  world.release()
+  world.let_go()
   expect world.builder.tower.placed.is_empty()
 }
 
@@ -93,7 +93,7 @@ test "an arrow key that can't move the lamp leaves the tower standing" {
   set_time_limit(120s)
   var world = World(1)
   world.press(vec2(2180, 500))
-  world.release()
+  world.let_go()
   run_until(edit world, now => now.builder.is_finished())
   before = copy world.builder.tower.placed
   world.nudge_lamp(100, 0)
@@ -110,7 +110,7 @@ test "starting over clears the table, even if a person is quick to bring a book"
   world.press(world.flights[0].spot().at)
   world.drag(vec2(F32(first.x), F32(first.top() + 20)))
   lets_go = each(true, false)
-  if lets_go { world.release() }
+  if lets_go { world.let_go() }
   for _ in 0..50 { world.step(0.1) }
   expect world.builder.tower.placed.is_empty()
 }
@@ -123,7 +123,7 @@ test "a person who meddles at random never makes a placed book move" {
     match rng.below(40) {
       0..=3 => world.press(at)
       4..=11 => world.drag(at * vec2(0.2, 0.5))
-      12..=19 => world.release()
+      12..=19 => world.let_go()
       20 => world.toggle(Pace.all[rng.below(3)])
       21 if rng.chance(0.2) => world.start_over()
       22 if rng.chance(0.2) => world.hand_over(Collection.all[rng.below(3)])
@@ -150,7 +150,7 @@ test "while a person and the builder take turns, each placed book is drawn just 
     world.drag(vec2(F32(x + rng.between(-150, 150)), F32(y + rng.between(0, 150))))
     world.step(0.1)
     offered = world.offer()
-    world.release()
+    world.let_go()
     if offered is some(next) and model.is_allowed(before, next, world.builder.goal) {
       expect next.book == book and world.builder.tower.placed == before + [next]
       accepted += 1
@@ -197,11 +197,11 @@ fn built_by_hand() -> World {
   for id in 0..2 {
     world.press(world.flights[id].spot().at)
     world.drag(vec2(-100, F32(20 + 50 * id)))
-    world.release()
+    world.let_go()
   }
 
   // The lamp doesn't wander while the pointer rests on a book.
-  world.let_go()
+  world.call_off()
   expect world.builder.tower.placed.size == 2
   world
 }
@@ -211,7 +211,7 @@ test "a person's books stay when the lamp is hung out of reach, and the builder 
   var world = built_by_hand()
   theirs = copy world.builder.tower.placed
   world.press(vec2(2100, 500))
-  world.release()
+  world.let_go()
   world.toggle(:paused)
   run_until(edit world, now => now.builder.is_finished())
   expect world.builder.tower.placed[..2] == theirs and world.builder.phase is :stopped(_)
@@ -263,7 +263,7 @@ test "a press on a book, wherever it's drawn, takes or inspects one that's there
       expect world.flights[found.id].spot().covers(found, at)
     }
 
-    world.let_go()
+    world.call_off()
   }
 }
 
@@ -273,7 +273,7 @@ test "a click on the cart's deck, the table or the floor does nothing" {
   before = copy world.builder.tower.placed
   for at in [vec2(900, -605), vec2(-400, -20), vec2(2100, -700)] {
     world.press(at)
-    world.release()
+    world.let_go()
     for _ in 0..10 { world.step(0.1) }
     expect world.builder.goal == Goal { x: 1380, y: 760 }
     expect world.builder.tower.placed == before and world.is_wandering
@@ -293,7 +293,7 @@ test "a press takes the lamp from the table's top upward, however low it's then 
   for (from, to, goal) in drags {
     world.press(from)
     world.point(to)
-    world.release()
+    world.let_go()
     expect world.builder.goal == goal
   }
 }
