@@ -25,7 +25,7 @@ pub fn caption(world: World) -> Text {
   if world.grip is :placed(level) { return prospect(world, level) }
 
   // A book that's taken out is let go over the cart, just when the tower's news matters most.
-  if not world.has_just_taken_out and world.browsed() is some(book) {
+  if world.notice is not :taken_out and world.browsed() is some(book) {
     invitation = if world.mode is :showing(_) { "" } else { " Drag it up to place it yourself." }
     return "{name(world, book)} weighs {grams(book.weight)}.{invitation}"
   }

@@ -14,6 +14,7 @@ import ./lamp { Lamp, goal_near }
 import ./laws
 import ./limit { Limit }
 import ./moths { Errand, Moth }
+import ./notice { Notice }
 import ./puzzle { Puzzle }
 import ./tower { Snag, Tower }
 import ./wander { wander }
@@ -23,7 +24,6 @@ const trials_per_second = 15_000
 const flight_seconds = 0.8
 const seconds_to_admire = 8
 const seconds_to_clear_a_book = 0.05
-const seconds_to_say_why = 4
 
 pub table Pace | speed: F32 {
   paused       | 0
@@ -40,9 +40,6 @@ type Pressed = spare(Book) | placed(Book)
 // Why a book can't be taken back to the cart.
 pub type Hindrance = showing | shelving | not_mine | tower(Snag)
 
-// What a person has tried to move, and couldn't.
-type Refused = lamp | book(Book)
-
 // In a puzzle, the lamp and the cart are fixed. A person places every book, unless the moths are
 // showing the solution, and then they do.
 pub type Mode = free | solving(Puzzle) | showing(Puzzle)
@@ -55,8 +52,6 @@ pub fn Mode.puzzle(self) -> Puzzle? {
 }
 
 // `flights` has one flight for each book, by its id. `record` is this cart's longest overhang.
-// `refusal_time` is how much longer to say why `refused` stayed where it was. `has_just_taken_out`
-// lasts from taking a book out until the person turns to another.
 pub type World {
   pub readonly mode: Mode = :free,
   pub readonly collection: Collection = :assorted,
@@ -75,9 +70,7 @@ pub type World {
   pub is_wandering: Bool = true,
   idle_time: F32 = 0,
   clearing_time: F32 = 0,
-  refused: Refused = :lamp,
-  refusal_time: F32 = 0,
-  pub readonly has_just_taken_out: Bool = false,
+  pub readonly notice: Notice = :nothing,
   rng: Rng,
 }
   // A held book is one of this cart's, and isn't in the tower too.
@@ -190,7 +183,8 @@ pub fn World.hand_over(edit self, collection: Collection) {
   seed = @rng.below(1_000_000)
   @call_off()
   @builder = Builder(collection.books(seed), @builder.goal, seed)
-  (@collection, @record, @refusal_time) = (collection, 0, 0)
+  (@collection, @record) = (collection, 0)
+  @notice.drop_refusal()
 }
 
 pub fn World.toggle(edit self, pace: Pace) {
@@ -203,7 +197,7 @@ pub fn World.start_over(edit self) {
   if @mode is :showing(_) { return }
   if @grip is :placed(_) { @put_back() }
   @builder.start_over()
-  @refusal_time = 0
+  @notice.drop_refusal()
 }
 
 pub fn World.can_undo(self) -> Bool {
@@ -225,7 +219,7 @@ pub fn World.undo(edit self) {
   if not @can_undo() { return }
   @builder.undo()
   @hold_off_moths()
-  @refusal_time = 0
+  @notice.drop_refusal()
 }
 
 // Free play pauses when a person's book leaves, or the moths would soon build where it was.
@@ -248,7 +242,8 @@ pub fn World.nudge_lamp(edit self, across: Int, up: Int) {
 // Once a person has hung the lamp, it stays where they put it.
 fn World.hang_lamp(edit self, goal: Goal) -> Bool {
   if @mode != :free or not @builder.aim(goal) { return false }
-  (@is_wandering, @refusal_time) = (false, 0)
+  @is_wandering = false
+  @notice.drop_refusal()
   true
 }
 
@@ -262,7 +257,7 @@ pub fn World.press(edit self, at: Vec2) {
   claim if at.y >= 0 and @mode == :free { @grip != :nothing or @pressed is not none }
 
   @put_back()
-  (@pointer, @refusal_time, @has_just_taken_out) = (at, 0, false)
+  (@pointer, @notice) = (at, :nothing)
   @pressed = @inspected().map(level => Pressed.placed(@builder.tower.placed[level].book))
   if @mode is :showing(_) { return }
   if @browsed() is some(book) {
@@ -278,14 +273,12 @@ pub fn World.point(edit self, at: Vec2) {
 
   (inspected, browsed) = (@inspected(), @browsed())
   @pointer = at
-
-  // A refused book's drag ends among the cart's, so drifting over those doesn't cut its reason
-  // short.
-  if @inspected() != inspected or (@browsed() != browsed and @refused == :lamp) {
-    @refusal_time = 0
+  if @inspected() != inspected {
+    @notice = :nothing
+  } else if @browsed() != browsed {
+    @notice.browse()
   }
 
-  if (@inspected(), @browsed()) != (inspected, browsed) { @has_just_taken_out = false }
   if @grip is :lamp(_) { @grip = :lamp(goal_near(at)) }
 }
 
@@ -307,9 +300,9 @@ pub fn World.drag(edit self, at: Vec2) {
   some(:placed(book)) = @pressed else return
   level = @level_of(book) else return
   if @hindrance(level) is none {
-    (@grip, @pressed, @refusal_time) = (:placed(level), none, 0)
+    (@grip, @pressed, @notice) = (:placed(level), none, :nothing)
   } else {
-    (@refused, @refusal_time) = (:book(book), seconds_to_say_why)
+    @notice = Notice.of(:book(book))
   }
 }
 
@@ -371,7 +364,7 @@ pub fn World.let_go(edit self) {
   }
 
   if @grip is :lamp(goal) {
-    if not @hang_lamp(goal) { (@refused, @refusal_time) = (:lamp, seconds_to_say_why) }
+    if not @hang_lamp(goal) { @notice = Notice.of(:lamp) }
   } else if @offer() is some(next) and @builder.accept(next) {
     @flights[next.book.id] = Flight.at_rest(Spot.of(next))
     @is_wandering = false
@@ -388,7 +381,7 @@ fn World.take_out(edit self, level: Size) {
   claim not laws.is_used(@builder.tower.placed, before[level].book)
   claim @pace == (if @mode == :free { Pace.paused } else { old @pace })
 
-  (@grip, @has_just_taken_out) = (:nothing, true)
+  (@grip, @notice) = (:nothing, :taken_out)
   @builder.take_out(level)
   @hold_off_moths()
 
@@ -450,18 +443,16 @@ fn World.level_of(self, book: Book) -> Size? {
   @builder.tower.placed.find_where(placed => placed.book == book)
 }
 
-// Whether the lamp is held where there's no room for it, or has just been let go there. That lasts
-// a few seconds, since a click is too quick to read by, unless the person turns to something else.
+// Whether the lamp is held where there's no room for it, or has just been let go there.
 pub fn World.is_lamp_refused(self) -> Bool {
   if @grip is :lamp(goal) { return not @builder.has_room_for(goal) }
-  @refusal_time > 0 and @refused == :lamp
+  @notice is :refusal(:lamp, _)
 }
 
 // The level of a book that's being dragged in vain, or has just been, and why it stays. The reason
 // is worked out afresh, since the tower may have changed meanwhile.
 pub fn World.stuck(self) -> (Size, Hindrance)? {
-  if @refusal_time <= 0 { return none }
-  :book(book) = @refused else return none
+  :refusal(:book(book), _) = @notice else return none
   level = try @level_of(book)
   (level, try @hindrance(level))
 }
@@ -510,7 +501,7 @@ pub fn World.step(edit self, seconds: F32) {
   claim if old @grip is :placed(_) { identical(@builder, old @builder) and @grip == old @grip }
 
   @time += seconds
-  if @pressed is none { @refusal_time = max(@refusal_time - seconds, 0) }
+  if @pressed is none { @notice.fade(seconds) }
   @fly(seconds)
 
   // Shelving waits for neither a pause nor a person's hand, so that they can clear the table to
