@@ -123,7 +123,7 @@ view Room() {
     role="img"
     aria-label="A tower of books that reaches from the edge of a table toward a lamp"
     class.grabbable={@game.world.mode is not :showing(_) and @game.world.browsed() is not none}
-    class.grabbing={@game.world.grip != :nothing}
+    class.grabbing={@game.world.pointer.is_holding()}
     on.mount={@screen = element}
     on.pointerdown={press(event)}
     on.pointermove={move(event)}

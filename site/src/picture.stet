@@ -47,7 +47,7 @@ pub fn draw(world: World, lettering: Lettering, canvas: HTMLCanvasElement) {
 fn spines_of(world: World) -> List<Spine> {
   load = world.inspected().map(level => carried_by(world.builder.tower, level))
   books = world.builder.books
-  pulled = if world.grip is :placed(_) { world.held() } else { none }
+  pulled = if world.pointer.grip is :held(book, :tower) { some(book) } else { none }
   books
     .sorted_by(book => book == pulled or not world.flights[book.id].has_landed())
     .map(book => Spine {
@@ -66,8 +66,11 @@ fn outlines_of(world: World) -> List<Outline> {
     return outline.of_offer(next, world.veto(next), world.builder.tower)
   }
 
-  if world.grip is :placed(level) { return [outline.of_home(world.builder.tower.placed[level])] }
-  if world.grip != :nothing { return [] }
+  if world.held_level() is some(level) {
+    return [outline.of_home(world.builder.tower.placed[level])]
+  }
+
+  if world.pointer.is_holding() { return [] }
   if world.builder.phase is :stopped(limit) { return outline.of_limit(limit, world.builder.tower) }
   outline.of_plan(world.builder)
 }

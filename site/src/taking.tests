@@ -158,7 +158,7 @@ test "once my book is out, the moths may shelve theirs, if those were for anothe
 fn expect_it_stays(edit world: World, level: Size, reason: Str) {
   before = copy world
   pull(edit world, level)
-  expect caption(world) == reason and world.held() is none
+  expect caption(world) == reason and world.pointer.held() is none
   world.let_go()
   expect caption(world) == reason and world.pace == before.pace
   expect world.builder.tower == before.builder.tower and world.builder.goal == before.builder.goal

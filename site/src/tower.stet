@@ -271,6 +271,13 @@ spec fn has_gained(now: Load, before: Load, load: Load, is_pressed: Bool) -> Boo
   now.weight == before.weight + load.weight and now.moment == before.moment + load.moment
 }
 
+pub fn Tower.level_of(self, book: Book) -> Size? {
+  claim if result is some(level) { level < @placed.size }
+  claim every level, placed in @placed { (result == level) == (placed.book == book) }
+
+  @placed.find_where(placed => placed.book == book)
+}
+
 // The top of a book, or of the table.
 pub fn Tower.surface(self, on: Size?) -> Surface {
   if on is some(level) { @placed[level].upper_face() } else { tabletop }

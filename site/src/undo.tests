@@ -50,7 +50,7 @@ test "Undo does nothing if no book is mine, while I hold something, or during sh
   before = copy world
   world.undo()
   expect world.builder.tower == before.builder.tower and world.builder.kept == before.builder.kept
-  expect world.pace == :steady and world.grip == before.grip
+  expect world.pace == :steady and world.pointer.grip == before.pointer.grip
 }
 
 test "after Undo the moths may shelve their books again, if those were for another lamp" {

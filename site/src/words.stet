@@ -9,7 +9,7 @@ import ./world { Hindrance, World }
 
 pub fn caption(world: World) -> Text {
   if world.is_lamp_refused() { return "There's no room for the lamp there." }
-  if world.grip is :lamp(_) { return "Let go to hang the lamp here." }
+  if world.pointer.grip is :lamp(_) { return "Let go to hang the lamp here." }
   if world.stuck() is some((level, hindrance)) { return excuse(world, level, hindrance) }
   if world.builder.phase is :clearing { return progress(world) }
   if world.inspected() is some(level) {
@@ -21,8 +21,8 @@ pub fn caption(world: World) -> Text {
     }
   }
 
-  if world.grip is :book(book) { return advice(world, book) }
-  if world.grip is :placed(level) { return prospect(world, level) }
+  if world.pointer.grip is :held(book, :cart) { return advice(world, book) }
+  if world.pointer.grip is :held(book, :tower) { return prospect(world, book) }
 
   // A book that's taken out is let go over the cart, just when the tower's news matters most.
   if world.notice is not :taken_out and world.browsed() is some(book) {
@@ -58,7 +58,8 @@ fn against(count: Int, par: Int) -> Text {
 
 fn advice(world: World, book: Book) -> Text {
   next = world.offer() else {
-    if world.is_held_over_table() {
+    // An empty table would have offered it a place.
+    if world.pointer.offer(Tower()) is not none {
       return "Only one book may rest on the table. Put this one on another book."
     }
 
@@ -74,9 +75,9 @@ fn advice(world: World, book: Book) -> Text {
 }
 
 // What letting go of a book of the tower will do.
-fn prospect(world: World, level: Size) -> Text {
-  held = name(world, world.builder.tower.placed[level].book)
-  if world.is_over_cart() { return "Let go to send {held} back to the cart." }
+fn prospect(world: World, book: Book) -> Text {
+  held = name(world, book)
+  if world.pointer.is_over_cart() { return "Let go to send {held} back to the cart." }
   "Let go to leave {held} in the tower, or drag it down to the cart."
 }
 

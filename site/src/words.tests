@@ -27,7 +27,8 @@ test "nobody is invited to build on a tower that's being shelved" {
   expect caption(room) == "Shelving the books for a fresh start…"
   room.press(room.flights[0].spot().at)
   room.drag(shading.vec2(-300, 20))
-  expect room.grip is :book(_) and caption(room) == "Shelving the books for a fresh start…"
+  expect room.pointer.grip is :held(_, :cart)
+    and caption(room) == "Shelving the books for a fresh start…"
   for _ in 0..5 { room.step(0.1) }
   room.call_off()
   expect caption(room) == "Paused. Drag books from the cart to build by hand."

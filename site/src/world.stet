@@ -3,7 +3,7 @@ import random { Rng }
 import shading { Vec2, vec2 }
 import ./balance { overhang }
 import ./beads { Bead }
-import ./book { Book, Placement, tabletop }
+import ./book { Book, Placement }
 import ./builder { Builder, Step }
 import ./camera { Camera }
 import ./collection { Collection }
@@ -15,6 +15,7 @@ import ./laws
 import ./limit { Limit }
 import ./moths { Errand, Moth }
 import ./notice { Notice }
+import ./pointer { Pointer }
 import ./puzzle { Puzzle }
 import ./tower { Snag, Tower }
 import ./wander { wander }
@@ -30,12 +31,6 @@ pub table Pace | speed: F32 {
   steady       | 1
   hurried      | 3
 }
-
-// What the pointer has hold of. `book` is a spare one, and `placed` is still in the tower.
-pub type Grip = nothing | lamp(Goal) | book(Book) | placed(level: Size)
-
-// The book that a press began on, until a drag takes hold of it.
-type Pressed = spare(Book) | placed(Book)
 
 // Why a book can't be taken back to the cart.
 pub type Hindrance = showing | shelving | not_mine | tower(Snag)
@@ -60,9 +55,7 @@ pub type World {
   pub readonly beads: List<Bead> = [],
   pub readonly moths: List<Moth> = moths.swarm(),
   pub readonly lamp: Lamp = Lamp { at: vec2(1380, 1400) },
-  pub readonly grip: Grip = :nothing,
-  pointer: Vec2? = none,
-  pressed: Pressed? = none,
+  pub readonly pointer: Pointer = Pointer {},
   pub camera: Camera = Camera {},
   pub readonly pace: Pace = :steady,
   pub readonly record: Int = 0,
@@ -73,19 +66,17 @@ pub type World {
   pub readonly notice: Notice = :nothing,
   rng: Rng,
 }
-  // A held book is one of this cart's, and isn't in the tower too.
-  claim if @grip is :book(held) {
-    @builder.books.has(held) and not laws.is_used(@builder.tower.placed, held)
-  }
-  // A spare book that's pressed stays spare, so a drag can always take it.
-  claim if @pressed is some(:spare(book)) {
+  // A book from the cart is one of this cart's, and isn't in the tower too. That's so from the
+  // press on, so a drag can always take it.
+  claim if @pointer.grip is :pressed(book, :cart) | :held(book, :cart) {
     @builder.books.has(book)
       and not laws.is_used(@builder.tower.placed, book)
-      and @grip == :nothing
       and @mode is not :showing(_)
   }
   // A book of the tower is only held while it can be taken out.
-  claim if @grip is :placed(level) { @builder.can_take_out(level) }
+  claim if @pointer.grip is :held(book, :tower) {
+    @builder.tower.level_of(book) is some(level) and @builder.can_take_out(level)
+  }
   claim every method except [hand_over] { @builder.books == old @builder.books }
   // Nothing moves a placed book, and books only leave by Undo, while they're being shelved, or when
   // a person lets go of one, which `let_go` has its own claims about.
@@ -102,22 +93,24 @@ pub type World {
   // Only a drag takes hold of a book, and a book only becomes a person's from their hand. So a
   // click never places one or takes one out.
   claim every method except [drag] {
-    if @grip is :book(_) | :placed(_) { @grip == old @grip }
+    if @pointer.grip is :held(_, _) { @pointer.grip == old @pointer.grip }
   }
   claim every method {
-    if @builder.by_hand.size > old @builder.by_hand.size { old @grip is :book(_) }
+    if @builder.by_hand.size > old @builder.by_hand.size { old @pointer.grip is :held(_, :cart) }
   }
   // Only a press takes hold of the lamp, so a drag that began on the furniture never does.
   claim every method except [press] {
-    if @grip is :lamp(_) { old @grip is :lamp(_) }
+    if @pointer.grip is :lamp(_) { old @pointer.grip is :lamp(_) }
   }
   // Nothing changes a puzzle's cart, or moves its lamp.
   claim every method { @mode == old @mode }
   claim if @mode.puzzle() is some(puzzle) {
-    @builder.books == puzzle.books() and @builder.goal == puzzle.lamp and @grip is not :lamp(_)
+    @builder.books == puzzle.books()
+      and @builder.goal == puzzle.lamp
+      and @pointer.grip is not :lamp(_)
   }
   // A person can't add to the moths' solution, or take from it.
-  claim if @mode is :showing(_) { @grip == :nothing and @builder.by_hand.is_empty() }
+  claim if @mode is :showing(_) { not @pointer.is_holding() and @builder.by_hand.is_empty() }
   // The moths place no book in a puzzle, so a tower there only grows when a person lets go of one.
   claim every method except [let_go, take_out] {
     if @mode is :solving(_) {
@@ -195,16 +188,18 @@ pub fn World.start_over(edit self) {
   claim if @mode is :showing(_) { identical(self, old self) }
 
   if @mode is :showing(_) { return }
-  if @grip is :placed(_) { @put_back() }
+  if @pointer.grip is :held(_, :tower) { @put_back() }
   @builder.start_over()
   @notice.drop_refusal()
 }
 
 pub fn World.can_undo(self) -> Bool {
   claim result
-    == (not @builder.by_hand.is_empty() and @grip == :nothing and @builder.phase is not :clearing)
+    == (not @builder.by_hand.is_empty()
+      and not @pointer.is_holding()
+      and @builder.phase is not :clearing)
 
-  @grip == :nothing and @builder.can_undo()
+  not @pointer.is_holding() and @builder.can_undo()
 }
 
 pub fn World.undo(edit self) {
@@ -252,68 +247,74 @@ fn World.hang_lamp(edit self, goal: Goal) -> Bool {
 // Below the table's top, only a book can be taken, so that a near miss on the cart costs nothing.
 pub fn World.press(edit self, at: Vec2) {
   claim identical(@builder, old @builder) and @is_wandering == old @is_wandering
-  claim @pace == old @pace and @grip is :nothing | :lamp(_)
-  claim if at.y <= -1 { @grip is not :lamp(_) }
-  claim if at.y >= 0 and @mode == :free { @grip != :nothing or @pressed is not none }
+  claim @pace == old @pace and @pointer.grip is not :held(_, _)
+  claim if at.y <= -1 { @pointer.grip is not :lamp(_) }
+  claim if at.y >= 0 and @mode == :free { @pointer.grip != :nothing }
 
   @put_back()
-  (@pointer, @notice) = (at, :nothing)
-  @pressed = @inspected().map(level => Pressed.placed(@builder.tower.placed[level].book))
-  if @mode is :showing(_) { return }
-  if @browsed() is some(book) {
-    @pressed = :spare(book)
-  } else if @mode == :free and @inspected() is none and not is_below_table(at) {
-    @grip = :lamp(goal_near(at))
+  (@pointer.at, @notice) = (at, :nothing)
+  if @inspected() is some(level) {
+    @pointer.grip = :pressed(@builder.tower.placed[level].book, :tower)
+  } else if @mode is not :showing(_) and @browsed() is some(book) {
+    @pointer.grip = :pressed(book, :cart)
+  } else if @mode == :free and not @pointer.is_over_cart() {
+    @pointer.grip = :lamp(goal_near(at))
   }
 }
 
 pub fn World.point(edit self, at: Vec2) {
-  claim identical(@builder, old @builder) and @pace == old @pace and @pressed == old @pressed
-  claim @grip == old @grip or old @grip is :lamp(_)
+  claim identical(@builder, old @builder) and @pace == old @pace
+  claim @pointer.grip == old @pointer.grip
+    or (old @pointer.grip is :lamp(_) and @pointer.grip is :lamp(_))
 
   (inspected, browsed) = (@inspected(), @browsed())
-  @pointer = at
+  @pointer.move_to(at)
   if @inspected() != inspected {
     @notice = :nothing
   } else if @browsed() != browsed {
     @notice.browse()
   }
-
-  if @grip is :lamp(_) { @grip = :lamp(goal_near(at)) }
 }
 
 // The pointer has gone too far for its press to be a click, so it takes hold of the book that was
 // pressed, if it may.
 pub fn World.drag(edit self, at: Vec2) {
+  spec before = old @pointer.grip
   claim identical(@builder, old @builder) and @pace == old @pace
-  claim if old @pressed is some(:spare(book)) { @grip == :book(book) }
-  claim if old @pressed is some(:placed(book)) and @level_of(book) is some(level) {
-    @grip == :placed(level) or @hindrance(level) is not none
+  claim if before is :pressed(book, :cart) { @pointer.grip == :held(book, :cart) }
+  claim if before is :pressed(book, :tower) and @builder.tower.level_of(book) is some(level) {
+    @pointer.grip == :held(book, :tower) or @hindrance(level) is not none
   }
 
-  claim if @grip is :placed(level) and old @grip is not :placed(_) {
-    old @pressed == Pressed.placed(@builder.tower.placed[level].book)
+  claim if @pointer.grip is :held(book, home) and before != @pointer.grip {
+    before == :pressed(book, home)
   }
 
   @point(at)
-  if @pressed is some(:spare(book)) { (@grip, @pressed) = (:book(book), none) }
-  some(:placed(book)) = @pressed else return
-  level = @level_of(book) else return
-  if @hindrance(level) is none {
-    (@grip, @pressed, @notice) = (:placed(level), none, :nothing)
-  } else {
-    @notice = Notice.of(:book(book))
+  :pressed(book, home) = @pointer.grip else return
+  if home == :tower {
+    // Undo or shelving may have taken the book since it was pressed.
+    level = @builder.tower.level_of(book) else return
+    if @hindrance(level) is not none {
+      @notice = Notice.of(:book(book))
+      return
+    }
   }
+
+  (@pointer.grip, @notice) = (:held(book, home), :nothing)
 }
 
 pub fn World.let_go(edit self) {
-  claim if old @grip == :nothing { identical(self, World { ..old self, pressed: none }) }
+  spec grip = old @pointer.grip
+  claim if grip is :nothing | :pressed(_, _) {
+    identical(self, World { ..old self, pointer: Pointer { at: old @pointer.at } })
+  }
 
   // With no book in hand, as at the end of a click, none enters the tower or leaves it.
-  claim if old @grip is :nothing | :lamp(_) { @builder.tower.placed == old @builder.tower.placed }
+  claim if grip is not :held(_, _) { @builder.tower.placed == old @builder.tower.placed }
 
   // A book is placed if the page said that it would balance, and otherwise nothing changes.
-  claim if old @grip is :book(_) {
+  claim if grip is :held(_, :cart) {
     if (old self).offer() is some(next) and (old self).veto(next) is none {
       @builder.tower.placed == old @builder.tower.placed + [next]
     } else {
@@ -322,7 +323,7 @@ pub fn World.let_go(edit self) {
   }
 
   // The lamp is hung if there's room for it, and otherwise nothing changes.
-  claim if old @grip is :lamp(goal) {
+  claim if grip is :lamp(goal) {
     if (old @builder).has_room_for(goal) {
       @builder.goal == goal
     } else {
@@ -331,8 +332,8 @@ pub fn World.let_go(edit self) {
   }
 
   // A book of the tower goes to the cart if it's let go there, and otherwise nothing changes.
-  claim if old @grip is :placed(level) {
-    if (old self).is_over_cart() {
+  claim if (old self).held_level() is some(level) {
+    if (old @pointer).is_over_cart() {
       @builder.tower.placed == laws.without(old @builder.tower.placed, level)
         and not laws.is_used(@builder.tower.placed, (old @builder.tower.placed)[level].book)
         and @pace == (if @mode == :free { Pace.paused } else { old @pace })
@@ -342,46 +343,45 @@ pub fn World.let_go(edit self) {
   }
 
   // Taking a book out moves no other book, and never the lamp.
-  claim if old @grip is :placed(level) {
+  claim if (old self).held_level() is some(level) {
     @builder.goal == old @builder.goal
       and (@builder.tower.placed == old @builder.tower.placed
         or laws.moves_no_other(old @builder.tower.placed, @builder.tower.placed, level))
   }
 
   // Letting go of anything else takes down no book.
-  claim if old @grip is not :placed(_) {
+  claim if grip is not :held(_, :tower) {
     laws.keeps(old @builder.tower.placed, @builder.tower.placed)
       and @builder.kept >= old @builder.kept
   }
 
-  claim if old @grip is not :placed(_) and @builder.tower.placed != old @builder.tower.placed {
+  claim if grip is not :held(_, :tower) and @builder.tower.placed != old @builder.tower.placed {
     @builder.kept == @builder.tower.placed.size
   }
 
-  @pressed = none
-  if @grip is :placed(level) {
-    return if @is_over_cart() { @take_out(level) } else { @put_back() }
+  if @held_level() is some(level) {
+    return if @pointer.is_over_cart() { @take_out(level) } else { @put_back() }
   }
 
-  if @grip is :lamp(goal) {
+  if @pointer.grip is :lamp(goal) {
     if not @hang_lamp(goal) { @notice = Notice.of(:lamp) }
   } else if @offer() is some(next) and @builder.accept(next) {
     @flights[next.book.id] = Flight.at_rest(Spot.of(next))
     @is_wandering = false
   }
 
-  @grip = :nothing
+  @pointer.grip = :nothing
 }
 
 fn World.take_out(edit self, level: Size) {
-  proved require @grip == :placed(level)
+  proved require @held_level() == level
   spec before = old @builder.tower.placed
   claim @builder.tower.placed == laws.without(before, level) and @builder.goal == old @builder.goal
   claim laws.moves_no_other(before, @builder.tower.placed, level)
   claim not laws.is_used(@builder.tower.placed, before[level].book)
   claim @pace == (if @mode == :free { Pace.paused } else { old @pace })
 
-  (@grip, @notice) = (:nothing, :taken_out)
+  (@pointer.grip, @notice) = (:nothing, :taken_out)
   @builder.take_out(level)
   @hold_off_moths()
 
@@ -389,34 +389,29 @@ fn World.take_out(edit self, level: Size) {
   if level < @beads.size { _ = @beads.remove(level) }
 }
 
-// A book of the tower is back in its place at once, so that nothing is ever built on empty air.
+// Empties the hand. A book of the tower is back in its place at once, so that nothing is ever built
+// on empty air.
 fn World.put_back(edit self) {
-  claim identical(self, World { ..old self, grip: :nothing, flights: @flights })
+  claim identical(self, World {
+    ..old self,
+    pointer: Pointer { at: old @pointer.at },
+    flights: @flights,
+  })
 
-  if @grip is :placed(level) {
+  if @held_level() is some(level) {
     placed = @builder.tower.placed[level]
     @flights[placed.book.id] = Flight.at_rest(Spot.of(placed))
   }
 
-  @grip = :nothing
+  @pointer.grip = :nothing
 }
 
 // The pointer has left or been interrupted, so any press ends without being acted on.
 pub fn World.call_off(edit self) {
-  claim identical(@builder, old @builder) and @pace == old @pace and @grip == :nothing
+  claim identical(@builder, old @builder) and @pace == old @pace and @pointer.grip == :nothing
 
   @put_back()
-  (@pointer, @pressed) = (none, none)
-}
-
-fn is_below_table(at: Vec2) -> Bool { at.y.round() < F32(tabletop.y) }
-
-// Anywhere below the table's top counts as the cart.
-pub fn World.is_over_cart(self) -> Bool {
-  claim if @pointer is some(at) and at.y <= -1 { result }
-  claim if @pointer is none or (@pointer is some(at) and at.y >= 0) { not result }
-
-  @pointer is some(at) and is_below_table(at)
+  @pointer.at = none
 }
 
 fn World.hindrance(self, level: Size) -> Hindrance? {
@@ -436,16 +431,9 @@ fn World.hindrance(self, level: Size) -> Hindrance? {
   :tower(try @builder.tower.snag(level))
 }
 
-fn World.level_of(self, book: Book) -> Size? {
-  claim if result is some(level) { level < @builder.tower.placed.size }
-  claim every level, placed in @builder.tower.placed { (result == level) == (placed.book == book) }
-
-  @builder.tower.placed.find_where(placed => placed.book == book)
-}
-
 // Whether the lamp is held where there's no room for it, or has just been let go there.
 pub fn World.is_lamp_refused(self) -> Bool {
-  if @grip is :lamp(goal) { return not @builder.has_room_for(goal) }
+  if @pointer.grip is :lamp(goal) { return not @builder.has_room_for(goal) }
   @notice is :refusal(:lamp, _)
 }
 
@@ -453,24 +441,15 @@ pub fn World.is_lamp_refused(self) -> Bool {
 // is worked out afresh, since the tower may have changed meanwhile.
 pub fn World.stuck(self) -> (Size, Hindrance)? {
   :refusal(:book(book), _) = @notice else return none
-  level = try @level_of(book)
+  level = try @builder.tower.level_of(book)
   (level, try @hindrance(level))
 }
 
-// The level of the book in the tower that the pointer is on.
-pub fn World.inspected(self) -> Size? {
-  if @grip != :nothing { return none }
-  at = try @pointer
-  @builder.tower.placed.find_where(placed => Spot.of(placed).covers(placed.book, at))
-}
+pub fn World.inspected(self) -> Size? { @pointer.inspected(@builder.tower) }
 
-// The spare book that the pointer is on, whether it's on the cart or in the air. The tower's books
-// come first, so that one flying past doesn't interrupt a look at them.
-pub fn World.browsed(self) -> Book? {
-  if @grip != :nothing or @inspected() is not none { return none }
-  at = try @pointer
-  @builder.spare().first_where(book => @flights[book.id].spot().covers(book, at))
-}
+pub fn World.browsed(self) -> Book? { @pointer.browsed(@builder, @flights) }
+
+pub fn World.held_level(self) -> Size? { @pointer.held_level(@builder.tower) }
 
 // The page says that an offer would balance if it has no veto, and that's just when it's allowed.
 pub fn World.offer(self) -> Placement? {
@@ -481,15 +460,9 @@ pub fn World.offer(self) -> Placement? {
   }
 
   if @builder.phase is :clearing { return none }
-  :book(book) = @grip else return none
-  next = try hand.offer(@builder.tower, book, try @pointer)
+  next = try @pointer.offer(@builder.tower)
   prove (Limit.on(@builder.tower, next) is none) == laws.is_safe(@builder.tower.placed, next)
   next
-}
-
-// Whether an empty table would offer the held book a place.
-pub fn World.is_held_over_table(self) -> Bool {
-  @grip is :book(book) and @pointer is some(at) and hand.offer(Tower(), book, at) is not none
 }
 
 pub fn World.veto(self, next: Placement) -> Veto? { hand.veto(@builder.tower, @builder.goal, next) }
@@ -498,15 +471,21 @@ pub fn World.veto(self, next: Placement) -> Veto? { hand.veto(@builder.tower, @b
 
 pub fn World.step(edit self, seconds: F32) {
   // The moths wait while a book of the tower is held.
-  claim if old @grip is :placed(_) { identical(@builder, old @builder) and @grip == old @grip }
+  claim if old @pointer.grip is :held(_, :tower) {
+    identical(@builder, old @builder) and @pointer.grip == old @pointer.grip
+  }
 
   @time += seconds
-  if @pressed is none { @notice.fade(seconds) }
+  if @pointer.grip is not :pressed(_, _) { @notice.fade(seconds) }
   @fly(seconds)
 
   // Shelving waits for neither a pause nor a person's hand, so that they can clear the table to
   // build alone.
-  if @builder.phase is :clearing { @clear(seconds) } else if @grip == :nothing { @work(seconds) }
+  if @builder.phase is :clearing {
+    @clear(seconds)
+  } else if not @pointer.is_holding() {
+    @work(seconds)
+  }
 
   @idle(seconds)
   @record = max(@record, overhang(@builder.tower))
@@ -514,14 +493,14 @@ pub fn World.step(edit self, seconds: F32) {
   errands = [@errand_for(0), @errand_for(1)]
   moths.fly(edit @moths, errands, @lamp.at, F32(@time), seconds * max(@pace.speed, 1))
   beads.follow(edit @beads, @builder.tower, seconds)
-  match @grip {
+  match @pointer.grip {
     :lamp(goal) => @lamp.follow(goal, false, seconds)
     else => @lamp.follow(@builder.goal, @builder.phase is :reached, seconds)
   }
 }
 
 fn World.work(edit self, seconds: F32) {
-  proved require @grip == :nothing
+  proved require not @pointer.is_holding()
 
   if @mode is :solving(_) { return }
 
@@ -536,13 +515,14 @@ fn World.work(edit self, seconds: F32) {
 
 // The moths keep hold of a book while it's pressed, since the press may yet become a drag.
 fn World.can_set_down(self, book: Book) -> Bool {
-  if @pressed is some(:spare(pressed)) and pressed.id == book.id { return false }
+  if @pointer.grip is :pressed(pressed, :cart) and pressed.id == book.id { return false }
   @flights[book.id].has_landed()
 }
 
 fn World.idle(edit self, seconds: F32) {
   if @mode != :free { return }
-  is_idle = @is_wandering and @builder.is_finished() and @grip == :nothing and @inspected() is none
+  is_idle =
+    @is_wandering and @builder.is_finished() and not @pointer.is_holding() and @inspected() is none
   @idle_time = if is_idle { @idle_time + seconds * @pace.speed } else { 0 }
   if @idle_time >= seconds_to_admire { wander(edit @builder, @collection, edit @rng) }
 }
@@ -570,8 +550,8 @@ fn World.fly(edit self, seconds: F32) {
   carried = @steps().first()?.placement
   if carried is some(next) { spots[next.book.id] = Spot.of(next) }
   for id, spot in spots {
-    if @held()?.id == id and @pointer is some(at) {
-      loose_angle = if @grip is :placed(_) { spot.angle } else { -0.3 }
+    if @pointer.held()?.id == id and @pointer.at is some(at) {
+      loose_angle = if @pointer.grip is :held(_, :tower) { spot.angle } else { -0.3 }
       angle = @offer().map(next => Spot.of(next).angle) else loose_angle
       @flights[id].hold(Spot { at, angle }, min(12 * seconds, 1))
     } else {
@@ -582,18 +562,9 @@ fn World.fly(edit self, seconds: F32) {
   }
 }
 
-// The book that's in a person's hand, from the cart or from the tower.
-pub fn World.held(self) -> Book? {
-  match @grip {
-    :book(book) => book
-    :placed(level) => @builder.tower.placed[level].book
-    :nothing | :lamp(_) => none
-  }
-}
-
 // The builder's next steps, which wait while a person has hold of something.
 fn World.steps(self) -> List<Step> {
-  if @grip == :nothing { @builder.steps() } else { [] }
+  if not @pointer.is_holding() { @builder.steps() } else { [] }
 }
 
 // While one team of moths carries a book, the other fetches the next.

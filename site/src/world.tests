@@ -242,7 +242,7 @@ test "in a pause, the book that the builder wants next can still be taken from t
   expect world.flights[wanted.id].spot() == on_cart
   world.press(on_cart.at)
   world.drag(on_cart.at + vec2(0, 100))
-  expect world.grip == :book(wanted)
+  expect world.pointer.grip == :held(wanted, :cart)
 }
 
 test "a press on a book, wherever it's drawn, takes or inspects one that's there" {
@@ -256,10 +256,10 @@ test "a press on a book, wherever it's drawn, takes or inspects one that's there
     for book in copy world.builder.books {
       at = world.flights[book.id].spot().at
       world.press(at)
-      expect world.grip == :nothing
+      expect not world.pointer.is_holding()
       inspected = world.inspected().map(level => world.builder.tower.placed[level].book)
       world.drag(at)
-      found = inspected else world.held() else panic("no answer")
+      found = inspected else world.pointer.held() else panic("no answer")
       expect world.flights[found.id].spot().covers(found, at)
     }
 
