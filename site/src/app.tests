@@ -161,7 +161,7 @@ test "pale moths circle the lamp" {
   for frame in 0..46 {
     twin.step(0.1)
     if frame < 41 { continue }
-    found = twin.moths.count(
+    found = twin.animation.moths.count(
       moth => seen_at(tab, moth.at.x.to_int_clamped(), moth.at.y.to_int_clamped()).g > 135
     )
     most_found = max(most_found, found)

@@ -83,7 +83,7 @@ test "a drag may pass over a book, but not end in it" {
     world.let_go()
     settle(edit world)
     expect world.builder.goal == Goal { x: -500, y: 150 } and caption(world) == no_room
-    expect (world.lamp.at - vec2(-500, 150)).length() < 1
+    expect (world.animation.lamp.at - vec2(-500, 150)).length() < 1
   }
 }
 

@@ -10,7 +10,7 @@ fn expect_same_work(world: World, twin: World) {
   expect world.builder.tower == twin.builder.tower and world.builder.by_hand == twin.builder.by_hand
   expect world.builder.goal == twin.builder.goal and world.builder.steps() == twin.builder.steps()
   expect world.pace == twin.pace and world.is_wandering == twin.is_wandering
-  expect world.flights == twin.flights
+  expect world.animation.flights == twin.animation.flights
 }
 
 test "after a click on any spare book, the world goes on just as it would have" {
@@ -34,16 +34,16 @@ test "after a click on any spare book, the world goes on just as it would have" 
     world.call_off()
     for _ in 0..rng.between(1, 7) { world.step(0.1) }
     spare = world.builder.spare()
-    flying = spare.filter(book => not world.flights[book.id].has_landed())
+    flying = spare.filter(book => not world.animation.flights[book.id].has_landed())
     in_the_air += flying.size
     for book in flying + spare[..min(spare.size, 1)] {
-      at = world.flights[book.id].spot().at
+      at = world.animation.spot_of(book).at
       var clicked = copy world, twin = copy world
       clicked.press(at)
       clicked.point(at + vec2(F32(rng.between(-9, 9)), F32(rng.between(-9, 9))))
 
       // Frames go by while the button is down, though too few for the book to land.
-      seconds = (1 - world.flights[book.id].progress) / 2
+      seconds = (1 - world.animation.flights[book.id].progress) / 2
       clicked.step(seconds)
       twin.step(seconds)
       clicked.let_go()
@@ -56,10 +56,10 @@ test "after a click on any spare book, the world goes on just as it would have" 
 
 test "however long a carried book is pressed, a drag takes it, and a click leaves it to the moths" {
   var world = World(1)
-  run_until(edit world, now => now.flights.any(flight => 0.5 < flight.progress < 1))
+  run_until(edit world, now => now.animation.flights.any(flight => 0.5 < flight.progress < 1))
   plan = world.builder.steps()
   carried = plan[0].placement
-  world.press(world.flights[carried.book.id].spot().at)
+  world.press(world.animation.spot_of(carried.book).at)
   settle(edit world)
   if each(true, false) {
     world.drag(vec2(-300, 20))

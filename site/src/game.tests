@@ -109,7 +109,7 @@ test "during Show me I can inspect a book, but not place, undo or start over" {
   game.show_solution()
   run_until(edit game.world, now => now.builder.tower.placed.size == 1)
   game.world.toggle(:paused)
-  game.world.press(game.world.flights[4].spot().at)
+  game.world.press(game.world.animation.flights[4].spot().at)
   expect caption(game.world) == "“Volume 5” weighs 1,440 g."
   game.world.drag(shading.vec2(-50, 60))
   game.world.let_go()
@@ -143,7 +143,8 @@ test "at any moment of Show me, Back to mine gives my tower, which I can still u
     game.show_solution()
     for _ in 0..frames { game.world.step(0.1) }
     game.back_to_mine()
-    expect game.world.builder.tower == mine.builder.tower and game.world.flights == mine.flights
+    expect game.world.builder.tower == mine.builder.tower
+      and game.world.animation.flights == mine.animation.flights
   }
 
   game.world.undo()

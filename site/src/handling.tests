@@ -26,7 +26,7 @@ pub fn click(edit world: World, x: Int, y: Int) {
 
 // Takes the first spare volume from the cart, and holds its middle at a place.
 pub fn hold(edit world: World, x: Int, y: Int) {
-  world.press(world.flights[world.builder.spare()[0].id].spot().at)
+  world.press(world.animation.spot_of(world.builder.spare()[0]).at)
   world.drag(vec2(F32(x), F32(y)))
   world.step(0.1)
 }
@@ -48,13 +48,14 @@ pub fn expect_refusal(edit world: World, x: Int, y: Int, reason: Str) {
   settle(edit world)
   expect world.builder.tower.placed == before.builder.tower.placed
   expect world.builder.goal == before.builder.goal and world.is_wandering == before.is_wandering
-  expect world.flights.map(flight => flight.spot()) == before.flights.map(flight => flight.spot())
+  expect world.animation.flights.map(flight => flight.spot())
+    == before.animation.flights.map(flight => flight.spot())
 }
 
 // Drags each of these books from the cart to its place.
 pub fn copy_tower(edit world: World, books: [Placement]) {
   for placed in books {
-    world.press(world.flights[placed.book.id].spot().at)
+    world.press(world.animation.spot_of(placed.book).at)
     world.drag(Spot.of(placed).at)
     world.let_go()
   }

@@ -22,23 +22,23 @@ import ./world { World }
 pub fn draw(world: World, lettering: Lettering, canvas: HTMLCanvasElement) {
   var frame = Frame.new(canvas)
   view = world.camera.view()
-  scene = Scene { view, pixel: view.size.x / F32(frame.width), time: F32(world.time) }
+  scene = Scene { view, pixel: view.size.x / F32(frame.width), time: F32(world.animation.time) }
   spines = Buffer.of(spines_of(world))
-  light = Light(edit frame, world.lamp, spines)
+  light = Light(edit frame, world.animation.lamp, spines)
   cart_length = furniture.cart_length(world.builder.books)
 
   frame.render_to_screen(shading.black, (edit pass) => {
     pass.camera = view
     draw_room(edit pass, cart_length, light, scene)
-    draw_lamp(edit pass, world.lamp, scene)
+    draw_lamp(edit pass, world.animation.lamp, scene)
     draw_books(edit pass, spines, lettering, light, scene)
     draw_outlines(edit pass, outlines_of(world), scene)
-    draw_beads(edit pass, world.beads, scene)
+    draw_beads(edit pass, world.animation.beads, scene)
     if world.inspected() is some(level) {
       draw_plumb(edit pass, Plumb.at(world.builder.tower, level), scene)
     }
 
-    draw_moths(edit pass, world.moths, scene)
+    draw_moths(edit pass, world.animation.moths, scene)
   })
 }
 
@@ -49,9 +49,9 @@ fn spines_of(world: World) -> List<Spine> {
   books = world.builder.books
   pulled = if world.pointer.grip is :held(book, :tower) { some(book) } else { none }
   books
-    .sorted_by(book => book == pulled or not world.flights[book.id].has_landed())
+    .sorted_by(book => book == pulled or not world.animation.flights[book.id].has_landed())
     .map(book => Spine {
-      ..Spine.of(book, world.flights[book.id].spot()),
+      ..Spine.of(book, world.animation.spot_of(book)),
       title_row: F32(place_in_row(books, book.id)),
       brightness: if load is some(lit) and not lit.any(placed => placed.book == book) {
         0.22

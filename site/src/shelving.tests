@@ -16,7 +16,7 @@ test "once my book is out, the moths shelve those for the present lamp along wit
   expect size(world) == 6
   jane = world.builder.spare().first_where(book => title(:assorted, book.id) == "Jane Air")
     else panic("it's not on the cart")
-  world.press(world.flights[jane.id].spot().at)
+  world.press(world.animation.spot_of(jane).at)
   world.drag(vec2(-130, 500))
   world.let_go()
   click(edit world, -880, 90)

@@ -47,7 +47,7 @@ test "nothing moves a puzzle's lamp or adds to its tower, and Undo empties the t
   for _ in 0..4 { obey(edit world, :undo) }
   expect world.builder.tower.placed.is_empty()
   settle(edit world)
-  expect world.flights.map(flight => flight.spot())
+  expect world.animation.flights.map(flight => flight.spot())
     == world.builder.books.map(book => Spot.on_cart(world.builder.books, book.id))
 }
 
@@ -74,7 +74,7 @@ test "dragging a solution's books to their places solves its puzzle at par" {
 test "a tower that's already standing is drawn in its place, and can be undone book by book" {
   tower = Puzzle.cantilever.solution()
   var world = World.solving(:cantilever, tower)
-  expect tower.placed.all(placed => world.flights[placed.book.id].spot() == Spot.of(placed))
+  expect tower.placed.all(placed => world.animation.spot_of(placed.book) == Spot.of(placed))
   for size in reverse 0..tower.placed.size {
     world.undo()
     expect world.builder.tower.placed == tower.placed[..size]

@@ -44,7 +44,7 @@ test "the caption and Help say that only one book may rest on the table" with te
 fn holding(puzzle: Puzzle, size: Size, book: Book) -> World {
   var world = World.solving(puzzle, Tower())
   copy_tower(edit world, puzzle.solution().placed[..size])
-  world.press(world.flights[book.id].spot().at)
+  world.press(world.animation.spot_of(book).at)
   world
 }
 

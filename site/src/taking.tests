@@ -18,7 +18,7 @@ fn is_at_rest(world: World) -> Bool {
   world.builder.books.all(book => {
     placed = world.builder.tower.placed.first_where(other => other.book == book)
     home = placed.map(found => Spot.of(found)) else Spot.on_cart(world.builder.books, book.id)
-    world.flights[book.id].spot() == home
+    world.animation.spot_of(book) == home
   })
 }
 
@@ -48,7 +48,7 @@ test "a held book follows the pointer, and only goes to the cart from below the 
   pull(edit world, 1, 100, -500)
   world.drag(vec2(F32(x), F32(y)))
   settle(edit world)
-  expect size(world) == 3 and world.flights[1].spot().at == vec2(F32(x), F32(y))
+  expect size(world) == 3 and world.animation.flights[1].spot().at == vec2(F32(x), F32(y))
   expect caption(world)
     == if goes {
       "Let go to send “Volume 2” back to the cart."
@@ -98,7 +98,8 @@ test "the other books' beads stay under their own books" {
   settle(edit world)
   take_out(edit world, 1)
   world.step(0.01)
-  expect world.beads.size == 2 and (world.beads[1].at - vec2(-80, 40)).length() < 0.1
+  expect world.animation.beads.size == 2
+    and (world.animation.beads[1].at - vec2(-80, 40)).length() < 0.1
 }
 
 test "in free play, taking a book out pauses, and leaves the lamp reached where it was" {
@@ -287,7 +288,7 @@ test "while the moths and I take turns, books come out and are undone as a slow 
     expect world.builder.books.all(
       book => spare.has(book) != placed.any(other => other.book == book)
     )
-    expect placed.all(other => world.flights[other.book.id].spot() == Spot.of(other))
+    expect placed.all(other => world.animation.spot_of(other.book) == Spot.of(other))
     if world.pace == :paused and rng.chance(0.3) { world.toggle(:steady) }
     for _ in 0..rng.between(1, 10) { world.step(0.1) }
   }

@@ -24,7 +24,7 @@ test "Undo takes back a person's newest book with the moths' later ones, and pau
 
   settle(edit world)
   books = world.builder.books
-  expect books.all(book => world.flights[book.id].spot() == Spot.on_cart(books, book.id))
+  expect books.all(book => world.animation.spot_of(book) == Spot.on_cart(books, book.id))
 }
 
 test "Undo does nothing if no book is mine, while I hold something, or during shelving" {

@@ -25,7 +25,7 @@ test "nobody is invited to build on a tower that's being shelved" {
   room.toggle(:paused)
   room.start_over()
   expect caption(room) == "Shelving the books for a fresh start…"
-  room.press(room.flights[0].spot().at)
+  room.press(room.animation.flights[0].spot().at)
   room.drag(shading.vec2(-300, 20))
   expect room.pointer.grip is :held(_, :cart)
     and caption(room) == "Shelving the books for a fresh start…"

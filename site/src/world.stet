@@ -1,19 +1,18 @@
-// Everything in the room that changes. It gives the builder time, and moves things to match.
+// Everything in the room that changes. It passes a person's doings on to the builder, and gives the
+// builder time.
 import random { Rng }
 import shading { Vec2, vec2 }
+import ./animation { Animation }
 import ./balance { overhang }
-import ./beads { Bead }
 import ./book { Book, Placement }
-import ./builder { Builder, Step }
+import ./builder { Builder }
 import ./camera { Camera }
 import ./collection { Collection }
-import ./flight { Flight, Spot }
 import ./goal { Goal }
 import ./hand { Veto }
-import ./lamp { Lamp, goal_near }
+import ./lamp { goal_near }
 import ./laws
 import ./limit { Limit }
-import ./moths { Errand, Moth }
 import ./notice { Notice }
 import ./pointer { Pointer }
 import ./puzzle { Puzzle }
@@ -22,7 +21,6 @@ import ./wander { wander }
 
 const first_goal = Goal { x: 1380, y: 760 }
 const trials_per_second = 15_000
-const flight_seconds = 0.8
 const seconds_to_admire = 8
 const seconds_to_clear_a_book = 0.05
 
@@ -46,20 +44,16 @@ pub fn Mode.puzzle(self) -> Puzzle? {
   }
 }
 
-// `flights` has one flight for each book, by its id. `record` is this cart's longest overhang.
+// `record` is this cart's longest overhang.
 pub type World {
   pub readonly mode: Mode = :free,
   pub readonly collection: Collection = :assorted,
   pub readonly builder: Builder,
-  pub readonly flights: List<Flight>,
-  pub readonly beads: List<Bead> = [],
-  pub readonly moths: List<Moth> = moths.swarm(),
-  pub readonly lamp: Lamp = Lamp { at: vec2(1380, 1400) },
+  pub readonly animation: Animation,
   pub readonly pointer: Pointer = Pointer {},
   pub camera: Camera = Camera {},
   pub readonly pace: Pace = :steady,
   pub readonly record: Int = 0,
-  pub readonly time: F64 = 0.0,
   pub is_wandering: Bool = true,
   idle_time: F32 = 0,
   clearing_time: F32 = 0,
@@ -119,12 +113,10 @@ pub type World {
   }
 
 pub fn World.new(seed: Int) -> World {
-  books = Collection.assorted.books(seed)
-  World {
-    builder: Builder(books, first_goal, seed),
-    flights: books.map(book => Flight.at_rest(Spot.on_cart(books, book.id))),
-    rng: random.new(seed),
-  }
+  builder = Builder(Collection.assorted.books(seed), first_goal, seed)
+
+  // The lamp is let down from above as the page opens.
+  World { animation: Animation(builder, vec2(1380, 1400)), builder, rng: random.new(seed) }
 }
 
 // A puzzle, with a person's tower already standing.
@@ -151,9 +143,8 @@ fn World.in_puzzle(mode: Mode, puzzle: Puzzle, take builder: Builder) -> World {
   World {
     mode,
     collection: puzzle.collection(),
-    flights: resting_spots(builder).map(spot => Flight.at_rest(spot)),
+    animation: Animation(builder, vec2(F32(puzzle.lamp.x), F32(puzzle.lamp.y))),
     builder,
-    lamp: Lamp { at: vec2(F32(puzzle.lamp.x), F32(puzzle.lamp.y)) },
     camera: Camera.fitted_to(puzzle),
     is_wandering: false,
     rng: random.new(0),
@@ -164,7 +155,8 @@ fn World.in_puzzle(mode: Mode, puzzle: Puzzle, take builder: Builder) -> World {
 pub fn World.take_over_from(edit self, other: World) {
   claim identical(@builder, old @builder)
 
-  (@camera, @pace, @moths, @time) = (other.camera, other.pace, other.moths, other.time)
+  (@camera, @pace) = (other.camera, other.pace)
+  @animation.take_over_from(other.animation)
 }
 
 // ## The controls
@@ -366,7 +358,7 @@ pub fn World.let_go(edit self) {
   if @pointer.grip is :lamp(goal) {
     if not @hang_lamp(goal) { @notice = Notice.of(:lamp) }
   } else if @offer() is some(next) and @builder.accept(next) {
-    @flights[next.book.id] = Flight.at_rest(Spot.of(next))
+    @animation.land(next)
     @is_wandering = false
   }
 
@@ -384,9 +376,7 @@ fn World.take_out(edit self, level: Size) {
   (@pointer.grip, @notice) = (:nothing, :taken_out)
   @builder.take_out(level)
   @hold_off_moths()
-
-  // Beads go by level, so the later ones would otherwise glide to each other's places.
-  if level < @beads.size { _ = @beads.remove(level) }
+  @animation.remove_bead(level)
 }
 
 // Empties the hand. A book of the tower is back in its place at once, so that nothing is ever built
@@ -395,14 +385,10 @@ fn World.put_back(edit self) {
   claim identical(self, World {
     ..old self,
     pointer: Pointer { at: old @pointer.at },
-    flights: @flights,
+    animation: @animation,
   })
 
-  if @held_level() is some(level) {
-    placed = @builder.tower.placed[level]
-    @flights[placed.book.id] = Flight.at_rest(Spot.of(placed))
-  }
-
+  if @held_level() is some(level) { @animation.land(@builder.tower.placed[level]) }
   @pointer.grip = :nothing
 }
 
@@ -447,7 +433,7 @@ pub fn World.stuck(self) -> (Size, Hindrance)? {
 
 pub fn World.inspected(self) -> Size? { @pointer.inspected(@builder.tower) }
 
-pub fn World.browsed(self) -> Book? { @pointer.browsed(@builder, @flights) }
+pub fn World.browsed(self) -> Book? { @pointer.browsed(@builder, @animation.flights) }
 
 pub fn World.held_level(self) -> Size? { @pointer.held_level(@builder.tower) }
 
@@ -475,9 +461,8 @@ pub fn World.step(edit self, seconds: F32) {
     identical(@builder, old @builder) and @pointer.grip == old @pointer.grip
   }
 
-  @time += seconds
   if @pointer.grip is not :pressed(_, _) { @notice.fade(seconds) }
-  @fly(seconds)
+  @animation.move_books(@builder, @pointer, @offer(), @pace.speed, seconds)
 
   // Shelving waits for neither a pause nor a person's hand, so that they can clear the table to
   // build alone.
@@ -489,14 +474,7 @@ pub fn World.step(edit self, seconds: F32) {
 
   @idle(seconds)
   @record = max(@record, overhang(@builder.tower))
-
-  errands = [@errand_for(0), @errand_for(1)]
-  moths.fly(edit @moths, errands, @lamp.at, F32(@time), seconds * max(@pace.speed, 1))
-  beads.follow(edit @beads, @builder.tower, seconds)
-  match @pointer.grip {
-    :lamp(goal) => @lamp.follow(goal, false, seconds)
-    else => @lamp.follow(@builder.goal, @builder.phase is :reached, seconds)
-  }
+  @animation.move_the_rest(@builder, @pointer, @pace.speed, seconds)
 }
 
 fn World.work(edit self, seconds: F32) {
@@ -516,7 +494,7 @@ fn World.work(edit self, seconds: F32) {
 // The moths keep hold of a book while it's pressed, since the press may yet become a drag.
 fn World.can_set_down(self, book: Book) -> Bool {
   if @pointer.grip is :pressed(pressed, :cart) and pressed.id == book.id { return false }
-  @flights[book.id].has_landed()
+  @animation.flights[book.id].has_landed()
 }
 
 fn World.idle(edit self, seconds: F32) {
@@ -535,41 +513,4 @@ fn World.clear(edit self, seconds: F32) {
     @builder.clear_next()
     @clearing_time -= seconds_to_clear_a_book
   }
-}
-
-// Where each book belongs, by its id.
-fn resting_spots(builder: Builder) -> List<Spot> {
-  var spots = builder.books.map(book => Spot.on_cart(builder.books, book.id))
-  for placed in builder.tower.placed { spots[placed.book.id] = Spot.of(placed) }
-  spots
-}
-
-// Each book heads for where it belongs now, so one that's no longer wanted turns back in midair.
-fn World.fly(edit self, seconds: F32) {
-  var spots = resting_spots(@builder)
-  carried = @steps().first()?.placement
-  if carried is some(next) { spots[next.book.id] = Spot.of(next) }
-  for id, spot in spots {
-    if @pointer.held()?.id == id and @pointer.at is some(at) {
-      loose_angle = if @pointer.grip is :held(_, :tower) { spot.angle } else { -0.3 }
-      angle = @offer().map(next => Spot.of(next).angle) else loose_angle
-      @flights[id].hold(Spot { at, angle }, min(12 * seconds, 1))
-    } else {
-      // A pause holds the builder's book in the air, and lets any others finish going home.
-      speed = if carried?.book.id == id { @pace.speed } else { max(@pace.speed, 1) }
-      @flights[id].head_for(spot, seconds * speed / flight_seconds)
-    }
-  }
-}
-
-// The builder's next steps, which wait while a person has hold of something.
-fn World.steps(self) -> List<Step> {
-  if not @pointer.is_holding() { @builder.steps() } else { [] }
-}
-
-// While one team of moths carries a book, the other fetches the next.
-fn World.errand_for(self, team: Int) -> Errand? {
-  steps = @steps()
-  book = (try steps.get((@builder.tower.placed.size + team) % 2)).placement.book
-  Errand { book, spot: @flights[book.id].spot() }
 }

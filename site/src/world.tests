@@ -1,3 +1,4 @@
+import ./flight { Spot }
 import ./model
 
 pub fn run_until(edit world: World, is_done: fn(World) -> Bool) {
@@ -13,7 +14,7 @@ pub fn run_until(edit world: World, is_done: fn(World) -> Bool) {
 fn fiddle(edit world: World, edit rng: Rng) {
   tip = world.builder.tower.placed.last().map(placed => Spot.of(placed).at) else vec2(-200, 0)
   match rng.below(8) {
-    0 | 1 => world.press(world.flights[rng.below(48)].spot().at)
+    0 | 1 => world.press(world.animation.flights[rng.below(48)].spot().at)
     2 | 3 => world.drag(tip + vec2(F32(rng.between(-60, 60)), F32(rng.between(20, 150))))
     4 | 5 => world.let_go()
     6 => world.nudge_lamp(100 * rng.between(-9, 9), 100 * rng.between(-9, 9))
@@ -24,9 +25,9 @@ fn fiddle(edit world: World, edit rng: Rng) {
 test "books arrive one at a time, and each is drawn exactly where it was placed" {
   var world = World(1)
   run_until(edit world, now => {
-    expect now.flights.count(flight => not flight.has_landed()) <= 1
+    expect now.animation.flights.count(flight => not flight.has_landed()) <= 1
     expect now.builder.tower.placed.all(
-      placed => now.flights[placed.book.id].spot() == Spot.of(placed)
+      placed => now.animation.spot_of(placed.book) == Spot.of(placed)
     )
     now.builder.phase is :reached
   })
@@ -34,19 +35,20 @@ test "books arrive one at a time, and each is drawn exactly where it was placed"
 
 test "a book that's in the air when the lamp moves goes back to the cart" {
   var world = World(1)
-  run_until(edit world, now => now.flights.any(flight => 0.5 < flight.progress < 1))
+  run_until(edit world, now => now.animation.flights.any(flight => 0.5 < flight.progress < 1))
   world.press(vec2(500, 30))
   world.let_go()
   expect world.builder.goal == Goal { x: 500, y: 90 }
   for _ in 0..10 { world.step(0.1) }
-  expect world.flights.map(flight => flight.spot()) == World(1).flights.map(flight => flight.spot())
+  expect world.animation.flights.map(flight => flight.spot())
+    == World(1).animation.flights.map(flight => flight.spot())
 }
 
 test "the builder goes on from a book that a person has placed" {
   var world = World(1)
   run_until(edit world, now => now.builder.tower.placed.size == 1)
   first = world.builder.tower.placed[0]
-  world.press(world.flights[0].spot().at)
+  world.press(world.animation.flights[0].spot().at)
   world.drag(vec2(F32(first.x), F32(first.top() + 20)))
   world.let_go()
   run_until(edit world, now => now.builder.is_finished())
@@ -69,13 +71,13 @@ test "a lamp that a person has hung is left alone" {
   var world = World(1)
   world.press(vec2(500, 500))
   world.let_go()
-  run_until(edit world, now => now.time > 60.0)
+  run_until(edit world, now => now.animation.time > 60.0)
   expect world.builder.goal == Goal { x: 500, y: 500 } and world.builder.phase is :reached
 }
 
 test "a held book is dropped when the cart is changed" {
   var world = World(1)
-  world.press(world.flights[0].spot().at)
+  world.press(world.animation.flights[0].spot().at)
   if each(true, false) { world.drag(vec2(-300, 100)) }
   world.hand_over(:encyclopedia)
   world.drag(vec2(-300, 20))
@@ -107,7 +109,7 @@ test "starting over clears the table, even if a person is quick to bring a book"
   first = copy world.builder.tower.placed[0]
   world.toggle(:paused)
   world.start_over()
-  world.press(world.flights[0].spot().at)
+  world.press(world.animation.flights[0].spot().at)
   world.drag(vec2(F32(first.x), F32(first.top() + 20)))
   lets_go = each(true, false)
   if lets_go { world.let_go() }
@@ -132,7 +134,7 @@ test "a person who meddles at random never makes a placed book move" {
 
     for placed in world.builder.tower.placed {
       expect placed.book == world.builder.books[placed.book.id]
-      expect world.flights[placed.book.id].spot() == Spot.of(placed)
+      expect world.animation.spot_of(placed.book) == Spot.of(placed)
     }
   }
 }
@@ -146,7 +148,7 @@ test "while a person and the builder take turns, each placed book is drawn just 
     spare = world.builder.spare()
     book = rng.choice(spare) else break
     (x, y) = if rng.choice(before) is some(below) { (below.x, below.top()) } else { (-100, 0) }
-    world.press(world.flights[book.id].spot().at)
+    world.press(world.animation.spot_of(book).at)
     world.drag(vec2(F32(x + rng.between(-150, 150)), F32(y + rng.between(0, 150))))
     world.step(0.1)
     offered = world.offer()
@@ -161,7 +163,7 @@ test "while a person and the builder take turns, each placed book is drawn just 
 
     for _ in 0..rng.between(1, 15) {
       expect world.builder.tower.placed.all(
-        placed => world.flights[placed.book.id].spot() == Spot.of(placed)
+        placed => world.animation.spot_of(placed.book) == Spot.of(placed)
       )
       world.step(0.1)
     }
@@ -195,7 +197,7 @@ fn built_by_hand() -> World {
   var world = World(1)
   world.toggle(:paused)
   for id in 0..2 {
-    world.press(world.flights[id].spot().at)
+    world.press(world.animation.flights[id].spot().at)
     world.drag(vec2(-100, F32(20 + 50 * id)))
     world.let_go()
   }
@@ -239,7 +241,7 @@ test "in a pause, the book that the builder wants next can still be taken from t
   world.step(0.1)
   wanted = copy world.builder.steps()[0].placement.book
   on_cart = Spot.on_cart(world.builder.books, wanted.id)
-  expect world.flights[wanted.id].spot() == on_cart
+  expect world.animation.spot_of(wanted) == on_cart
   world.press(on_cart.at)
   world.drag(on_cart.at + vec2(0, 100))
   expect world.pointer.grip == :held(wanted, :cart)
@@ -254,13 +256,13 @@ test "a press on a book, wherever it's drawn, takes or inspects one that's there
     if rng.chance(0.05) { world.start_over() }
     world.step(0.1)
     for book in copy world.builder.books {
-      at = world.flights[book.id].spot().at
+      at = world.animation.spot_of(book).at
       world.press(at)
       expect not world.pointer.is_holding()
       inspected = world.inspected().map(level => world.builder.tower.placed[level].book)
       world.drag(at)
       found = inspected else world.pointer.held() else panic("no answer")
-      expect world.flights[found.id].spot().covers(found, at)
+      expect world.animation.spot_of(found).covers(found, at)
     }
 
     world.call_off()
