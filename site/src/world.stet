@@ -296,59 +296,48 @@ pub fn World.drag(edit self, at: Vec2) {
   (@pointer.grip, @notice) = (:held(book, home), :nothing)
 }
 
+// Ends a press by acting on it. There's one claim for each kind of grip.
 pub fn World.let_go(edit self) {
   spec grip = old @pointer.grip
+  spec before = old @builder.tower.placed
+
+  // With nothing in hand, as at the end of a click on a book, only the press ends.
   claim if grip is :nothing | :pressed(_, _) {
     identical(self, World { ..old self, pointer: Pointer { at: old @pointer.at } })
   }
 
-  // With no book in hand, as at the end of a click, none enters the tower or leaves it.
-  claim if grip is not :held(_, _) { @builder.tower.placed == old @builder.tower.placed }
-
-  // A book is placed if the page said that it would balance, and otherwise nothing changes.
-  claim if grip is :held(_, :cart) {
-    if (old self).offer() is some(next) and (old self).veto(next) is none {
-      @builder.tower.placed == old @builder.tower.placed + [next]
-    } else {
-      identical(@builder, old @builder)
-    }
-  }
-
-  // The lamp is hung if there's room for it, and otherwise nothing changes.
+  // The lamp is hung if there's room for it, which leaves the books alone.
   claim if grip is :lamp(goal) {
     if (old @builder).has_room_for(goal) {
       @builder.goal == goal
+        and @builder.tower.placed == before
+        and @builder.by_hand == old @builder.by_hand
     } else {
       identical(@builder, old @builder) and @is_wandering == old @is_wandering
     }
   }
 
-  // A book of the tower goes to the cart if it's let go there, and otherwise nothing changes.
+  // A book from the cart is placed, as the person's own, if the page said that it would balance.
+  claim if grip is :held(_, :cart) {
+    if (old self).offer() is some(next) and (old self).veto(next) is none {
+      @builder.tower.placed == before + [next] and @builder.kept == @builder.tower.placed.size
+    } else {
+      identical(@builder, old @builder)
+    }
+  }
+
+  // A book of the tower goes to the cart if it's let go there. That moves no other book, and never
+  // the lamp.
   claim if (old self).held_level() is some(level) {
     if (old @pointer).is_over_cart() {
-      @builder.tower.placed == laws.without(old @builder.tower.placed, level)
-        and not laws.is_used(@builder.tower.placed, (old @builder.tower.placed)[level].book)
+      @builder.tower.placed == laws.without(before, level)
+        and not laws.is_used(@builder.tower.placed, before[level].book)
+        and laws.moves_no_other(before, @builder.tower.placed, level)
+        and @builder.goal == old @builder.goal
         and @pace == (if @mode == :free { Pace.paused } else { old @pace })
     } else {
       identical(@builder, old @builder) and @pace == old @pace
     }
-  }
-
-  // Taking a book out moves no other book, and never the lamp.
-  claim if (old self).held_level() is some(level) {
-    @builder.goal == old @builder.goal
-      and (@builder.tower.placed == old @builder.tower.placed
-        or laws.moves_no_other(old @builder.tower.placed, @builder.tower.placed, level))
-  }
-
-  // Letting go of anything else takes down no book.
-  claim if grip is not :held(_, :tower) {
-    laws.keeps(old @builder.tower.placed, @builder.tower.placed)
-      and @builder.kept >= old @builder.kept
-  }
-
-  claim if grip is not :held(_, :tower) and @builder.tower.placed != old @builder.tower.placed {
-    @builder.kept == @builder.tower.placed.size
   }
 
   if @held_level() is some(level) {
