@@ -1,5 +1,6 @@
 import shading
 import ./handling { copy_tower, expect_refusal, put, settle }
+import ./pacing { Pace }
 import ./words { caption }
 import ./world { run_until }
 
@@ -123,7 +124,7 @@ test "during Show me I can inspect a book, but not place, undo or start over" {
 }
 
 test "Hurry speeds the moths' solution up threefold" {
-  (pace, frames) = each((world.Pace.steady, 80), (:hurried, 28))
+  (pace, frames) = each((Pace.steady, 80), (:hurried, 28))
   var game = Game(1)
   game.open(:counterweight)
   game.world.toggle(pace)

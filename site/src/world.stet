@@ -1,5 +1,5 @@
-// Everything in the room that changes. It passes a person's doings on to the builder, and gives the
-// builder time.
+// Everything in the room that changes. It passes a person's doings on to the builder, and has the
+// claims about what each of them, and each frame, may do to the tower.
 import random { Rng }
 import shading { Vec2, vec2 }
 import ./animation { Animation }
@@ -14,21 +14,13 @@ import ./lamp { goal_near }
 import ./laws
 import ./limit { Limit }
 import ./notice { Notice }
+import ./pacing { Pace, Timers }
 import ./pointer { Pointer }
 import ./puzzle { Puzzle }
 import ./tower { Snag, Tower }
 import ./wander { wander }
 
 const first_goal = Goal { x: 1380, y: 760 }
-const trials_per_second = 15_000
-const seconds_to_admire = 8
-const seconds_to_clear_a_book = 0.05
-
-pub table Pace | speed: F32 {
-  paused       | 0
-  steady       | 1
-  hurried      | 3
-}
 
 // Why a book can't be taken back to the cart.
 pub type Hindrance = showing | shelving | not_mine | tower(Snag)
@@ -51,13 +43,12 @@ pub type World {
   pub readonly builder: Builder,
   pub readonly animation: Animation,
   pub readonly pointer: Pointer = Pointer {},
+  pub readonly notice: Notice = :nothing,
   pub camera: Camera = Camera {},
   pub readonly pace: Pace = :steady,
   pub readonly record: Int = 0,
   pub is_wandering: Bool = true,
-  idle_time: F32 = 0,
-  clearing_time: F32 = 0,
-  pub readonly notice: Notice = :nothing,
+  timers: Timers = Timers(),
   rng: Rng,
 }
   // A book from the cart is one of this cart's, and isn't in the tower too. That's so from the
@@ -456,50 +447,24 @@ pub fn World.step(edit self, seconds: F32) {
   // Shelving waits for neither a pause nor a person's hand, so that they can clear the table to
   // build alone.
   if @builder.phase is :clearing {
-    @clear(seconds)
-  } else if not @pointer.is_holding() {
-    @work(seconds)
+    @timers.clear(edit @builder, seconds)
+  } else if @mode is not :solving(_) {
+    pacing.work(edit @builder, @pointer, @animation.flights, seconds * @pace.speed)
   }
 
-  @idle(seconds)
+  if @timers.admire(@is_idle(), seconds * @pace.speed) {
+    wander(edit @builder, @collection, edit @rng)
+  }
+
   @record = max(@record, overhang(@builder.tower))
   @animation.move_the_rest(@builder, @pointer, @pace.speed, seconds)
 }
 
-fn World.work(edit self, seconds: F32) {
-  proved require not @pointer.is_holding()
-
-  if @mode is :solving(_) { return }
-
-  // A slow machine thinks for more frames, and not for much longer in each.
-  trials = (seconds * @pace.speed * trials_per_second).to_int_clamped(0, 750)
-  match @builder.phase {
-    :thinking(_) => @builder.think(trials)
-    :building([step, ..]) if @can_set_down(step.placement.book) => @builder.place_next()
-    else => {}
-  }
-}
-
-// The moths keep hold of a book while it's pressed, since the press may yet become a drag.
-fn World.can_set_down(self, book: Book) -> Bool {
-  if @pointer.grip is :pressed(pressed, :cart) and pressed.id == book.id { return false }
-  @animation.flights[book.id].has_landed()
-}
-
-fn World.idle(edit self, seconds: F32) {
-  if @mode != :free { return }
-  is_idle =
-    @is_wandering and @builder.is_finished() and not @pointer.is_holding() and @inspected() is none
-  @idle_time = if is_idle { @idle_time + seconds * @pace.speed } else { 0 }
-  if @idle_time >= seconds_to_admire { wander(edit @builder, @collection, edit @rng) }
-}
-
-fn World.clear(edit self, seconds: F32) {
-  @clearing_time += seconds
-  while @clearing_time >= seconds_to_clear_a_book {
-    invariant old @builder.phase is :clearing or identical(@builder, old @builder)
-
-    @builder.clear_next()
-    @clearing_time -= seconds_to_clear_a_book
-  }
+// The lamp only wanders from a finished tower that nobody is handling or looking into.
+fn World.is_idle(self) -> Bool {
+  @mode == :free
+    and @is_wandering
+    and @builder.is_finished()
+    and not @pointer.is_holding()
+    and @inspected() is none
 }
