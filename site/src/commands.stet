@@ -1,7 +1,8 @@
 // What the keyboard can do, and the help that lists it.
 import widgets/shortcuts { Command }
 import ./leaflet { Leaflet }
-import ./world { Mode, World }
+import ./mode { Mode }
+import ./world { World }
 
 const lamp_step = 100
 

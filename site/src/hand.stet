@@ -1,16 +1,21 @@
-// Where a book that a person is holding would go, if they let go of it.
+// What a person may do by hand: where a held book would go, and which of the tower's they can take.
 import shading { Vec2 }
 import ./book { Book, Placement, Pose, tabletop }
+import ./builder { Builder }
 import ./flight { Spot }
 import ./goal { Goal, ceiling }
 import ./laws
 import ./limit { Limit }
-import ./tower { Tower }
+import ./mode { Mode }
+import ./tower { Snag, Tower }
 
 const snap_distance = 110
 
 // What rules out a place that's offered.
 pub type Veto = tower(Limit) | ceiling | globe
+
+// Why a book can't be taken back to the cart.
+pub type Hindrance = showing | shelving | not_mine | tower(Snag)
 
 // A book that's held low over a surface lies flat on it, and one that's held higher stands up. The
 // tower may well refuse what's offered.
@@ -47,6 +52,25 @@ pub fn veto(tower: Tower, goal: Goal, next: Placement) -> Veto? {
   if Limit.on(tower, next) is some(found) { return :tower(found) }
   if goal.leaves_room_for(next) { return none }
   if next.top() > ceiling { :ceiling } else { :globe }
+}
+
+// If there are several reasons, this gives the first.
+pub fn hindrance(builder: Builder, mode: Mode, level: Size) -> Hindrance? {
+  proved require mode is not :showing(_) or builder.by_hand.is_empty()
+  require level < builder.tower.placed.size
+  claim (result is none) == builder.can_take_out(level)
+  claim match result {
+    none => true
+    some(:showing) => mode is :showing(_)
+    some(:shelving) => builder.phase is :clearing
+    some(:not_mine) => not builder.by_hand.has(level)
+    some(:tower(snag)) => snag.is_true(builder.tower.placed, level)
+  }
+
+  if mode is :showing(_) { return :showing }
+  if builder.phase is :clearing { return :shelving }
+  if not builder.by_hand.has(level) { return :not_mine }
+  :tower(try builder.tower.snag(level))
 }
 
 spec fn is_supported(placed: [Placement], next: Placement) -> Bool {

@@ -1,11 +1,12 @@
 // What the page says about the work.
 import ./balance { Balance, carried_by }
 import ./book { Book }
+import ./hand { Hindrance }
 import ./limit { Limit }
 import ./puzzle { Puzzle }
 import ./titles { title }
 import ./tower { Tower }
-import ./world { Hindrance, World }
+import ./world { World }
 
 pub fn caption(world: World) -> Text {
   if world.is_lamp_refused() { return "There's no room for the lamp there." }

@@ -9,32 +9,19 @@ import ./builder { Builder }
 import ./camera { Camera }
 import ./collection { Collection }
 import ./goal { Goal }
-import ./hand { Veto }
+import ./hand { Hindrance, Veto }
 import ./lamp { goal_near }
 import ./laws
 import ./limit { Limit }
+import ./mode { Mode }
 import ./notice { Notice }
 import ./pacing { Pace, Timers }
 import ./pointer { Pointer }
 import ./puzzle { Puzzle }
-import ./tower { Snag, Tower }
+import ./tower { Tower }
 import ./wander { wander }
 
 const first_goal = Goal { x: 1380, y: 760 }
-
-// Why a book can't be taken back to the cart.
-pub type Hindrance = showing | shelving | not_mine | tower(Snag)
-
-// In a puzzle, the lamp and the cart are fixed. A person places every book, unless the moths are
-// showing the solution, and then they do.
-pub type Mode = free | solving(Puzzle) | showing(Puzzle)
-
-pub fn Mode.puzzle(self) -> Puzzle? {
-  match self {
-    :free => none
-    :solving(puzzle) | :showing(puzzle) => puzzle
-  }
-}
 
 // `record` is this cart's longest overhang.
 pub type World {
@@ -380,22 +367,7 @@ pub fn World.call_off(edit self) {
   @pointer.at = none
 }
 
-fn World.hindrance(self, level: Size) -> Hindrance? {
-  require level < @builder.tower.placed.size
-  claim (result is none) == @builder.can_take_out(level)
-  claim match result {
-    none => true
-    some(:showing) => @mode is :showing(_)
-    some(:shelving) => @builder.phase is :clearing
-    some(:not_mine) => not @builder.by_hand.has(level)
-    some(:tower(snag)) => snag.is_true(@builder.tower.placed, level)
-  }
-
-  if @mode is :showing(_) { return :showing }
-  if @builder.phase is :clearing { return :shelving }
-  if not @builder.by_hand.has(level) { return :not_mine }
-  :tower(try @builder.tower.snag(level))
-}
+// ## What the pointer finds
 
 // Whether the lamp is held where there's no room for it, or has just been let go there.
 pub fn World.is_lamp_refused(self) -> Bool {
@@ -432,6 +404,8 @@ pub fn World.offer(self) -> Placement? {
 }
 
 pub fn World.veto(self, next: Placement) -> Veto? { hand.veto(@builder.tower, @builder.goal, next) }
+
+pub fn World.hindrance(self, level: Size) -> Hindrance? { hand.hindrance(@builder, @mode, level) }
 
 // ## Time
 
