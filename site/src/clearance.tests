@@ -3,11 +3,11 @@ import random
 import shading { vec2 }
 import ./commands { Order, obey }
 import ./goal { Goal }
-import ./handling { click, empty_table, expect_refusal, put, settle }
+import ./handling { click, empty_table, expect_refusal, put, run_until, settle }
 import ./model { is_in_globe }
 import ./wander { wander }
 import ./words { caption }
-import ./world { World, run_until }
+import ./world { World }
 
 const no_room = "There's no room for the lamp there."
 

@@ -2,9 +2,9 @@
 import random
 import shading { vec2 }
 import ./book { Placement }
-import ./handling { hold, put, settle }
+import ./handling { hold, press_book, put, run_until, settle }
 import ./tower { Tower }
-import ./world { World, run_until }
+import ./world { World }
 
 fn expect_same_work(world: World, twin: World) {
   expect world.builder.tower == twin.builder.tower and world.builder.by_hand == twin.builder.by_hand
@@ -59,7 +59,7 @@ test "however long a carried book is pressed, a drag takes it, and a click leave
   run_until(edit world, now => now.animation.flights.any(flight => 0.5 < flight.progress < 1))
   plan = world.builder.steps()
   carried = plan[0].placement
-  world.press(world.animation.spot_of(carried.book).at)
+  press_book(edit world, carried.book.id)
   settle(edit world)
   if each(true, false) {
     world.drag(vec2(-300, 20))

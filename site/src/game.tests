@@ -1,8 +1,7 @@
 import shading
-import ./handling { copy_tower, expect_refusal, put, settle }
+import ./handling { copy_tower, expect_refusal, press_book, put, run_until, settle }
 import ./pacing { Pace }
 import ./words { caption }
-import ./world { run_until }
 
 // Places books with their middles at these places, and gives the caption.
 pub fn play(edit game: Game, places: [(Int, Int)]) -> Text {
@@ -110,7 +109,7 @@ test "during Show me I can inspect a book, but not place, undo or start over" {
   game.show_solution()
   run_until(edit game.world, now => now.builder.tower.placed.size == 1)
   game.world.toggle(:paused)
-  game.world.press(game.world.animation.flights[4].spot().at)
+  press_book(edit game.world, 4)
   expect caption(game.world) == "“Volume 5” weighs 1,440 g."
   game.world.drag(shading.vec2(-50, 60))
   game.world.let_go()

@@ -14,6 +14,18 @@ pub fn empty_table() -> World {
   world
 }
 
+// How many books are in the tower.
+pub fn size(world: World) -> Size { world.builder.tower.placed.size }
+
+pub fn run_until(edit world: World, is_done: fn(World) -> Bool) {
+  for _ in 0..3000 {
+    if is_done(world) { return }
+    world.step(0.1)
+  }
+
+  panic("it didn't happen within five minutes")
+}
+
 // Gives every book time to land.
 pub fn settle(edit world: World) {
   for _ in 0..10 { world.step(0.1) }
@@ -24,19 +36,24 @@ pub fn click(edit world: World, x: Int, y: Int) {
   world.let_go()
 }
 
+// Presses on a book, wherever it's drawn.
+pub fn press_book(edit world: World, id: Size) {
+  world.press(world.animation.flights[id].spot().at)
+}
+
 // Takes the first spare volume from the cart, and holds its middle at a place.
 pub fn hold(edit world: World, x: Int, y: Int) {
-  world.press(world.animation.spot_of(world.builder.spare()[0]).at)
+  press_book(edit world, world.builder.spare()[0].id)
   world.drag(vec2(F32(x), F32(y)))
   world.step(0.1)
 }
 
 pub fn put(edit world: World, x: Int, y: Int) {
-  size = world.builder.tower.placed.size
+  before = size(world)
   hold(edit world, x, y)
   expect caption(world).ends_with(" would balance there.")
   world.let_go()
-  expect world.builder.tower.placed.size == size + 1
+  expect size(world) == before + 1
 }
 
 // The book is refused in these words, and goes back to the cart.
@@ -55,7 +72,7 @@ pub fn expect_refusal(edit world: World, x: Int, y: Int, reason: Str) {
 // Drags each of these books from the cart to its place.
 pub fn copy_tower(edit world: World, books: [Placement]) {
   for placed in books {
-    world.press(world.animation.spot_of(placed.book).at)
+    press_book(edit world, placed.book.id)
     world.drag(Spot.of(placed).at)
     world.let_go()
   }
@@ -67,7 +84,7 @@ pub fn add_a_book(edit world: World) {
   for below in before {
     hold(edit world, below.x, below.top() + 20)
     world.let_go()
-    if world.builder.tower.placed.size > before.size { return world.call_off() }
+    if size(world) > before.size { return world.call_off() }
     settle(edit world)
   }
 
@@ -82,8 +99,8 @@ pub fn pull(edit world: World, level: Size, x: Int = 100, y: Int = -500) {
 }
 
 pub fn take_out(edit world: World, level: Size) {
-  size = world.builder.tower.placed.size
+  before = size(world)
   pull(edit world, level)
   world.let_go()
-  expect world.builder.tower.placed.size == size - 1
+  expect size(world) == before - 1
 }

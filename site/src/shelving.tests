@@ -2,11 +2,9 @@
 import random
 import shading { vec2 }
 import ./book { Book }
-import ./handling { click, hold, pull, take_out }
+import ./handling { click, hold, press_book, pull, run_until, size, take_out }
 import ./titles { title }
-import ./world { World, run_until }
-
-fn size(world: World) -> Size { world.builder.tower.placed.size }
+import ./world { World }
 
 test "once my book is out, the moths shelve those for the present lamp along with the older ones" {
   set_time_limit(120s)
@@ -16,7 +14,7 @@ test "once my book is out, the moths shelve those for the present lamp along wit
   expect size(world) == 6
   jane = world.builder.spare().first_where(book => title(:assorted, book.id) == "Jane Air")
     else panic("it's not on the cart")
-  world.press(world.animation.spot_of(jane).at)
+  press_book(edit world, jane.id)
   world.drag(vec2(-130, 500))
   world.let_go()
   click(edit world, -880, 90)

@@ -3,7 +3,7 @@ import random
 import shading { vec2 }
 import test_tabs { css, wait }
 import ./book { Book }
-import ./handling { copy_tower }
+import ./handling { copy_tower, press_book }
 import ./looking { build_in, caption, choose, figures, open_undrawn, point_in }
 import ./puzzle { Puzzle }
 import ./tower { Tower }
@@ -44,7 +44,7 @@ test "the caption and Help say that only one book may rest on the table" with te
 fn holding(puzzle: Puzzle, size: Size, book: Book) -> World {
   var world = World.solving(puzzle, Tower())
   copy_tower(edit world, puzzle.solution().placed[..size])
-  world.press(world.animation.spot_of(book).at)
+  press_book(edit world, book.id)
   world
 }
 

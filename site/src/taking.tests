@@ -3,15 +3,15 @@ import random
 import shading { vec2 }
 import ./flight { Spot }
 import ./goal { Goal }
-import ./handling { add_a_book, click, empty_table, hold, pull, put, settle, take_out }
+import ./handling {
+  add_a_book, click, empty_table, hold, pull, put, run_until, settle, size, take_out,
+}
 import ./model
 import ./tower { Tower }
 import ./words { caption }
-import ./world { World, run_until }
+import ./world { World }
 
 fn xs(world: World) -> List<Int> { world.builder.tower.placed.map(placed => placed.x) }
-
-fn size(world: World) -> Size { world.builder.tower.placed.size }
 
 // Each book is drawn at its place in the tower, or else at its place on the cart.
 fn is_at_rest(world: World) -> Bool {

@@ -3,11 +3,9 @@ import random
 import shading { vec2 }
 import ./book { Placement }
 import ./flight { Spot }
-import ./handling { add_a_book, click, empty_table, hold, put, settle }
+import ./handling { add_a_book, click, empty_table, hold, put, run_until, settle, size }
 import ./model { is_in_globe, stands }
-import ./world { World, run_until }
-
-fn size(world: World) -> Size { world.builder.tower.placed.size }
+import ./world { World }
 
 test "Undo takes back a person's newest book with the moths' later ones, and pauses" {
   var world = empty_table()

@@ -1,6 +1,6 @@
 import shading
 import ./book { Placement }
-import ./world { run_until }
+import ./handling { press_book, run_until }
 
 test "each cause of a stop names the limiting book, and any that was refused" {
   var room = World(1)
@@ -25,7 +25,7 @@ test "nobody is invited to build on a tower that's being shelved" {
   room.toggle(:paused)
   room.start_over()
   expect caption(room) == "Shelving the books for a fresh start…"
-  room.press(room.animation.flights[0].spot().at)
+  press_book(edit room, 0)
   room.drag(shading.vec2(-300, 20))
   expect room.pointer.grip is :held(_, :cart)
     and caption(room) == "Shelving the books for a fresh start…"

@@ -1,20 +1,12 @@
 import ./flight { Spot }
+import ./handling { press_book, run_until }
 import ./model
-
-pub fn run_until(edit world: World, is_done: fn(World) -> Bool) {
-  for _ in 0..3000 {
-    if is_done(world) { return }
-    world.step(0.1)
-  }
-
-  panic("it didn't happen within five minutes")
-}
 
 // One thing that a person might do with the pointer, the arrow keys or the pace.
 fn fiddle(edit world: World, edit rng: Rng) {
   tip = world.builder.tower.placed.last().map(placed => Spot.of(placed).at) else vec2(-200, 0)
   match rng.below(8) {
-    0 | 1 => world.press(world.animation.flights[rng.below(48)].spot().at)
+    0 | 1 => press_book(edit world, rng.below(48))
     2 | 3 => world.drag(tip + vec2(F32(rng.between(-60, 60)), F32(rng.between(20, 150))))
     4 | 5 => world.let_go()
     6 => world.nudge_lamp(100 * rng.between(-9, 9), 100 * rng.between(-9, 9))
@@ -48,7 +40,7 @@ test "the builder goes on from a book that a person has placed" {
   var world = World(1)
   run_until(edit world, now => now.builder.tower.placed.size == 1)
   first = world.builder.tower.placed[0]
-  world.press(world.animation.flights[0].spot().at)
+  press_book(edit world, 0)
   world.drag(vec2(F32(first.x), F32(first.top() + 20)))
   world.let_go()
   run_until(edit world, now => now.builder.is_finished())
@@ -77,7 +69,7 @@ test "a lamp that a person has hung is left alone" {
 
 test "a held book is dropped when the cart is changed" {
   var world = World(1)
-  world.press(world.animation.flights[0].spot().at)
+  press_book(edit world, 0)
   if each(true, false) { world.drag(vec2(-300, 100)) }
   world.hand_over(:encyclopedia)
   world.drag(vec2(-300, 20))
@@ -109,7 +101,7 @@ test "starting over clears the table, even if a person is quick to bring a book"
   first = copy world.builder.tower.placed[0]
   world.toggle(:paused)
   world.start_over()
-  world.press(world.animation.flights[0].spot().at)
+  press_book(edit world, 0)
   world.drag(vec2(F32(first.x), F32(first.top() + 20)))
   lets_go = each(true, false)
   if lets_go { world.let_go() }
@@ -148,7 +140,7 @@ test "while a person and the builder take turns, each placed book is drawn just 
     spare = world.builder.spare()
     book = rng.choice(spare) else break
     (x, y) = if rng.choice(before) is some(below) { (below.x, below.top()) } else { (-100, 0) }
-    world.press(world.animation.spot_of(book).at)
+    press_book(edit world, book.id)
     world.drag(vec2(F32(x + rng.between(-150, 150)), F32(y + rng.between(0, 150))))
     world.step(0.1)
     offered = world.offer()
@@ -197,7 +189,7 @@ fn built_by_hand() -> World {
   var world = World(1)
   world.toggle(:paused)
   for id in 0..2 {
-    world.press(world.animation.flights[id].spot().at)
+    press_book(edit world, id)
     world.drag(vec2(-100, F32(20 + 50 * id)))
     world.let_go()
   }
