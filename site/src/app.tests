@@ -3,18 +3,16 @@ import test_tabs { BrowserTab, becomes_true, css, open_tab, wait }
 import ./balance { Balance }
 import ./book { Placement }
 import ./flight { Spot }
-import ./looking {
-  brightness, caption, click_at, figures, first_world, is_wood, middle_of, open_room, point_at,
-  seen_at, shows_book, skip,
-}
+import ./looking { brightness, first_world, is_wood, middle_of, seen_at, shows_book, skip }
 import ./titles { title }
+import ./visiting { caption, click_at, figures, hold, on_cart, open_room, point_at }
 import ./world { World }
 
 with test_tabs
 
 test "the table ends at its edge, beside a cart of books and under a night sky" {
   set_time_limit(480s)
-  tab = open_room()
+  tab = open_room(is_drawn: true)
   expect is_wood(seen_at(tab, -10, -20)) and not is_wood(seen_at(tab, 10, -20))
   expect not is_wood(seen_at(tab, -10, 10))
   expect is_wood(seen_at(tab, 900, -605))
@@ -28,7 +26,7 @@ test "a browser with no GPU is told so" {
 
 test "the first tower grows by itself, and each of its books is drawn in its own color" {
   set_time_limit(480s)
-  tab = open_room()
+  tab = open_room(is_drawn: true)
   placed = first_world().builder.tower.placed
   expect not shows_book(tab, placed[0])
 
@@ -48,7 +46,7 @@ test "the first tower grows by itself, and each of its books is drawn in its own
 
 test "the lamp goes where the air is clicked" {
   set_time_limit(480s)
-  tab = open_room()
+  tab = open_room(is_drawn: true)
   expect brightness(seen_at(tab, 600, 400)) < 300
   click_at(tab, 600, 400)
   skip(tab, 1s)
@@ -57,7 +55,7 @@ test "the lamp goes where the air is clicked" {
 
 test "a book casts a shadow away from the lamp" {
   set_time_limit(480s)
-  tab = open_room()
+  tab = open_room(is_drawn: true)
   point_at(tab, 900, 90)
   tab.pointer_down()
   skip(tab, 1s)
@@ -68,7 +66,7 @@ test "a book casts a shadow away from the lamp" {
 
 test "the tightest balance points glow, and the easiest doesn't" {
   set_time_limit(480s)
-  tab = open_room()
+  tab = open_room(is_drawn: true)
   skip(tab, 29s)
   tower = first_world().builder.tower
   points = List
@@ -81,7 +79,7 @@ test "the tightest balance points glow, and the easiest doesn't" {
 
 test "the plan is sketched before it's built" {
   set_time_limit(480s)
-  tab = open_room()
+  tab = open_room(is_drawn: true)
   far_back = first_world().builder.tower.placed.min_by(placed => placed.x) else panic("no books")
   bare = middle_of(tab, far_back)
   skip(tab, 3700ms)
@@ -90,7 +88,7 @@ test "the plan is sketched before it's built" {
 
 test "when the builder stops, the limiting book and the refused one are marked in red" {
   set_time_limit(480s)
-  tab = open_room()
+  tab = open_room(is_drawn: true)
   click_at(tab, 1900, 500)
   skip(tab, 70s)
   builder = first_world(shading.vec2(1900, 500)).builder
@@ -106,7 +104,7 @@ test "when the builder stops, the limiting book and the refused one are marked i
 
 test "a spine has its title on it" {
   set_time_limit(480s)
-  tab = open_room()
+  tab = open_room(is_drawn: true)
   books = World(1).builder.books
   at = Spot.on_cart(books, 6).at
 
@@ -122,7 +120,7 @@ test "a spine has its title on it" {
 
 test "the work can be paused and hurried, and given another cart" {
   set_time_limit(480s)
-  tab = open_room()
+  tab = open_room(is_drawn: true)
   expect caption(tab) == "Working out the balance…"
   tab.click("Pause")
   skip(tab, 10s)
@@ -141,7 +139,7 @@ test "the work can be paused and hurried, and given another cart" {
 
 test "the tower outlasts the loss of the GPU" {
   set_time_limit(480s)
-  tab = open_room()
+  tab = open_room(is_drawn: true)
   skip(tab, 8s)
   tab.lose_gpu(missing_for: 1s)
   skip(tab, 2500ms)
@@ -150,7 +148,7 @@ test "the tower outlasts the loss of the GPU" {
 
 test "pale moths circle the lamp" {
   set_time_limit(480s)
-  tab = open_room()
+  tab = open_room(is_drawn: true)
   tab.click("Pause")
   skip(tab, 4s)
   var twin = World(1)
@@ -172,7 +170,7 @@ test "pale moths circle the lamp" {
 
 test "pointing at a book shows what it carries, and where that weight falls" {
   set_time_limit(480s)
-  tab = open_room()
+  tab = open_room(is_drawn: true)
   skip(tab, 29s)
   placed = first_world().builder.tower.placed
   weight = placed.sum(part => Int(part.book.weight))
@@ -195,20 +193,20 @@ test "pointing at a book shows what it carries, and where that weight falls" {
   expect brightness(seen_at(tab, 1380, 760)) > 650
 }
 
-// Picks a book off the cart, and holds it at a place.
-fn hold(tab: BrowserTab, id: Size, x: Int, y: Int) {
-  point_at(tab, Spot.on_cart(World(1).builder.books, id).at.x.to_int_clamped(), -500)
+// Picks a book off the first cart, once the caption has named it, and holds it at a place.
+fn pick_up(tab: BrowserTab, id: Size, x: Int, y: Int) {
+  from = on_cart(World(1).builder.books, id)
+  point_at(tab, from.0, from.1)
   expect caption(tab).starts_with("“{title(:assorted, id)}” weighs ")
-  tab.pointer_down()
-  point_at(tab, x, y)
+  hold(tab, from, (x, y))
   wait(200ms)
 }
 
 test "a person can place a book by hand, but not one that would tip the tower" {
   set_time_limit(480s)
-  tab = open_room()
+  tab = open_room(is_drawn: true)
   tab.click("Pause")
-  hold(tab, 0, -20, 60)
+  pick_up(tab, 0, -20, 60)
   expect caption(tab) == "“War and Poise” would balance there."
   expect seen_at(tab, -20, 15).g > seen_at(tab, -20, 15).r
   tab.pointer_up()
@@ -222,7 +220,7 @@ test "a person can place a book by hand, but not one that would tip the tower" {
   expect seen_at(tab, right - 6, top - 6).r > 70
   expect seen_at(tab, right + 8, top - 6).r < 70 and seen_at(tab, right - 6, top + 8).r < 70
 
-  hold(tab, 6, 60, 90)
+  pick_up(tab, 6, 60, 90)
   expect caption(tab) == "“The Iliad Tilts” would tip “War and Poise”."
   tab.pointer_up()
   expect figures(tab)[2] == "1 of 48"
@@ -230,11 +228,11 @@ test "a person can place a book by hand, but not one that would tip the tower" {
 
 test "a book that's held in the globe is marked in red, and isn't placed" {
   set_time_limit(480s)
-  tab = open_room()
+  tab = open_room(is_drawn: true)
   tab.click("Pause")
   click_at(tab, -150, 90)
   skip(tab, 1s)
-  hold(tab, 0, -20, 60)
+  pick_up(tab, 0, -20, 60)
   expect caption(tab) == "The lamp is in the way of “War and Poise”."
   expect seen_at(tab, -20, 15).r > seen_at(tab, -20, 15).g + 40
   tab.pointer_up()
@@ -243,12 +241,12 @@ test "a book that's held in the globe is marked in red, and isn't placed" {
 
 test "the lamp stays put for a click on the cart, or one that would hang it in a book" {
   set_time_limit(480s)
-  tab = open_room()
+  tab = open_room(is_drawn: true)
   tab.click("Pause")
   click_at(tab, 900, -605)
   click_at(tab, 500, -1)
   expect tab.attribute("Let the lamp wander", "aria-pressed") == "true"
-  hold(tab, 0, -20, 60)
+  pick_up(tab, 0, -20, 60)
   tab.pointer_up()
   click_at(tab, -20, 100)
   skip(tab, 1s)
@@ -261,7 +259,7 @@ test "the lamp stays put for a click on the cart, or one that would hang it in a
 
 test "a pinch zooms in on what's between the fingers, and leaves the lamp alone" {
   set_time_limit(480s)
-  tab = open_room()
+  tab = open_room(is_drawn: true)
   tab.click("Pause")
   skip(tab, 1s)
 
@@ -278,7 +276,7 @@ test "a pinch zooms in on what's between the fingers, and leaves the lamp alone"
 
 test "the keys move the lamp and pause the work, and the help lists them" {
   set_time_limit(480s)
-  tab = open_room()
+  tab = open_room(is_drawn: true)
   for key in ["p", "left", "left", "left", "right", "down", "down", "down", "up"] { tab.press(key) }
   skip(tab, 1s)
   expect brightness(seen_at(tab, 1180, 560)) > 650 and caption(tab).starts_with("Paused.")
@@ -291,7 +289,7 @@ test "the keys move the lamp and pause the work, and the help lists them" {
 
 test "the keys move the lamp after a cart is picked, and choose carts after a tab to the menu" {
   set_time_limit(480s)
-  tab = open_room()
+  tab = open_room(is_drawn: true)
   tab.click("Let the lamp wander")
 
   // No pointer of a test's can reach the browser's own list, but this picks from it with no key.
@@ -318,6 +316,6 @@ test "the keys move the lamp after a cart is picked, and choose carts after a ta
 
 test "a ginger cat sleeps under the table" {
   set_time_limit(480s)
-  fur = seen_at(open_room(), -480, -630)
+  fur = seen_at(open_room(is_drawn: true), -480, -630)
   expect fur.r > 120 and fur.r > fur.g > fur.b
 }

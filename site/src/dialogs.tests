@@ -1,7 +1,7 @@
 // Help and the list of puzzles, in windows that are too low for them.
 import random
 import test_tabs { BrowserTab, becomes_true, css, wait }
-import ./looking { choose, open_undrawn }
+import ./visiting { choose, open_room }
 
 with test_tabs
 
@@ -14,7 +14,7 @@ fn is_in_sight(tab: BrowserTab, target: Str) -> Bool {
 
 test "Help opens with its heading and first paragraph in sight, even after it's been scrolled" {
   set_time_limit(480s)
-  tab = open_undrawn()
+  tab = open_room()
   for (width, height) in [(1366, 650), (1280, 800), (390, 664), (640, 440)] {
     tab.resize(width, height)
     if width == 640 { choose(tab, "Counterweight") }
@@ -31,7 +31,7 @@ test "Help opens with its heading and first paragraph in sight, even after it's 
 
 test "the list of puzzles opens with its heading in sight" {
   set_time_limit(480s)
-  tab = open_undrawn()
+  tab = open_room()
   tab.resize(844, 390)
   tab.click("Puzzles")
   expect is_in_sight(tab, css("h2", text: "Choose a puzzle"))
@@ -41,7 +41,7 @@ fn heading_y(tab: BrowserTab) -> F64 { tab.bounding_box(css("dialog h2")).y }
 
 test "in any window, a dialog opens at its top, and the keys scroll it, cross it and close it" {
   set_time_limit(480s)
-  tab = open_undrawn()
+  tab = open_room()
   tab.click("Pause")
   var rng = random.new(1)
   for round in 0..12 {

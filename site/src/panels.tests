@@ -1,6 +1,6 @@
 import test_tabs { BrowserTab, wait }
 import ./commands
-import ./looking { can_undo, caption, figures, is_on, open_room, point_at }
+import ./visiting { can_undo, caption, drag, figures, is_on, open_room }
 
 with test_tabs
 
@@ -34,10 +34,7 @@ fn lay_a_book(tab: BrowserTab) {
   if not is_on(tab, "Pause") { tab.click("Pause") }
   tab.click("Start over")
   wait(1s)
-  point_at(tab, 15, -552)
-  tab.pointer_down()
-  point_at(tab, -300, 20)
-  tab.pointer_up()
+  drag(tab, (15, -552), (-300, 20))
   tab.click("Pause")
   expect can_undo(tab)
 }
@@ -45,7 +42,6 @@ fn lay_a_book(tab: BrowserTab) {
 test "the Undo button takes back a person's book, and is dimmed when there's none" {
   set_time_limit(480s)
   tab = open_room()
-  tab.set_gpu_drawing(false)
   expect not can_undo(tab)
   lay_a_book(tab)
   tab.click("Undo")
@@ -55,7 +51,6 @@ test "the Undo button takes back a person's book, and is dimmed when there's non
 test "however a pointer has used the Cart menu, each key does what Help lists" {
   set_time_limit(480s)
   tab = open_room()
-  tab.set_gpu_drawing(false)
   for visit in Visit.all {
     for command in commands.all {
       if command.id == :undo { lay_a_book(tab) }
@@ -82,7 +77,6 @@ test "however a pointer has used the Cart menu, each key does what Help lists" {
 test "however a pointer has used the Cart menu, a stray key hands over no other cart" {
   set_time_limit(480s)
   tab = open_room()
-  tab.set_gpu_drawing(false)
   for visit in Visit.all {
     for key in ["e", "end", "home", "pagedown", "pageup"] {
       use_menu(tab, visit)

@@ -1,8 +1,9 @@
 // Stretches of play on the page, in which the pointer, the keys, the caption and saving all meet.
 import test_tabs { BrowserTab, becomes_true, css, wait }
-import ./looking {
-  brightness, build_in, caption, choose, click_at, drag, drag_in, figures, is_on, open_undrawn,
-  pixel_in, point_at, point_in, seen_at, skip,
+import ./looking { brightness, seen_at, skip }
+import ./visiting {
+  build_in, caption, choose, click_at, drag, figures, hold, is_on, open_encyclopedia, open_room,
+  open_with, place_in, place_volumes, point_at, reload,
 }
 
 with test_tabs
@@ -10,29 +11,21 @@ with test_tabs
 const at_par = [(-5, 20), (-145, 190), (132, 60)]
 const cart = (70, -500)
 
-fn reload(tab: BrowserTab) {
-  tab.reload()
-  wait(300ms)
-}
-
 test "a millimeter decides whether a book would tip the one below" {
   set_time_limit(480s)
-  tab = open_undrawn()
+  tab = open_room()
   choose(tab, "Featherweight")
-  expect drag_in(tab, :featherweight, 2, -1, 24) == "“The Lean Years” would balance there."
-  expect drag_in(tab, :featherweight, 3, 33, 59) == "“Jane Air” would tip “The Lean Years”."
+  expect place_in(tab, :featherweight, 2, -1, 24) == "“The Lean Years” would balance there."
+  expect place_in(tab, :featherweight, 3, 33, 59) == "“Jane Air” would tip “The Lean Years”."
   wait(1s)
-  _ = drag_in(tab, :featherweight, 3, 32, 59)
+  _ = place_in(tab, :featherweight, 3, 32, 59)
   expect figures(tab)[..2] == ["2 of 5", "< 0.1 mm"]
 }
 
 // Free play is paused, with one volume lying on another.
 fn open_with_two_volumes() -> BrowserTab {
-  tab = open_undrawn()
-  tab.click("Pause")
-  tab.type("Cart", "Encyclopedia")
-  wait(1s)
-  for id, place in [(-75, 20), (48, 60)] { drag(tab, none, (30 + 40 * id, -500), place) }
+  tab = open_encyclopedia()
+  place_volumes(tab, [(-75, 20), (48, 60)])
   tab
 }
 
@@ -41,14 +34,14 @@ test "pointing at the cart ends the lamp's refusal at once, but not a book's" {
   stays = "“Volume 1” has to stay, since it has a book on it."
   weight = "“Volume 4” weighs 1,440 g. Drag it up to place it yourself."
   tab = open_with_two_volumes()
-  drag(tab, none, (-75, 20), cart)
+  drag(tab, (-75, 20), cart)
   expect caption(tab) == stays
   click_at(tab, 48, 120)
   expect caption(tab) == "There's no room for the lamp there."
   point_at(tab, 150, -500)
   expect caption(tab) == weight
 
-  drag(tab, none, (-75, 20), cart)
+  drag(tab, (-75, 20), cart)
   point_at(tab, 150, -500)
   expect caption(tab) == stays
   wait(5s)
@@ -63,33 +56,27 @@ test "the record outlasts Undo and taking a book out" {
   tab.press("u")
   wait(200ms)
   expect figures(tab)[..2] == ["75 mm", "198 mm"]
-  drag(tab, none, (-75, 20), cart)
+  drag(tab, (-75, 20), cart)
   wait(200ms)
   expect figures(tab)[..2] == ["0 mm", "198 mm"]
 }
 
-fn hold_by_finger(tab: BrowserTab, from: (Int, Int), to: (Int, Int)) {
-  (start, end) = (pixel_in(:counterweight, from.0, from.1), pixel_in(:counterweight, to.0, to.1))
-  tab.finger_down(css("canvas"), start.0, start.1)
-  tab.finger_move(css("canvas"), end.0, end.1)
-}
-
 test "a touch that the browser cancels neither places a book nor takes one out" {
   set_time_limit(480s)
-  tab = open_undrawn(has_touch_screen: true)
+  tab = open_room(has_touch_screen: true)
   choose(tab, "Counterweight")
   build_in(tab, :counterweight, at_par[..1])
-  hold_by_finger(tab, cart, at_par[1])
+  hold(tab, cart, at_par[1], puzzle: :counterweight, device: :finger)
   expect caption(tab) == "“Volume 2” would balance there."
   tab.cancel_touch()
   expect figures(tab)[0] == "1 of 5" and caption(tab) == "You're 153 mm short."
 
   wait(1s)
   for id in 1..3 {
-    _ = drag_in(tab, :counterweight, id, at_par[id].0, at_par[id].1)
+    _ = place_in(tab, :counterweight, id, at_par[id].0, at_par[id].1)
   }
 
-  hold_by_finger(tab, at_par[2], cart)
+  hold(tab, at_par[2], cart, puzzle: :counterweight, device: :finger)
   expect caption(tab) == "Let go to send “Volume 3” back to the cart."
   tab.cancel_touch()
   expect figures(tab)[0] == "3 of 5"
@@ -99,9 +86,7 @@ test "a touch that the browser cancels neither places a book nor takes one out" 
 
 test "a dialog keeps the keys from the tower, until the loss of the GPU closes it" {
   set_time_limit(480s)
-  tab = open_undrawn()
-  choose(tab, "Counterweight")
-  build_in(tab, :counterweight, at_par)
+  tab = open_with(:counterweight, at_par)
   tab.click("Puzzles")
   for key in ["u", "r"] { tab.press(key) }
   tab.click("Close")
@@ -122,7 +107,7 @@ fn paces_on(tab: BrowserTab) -> List<Str> { ["Pause", "Hurry"].filter(pace => is
 
 test "Pause ends Hurry, and a puzzle has a pace of its own, which Show me shares" {
   set_time_limit(480s)
-  tab = open_undrawn()
+  tab = open_room()
   for key in ["h", "p"] { tab.press(key) }
   expect paces_on(tab) == ["Pause"]
   tab.press("p")
@@ -143,12 +128,8 @@ test "Pause ends Hurry, and a puzzle has a pace of its own, which Show me shares
 
 test "a book from the cart stays in hand through Start over, and then goes on the empty table" {
   set_time_limit(480s)
-  tab = open_undrawn()
-  choose(tab, "First step")
-  build_in(tab, :first_step, [(-75, 20)])
-  point_in(tab, :first_step, 70, -500)
-  tab.pointer_down()
-  point_in(tab, :first_step, 48, 60)
+  tab = open_with(:first_step, [(-75, 20)])
+  hold(tab, cart, (48, 60), puzzle: :first_step)
   tab.press("r")
   wait(1s)
   expect figures(tab)[0] == "0 of 3" and caption(tab) == "“Volume 2” would balance there."
@@ -160,7 +141,7 @@ test "a book from the cart stays in hand through Start over, and then goes on th
 
 test "a right click leaves the lamp alone" {
   set_time_limit(480s)
-  tab = open_undrawn()
+  tab = open_room()
   tab.right_click(css("canvas"))
   skip(tab, 1s)
   expect is_on(tab, "Let the lamp wander") and brightness(seen_at(tab, 1380, 760)) > 650
@@ -176,7 +157,7 @@ fn browse(tab: BrowserTab) -> List<Text> {
 
 test "the wheel zooms out no farther than free play's opening view" {
   set_time_limit(480s)
-  tab = open_undrawn()
+  tab = open_room()
   tab.click("Pause")
   opening = browse(tab)
   tab.scroll_by(css("canvas"), 0.0, 300.0)

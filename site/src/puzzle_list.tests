@@ -1,16 +1,17 @@
 // The puzzles, as they're played on the page.
 import shading { vec2 }
 import test_tabs { becomes_true, css, wait }
-import ./looking {
-  brightness, build_in, caption, choose, drag_in, figures, first_world, listed, open_undrawn,
-  pixel_in, point_in, seen_at, seen_in, shows_book, skip,
+import ./looking { brightness, first_world, seen_at, shows_book, skip }
+import ./visiting {
+  build_in, caption, choose, click_at, figures, listed, open_room, open_with, pixel_of, place_in,
+  point_at,
 }
 
 with test_tabs
 
 test "the list has each puzzle's name, par and best, and a puzzle has no Cart menu or wandering" {
   set_time_limit(480s)
-  tab = open_undrawn()
+  tab = open_room()
 
   // A low window leaves out the heading.
   tab.resize(640, 520)
@@ -34,20 +35,18 @@ test "the list has each puzzle's name, par and best, and a puzzle has no Cart me
 
 test "First step is solved at par after a near miss, and Counterweight is offered" {
   set_time_limit(480s)
-  tab = open_undrawn()
-  choose(tab, "First step")
-  build_in(tab, :first_step, [(-75, 20)])
+  tab = open_with(:first_step, [(-75, 20)])
   expect caption(tab).starts_with("You're 143 mm short.")
-  _ = drag_in(tab, :first_step, 1, 47, 60)
+  _ = place_in(tab, :first_step, 1, 47, 60)
   expect caption(tab).starts_with("You're 15 mm short.")
   expect figures(tab) == ["2 of 3", "14.0 mm", "2", "–"]
     and not tab.is_visible("Next: Counterweight")
 
   tab.click("Undo")
   wait(1s)
-  expect drag_in(tab, :first_step, 1, 63, 60) == "The lamp is in the way of “Volume 2”."
+  expect place_in(tab, :first_step, 1, 63, 60) == "The lamp is in the way of “Volume 2”."
   wait(1s)
-  _ = drag_in(tab, :first_step, 1, 48, 60)
+  _ = place_in(tab, :first_step, 1, 48, 60)
   expect caption(tab).starts_with("Solved with 2 books, at par.")
   expect figures(tab) == ["2 of 3", "13.5 mm", "2", "2"] and listed(tab)[0] == "First step 2 2"
 
@@ -59,12 +58,8 @@ test "First step is solved at par after a near miss, and Counterweight is offere
 
 test "clicks and keys leave a puzzle's lamp alone, and U empties the table" {
   set_time_limit(480s)
-  tab = open_undrawn()
-  choose(tab, "First step")
-  build_in(tab, :first_step, [(-300, 20), (-300, 60), (-300, 100)])
-  point_in(tab, :first_step, 200, 400)
-  tab.pointer_down()
-  tab.pointer_up()
+  tab = open_with(:first_step, [(-300, 20), (-300, 60), (-300, 100)])
+  click_at(tab, 200, 400, puzzle: :first_step)
   for key in ["left", "up", "right", "down", "left", "w"] { tab.press(key) }
   wait(10s)
   expect caption(tab) == "The cart is empty, and you're 362 mm short."
@@ -77,10 +72,10 @@ test "clicks and keys leave a puzzle's lamp alone, and U empties the table" {
 
 test "the last puzzle offers no next one" {
   set_time_limit(480s)
-  tab = open_undrawn()
+  tab = open_room()
   choose(tab, "Grand cantilever")
   for placed in Puzzle.cantilever.solution().placed {
-    _ = drag_in(tab, :cantilever, placed.book.id, placed.x, (placed.bottom + placed.top()) / 2)
+    _ = place_in(tab, :cantilever, placed.book.id, placed.x, (placed.bottom + placed.top()) / 2)
   }
 
   expect caption(tab).starts_with("Solved with 9 books, at par.")
@@ -89,7 +84,7 @@ test "the last puzzle offers no next one" {
 
 test "Show me reaches each lamp in par, 3 mm or more from tipping, and isn't my solving it" {
   set_time_limit(480s)
-  tab = open_undrawn()
+  tab = open_room()
   for puzzle in Puzzle.all {
     choose(tab, puzzle.title)
     tab.click("Hurry")
@@ -108,10 +103,10 @@ test "Show me reaches each lamp in par, 3 mm or more from tipping, and isn't my 
 
 test "in any window, a puzzle's figures and controls keep off its lamp, cart and solution" {
   set_time_limit(480s)
-  tab = open_undrawn(has_touch_screen: each(false, true))
+  tab = open_room(has_touch_screen: each(false, true))
   choose(tab, "Tightrope")
   for placed in Puzzle.tightrope.solution().placed {
-    _ = drag_in(tab, :tightrope, placed.book.id, placed.x, (placed.bottom + placed.top()) / 2)
+    _ = place_in(tab, :tightrope, placed.book.id, placed.x, (placed.bottom + placed.top()) / 2)
   }
 
   // This makes for the longest caption, and the most buttons.
@@ -122,13 +117,13 @@ test "in any window, a puzzle's figures and controls keep off its lamp, cart and
     tab.resize(width, height)
     wait(200ms)
     window = vec2(F32(width), F32(height))
-    (across, down) = pixel_in(:tightrope, 461, 349, window)
+    (across, down) = pixel_of(461, 349, puzzle: :tightrope, window: window)
     tab.point_at(css("canvas"), across, down)
     expect caption(tab).ends_with(" from tipping.")
 
     (header, footer) = (tab.bounding_box(css("header dl")), tab.bounding_box(css("footer")))
-    expect header.y + header.height <= pixel_in(:tightrope, 0, 498, window).1
-    expect pixel_in(:tightrope, 0, -740, window).1 <= footer.y
+    expect header.y + header.height <= pixel_of(0, 498, puzzle: :tightrope, window: window).1
+    expect pixel_of(0, -740, puzzle: :tightrope, window: window).1 <= footer.y
     for box in tab.bounding_boxes(css("footer button, header dd")) {
       expect box.x >= 0.0 and box.x + box.width <= F64(width)
     }
@@ -137,7 +132,7 @@ test "in any window, a puzzle's figures and controls keep off its lamp, cart and
 
 test "a puzzle is drawn close up, and free play comes back as it was" {
   set_time_limit(480s)
-  tab = open_undrawn()
+  tab = open_room()
   wait(29s)
   tab.click("Let the lamp wander")
   tab.click("Undo")
@@ -146,15 +141,16 @@ test "a puzzle is drawn close up, and free play comes back as it was" {
 
   choose(tab, "First step")
   build_in(tab, :first_step, [(-75, 20), (48, 60)])
-  point_in(tab, :first_step, -300, 100)
+  point_at(tab, -300, 100, puzzle: :first_step)
   skip(tab, 1s)
-  expect brightness(seen_in(tab, :first_step, 270, 90)) > 650
+  expect brightness(seen_at(tab, 270, 90, puzzle: :first_step)) > 650
 
   // The first volume is red and the second teal, and the third, in gold, is still on the cart.
-  (first, second) = (seen_in(tab, :first_step, -150, 20), seen_in(tab, :first_step, -25, 60))
+  (first, second) =
+    (seen_at(tab, -150, 20, puzzle: :first_step), seen_at(tab, -25, 60, puzzle: :first_step))
   expect first.r > 2 * first.g and second.g > second.r
-  expect brightness(seen_in(tab, :first_step, 110, -515))
-    > brightness(seen_in(tab, :first_step, 70, -515)) + 100
+  expect brightness(seen_at(tab, 110, -515, puzzle: :first_step))
+    > brightness(seen_at(tab, 70, -515, puzzle: :first_step)) + 100
 
   tab.set_gpu_drawing(false)
   choose(tab, "Free play")

@@ -1,5 +1,7 @@
 import test_tabs { BrowserTab, becomes_true, css, wait }
-import ./looking { build_in, caption, choose, drag_in, figures, listed, open_undrawn, point_in }
+import ./visiting {
+  build_in, caption, choose, figures, listed, open_room, open_with, place_in, point_at, reload,
+}
 
 with test_tabs
 
@@ -7,23 +9,16 @@ const first_step_at_par = [(-75, 20), (48, 60)]
 const at_par = [(-5, 20), (-145, 190), (132, 60)]
 const one_over_par = [(-110, 20), (-70, 60), (0, 100), (140, 140)]
 
-fn reload(tab: BrowserTab) {
-  tab.reload()
-  wait(300ms)
-}
-
 fn notices(tab: BrowserTab, text: Str) -> Int { tab.count(css(".toast"), showing: text) }
 
 test "a reload keeps the open puzzle, its tower and the bests, and Undo still works" {
   set_time_limit(480s)
-  tab = open_undrawn()
-  choose(tab, "First step")
-  build_in(tab, :first_step, first_step_at_par)
+  tab = open_with(:first_step, first_step_at_par)
   choose(tab, "Counterweight")
   build_in(tab, :counterweight, at_par[..2])
   reload(tab)
   expect figures(tab) == ["2 of 5", "10.0 mm", "3", "–"] and notices(tab, "") == 0
-  point_in(tab, :counterweight, -145, 330)
+  point_at(tab, -145, 330, puzzle: :counterweight)
   expect caption(tab).ends_with("“Volume 2” weighs 1,440 g, and is 10.0 mm from tipping.")
   tab.click("Undo")
   expect figures(tab)[..2] == ["1 of 5", "5.0 mm"] and listed(tab)[0] == "First step 2 2"
@@ -42,9 +37,7 @@ test "a reload keeps the open puzzle, its tower and the bests, and Undo still wo
 
 test "a reload or Back to mine gives my own tower while the moths' second book is in the air" {
   set_time_limit(480s)
-  tab = open_undrawn()
-  choose(tab, "Counterweight")
-  build_in(tab, :counterweight, at_par[..1])
+  tab = open_with(:counterweight, at_par[..1])
   for reloads in [false, true] {
     tab.click("Show me")
     expect becomes_true(5s, () => caption(tab).starts_with("Weighting the back"))
@@ -58,7 +51,7 @@ test "a reload or Back to mine gives my own tower while the moths' second book i
 
 test "of two tabs, the better best is kept, and the tower that was changed last" {
   set_time_limit(480s)
-  tabs = [open_undrawn(), open_undrawn()]
+  tabs = [open_room(), open_room()]
   for tab in tabs { choose(tab, "Counterweight") }
   solutions: List<List<(Int, Int)>> = each([at_par, one_over_par], [one_over_par, at_par])
   for at, tab in tabs { build_in(tab, :counterweight, solutions[at]) }
@@ -82,7 +75,7 @@ const saved_par = `{"moves":[{"book":0,"pose":"flat","x":-5},`
 
 test "a tab that didn't hear of a better best doesn't save over it" {
   set_time_limit(480s)
-  tab = open_undrawn()
+  tab = open_room()
   choose(tab, "Counterweight")
   tab.store(:local, "puzzles/counterweight/best", saved_par, is_heard: false)
   build_in(tab, :counterweight, one_over_par)
@@ -91,9 +84,7 @@ test "a tab that didn't hear of a better best doesn't save over it" {
 
 test "a best whose tower lacks its counterweight is dropped, with a notice, and the rest are kept" {
   set_time_limit(480s)
-  tab = open_undrawn()
-  choose(tab, "First step")
-  build_in(tab, :first_step, first_step_at_par)
+  tab = open_with(:first_step, first_step_at_par)
   choose(tab, "Counterweight")
   build_in(tab, :counterweight, at_par)
   expect tab.stored(:local, "puzzles/counterweight/best") == saved_par
@@ -109,7 +100,7 @@ test "a best whose tower lacks its counterweight is dropped, with a notice, and 
 
 test "each kind of damage drops just what's damaged" {
   set_time_limit(480s)
-  tab = open_undrawn()
+  tab = open_room()
   damages = [
     ("counterweight/tower", saved_par[..50]),
     ("counterweight/tower", "\{}"),
@@ -136,12 +127,10 @@ test "each kind of damage drops just what's damaged" {
 
 test "if the browser can't save, I'm told once and play on, and it's saved once there's room" {
   set_time_limit(480s)
-  tab = open_undrawn()
-  choose(tab, "First step")
-  build_in(tab, :first_step, first_step_at_par[..1])
+  tab = open_with(:first_step, first_step_at_par[..1])
   expect notices(tab, "") == 0
   tab.set_storage_full(true)
-  _ = drag_in(tab, :first_step, 1, 48, 60)
+  _ = place_in(tab, :first_step, 1, 48, 60)
   expect notices(tab, "This browser can't save") == 1
   for title in ["Counterweight", "First step"] { choose(tab, title) }
   expect figures(tab) == ["2 of 3", "13.5 mm", "2", "2"] and notices(tab, "") == 1
@@ -155,7 +144,7 @@ test "if the browser can't save, I'm told once and play on, and it's saved once 
 
 test "a tower that couldn't be saved gives way to one that another tab has saved since" {
   set_time_limit(480s)
-  tab = open_undrawn()
+  tab = open_room()
   choose(tab, "Counterweight")
   tab.set_storage_full(true)
   build_in(tab, :counterweight, at_par[..1])

@@ -4,9 +4,9 @@ import shading { vec2 }
 import test_tabs { css, wait }
 import ./book { Book }
 import ./handling { copy_tower, press_book }
-import ./looking { build_in, caption, choose, figures, open_undrawn, point_in }
 import ./puzzle { Puzzle }
 import ./tower { Tower }
+import ./visiting { caption, figures, open_with, point_at }
 import ./words
 import ./world { World }
 
@@ -15,10 +15,8 @@ const hint = "Hold it low over a surface to lay it flat, or higher to stand it u
 
 test "the caption and Help say that only one book may rest on the table" with test_tabs {
   set_time_limit(480s)
-  tab = open_undrawn()
-  choose(tab, "Counterweight")
-  build_in(tab, :counterweight, [(-75, 20)])
-  point_in(tab, :counterweight, 70, -500)
+  tab = open_with(:counterweight, [(-75, 20)])
+  point_at(tab, 70, -500, puzzle: :counterweight)
   tab.pointer_down()
   places = [
     (-600, 400, hint),
@@ -28,13 +26,13 @@ test "the caption and Help say that only one book may rest on the table" with te
   ]
 
   for (x, y, advice) in places {
-    point_in(tab, :counterweight, x, y)
+    point_at(tab, x, y, puzzle: :counterweight)
     expect caption(tab) == advice
   }
 
   tab.pointer_up()
   wait(1s)
-  point_in(tab, :counterweight, 70, -500)
+  point_at(tab, 70, -500, puzzle: :counterweight)
   expect caption(tab).starts_with("“Volume 2” weighs ") and figures(tab)[0] == "1 of 5"
   tab.click("Help")
   expect tab.has_text(css("dialog"), "Only one book may rest on the table")

@@ -1,10 +1,11 @@
 // What a person does while the page says that it needs WebGPU.
 import test_tabs { BrowserTab, becomes_true, css, open_blank_tab, wait }
 import ./commands
-import ./looking {
-  build_in, caption, choose, drag, figures, is_on, open_undrawn, pixel_in, point_in,
-}
 import ./puzzle { Puzzle }
+import ./visiting {
+  Device, DragStep, Place, caption, drag, figures, is_on, open_encyclopedia, open_with,
+  place_volumes, point_at,
+}
 
 with test_tabs
 
@@ -14,13 +15,6 @@ const cart = (70, -500)
 
 fn saved(tab: BrowserTab) -> List<(Text, Text?)> {
   tab.stored_keys(:local).sorted().map(key => (key, tab.stored(:local, key)))
-}
-
-fn solve_counterweight() -> BrowserTab {
-  tab = open_undrawn()
-  choose(tab, "Counterweight")
-  build_in(tab, :counterweight, at_par)
-  tab
 }
 
 // Takes the GPU away, and takes these steps while the message shows.
@@ -34,11 +28,11 @@ fn unseen(tab: BrowserTab, steps: fn()) {
 
 test "keys and a drag leave a solved puzzle alone until the GPU is back" {
   set_time_limit(480s)
-  tab = solve_counterweight()
+  tab = open_with(:counterweight, at_par)
   before = saved(tab)
   unseen(tab, () => {
     for key in ["u", "r", "p"] { tab.press(key) }
-    drag(tab, :counterweight, (132, 60), cart)
+    drag(tab, (132, 60), cart, puzzle: :counterweight)
     expect saved(tab) == before
   })
 
@@ -49,7 +43,7 @@ test "keys and a drag leave a solved puzzle alone until the GPU is back" {
 
 test "keys leave a saved tower alone in a browser that never had a GPU" {
   set_time_limit(480s)
-  before = saved(solve_counterweight())
+  before = saved(open_with(:counterweight, at_par))
   tab = open_blank_tab(browser: "old")
   for (key, text) in before { tab.store(:local, key, text) }
   tab.visit("/")
@@ -60,12 +54,9 @@ test "keys leave a saved tower alone in a browser that never had a GPU" {
 
 // The same tower in Counterweight, or else in free play, which is paused, with wandering on.
 fn open_with_tower(puzzle: Puzzle?) -> BrowserTab {
-  if puzzle is not none { return solve_counterweight() }
-  tab = open_undrawn()
-  tab.click("Pause")
-  tab.type("Cart", "Encyclopedia")
-  wait(1s)
-  for id, place in at_par { drag(tab, none, (30 + 40 * id, -500), place) }
+  if puzzle is not none { return open_with(:counterweight, at_par) }
+  tab = open_encyclopedia()
+  place_volumes(tab, at_par)
   tab.click("Let the lamp wander")
   expect figures(tab)[2] == "3 of 48" and is_on(tab, "Let the lamp wander")
   tab
@@ -77,7 +68,7 @@ fn work(tab: BrowserTab, puzzle: Puzzle?) -> Text {
   wait(1s)
   var seen = saved(tab).map(((key, text)) => "{key} {text else ""}")
   for (x, y) in [(-145, 330), (275, 60)] {
-    point_in(tab, puzzle, x, y)
+    point_at(tab, x, y, puzzle: puzzle)
     expect caption(tab).ends_with(" from tipping.")
     seen.push(caption(tab))
   }
@@ -85,9 +76,7 @@ fn work(tab: BrowserTab, puzzle: Puzzle?) -> Text {
   (seen + [tab.screen()]).join("\n")
 }
 
-type Device = mouse | finger
-type Step = press | move | lift
-data Way { from: (Int, Int), to: (Int, Int) }
+data Way { from: Place, to: Place }
 
 // These hang the lamp if it's free play, place a book, and take one out.
 const ways = [
@@ -96,23 +85,8 @@ const ways = [
   Way { from: (132, 60), to: cart },
 ]
 
-// Takes some of the steps of a drag.
-fn Device.drag(self, tab: BrowserTab, puzzle: Puzzle?, way: Way, steps: [Step]) {
-  for step in steps {
-    place = if step == :press { way.from } else { way.to }
-    (x, y) = pixel_in(puzzle, place.0, place.1)
-    match (self, step) {
-      (:mouse, :press) => {
-        tab.point_at(css("canvas"), x, y)
-        tab.pointer_down()
-      }
-      (:mouse, :move) => tab.point_at(css("canvas"), x, y)
-      (:mouse, :lift) => tab.pointer_up()
-      (:finger, :press) => tab.finger_down(css("canvas"), x, y)
-      (:finger, :move) => tab.finger_move(css("canvas"), x, y)
-      (:finger, :lift) => tab.finger_up()
-    }
-  }
+fn Way.drag(self, tab: BrowserTab, puzzle: Puzzle?, device: Device, steps: [DragStep]) {
+  drag(tab, @from, @to, puzzle: puzzle, device: device, steps: steps)
 }
 
 test "no key, wheel or pinch changes anything while the message shows" {
@@ -150,19 +124,19 @@ test "a drag changes nothing if the message shows at any time between its press 
     // The message shows for the steps from `first` up to `end`, which may be none of them.
     for first in 0..3 {
       for end in max(first, 1)..=3 {
-        device.drag(tab, puzzle, way, Step.all[..first])
-        unseen(tab, () => device.drag(tab, puzzle, way, Step.all[first..end]))
-        device.drag(tab, puzzle, way, Step.all[end..])
+        way.drag(tab, puzzle, device, DragStep.all[..first])
+        unseen(tab, () => way.drag(tab, puzzle, device, DragStep.all[first..end]))
+        way.drag(tab, puzzle, device, DragStep.all[end..])
         expect work(tab, puzzle) == before
       }
     }
   }
 
   // In sight, the same drags do their work.
-  device.drag(tab, puzzle, ways[0], Step.all)
+  ways[0].drag(tab, puzzle, device, DragStep.all)
   expect puzzle is not none or not is_on(tab, "Let the lamp wander")
-  device.drag(tab, puzzle, ways[1], Step.all)
+  ways[1].drag(tab, puzzle, device, DragStep.all)
   expect figures(tab).any(figure => figure.starts_with("4 of "))
-  device.drag(tab, puzzle, ways[2], Step.all)
+  ways[2].drag(tab, puzzle, device, DragStep.all)
   expect figures(tab).any(figure => figure.starts_with("3 of "))
 }
