@@ -1,10 +1,11 @@
 import shading
 import ./handling { copy_tower, expect_refusal, press_book, put, run_until, settle }
 import ./pacing { Pace }
+import ./places { counterweight_over_par, first_step_at_par }
 import ./words { caption }
 
 // Places books with their middles at these places, and gives the caption.
-pub fn play(edit game: Game, places: [(Int, Int)]) -> Text {
+fn play(edit game: Game, places: [(Int, Int)]) -> Text {
   for (x, y) in places {
     put(edit game.world, x, y)
     _ = game.note_work()
@@ -20,13 +21,11 @@ fn start_over(edit game: Game) {
   for _ in 0..2 { settle(edit game.world) }
 }
 
-pub const one_over_par = [(-110, 20), (-70, 60), (0, 100), (140, 140)]
-
 test "a best is the fewest books that have reached the lamp, and outlasts starting over" {
   var game = Game(1)
   game.open(:counterweight)
-  expect play(edit game, one_over_par[..3]).ends_with(" short.") and game.bests.is_empty()
-  expect play(edit game, one_over_par[3..]) == "Solved with 4 books, 1 over par."
+  expect play(edit game, counterweight_over_par[..3]).ends_with(" short.") and game.bests.is_empty()
+  expect play(edit game, counterweight_over_par[3..]) == "Solved with 4 books, 1 over par."
   expect game.best(:counterweight) == 4
   start_over(edit game)
   expect game.best(:counterweight) == 4 and game.world.builder.tower.placed.is_empty()
@@ -37,7 +36,7 @@ test "a best is the fewest books that have reached the lamp, and outlasts starti
   expect game.best(:counterweight) == 3
   expect play(edit game, [(-145, 360)]) == "Solved with 4 books, 1 over par."
   start_over(edit game)
-  _ = play(edit game, one_over_par)
+  _ = play(edit game, counterweight_over_par)
   expect game.best(:counterweight) == 3 and game.bests.size == 1
 }
 
@@ -68,7 +67,7 @@ test "free play is just as it was left, and earns no best" {
   before = copy game.world
 
   game.open(:first_step)
-  _ = play(edit game, [(-75, 20), (48, 60)])
+  _ = play(edit game, first_step_at_par)
   game.open(:counterweight)
   settle(edit game.world)
   for _ in 0..2 { game.open(none) }

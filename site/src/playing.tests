@@ -1,15 +1,13 @@
 // Stretches of play on the page, in which the pointer, the keys, the caption and saving all meet.
 import test_tabs { BrowserTab, becomes_true, css, wait }
 import ./looking { brightness, seen_at, skip }
+import ./places { cart, counterweight_at_par, first_step_at_par }
 import ./visiting {
   build_in, caption, choose, click_at, drag, figures, hold, is_on, open_encyclopedia, open_room,
   open_with, place_in, place_volumes, point_at, reload,
 }
 
 with test_tabs
-
-const at_par = [(-5, 20), (-145, 190), (132, 60)]
-const cart = (70, -500)
 
 test "a millimeter decides whether a book would tip the one below" {
   set_time_limit(480s)
@@ -25,7 +23,7 @@ test "a millimeter decides whether a book would tip the one below" {
 // Free play is paused, with one volume lying on another.
 fn open_with_two_volumes() -> BrowserTab {
   tab = open_encyclopedia()
-  place_volumes(tab, [(-75, 20), (48, 60)])
+  place_volumes(tab, first_step_at_par)
   tab
 }
 
@@ -65,18 +63,18 @@ test "a touch that the browser cancels neither places a book nor takes one out" 
   set_time_limit(480s)
   tab = open_room(has_touch_screen: true)
   choose(tab, "Counterweight")
-  build_in(tab, :counterweight, at_par[..1])
-  hold(tab, cart, at_par[1], puzzle: :counterweight, device: :finger)
+  build_in(tab, :counterweight, counterweight_at_par[..1])
+  hold(tab, cart, counterweight_at_par[1], puzzle: :counterweight, device: :finger)
   expect caption(tab) == "“Volume 2” would balance there."
   tab.cancel_touch()
   expect figures(tab)[0] == "1 of 5" and caption(tab) == "You're 153 mm short."
 
   wait(1s)
   for id in 1..3 {
-    _ = place_in(tab, :counterweight, id, at_par[id].0, at_par[id].1)
+    _ = place_in(tab, :counterweight, id, counterweight_at_par[id].0, counterweight_at_par[id].1)
   }
 
-  hold(tab, at_par[2], cart, puzzle: :counterweight, device: :finger)
+  hold(tab, counterweight_at_par[2], cart, puzzle: :counterweight, device: :finger)
   expect caption(tab) == "Let go to send “Volume 3” back to the cart."
   tab.cancel_touch()
   expect figures(tab)[0] == "3 of 5"
@@ -86,7 +84,7 @@ test "a touch that the browser cancels neither places a book nor takes one out" 
 
 test "a dialog keeps the keys from the tower, until the loss of the GPU closes it" {
   set_time_limit(480s)
-  tab = open_with(:counterweight, at_par)
+  tab = open_with(:counterweight, counterweight_at_par)
   tab.click("Puzzles")
   for key in ["u", "r"] { tab.press(key) }
   tab.click("Close")

@@ -2,6 +2,7 @@
 import shading { vec2 }
 import test_tabs { becomes_true, css, wait }
 import ./looking { brightness, first_world, seen_at, shows_book, skip }
+import ./places { first_step_at_par }
 import ./visiting {
   build_in, caption, choose, click_at, figures, listed, open_room, open_with, pixel_of, place_in,
   point_at,
@@ -140,7 +141,7 @@ test "a puzzle is drawn close up, and free play comes back as it was" {
   expect before[2] == "24 of 48" and tab.attribute("Pause", "aria-pressed") == "false"
 
   choose(tab, "First step")
-  build_in(tab, :first_step, [(-75, 20), (48, 60)])
+  build_in(tab, :first_step, first_step_at_par)
   point_at(tab, -300, 100, puzzle: :first_step)
   skip(tab, 1s)
   expect brightness(seen_at(tab, 270, 90, puzzle: :first_step)) > 650

@@ -1,13 +1,10 @@
 import test_tabs { BrowserTab, becomes_true, css, wait }
+import ./places { counterweight_at_par, counterweight_over_par, first_step_at_par }
 import ./visiting {
   build_in, caption, choose, figures, listed, open_room, open_with, place_in, point_at, reload,
 }
 
 with test_tabs
-
-const first_step_at_par = [(-75, 20), (48, 60)]
-const at_par = [(-5, 20), (-145, 190), (132, 60)]
-const one_over_par = [(-110, 20), (-70, 60), (0, 100), (140, 140)]
 
 fn notices(tab: BrowserTab, text: Str) -> Int { tab.count(css(".toast"), showing: text) }
 
@@ -15,7 +12,7 @@ test "a reload keeps the open puzzle, its tower and the bests, and Undo still wo
   set_time_limit(480s)
   tab = open_with(:first_step, first_step_at_par)
   choose(tab, "Counterweight")
-  build_in(tab, :counterweight, at_par[..2])
+  build_in(tab, :counterweight, counterweight_at_par[..2])
   reload(tab)
   expect figures(tab) == ["2 of 5", "10.0 mm", "3", "–"] and notices(tab, "") == 0
   point_at(tab, -145, 330, puzzle: :counterweight)
@@ -37,7 +34,7 @@ test "a reload keeps the open puzzle, its tower and the bests, and Undo still wo
 
 test "a reload or Back to mine gives my own tower while the moths' second book is in the air" {
   set_time_limit(480s)
-  tab = open_with(:counterweight, at_par[..1])
+  tab = open_with(:counterweight, counterweight_at_par[..1])
   for reloads in [false, true] {
     tab.click("Show me")
     expect becomes_true(5s, () => caption(tab).starts_with("Weighting the back"))
@@ -53,7 +50,10 @@ test "of two tabs, the better best is kept, and the tower that was changed last"
   set_time_limit(480s)
   tabs = [open_room(), open_room()]
   for tab in tabs { choose(tab, "Counterweight") }
-  solutions: List<List<(Int, Int)>> = each([at_par, one_over_par], [one_over_par, at_par])
+  solutions: List<List<(Int, Int)>> = each(
+    [counterweight_at_par, counterweight_over_par],
+    [counterweight_over_par, counterweight_at_par],
+  )
   for at, tab in tabs { build_in(tab, :counterweight, solutions[at]) }
   for at, tab in tabs {
     expect figures(tab)[0] == "{solutions[at].size} of 5" and figures(tab)[3] == "3"
@@ -78,7 +78,7 @@ test "a tab that didn't hear of a better best doesn't save over it" {
   tab = open_room()
   choose(tab, "Counterweight")
   tab.store(:local, "puzzles/counterweight/best", saved_par, is_heard: false)
-  build_in(tab, :counterweight, one_over_par)
+  build_in(tab, :counterweight, counterweight_over_par)
   expect tab.stored(:local, "puzzles/counterweight/best") == saved_par and figures(tab)[3] == "3"
 }
 
@@ -86,7 +86,7 @@ test "a best whose tower lacks its counterweight is dropped, with a notice, and 
   set_time_limit(480s)
   tab = open_with(:first_step, first_step_at_par)
   choose(tab, "Counterweight")
-  build_in(tab, :counterweight, at_par)
+  build_in(tab, :counterweight, counterweight_at_par)
   expect tab.stored(:local, "puzzles/counterweight/best") == saved_par
   altered = saved_par.replace(`{"book":1,"pose":"upright","x":-145,"on":0},`, "")
   tab.store(:local, "puzzles/counterweight/best", altered)
@@ -147,7 +147,7 @@ test "a tower that couldn't be saved gives way to one that another tab has saved
   tab = open_room()
   choose(tab, "Counterweight")
   tab.set_storage_full(true)
-  build_in(tab, :counterweight, at_par[..1])
+  build_in(tab, :counterweight, counterweight_at_par[..1])
   tab.set_storage_full(false)
   tab.store(:local, "puzzles/counterweight/tower", saved_par)
   for title in ["Relay", "Counterweight"] { choose(tab, title) }

@@ -7,6 +7,7 @@ import ./handling {
   add_a_book, click, empty_table, hold, pull, put, run_until, settle, size, take_out,
 }
 import ./model
+import ./places { counterweight_at_par, first_step_over_par, goalposts }
 import ./tower { Tower }
 import ./words { caption }
 import ./world { World }
@@ -22,15 +23,14 @@ fn is_at_rest(world: World) -> Bool {
   })
 }
 
-// A flat volume, with two on end on it.
-fn goalposts() -> World {
+fn with_goalposts() -> World {
   var world = World.solving(:counterweight, Tower())
-  for (x, y) in [(-200, 20), (-320, 190), (-80, 190)] { put(edit world, x, y) }
+  for (x, y) in goalposts { put(edit world, x, y) }
   world
 }
 
 test "an earlier book goes to the cart, and Undo goes on with those that remain" {
-  var world = goalposts()
+  var world = with_goalposts()
   before = copy world.builder.tower.placed
   take_out(edit world, 1)
   settle(edit world)
@@ -44,7 +44,7 @@ test "an earlier book goes to the cart, and Undo goes on with those that remain"
 
 test "a held book follows the pointer, and only goes to the cart from below the table's top" {
   (x, y, goes) = each((-400, 200, false), (-400, 0, false), (-400, -1, true), (2100, -900, true))
-  var world = goalposts()
+  var world = with_goalposts()
   pull(edit world, 1, 100, -500)
   world.drag(vec2(F32(x), F32(y)))
   settle(edit world)
@@ -72,7 +72,7 @@ test "a click only inspects, even if it slips below the table's top" {
 }
 
 test "a drag that's cut short leaves the book in its place, and Undo waits until then" {
-  var world = goalposts()
+  var world = with_goalposts()
   pull(edit world, 1)
   world.undo()
   world.call_off()
@@ -82,7 +82,7 @@ test "a drag that's cut short leaves the book in its place, and Undo waits until
 }
 
 test "Start over takes a held book too" {
-  var world = goalposts()
+  var world = with_goalposts()
   pull(edit world, 1)
   world.start_over()
   expect is_at_rest(world)
@@ -94,7 +94,7 @@ test "Start over takes a held book too" {
 }
 
 test "the other books' beads stay under their own books" {
-  var world = goalposts()
+  var world = with_goalposts()
   settle(edit world)
   take_out(edit world, 1)
   world.step(0.01)
@@ -105,7 +105,7 @@ test "the other books' beads stay under their own books" {
 test "in free play, taking a book out pauses, and leaves the lamp reached where it was" {
   var world = empty_table()
   click(edit world, 270, 90)
-  for (x, y) in [(-75, 20), (-200, 190), (48, 60)] { put(edit world, x, y) }
+  for (x, y) in first_step_over_par { put(edit world, x, y) }
   world.toggle(:paused)
   pull(edit world, 1, -400, 200)
   world.let_go()
@@ -166,7 +166,7 @@ fn expect_it_stays(edit world: World, level: Size, reason: Str) {
 }
 
 test "a book with others on it stays" {
-  var world = goalposts()
+  var world = with_goalposts()
   expect_it_stays(edit world, 0, "“Volume 1” has to stay, since it has books on it.")
   expect is_at_rest(world)
   take_out(edit world, 1)
@@ -175,7 +175,7 @@ test "a book with others on it stays" {
 
 test "a counterweight stays while the tower needs it, or would as later books are undone" {
   var world = World.solving(:counterweight, Tower())
-  for (x, y) in [(-5, 20), (-145, 190), (132, 60)] { put(edit world, x, y) }
+  for (x, y) in counterweight_at_par { put(edit world, x, y) }
   expect_it_stays(edit world, 1, "“Volume 2” has to stay, or “Volume 1” would tip.")
   for (x, y) in [(-100, 190), (-100, 490)] { put(edit world, x, y) }
   expect model.stands(world.builder.tower.placed.filter(placed => placed.x != -145))
@@ -199,7 +199,7 @@ test "a book that the moths placed stays, even if it came before one of mine" {
 }
 
 test "no book can be taken while books are being shelved, and the shelving doesn't wait" {
-  var world = goalposts()
+  var world = with_goalposts()
   world.start_over()
   world.press(vec2(-320, 190))
   world.drag(vec2(100, -500))
@@ -212,7 +212,7 @@ test "no book can be taken while books are being shelved, and the shelving doesn
 }
 
 test "the reason lasts through the drag, and then for a few seconds or until I move on" {
-  var world = goalposts()
+  var world = with_goalposts()
   pull(edit world, 0)
   for _ in 0..9 { settle(edit world) }
   world.let_go()
@@ -234,7 +234,7 @@ test "the reason lasts through the drag, and then for a few seconds or until I m
 
 test "the caption follows the tower, though the pointer is left on the cart's books" {
   var world = World.solving(:first_step, Tower())
-  for (x, y) in [(-75, 20), (-200, 190), (48, 60)] { put(edit world, x, y) }
+  for (x, y) in first_step_over_par { put(edit world, x, y) }
   pull(edit world, 1, 70, -500)
   world.let_go()
   expect caption(world) == "Solved with 2 books, at par."

@@ -1,6 +1,7 @@
 // Dragging a book back to the cart, as it's done on the page.
 import test_tabs { BrowserTab, becomes_true, css, wait }
 import ./looking { brightness, first_world, seen_at, skip }
+import ./places { cart, first_step_at_par, first_step_over_par, goalposts }
 import ./puzzle { Puzzle }
 import ./titles { title }
 import ./visiting {
@@ -9,10 +10,6 @@ import ./visiting {
 }
 
 with test_tabs
-
-const goalposts = [(-200, 20), (-320, 190), (-80, 190)]
-const one_over_par = [(-75, 20), (-200, 190), (48, 60)]
-const cart = (70, -500)
 
 fn has_volume_at(tab: BrowserTab, puzzle: Puzzle, number: Int, x: Int, y: Int) -> Bool {
   point_at(tab, x, y, puzzle: puzzle)
@@ -49,7 +46,7 @@ test "a covered book stays, a click inspects, and letting go in the air changes 
 
 test "a tower that still reaches is a new best, and both outlast a reload" {
   set_time_limit(480s)
-  tab = open_with(:first_step, one_over_par)
+  tab = open_with(:first_step, first_step_over_par)
   expect caption(tab).starts_with("Solved with 3 books, 1 over par.") and figures(tab)[3] == "3"
   drag(tab, (-200, 190), cart, puzzle: :first_step)
   expect caption(tab) == "Solved with 2 books, at par."
@@ -61,7 +58,7 @@ test "a tower that still reaches is a new best, and both outlast a reload" {
 
 test "taking out the book that reaches keeps the best, and the same books solve it again" {
   set_time_limit(480s)
-  tab = open_with(:first_step, [(-75, 20), (48, 60)])
+  tab = open_with(:first_step, first_step_at_par)
   expect tab.is_visible("Next: Counterweight")
   drag(tab, (48, 60), (-300, -200), puzzle: :first_step)
   expect caption(tab) == "You're 143 mm short." and figures(tab)[3] == "2"
@@ -69,7 +66,7 @@ test "taking out the book that reaches keeps the best, and the same books solve 
   drag(tab, (-75, 20), cart, puzzle: :first_step)
   expect figures(tab) == ["0 of 3", "–", "2", "2"]
   wait(1s)
-  build_in(tab, :first_step, [(-75, 20), (48, 60)])
+  build_in(tab, :first_step, first_step_at_par)
   expect caption(tab).starts_with("Solved with 2 books, at par.")
 }
 
@@ -77,7 +74,7 @@ test "free play pauses, with its lamp still reached, even if I let go over the c
   set_time_limit(480s)
   tab = open_encyclopedia()
   click_at(tab, 270, 90)
-  place_volumes(tab, one_over_par)
+  place_volumes(tab, first_step_over_par)
   tab.click("Pause")
   expect figures(tab)[2] == "3 of 48" and not is_on(tab, "Pause")
 

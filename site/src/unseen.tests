@@ -1,6 +1,7 @@
 // What a person does while the page says that it needs WebGPU.
 import test_tabs { BrowserTab, becomes_true, css, open_blank_tab, wait }
 import ./commands
+import ./places { cart, counterweight_at_par }
 import ./puzzle { Puzzle }
 import ./visiting {
   Device, DragStep, Place, caption, drag, figures, is_on, open_encyclopedia, open_with,
@@ -10,8 +11,6 @@ import ./visiting {
 with test_tabs
 
 const message = "This page needs WebGPU."
-const at_par = [(-5, 20), (-145, 190), (132, 60)]
-const cart = (70, -500)
 
 fn saved(tab: BrowserTab) -> List<(Text, Text?)> {
   tab.stored_keys(:local).sorted().map(key => (key, tab.stored(:local, key)))
@@ -28,7 +27,7 @@ fn unseen(tab: BrowserTab, steps: fn()) {
 
 test "keys and a drag leave a solved puzzle alone until the GPU is back" {
   set_time_limit(480s)
-  tab = open_with(:counterweight, at_par)
+  tab = open_with(:counterweight, counterweight_at_par)
   before = saved(tab)
   unseen(tab, () => {
     for key in ["u", "r", "p"] { tab.press(key) }
@@ -43,7 +42,7 @@ test "keys and a drag leave a solved puzzle alone until the GPU is back" {
 
 test "keys leave a saved tower alone in a browser that never had a GPU" {
   set_time_limit(480s)
-  before = saved(open_with(:counterweight, at_par))
+  before = saved(open_with(:counterweight, counterweight_at_par))
   tab = open_blank_tab(browser: "old")
   for (key, text) in before { tab.store(:local, key, text) }
   tab.visit("/")
@@ -54,9 +53,9 @@ test "keys leave a saved tower alone in a browser that never had a GPU" {
 
 // The same tower in Counterweight, or else in free play, which is paused, with wandering on.
 fn open_with_tower(puzzle: Puzzle?) -> BrowserTab {
-  if puzzle is not none { return open_with(:counterweight, at_par) }
+  if puzzle is not none { return open_with(:counterweight, counterweight_at_par) }
   tab = open_encyclopedia()
-  place_volumes(tab, at_par)
+  place_volumes(tab, counterweight_at_par)
   tab.click("Let the lamp wander")
   expect figures(tab)[2] == "3 of 48" and is_on(tab, "Let the lamp wander")
   tab
