@@ -5,7 +5,9 @@ import ./book { Placement }
 import ./flight { Spot }
 import ./looking { brightness, first_world, is_wood, middle_of, seen_at, shows_book, skip }
 import ./titles { title }
-import ./visiting { caption, click_at, figures, hold, on_cart, open_room, point_at }
+import ./visiting {
+  Readout, caption, click_at, figure_names, figures, hold, on_cart, open_room, point_at,
+}
 import ./world { World }
 
 with test_tabs
@@ -36,12 +38,16 @@ test "the first tower grows by itself, and each of its books is drawn in its own
   for book in placed { expect shows_book(tab, book) }
   expect caption(tab) == "The lamp is reached. Point somewhere else to grow a branch."
   reach = "{(placed.map(book => book.right()).max() else 0).with_commas()} mm"
-  expect figures(tab)[..3] == [reach, reach, "{placed.size} of 48"]
+  expect figure_names(tab) == ["overhang", "record", "books", "tightest"]
+  shown = figures(tab)
+  expect shown.overhang == reach and shown.record == reach and shown.books == "{placed.size} of 48"
 
   tab.click("Start over")
   expect caption(tab) == "Shelving the books for a fresh start…"
   skip(tab, 2500ms)
-  expect figures(tab) == ["0 mm", reach, "0 of 48", "–"] and not shows_book(tab, placed[0])
+  expect figures(tab)
+      == Readout { overhang: "0 mm", record: reach, books: "0 of 48", tightest: "–" }
+    and not shows_book(tab, placed[0])
 }
 
 test "the lamp goes where the air is clicked" {
@@ -124,7 +130,7 @@ test "the work can be paused and hurried, and given another cart" {
   expect caption(tab) == "Working out the balance…"
   tab.click("Pause")
   skip(tab, 10s)
-  expect caption(tab).starts_with("Paused.") and figures(tab)[2] == "0 of 48"
+  expect caption(tab).starts_with("Paused.") and figures(tab).books == "0 of 48"
   tab.click("Hurry")
   tab.set_gpu_drawing(false)
   expect becomes_true(5s, () => caption(tab).starts_with("Reaching farther with “"))
@@ -133,7 +139,8 @@ test "the work can be paused and hurried, and given another cart" {
   expect becomes_true(8s, () => caption(tab).starts_with("The lamp is reached."))
 
   tab.type("Cart", "Encyclopedia")
-  expect figures(tab) == ["0 mm", "0 mm", "0 of 48", "–"]
+  expect figures(tab)
+    == Readout { overhang: "0 mm", record: "0 mm", books: "0 of 48", tightest: "–" }
   expect becomes_true(6s, () => caption(tab).starts_with("Reaching farther with “Volume "))
 }
 
@@ -213,7 +220,7 @@ test "a person can place a book by hand, but not one that would tip the tower" {
   wait(200ms)
   book = World(1).builder.books[0]
   expect shows_book(tab, Placement { book, pose: :flat, x: -20, bottom: 0, on: none })
-  expect figures(tab)[2..] == ["1 of 48", "20.0 mm"]
+  expect figures(tab).books == "1 of 48" and figures(tab).tightest == "20.0 mm"
 
   // It's drawn at its true size, so its red cloth ends at its top right corner.
   (right, top) = (book.length / 2 - 20, book.thickness)
@@ -223,7 +230,7 @@ test "a person can place a book by hand, but not one that would tip the tower" {
   pick_up(tab, 6, 60, 90)
   expect caption(tab) == "“The Iliad Tilts” would tip “War and Poise”."
   tab.pointer_up()
-  expect figures(tab)[2] == "1 of 48"
+  expect figures(tab).books == "1 of 48"
 }
 
 test "a book that's held in the globe is marked in red, and isn't placed" {
@@ -236,7 +243,7 @@ test "a book that's held in the globe is marked in red, and isn't placed" {
   expect caption(tab) == "The lamp is in the way of “War and Poise”."
   expect seen_at(tab, -20, 15).r > seen_at(tab, -20, 15).g + 40
   tab.pointer_up()
-  expect figures(tab)[2] == "0 of 48"
+  expect figures(tab).books == "0 of 48"
 }
 
 test "the lamp stays put for a click on the cart, or one that would hang it in a book" {

@@ -45,7 +45,7 @@ test "the Undo button takes back a person's book, and is dimmed when there's non
   expect not can_undo(tab)
   lay_a_book(tab)
   tab.click("Undo")
-  expect not can_undo(tab) and is_on(tab, "Pause") and figures(tab)[2] == "0 of 48"
+  expect not can_undo(tab) and is_on(tab, "Pause") and figures(tab).books == "0 of 48"
 }
 
 test "however a pointer has used the Cart menu, each key does what Help lists" {

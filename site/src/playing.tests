@@ -17,7 +17,7 @@ test "a millimeter decides whether a book would tip the one below" {
   expect place_in(tab, :featherweight, 3, 33, 59) == "“Jane Air” would tip “The Lean Years”."
   wait(1s)
   _ = place_in(tab, :featherweight, 3, 32, 59)
-  expect figures(tab)[..2] == ["2 of 5", "< 0.1 mm"]
+  expect figures(tab).books == "2 of 5" and figures(tab).tightest == "< 0.1 mm"
 }
 
 // Free play is paused, with one volume lying on another.
@@ -50,13 +50,13 @@ test "the record outlasts Undo and taking a book out" {
   set_time_limit(480s)
   tab = open_with_two_volumes()
   wait(200ms)
-  expect figures(tab)[..2] == ["198 mm", "198 mm"]
+  expect figures(tab).overhang == "198 mm" and figures(tab).record == "198 mm"
   tab.press("u")
   wait(200ms)
-  expect figures(tab)[..2] == ["75 mm", "198 mm"]
+  expect figures(tab).overhang == "75 mm" and figures(tab).record == "198 mm"
   drag(tab, (-75, 20), cart)
   wait(200ms)
-  expect figures(tab)[..2] == ["0 mm", "198 mm"]
+  expect figures(tab).overhang == "0 mm" and figures(tab).record == "198 mm"
 }
 
 test "a touch that the browser cancels neither places a book nor takes one out" {
@@ -67,7 +67,7 @@ test "a touch that the browser cancels neither places a book nor takes one out" 
   hold(tab, cart, counterweight_at_par[1], puzzle: :counterweight, device: :finger)
   expect caption(tab) == "“Volume 2” would balance there."
   tab.cancel_touch()
-  expect figures(tab)[0] == "1 of 5" and caption(tab) == "You're 153 mm short."
+  expect figures(tab).books == "1 of 5" and caption(tab) == "You're 153 mm short."
 
   wait(1s)
   for id in 1..3 {
@@ -77,9 +77,9 @@ test "a touch that the browser cancels neither places a book nor takes one out" 
   hold(tab, counterweight_at_par[2], cart, puzzle: :counterweight, device: :finger)
   expect caption(tab) == "Let go to send “Volume 3” back to the cart."
   tab.cancel_touch()
-  expect figures(tab)[0] == "3 of 5"
+  expect figures(tab).books == "3 of 5"
   reload(tab)
-  expect figures(tab)[0] == "3 of 5"
+  expect figures(tab).books == "3 of 5"
 }
 
 test "a dialog keeps the keys from the tower, until the loss of the GPU closes it" {
@@ -91,14 +91,14 @@ test "a dialog keeps the keys from the tower, until the loss of the GPU closes i
   tab.click("Help")
   for key in ["u", "r"] { tab.press(key) }
   wait(1s)
-  expect figures(tab)[0] == "3 of 5"
+  expect figures(tab).books == "3 of 5"
 
   tab.lose_gpu()
   expect becomes_true(3s, () => tab.is_visible("This page needs WebGPU."))
   expect becomes_true(5s, () => not tab.is_visible("This page needs WebGPU."))
   expect tab.count(css("dialog")) == 0
   tab.press("u")
-  expect figures(tab)[0] == "2 of 5"
+  expect figures(tab).books == "2 of 5"
 }
 
 fn paces_on(tab: BrowserTab) -> List<Str> { ["Pause", "Hurry"].filter(pace => is_on(tab, pace)) }
@@ -117,7 +117,7 @@ test "Pause ends Hurry, and a puzzle has a pace of its own, which Show me shares
   tab.press("p")
   tab.click("Show me")
   wait(3s)
-  expect figures(tab)[0] == "0 of 3" and caption(tab) == "Paused."
+  expect figures(tab).books == "0 of 3" and caption(tab) == "Paused."
   tab.click("Back to mine")
   expect paces_on(tab) == ["Pause"]
   choose(tab, "Free play")
@@ -130,11 +130,13 @@ test "a book from the cart stays in hand through Start over, and then goes on th
   hold(tab, cart, (48, 60), puzzle: :first_step)
   tab.press("r")
   wait(1s)
-  expect figures(tab)[0] == "0 of 3" and caption(tab) == "“Volume 2” would balance there."
+  expect figures(tab).books == "0 of 3" and caption(tab) == "“Volume 2” would balance there."
   tab.pointer_up()
-  expect figures(tab)[..2] == ["1 of 3", "1.0 mm"] and caption(tab) == "You're 72 mm short."
+  expect figures(tab).books == "1 of 3"
+    and figures(tab).tightest == "1.0 mm"
+    and caption(tab) == "You're 72 mm short."
   reload(tab)
-  expect figures(tab)[..2] == ["1 of 3", "1.0 mm"]
+  expect figures(tab).books == "1 of 3" and figures(tab).tightest == "1.0 mm"
 }
 
 test "a right click leaves the lamp alone" {

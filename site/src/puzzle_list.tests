@@ -4,8 +4,8 @@ import test_tabs { becomes_true, css, wait }
 import ./looking { brightness, first_world, seen_at, shows_book, skip }
 import ./places { first_step_at_par }
 import ./visiting {
-  build_in, caption, choose, click_at, figures, listed, open_room, open_with, pixel_of, place_in,
-  point_at,
+  Readout, build_in, caption, choose, click_at, figure_names, figures, listed, open_room, open_with,
+  pixel_of, place_in, point_at,
 }
 
 with test_tabs
@@ -22,9 +22,9 @@ test "the list has each puzzle's name, par and best, and a puzzle has no Cart me
   ]
 
   choose(tab, "Relay")
-  expect tab.texts(css("header dt")).map(name => name.lower_ascii())
-    == ["books", "tightest", "par", "best"]
-  expect figures(tab) == ["0 of 6", "–", "5", "–"] and tab.texts(css("h1")) == ["Relay"]
+  expect figure_names(tab) == ["books", "tightest", "par", "best"]
+  expect figures(tab) == Readout { books: "0 of 6", tightest: "–", par: "5", best: "–" }
+    and tab.texts(css("h1")) == ["Relay"]
   expect not tab.is_visible("Cart") and not tab.is_visible("Let the lamp wander")
   tab.click("Help")
   expect tab.is_visible(css("dialog dt", text: "Undo")) and not tab.is_visible("Lamp left")
@@ -40,7 +40,7 @@ test "First step is solved at par after a near miss, and Counterweight is offere
   expect caption(tab).starts_with("You're 143 mm short.")
   _ = place_in(tab, :first_step, 1, 47, 60)
   expect caption(tab).starts_with("You're 15 mm short.")
-  expect figures(tab) == ["2 of 3", "14.0 mm", "2", "–"]
+  expect figures(tab) == Readout { books: "2 of 3", tightest: "14.0 mm", par: "2", best: "–" }
     and not tab.is_visible("Next: Counterweight")
 
   tab.click("Undo")
@@ -49,12 +49,13 @@ test "First step is solved at par after a near miss, and Counterweight is offere
   wait(1s)
   _ = place_in(tab, :first_step, 1, 48, 60)
   expect caption(tab).starts_with("Solved with 2 books, at par.")
-  expect figures(tab) == ["2 of 3", "13.5 mm", "2", "2"] and listed(tab)[0] == "First step 2 2"
+  expect figures(tab) == Readout { books: "2 of 3", tightest: "13.5 mm", par: "2", best: "2" }
+    and listed(tab)[0] == "First step 2 2"
 
   tab.click("Next: Counterweight")
-  expect figures(tab) == ["0 of 5", "–", "3", "–"]
+  expect figures(tab) == Readout { books: "0 of 5", tightest: "–", par: "3", best: "–" }
   choose(tab, "First step")
-  expect figures(tab)[0] == "2 of 3"
+  expect figures(tab).books == "2 of 3"
 }
 
 test "clicks and keys leave a puzzle's lamp alone, and U empties the table" {
@@ -65,10 +66,10 @@ test "clicks and keys leave a puzzle's lamp alone, and U empties the table" {
   wait(10s)
   expect caption(tab) == "The cart is empty, and you're 362 mm short."
   for _ in 0..4 { tab.press("u") }
-  expect figures(tab)[0] == "0 of 3"
+  expect figures(tab).books == "0 of 3"
   choose(tab, "Counterweight")
   choose(tab, "First step")
-  expect figures(tab)[0] == "0 of 3"
+  expect figures(tab).books == "0 of 3"
 }
 
 test "the last puzzle offers no next one" {
@@ -80,7 +81,7 @@ test "the last puzzle offers no next one" {
   }
 
   expect caption(tab).starts_with("Solved with 9 books, at par.")
-  expect figures(tab)[3] == "9" and tab.count(css("footer button"), showing: "Next") == 0
+  expect figures(tab).best == "9" and tab.count(css("footer button"), showing: "Next") == 0
 }
 
 test "Show me reaches each lamp in par, 3 mm or more from tipping, and isn't my solving it" {
@@ -91,14 +92,15 @@ test "Show me reaches each lamp in par, 3 mm or more from tipping, and isn't my 
     tab.click("Hurry")
     tab.click("Show me")
     expect becomes_true(10s, () => {
-      expect (figures(tab)[1].strip_suffix(" mm")?.to_float() else 3.0) >= 3.0
+      expect (figures(tab).tightest.strip_suffix(" mm")?.to_float() else 3.0) >= 3.0
       caption(tab) == "The moths reach the lamp with {puzzle.par()} books."
     })
 
     tab.press("u")
-    expect figures(tab)[0] == "{puzzle.par()} of {puzzle.books().size}" and figures(tab)[3] == "–"
+    expect figures(tab).books == "{puzzle.par()} of {puzzle.books().size}"
+      and figures(tab).best == "–"
     tab.click("Back to mine")
-    expect figures(tab)[0].starts_with("0 of ") and figures(tab)[3] == "–"
+    expect figures(tab).books.starts_with("0 of ") and figures(tab).best == "–"
   }
 }
 
@@ -138,7 +140,7 @@ test "a puzzle is drawn close up, and free play comes back as it was" {
   tab.click("Let the lamp wander")
   tab.click("Undo")
   before = figures(tab)
-  expect before[2] == "24 of 48" and tab.attribute("Pause", "aria-pressed") == "false"
+  expect before.books == "24 of 48" and tab.attribute("Pause", "aria-pressed") == "false"
 
   choose(tab, "First step")
   build_in(tab, :first_step, first_step_at_par)

@@ -1,7 +1,8 @@
 import test_tabs { BrowserTab, becomes_true, css, wait }
 import ./places { counterweight_at_par, counterweight_over_par, first_step_at_par }
 import ./visiting {
-  build_in, caption, choose, figures, listed, open_room, open_with, place_in, point_at, reload,
+  Readout, build_in, caption, choose, figures, listed, open_room, open_with, place_in, point_at,
+  reload,
 }
 
 with test_tabs
@@ -14,19 +15,22 @@ test "a reload keeps the open puzzle, its tower and the bests, and Undo still wo
   choose(tab, "Counterweight")
   build_in(tab, :counterweight, counterweight_at_par[..2])
   reload(tab)
-  expect figures(tab) == ["2 of 5", "10.0 mm", "3", "–"] and notices(tab, "") == 0
+  expect figures(tab) == Readout { books: "2 of 5", tightest: "10.0 mm", par: "3", best: "–" }
+    and notices(tab, "") == 0
   point_at(tab, -145, 330, puzzle: :counterweight)
   expect caption(tab).ends_with("“Volume 2” weighs 1,440 g, and is 10.0 mm from tipping.")
   tab.click("Undo")
-  expect figures(tab)[..2] == ["1 of 5", "5.0 mm"] and listed(tab)[0] == "First step 2 2"
+  expect figures(tab).books == "1 of 5"
+    and figures(tab).tightest == "5.0 mm"
+    and listed(tab)[0] == "First step 2 2"
   reload(tab)
-  expect figures(tab)[..2] == ["1 of 5", "5.0 mm"]
+  expect figures(tab).books == "1 of 5" and figures(tab).tightest == "5.0 mm"
 
   // Start over is kept even if the shelving has only begun.
   choose(tab, "First step")
   tab.press("r")
   reload(tab)
-  expect figures(tab) == ["0 of 3", "–", "2", "2"]
+  expect figures(tab) == Readout { books: "0 of 3", tightest: "–", par: "2", best: "2" }
   choose(tab, "Free play")
   reload(tab)
   expect tab.is_visible("Cart")
@@ -39,10 +43,11 @@ test "a reload or Back to mine gives my own tower while the moths' second book i
     tab.click("Show me")
     expect becomes_true(5s, () => caption(tab).starts_with("Weighting the back"))
     wait(300ms)
-    expect figures(tab)[..2] == ["1 of 5", "8.0 mm"]
+    expect figures(tab).books == "1 of 5" and figures(tab).tightest == "8.0 mm"
     if reloads { reload(tab) } else { tab.click("Back to mine") }
     wait(3s)
-    expect figures(tab) == ["1 of 5", "5.0 mm", "3", "–"] and tab.is_visible("Show me")
+    expect figures(tab) == Readout { books: "1 of 5", tightest: "5.0 mm", par: "3", best: "–" }
+      and tab.is_visible("Show me")
   }
 }
 
@@ -56,17 +61,17 @@ test "of two tabs, the better best is kept, and the tower that was changed last"
   )
   for at, tab in tabs { build_in(tab, :counterweight, solutions[at]) }
   for at, tab in tabs {
-    expect figures(tab)[0] == "{solutions[at].size} of 5" and figures(tab)[3] == "3"
+    expect figures(tab).books == "{solutions[at].size} of 5" and figures(tab).best == "3"
   }
 
   // None of this changes the first tab's tower, so it isn't saved over the second's.
   for label in ["Pause", "Show me", "Back to mine"] { tabs[0].click(label) }
-  expect figures(tabs[0])[0] == "{solutions[0].size} of 5"
+  expect figures(tabs[0]).books == "{solutions[0].size} of 5"
   choose(tabs[0], "Counterweight")
-  expect figures(tabs[0])[0] == "{solutions[1].size} of 5"
+  expect figures(tabs[0]).books == "{solutions[1].size} of 5"
   for tab in tabs {
     reload(tab)
-    expect figures(tab)[0] == "{solutions[1].size} of 5" and figures(tab)[3] == "3"
+    expect figures(tab).books == "{solutions[1].size} of 5" and figures(tab).best == "3"
   }
 }
 
@@ -79,7 +84,7 @@ test "a tab that didn't hear of a better best doesn't save over it" {
   choose(tab, "Counterweight")
   tab.store(:local, "puzzles/counterweight/best", saved_par, is_heard: false)
   build_in(tab, :counterweight, counterweight_over_par)
-  expect tab.stored(:local, "puzzles/counterweight/best") == saved_par and figures(tab)[3] == "3"
+  expect tab.stored(:local, "puzzles/counterweight/best") == saved_par and figures(tab).best == "3"
 }
 
 test "a best whose tower lacks its counterweight is dropped, with a notice, and the rest are kept" {
@@ -93,9 +98,9 @@ test "a best whose tower lacks its counterweight is dropped, with a notice, and 
   reload(tab)
   expect notices(tab, "Some saved work was dropped") == 1
   expect listed(tab)[..2] == ["First step 2 2", "Counterweight 3 –"]
-  expect figures(tab)[0] == "3 of 5"
+  expect figures(tab).books == "3 of 5"
   reload(tab)
-  expect notices(tab, "") == 0 and figures(tab)[3] == "–"
+  expect notices(tab, "") == 0 and figures(tab).best == "–"
 }
 
 test "each kind of damage drops just what's damaged" {
@@ -120,8 +125,8 @@ test "each kind of damage drops just what's damaged" {
     expect notices(tab, "Some saved work was dropped") == 1
     expect tab.stored(:local, "puzzles/{name}") is none
     if name == "open" { choose(tab, "Counterweight") }
-    expect figures(tab)[0] == (if name == "counterweight/tower" { "0 of 5" } else { "3 of 5" })
-    expect figures(tab)[3] == (if name == "counterweight/best" { "–" } else { "3" })
+    expect figures(tab).books == (if name == "counterweight/tower" { "0 of 5" } else { "3 of 5" })
+    expect figures(tab).best == (if name == "counterweight/best" { "–" } else { "3" })
   }
 }
 
@@ -133,13 +138,14 @@ test "if the browser can't save, I'm told once and play on, and it's saved once 
   _ = place_in(tab, :first_step, 1, 48, 60)
   expect notices(tab, "This browser can't save") == 1
   for title in ["Counterweight", "First step"] { choose(tab, title) }
-  expect figures(tab) == ["2 of 3", "13.5 mm", "2", "2"] and notices(tab, "") == 1
+  expect figures(tab) == Readout { books: "2 of 3", tightest: "13.5 mm", par: "2", best: "2" }
+    and notices(tab, "") == 1
 
   tab.set_storage_full(false)
   choose(tab, "Relay")
   reload(tab)
   choose(tab, "First step")
-  expect figures(tab) == ["2 of 3", "13.5 mm", "2", "2"]
+  expect figures(tab) == Readout { books: "2 of 3", tightest: "13.5 mm", par: "2", best: "2" }
 }
 
 test "a tower that couldn't be saved gives way to one that another tab has saved since" {
@@ -151,5 +157,5 @@ test "a tower that couldn't be saved gives way to one that another tab has saved
   tab.set_storage_full(false)
   tab.store(:local, "puzzles/counterweight/tower", saved_par)
   for title in ["Relay", "Counterweight"] { choose(tab, title) }
-  expect figures(tab)[0] == "3 of 5"
+  expect figures(tab).books == "3 of 5"
 }

@@ -33,7 +33,7 @@ test "the caption and Help say that only one book may rest on the table" with te
   tab.pointer_up()
   wait(1s)
   point_at(tab, 70, -500, puzzle: :counterweight)
-  expect caption(tab).starts_with("“Volume 2” weighs ") and figures(tab)[0] == "1 of 5"
+  expect caption(tab).starts_with("“Volume 2” weighs ") and figures(tab).books == "1 of 5"
   tab.click("Help")
   expect tab.has_text(css("dialog"), "Only one book may rest on the table")
 }

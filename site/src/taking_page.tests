@@ -5,8 +5,8 @@ import ./places { cart, first_step_at_par, first_step_over_par, goalposts }
 import ./puzzle { Puzzle }
 import ./titles { title }
 import ./visiting {
-  build_in, caption, choose, click_at, drag, figures, hold, is_on, open_encyclopedia, open_room,
-  open_with, pixel_of, place_in, place_volumes, point_at, reload,
+  Readout, build_in, caption, choose, click_at, drag, figures, hold, is_on, open_encyclopedia,
+  open_room, open_with, pixel_of, place_in, place_volumes, point_at, reload,
 }
 
 with test_tabs
@@ -20,13 +20,13 @@ test "the middle one of three books goes to the cart, and Undo takes the other t
   set_time_limit(480s)
   tab = open_with(:counterweight, goalposts)
   drag(tab, (-320, 190), cart, puzzle: :counterweight)
-  expect figures(tab)[0] == "2 of 5" and not is_on(tab, "Pause")
+  expect figures(tab).books == "2 of 5" and not is_on(tab, "Pause")
   expect has_volume_at(tab, :counterweight, 1, -200, 20)
   expect has_volume_at(tab, :counterweight, 3, -80, 190)
   tab.click("Undo")
-  expect figures(tab)[0] == "1 of 5" and has_volume_at(tab, :counterweight, 1, -200, 20)
+  expect figures(tab).books == "1 of 5" and has_volume_at(tab, :counterweight, 1, -200, 20)
   tab.click("Undo")
-  expect figures(tab)[0] == "0 of 5"
+  expect figures(tab).books == "0 of 5"
   tab.click("Help")
   expect tab.has_text(css("dialog"), "drag it back to the cart")
 }
@@ -37,22 +37,23 @@ test "a covered book stays, a click inspects, and letting go in the air changes 
   drag(tab, (-200, 20), cart, puzzle: :counterweight)
   wait(1s)
   expect caption(tab) == "“Volume 1” has to stay, since it has books on it."
-  expect figures(tab)[0] == "3 of 5"
+  expect figures(tab).books == "3 of 5"
   drag(tab, (-320, 190), (-320, 190), puzzle: :counterweight)
-  expect caption(tab).contains("“Volume 2” weighs 1,440 g") and figures(tab)[0] == "3 of 5"
+  expect caption(tab).contains("“Volume 2” weighs 1,440 g") and figures(tab).books == "3 of 5"
   drag(tab, (-320, 190), (-400, 200), puzzle: :counterweight)
-  expect figures(tab)[0] == "3 of 5" and has_volume_at(tab, :counterweight, 2, -320, 190)
+  expect figures(tab).books == "3 of 5" and has_volume_at(tab, :counterweight, 2, -320, 190)
 }
 
 test "a tower that still reaches is a new best, and both outlast a reload" {
   set_time_limit(480s)
   tab = open_with(:first_step, first_step_over_par)
-  expect caption(tab).starts_with("Solved with 3 books, 1 over par.") and figures(tab)[3] == "3"
+  expect caption(tab).starts_with("Solved with 3 books, 1 over par.") and figures(tab).best == "3"
   drag(tab, (-200, 190), cart, puzzle: :first_step)
   expect caption(tab) == "Solved with 2 books, at par."
-  expect figures(tab) == ["2 of 3", "13.5 mm", "2", "2"]
+  expect figures(tab) == Readout { books: "2 of 3", tightest: "13.5 mm", par: "2", best: "2" }
   reload(tab)
-  expect figures(tab) == ["2 of 3", "13.5 mm", "2", "2"] and tab.count(css(".toast")) == 0
+  expect figures(tab) == Readout { books: "2 of 3", tightest: "13.5 mm", par: "2", best: "2" }
+    and tab.count(css(".toast")) == 0
   expect has_volume_at(tab, :first_step, 1, -75, 20) and has_volume_at(tab, :first_step, 3, 48, 60)
 }
 
@@ -61,10 +62,10 @@ test "taking out the book that reaches keeps the best, and the same books solve 
   tab = open_with(:first_step, first_step_at_par)
   expect tab.is_visible("Next: Counterweight")
   drag(tab, (48, 60), (-300, -200), puzzle: :first_step)
-  expect caption(tab) == "You're 143 mm short." and figures(tab)[3] == "2"
+  expect caption(tab) == "You're 143 mm short." and figures(tab).best == "2"
   expect not tab.is_visible("Next: Counterweight")
   drag(tab, (-75, 20), cart, puzzle: :first_step)
-  expect figures(tab) == ["0 of 3", "–", "2", "2"]
+  expect figures(tab) == Readout { books: "0 of 3", tightest: "–", par: "2", best: "2" }
   wait(1s)
   build_in(tab, :first_step, first_step_at_par)
   expect caption(tab).starts_with("Solved with 2 books, at par.")
@@ -76,13 +77,13 @@ test "free play pauses, with its lamp still reached, even if I let go over the c
   click_at(tab, 270, 90)
   place_volumes(tab, first_step_over_par)
   tab.click("Pause")
-  expect figures(tab)[2] == "3 of 48" and not is_on(tab, "Pause")
+  expect figures(tab).books == "3 of 48" and not is_on(tab, "Pause")
 
   drag(tab, (-200, 190), cart, steps: [:press])
   if each(true, false) { point_at(tab, 70, -500) } else { tab.point_at("Hurry", 10.0, 10.0) }
   expect caption(tab) == "Let go to send “Volume 2” back to the cart."
   tab.pointer_up()
-  expect is_on(tab, "Pause") and figures(tab)[2] == "2 of 48"
+  expect is_on(tab, "Pause") and figures(tab).books == "2 of 48"
   expect caption(tab).starts_with("The lamp is reached.")
   skip(tab, 1s)
   expect brightness(seen_at(tab, 270, 90)) > 650
@@ -97,16 +98,16 @@ test "the moths' books stay, in free play and during Show me" {
   drag(tab, (last.x, (last.bottom + last.top()) / 2), cart)
   expect caption(tab)
     == "“{title(:assorted, last.book.id)}” has to stay, since the moths placed it."
-  expect figures(tab)[2] == "24 of 48" and not is_on(tab, "Pause")
+  expect figures(tab).books == "24 of 48" and not is_on(tab, "Pause")
 
   choose(tab, "First step")
   build_in(tab, :first_step, [(-75, 20)])
   tab.click("Show me")
   expect becomes_true(5s, () => caption(tab).starts_with("The moths reach the lamp"))
   drag(tab, (55, 60), cart, puzzle: :first_step)
-  expect caption(tab) == "No book can be taken during Show me." and figures(tab)[0] == "2 of 3"
+  expect caption(tab) == "No book can be taken during Show me." and figures(tab).books == "2 of 3"
   tab.click("Back to mine")
-  expect figures(tab) == ["1 of 3", "75.0 mm", "2", "–"]
+  expect figures(tab) == Readout { books: "1 of 3", tightest: "75.0 mm", par: "2", best: "–" }
 }
 
 test "a finger takes a book out, but not by a tap that slips or by a pinch" {
@@ -118,7 +119,7 @@ test "a finger takes a book out, but not by a tap that slips or by a pinch" {
   tab.finger_down(room, x, y - 1.0)
   tab.finger_move(room, x, y + 2.0)
   tab.finger_up()
-  expect figures(tab)[0] == "1 of 3"
+  expect figures(tab).books == "1 of 3"
 
   for pinches in [true, false] {
     tab.finger_down(room, x, y - 5.0, finger: 1)
@@ -131,7 +132,7 @@ test "a finger takes a book out, but not by a tap that slips or by a pinch" {
     }
 
     tab.finger_up(finger: 1)
-    expect figures(tab)[0] == (if pinches { "1 of 3" } else { "0 of 3" })
+    expect figures(tab).books == (if pinches { "1 of 3" } else { "0 of 3" })
   }
 }
 

@@ -4,7 +4,7 @@ import ./commands
 import ./places { cart, counterweight_at_par }
 import ./puzzle { Puzzle }
 import ./visiting {
-  Device, DragStep, Place, caption, drag, figures, is_on, open_encyclopedia, open_with,
+  Device, DragStep, Place, Readout, caption, drag, figures, is_on, open_encyclopedia, open_with,
   place_volumes, point_at,
 }
 
@@ -35,9 +35,10 @@ test "keys and a drag leave a solved puzzle alone until the GPU is back" {
     expect saved(tab) == before
   })
 
-  expect figures(tab) == ["3 of 5", "6.0 mm", "3", "3"] and not is_on(tab, "Pause")
+  expect figures(tab) == Readout { books: "3 of 5", tightest: "6.0 mm", par: "3", best: "3" }
+    and not is_on(tab, "Pause")
   tab.press("u")
-  expect figures(tab)[0] == "2 of 5"
+  expect figures(tab).books == "2 of 5"
 }
 
 test "keys leave a saved tower alone in a browser that never had a GPU" {
@@ -57,7 +58,7 @@ fn open_with_tower(puzzle: Puzzle?) -> BrowserTab {
   tab = open_encyclopedia()
   place_volumes(tab, counterweight_at_par)
   tab.click("Let the lamp wander")
-  expect figures(tab)[2] == "3 of 48" and is_on(tab, "Let the lamp wander")
+  expect figures(tab).books == "3 of 48" and is_on(tab, "Let the lamp wander")
   tab
 }
 
@@ -135,7 +136,7 @@ test "a drag changes nothing if the message shows at any time between its press 
   ways[0].drag(tab, puzzle, device, DragStep.all)
   expect puzzle is not none or not is_on(tab, "Let the lamp wander")
   ways[1].drag(tab, puzzle, device, DragStep.all)
-  expect figures(tab).any(figure => figure.starts_with("4 of "))
+  expect figures(tab).books.starts_with("4 of ")
   ways[2].drag(tab, puzzle, device, DragStep.all)
-  expect figures(tab).any(figure => figure.starts_with("3 of "))
+  expect figures(tab).books.starts_with("3 of ")
 }

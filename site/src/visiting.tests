@@ -153,7 +153,38 @@ pub fn place_volumes(tab: BrowserTab, places: [Place]) {
 
 pub fn caption(tab: BrowserTab) -> Text { tab.texts(css("footer p")).join("") }
 
-pub fn figures(tab: BrowserTab) -> List<Text> { tab.texts(css("header dd")) }
+// The figures at the top of the page. One that isn't shown is empty.
+pub data Readout {
+  overhang: Text = "",
+  record: Text = "",
+  books: Text = "",
+  tightest: Text = "",
+  par: Text = "",
+  best: Text = "",
+}
+
+pub fn figures(tab: BrowserTab) -> Readout {
+  (names, values) = (figure_names(tab), tab.texts(css("header dd")))
+  var shown = Readout {}
+  for at, name in names {
+    match name {
+      "overhang" => shown.overhang = values[at]
+      "record" => shown.record = values[at]
+      "books" => shown.books = values[at]
+      "tightest" => shown.tightest = values[at]
+      "par" => shown.par = values[at]
+      "best" => shown.best = values[at]
+      else => panic("the page has a figure that the tests don't know")
+    }
+  }
+
+  shown
+}
+
+// They're in lower case, since the style sheet changes theirs.
+pub fn figure_names(tab: BrowserTab) -> List<Text> {
+  tab.texts(css("header dt")).map(name => name.lower_ascii())
+}
 
 pub fn is_on(tab: BrowserTab, label: Str) -> Bool { tab.attribute(label, "aria-pressed") == "true" }
 
