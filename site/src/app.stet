@@ -1,4 +1,4 @@
-// The page: it moves the world on, and draws it on each frame.
+// The page: it passes input to the world, moves that on, and draws it on each frame.
 import browser
 import gpu
 import graphics
@@ -15,29 +15,41 @@ import ./panels { Controls, Figures }
 import ./picture
 import ./saving
 
+// The page is `looking` for a GPU as it opens, and after losing one. Nothing is drawn then, but the
+// controls show and input works. Once a search has failed, it shows only a message.
+type GpuStatus = looking | found | missing
+
+type Input =
+  | key(KeyEvent)
+  | press(PointerEvent)
+  | move(PointerEvent)
+  | lift(PointerEvent)
+  | cancel(PointerEvent)
+  | leave
+  | wheel(PointerEvent)
+
 var screen: HTMLCanvasElement? = none
-var has_gpu: Bool? = none
+var gpu_status = GpuStatus.looking
+var keys = shortcuts.Listener()
 var pointers = gestures.Pointers()
 var game = Game(1)
 live cartload = @game.world.builder.books
 live other_tabs = storage.watch(saving.prefix, on.outside_change: saving.take_in_bests(edit @game))
-
-// With no GPU, the page shows only a message. It takes no input, since nobody could see the result.
-live needs_gpu = @has_gpu == false
 
 task restore { saving.restore(edit @game) }
 
 // A browser may take its GPU away, as after a long sleep, and then have none for a while.
 task find_gpu {
   loop {
-    @has_gpu = await gpu.start()
-    if @needs_gpu {
-      // This calls off any drag or pinch that's under way.
+    if await gpu.start() {
+      @gpu_status = :found
+      await gpu.lost()
+      @gpu_status = :looking
+    } else {
+      // The page won't hear how a drag or a pinch that's under way ends, so it's called off.
+      @gpu_status = :missing
       @pointers = gestures.Pointers()
       @game.world.call_off()
-    } else {
-      await gpu.lost()
-      @has_gpu = none
     }
 
     await sleep(2s)
@@ -45,7 +57,7 @@ task find_gpu {
 }
 
 task animate {
-  run while @has_gpu == true and @screen is some(canvas)
+  run while @gpu_status == :found and @screen is some(canvas)
   restart on @cartload
 
   lettering = Lettering(@game.world.collection, @cartload)
@@ -63,22 +75,59 @@ task animate {
   }
 }
 
+// Every key and pointer event comes through here.
+fn hear(input: Input) {
+  // Nobody could see the result.
+  if @gpu_status == :missing { return }
+  match input {
+    :key(event) => if @keys.press(event, commands.all) is some(order) { play(order) }
+    :press(event) => press(event)
+    :move(event) => move(event)
+    :lift(event) => {
+      @pointers.lift(event)
+      @game.world.let_go()
+      saving.keep(edit @game)
+    }
+    :cancel(event) => {
+      @pointers.cancel(event)
+      @game.world.call_off()
+    }
+    :leave => @game.world.call_off()
+    :wheel(event) => @game.world.camera.follow(gestures.wheel(event, always_zooms: true))
+  }
+}
+
+// An order comes from a key or a button.
 fn play(order: Order) {
   obey(edit @game.world, order)
   saving.keep(edit @game)
 }
 
-view Page() {
-  var keys = shortcuts.Listener()
-
-  fn press(event: KeyEvent) {
-    if @needs_gpu { return }
-    if @keys.press(event, commands.all) is some(order) { play(order) }
+// One finger works on the world, and a second makes it a pinch.
+fn press(event: PointerEvent) {
+  if event.button != 0 { return }
+  @pointers.press(event)
+  if @pointers.count() == 1 {
+    @game.world.press(@game.world.camera.place_at(event.x, event.y))
+  } else {
+    @game.world.call_off()
   }
+}
 
-  <main class="dark" on.keydown={press(event)}>
+// There's no motion while the pointer is up, or while its press may still be a click.
+fn move(event: PointerEvent) {
+  at = @game.world.camera.place_at(event.x, event.y)
+  match @pointers.move(event) {
+    some(motion) if motion.pointer_count > 1 => @game.world.camera.follow(motion)
+    some(_) => @game.world.drag(at)
+    none => @game.world.point(at)
+  }
+}
+
+view Page() {
+  <main class="dark" on.keydown={hear(:key(event))}>
     <Room/>
-    if @needs_gpu {
+    if @gpu_status == :missing {
       <p role="alert">"This page needs WebGPU."</p>
     } else {
       <Figures game={@game}/>
@@ -90,33 +139,6 @@ view Page() {
 }
 
 view Room() {
-  // One finger works on the world, and a second makes it a pinch.
-  fn press(event: PointerEvent) {
-    if @needs_gpu or event.button != 0 { return }
-    @pointers.press(event)
-    if @pointers.count() == 1 {
-      @game.world.press(@game.world.camera.place_at(event.x, event.y))
-    } else {
-      @game.world.call_off()
-    }
-  }
-
-  // There's no motion while the pointer is up, or while its press may still be a click.
-  fn move(event: PointerEvent) {
-    if @needs_gpu { return }
-    at = @game.world.camera.place_at(event.x, event.y)
-    match @pointers.move(event) {
-      some(motion) if motion.pointer_count > 1 => @game.world.camera.follow(motion)
-      some(_) => @game.world.drag(at)
-      none => @game.world.point(at)
-    }
-  }
-
-  fn turn_wheel(event: PointerEvent) {
-    if @needs_gpu { return }
-    @game.world.camera.follow(gestures.wheel(event, always_zooms: true))
-  }
-
   <canvas
     id="room"
     tabindex="-1"
@@ -125,18 +147,11 @@ view Room() {
     class.grabbable={@game.world.mode is not :showing(_) and @game.world.browsed() is not none}
     class.grabbing={@game.world.pointer.is_holding()}
     on.mount={@screen = element}
-    on.pointerdown={press(event)}
-    on.pointermove={move(event)}
-    on.pointerup={
-      @pointers.lift(event)
-      @game.world.let_go()
-      saving.keep(edit @game)
-    }
-    on.pointercancel={
-      @pointers.cancel(event)
-      @game.world.call_off()
-    }
-    on.pointerleave={@game.world.call_off()}
-    on.wheel.prevent={turn_wheel(event)}
+    on.pointerdown={hear(:press(event))}
+    on.pointermove={hear(:move(event))}
+    on.pointerup={hear(:lift(event))}
+    on.pointercancel={hear(:cancel(event))}
+    on.pointerleave={hear(:leave)}
+    on.wheel.prevent={hear(:wheel(event))}
   ></canvas>
 }
