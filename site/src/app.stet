@@ -131,7 +131,12 @@ view Page() {
       <p role="alert">"This page needs WebGPU."</p>
     } else {
       <Figures game={@game}/>
-      <Controls game={edit @game} on.order={play(value)} on.open={saving.open(edit @game, value)}/>
+      <Controls
+        game={edit @game}
+        on.order={play(value)}
+        on.key={hear(:key(value))}
+        on.open={saving.open(edit @game, value)}
+      />
     }
     <toasts.ToastList/>
     <tooltips.Tooltips/>

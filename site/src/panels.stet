@@ -3,7 +3,7 @@ import icons { Icon }
 import widgets/shortcuts
 import ./balance { overhang }
 import ./collection { Collection }
-import ./commands { Help, Order, obey }
+import ./commands { Help, Order }
 import ./game { Game }
 import ./puzzle { Puzzle, idea }
 import ./puzzle_list { PuzzleList }
@@ -31,7 +31,8 @@ pub view Figures(game: Game) {
   </header>
 }
 
-pub view Controls(edit game: Game, on.order: Order, on.open: Puzzle?) {
+// It sends on any key that the Cart menu got, but that was meant for the room.
+pub view Controls(edit game: Game, on.order: Order, on.key: KeyEvent, on.open: Puzzle?) {
   var shows_help = false
   var shows_puzzles = false
   live mode = @game.world.mode
@@ -58,7 +59,9 @@ pub view Controls(edit game: Game, on.order: Order, on.open: Puzzle?) {
             if is_showing { "Back to mine" } else { "Show me" }
           </button>
         }
-        if @mode == :free { <CartMenu world={edit @game.world}/> }
+        if @mode == :free {
+          <CartMenu world={edit @game.world} on.key={on.key(value)}/>
+        }
       </div>
       <div class="row">
         <button on.click={@shows_puzzles = true}>"Puzzles"</button>
@@ -108,9 +111,8 @@ type Device = pointer | keyboard
 
 // A menu takes every key while it has the focus. That suits only someone who works it with the
 // keys, so for anyone else it passes the focus to the room.
-view CartMenu(edit world: World) {
+view CartMenu(edit world: World, on.key: KeyEvent) {
   var worked_with: Device? = none
-  var keys = shortcuts.Listener()
 
   fn choose(collection: Collection) {
     @world.hand_over(collection)
@@ -122,11 +124,12 @@ view CartMenu(edit world: World) {
   fn press(event: KeyEvent) {
     if @worked_with != :pointer {
       @worked_with = :keyboard
-    } else if event.key != "Tab" and not @keys.is_free_in_field(event) {
+    } else if event.key != "Tab" and not shortcuts.Listener().is_free_in_field(event) {
       event.prevent_default()
       Window.focus("room")
-      in_room = KeyEvent { ..event, in_text_field: false }
-      if @keys.press(in_room, commands.all) is some(order) { obey(edit @world, order) }
+
+      // The page hears the event itself too, but ignores it as one that's typed in a field.
+      on.key(KeyEvent { ..event, in_text_field: false })
     }
   }
 
