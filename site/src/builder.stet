@@ -12,24 +12,22 @@ pub data Step { placement: Placement, purpose: Purpose }
 
 pub type Phase = thinking(Planner) | building(List<Step>) | clearing | reached | stopped(Limit)
 
-// `by_hand` has the levels of the books that a person placed, and `kept` counts the levels up to
-// the last of those. `inherited` counts the levels that were built for some earlier lamp.
+// `by_hand` has the levels of the books that a person placed. `inherited` counts the levels that
+// were built for some earlier lamp.
 pub type Builder {
   pub readonly books: List<Book>,
   pub readonly tower: Tower,
   pub readonly goal: Goal,
   pub readonly phase: Phase,
   pub readonly by_hand: List<Size> = [],
-  pub readonly kept: Size = 0,
   inherited: Size = 0,
   seed: Int,
 }
   // Each book in the tower is one of the cart's, with the same size and weight.
   claim every placed in @tower.placed { @books.has(placed.book) }
   claim @phase.is_true(@tower.placed, @books, @goal)
-  claim @kept <= @tower.placed.size
-  claim @kept == (if @by_hand.last() is some(newest) { newest + 1 } else { 0 })
-  claim every level in @by_hand { level < @kept }
+  claim @kept() <= @tower.placed.size
+  claim every level in @by_hand { level < @kept() }
   claim every later in 0..@by_hand.size {
     every earlier in 0..later { @by_hand[earlier] < @by_hand[later] }
   }
@@ -41,7 +39,7 @@ pub type Builder {
   }
   // However the lamp has moved since, that's still so of every book that isn't being shelved.
   claim every level in 0..@tower.placed.size {
-    (@phase is :clearing and level >= @kept) or @goal.leaves_room_for(@tower.placed[level])
+    (@phase is :clearing and level >= @kept()) or @goal.leaves_room_for(@tower.placed[level])
   }
   claim every method { @books == old @books }
   claim every method except [clear_next, undo, take_out] {
@@ -51,11 +49,11 @@ pub type Builder {
     @tower.placed == old @tower.placed
   }
   // A person's books, and those that were there before them, stay until that person says otherwise.
-  claim every method except [start_over, undo, take_out] { @kept >= old @kept }
+  claim every method except [start_over, undo, take_out] { @kept() >= old @kept() }
   claim every method except [start_over, undo, take_out, accept] { @by_hand == old @by_hand }
   // Unless it's told to, the builder only gives up a tower whose lamp has been moved.
   claim every method except [start_over, shelve] {
-    if @phase is :clearing { old @phase is :clearing or old @inherited > old @kept }
+    if @phase is :clearing { old @phase is :clearing or old @inherited > old @kept() }
   }
   claim every method {
     if @inherited > old @inherited { @goal != old @goal }
@@ -63,7 +61,7 @@ pub type Builder {
   claim every method except [aim] { @goal == old @goal }
   // Once shelving has begun, nothing calls it off.
   claim every method {
-    if old @phase is :clearing { @phase is :clearing or @tower.placed.size == @kept }
+    if old @phase is :clearing { @phase is :clearing or @tower.placed.size == @kept() }
   }
 
 // What a phase says is so of the tower and the lamp as they are now.
@@ -111,7 +109,7 @@ pub fn Builder.resume(books: List<Book>, goal: Goal, tower: Tower) -> Builder {
   var seed = 0
   phase = take_stock(tower, books, goal, edit seed)
   by_hand: List<Size> = List.filled_by(tower.placed.size, level => level)
-  Builder { books, tower, goal, phase, by_hand, kept: tower.placed.size, seed }
+  Builder { books, tower, goal, phase, by_hand, seed }
 }
 
 // A builder that has this tower as its plan, and an empty table.
@@ -126,6 +124,18 @@ pub fn Builder.copying(books: List<Book>, goal: Goal, tower: Tower) -> Builder {
   var builder = Builder(books, goal, 0)
   builder.adopt(tower.placed)
   builder
+}
+
+// How many levels the moths never shelve: a person's books, and any that came before one of those.
+pub fn Builder.kept(self) -> Size {
+  claim result == (if @by_hand.last() is some(newest) { newest + 1 } else { 0 })
+
+  @by_hand.last().map(newest => newest + 1) else 0
+}
+
+// How many levels aren't on their way to the cart.
+fn Builder.staying(self) -> Size {
+  if @phase is :clearing { @kept() } else { @tower.placed.size }
 }
 
 pub fn Builder.spare(self) -> List<Book> {
@@ -151,12 +161,11 @@ pub fn Builder.steps(self) -> List<Step> {
 // Whether the lamp could hang there. Books that are being shelved don't count.
 pub fn Builder.has_room_for(self, goal: Goal) -> Bool {
   claim result == every level in 0..@tower.placed.size {
-    (@phase is :clearing and level >= @kept)
+    (@phase is :clearing and level >= @kept())
       or goal.squared_distance(@tower.placed[level]) >= 58 * 58
   }
 
-  staying = if @phase is :clearing { @kept } else { @tower.placed.size }
-  goal.is_clear_of(@tower.placed[..staying])
+  goal.is_clear_of(@tower.placed[..@staying()])
 }
 
 // Moves the lamp, if there's room for it. The tower grows a branch to the new lamp. If none is
@@ -168,25 +177,25 @@ pub fn Builder.aim(edit self, goal: Goal) -> Bool {
 
   if not @has_room_for(goal) { return false }
   if goal == @goal { return true }
+  @inherited = @staying()
   @goal = goal
-  @inherited = if @phase is :clearing { @kept } else { @tower.placed.size }
   if @phase is not :clearing { @phase = take_stock(@tower, @books, @goal, edit @seed) }
   true
 }
 
 // Clears the table, a person's books and all.
 pub fn Builder.start_over(edit self) {
-  claim @phase is :clearing and @kept == 0
+  claim @phase is :clearing and @kept() == 0
 
-  (@by_hand, @kept) = ([], 0)
+  @by_hand = []
   @shelve()
 }
 
 // Clears away what the builder has added since a person last placed a book.
 pub fn Builder.shelve(edit self) {
-  claim @phase is :clearing and @kept == old @kept
+  claim @phase is :clearing and @kept() == old @kept()
 
-  @inherited = min(@inherited, @kept)
+  @inherited = min(@inherited, @kept())
   @phase = :clearing
 }
 
@@ -197,10 +206,10 @@ pub fn Builder.think(edit self, trials: Int) {
 
 fn Builder.adopt(edit self, take plan: List<Placement>) {
   proved require @phase is :thinking(_) and is_workable(plan, @tower.placed, @books, @goal)
-  claim (@phase is :clearing) == (old @inherited > @kept and not @goal.is_reached_by(old plan))
+  claim (@phase is :clearing) == (old @inherited > @kept() and not @goal.is_reached_by(old plan))
 
-  if @inherited > @kept and not @goal.is_reached_by(plan) { return @shelve() }
-  @inherited = min(@inherited, @kept)
+  if @inherited > @kept() and not @goal.is_reached_by(plan) { return @shelve() }
+  @inherited = min(@inherited, @kept())
   if plan.is_empty() {
     @phase = match last_look(@tower, @spare(), @goal) {
       :go_on(placement) => {
@@ -259,13 +268,12 @@ pub fn Builder.accept(edit self, next: Placement) -> Bool {
   claim result == (old @phase is not :clearing and is_allowed)
   claim if result { @tower.placed == old @tower.placed + [next] } else { identical(self, old self) }
   claim if result {
-    @kept == @tower.placed.size and @by_hand == old @by_hand + [@kept - 1]
+    @kept() == @tower.placed.size and @by_hand == old @by_hand + [@kept() - 1]
   }
 
   if @phase is :clearing or not @goal.leaves_room_for(next) { return false }
   if @tower.place(next) is not none { return false }
   @by_hand.push(@tower.placed.size - 1)
-  @kept = @tower.placed.size
   @phase = take_stock(@tower, @books, @goal, edit @seed)
   true
 }
@@ -286,7 +294,6 @@ pub fn Builder.undo(edit self) {
     _ = @tower.take_back()
   }
 
-  @kept = if @by_hand.last() is some(earlier) { earlier + 1 } else { 0 }
   @inherited = min(@inherited, level)
   @phase = take_stock(@tower, @books, @goal, edit @seed)
 }
@@ -308,7 +315,6 @@ pub fn Builder.take_out(edit self, level: Size) {
 
   if @tower.take_out(level) is not none { panic("only a book that's free is taken hold of") }
   @by_hand = @by_hand.filter(own => own != level).map(own => level_without(own, level))
-  @kept = if @by_hand.last() is some(newest) { newest + 1 } else { 0 }
   @inherited = level_without(@inherited, level)
   @phase = take_stock(@tower, @books, @goal, edit @seed)
 }
@@ -317,14 +323,14 @@ pub fn Builder.take_out(edit self, level: Size) {
 pub fn Builder.clear_next(edit self) {
   spec before = old @tower.placed
   claim if old @phase is :clearing {
-    @tower.placed == before[..max(before.size - 1, old @kept)]
+    @tower.placed == before[..max(before.size - 1, old @kept())]
   } else {
     identical(self, old self)
   }
 
   if @phase is not :clearing { return }
-  if @tower.placed.size > @kept { _ = @tower.take_back() }
-  if @tower.placed.size == @kept { @phase = take_stock(@tower, @books, @goal, edit @seed) }
+  if @tower.placed.size > @kept() { _ = @tower.take_back() }
+  if @tower.placed.size == @kept() { @phase = take_stock(@tower, @books, @goal, edit @seed) }
 }
 
 // The phase that follows a change to the tower or the lamp.

@@ -47,7 +47,8 @@ test "Undo does nothing if no book is mine, while I hold something, or during sh
 
   before = copy world
   world.undo()
-  expect world.builder.tower == before.builder.tower and world.builder.kept == before.builder.kept
+  expect world.builder.tower == before.builder.tower
+    and world.builder.kept() == before.builder.kept()
   expect world.pace == :steady and world.pointer.grip == before.pointer.grip
 }
 

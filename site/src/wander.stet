@@ -24,7 +24,7 @@ fn tower_goal(builder: Builder, collection: Collection, edit rng: Rng) -> Goal? 
   farthest = if collection == :encyclopedia { 1000 } else { 1900 }
   for _ in 0..50 {
     goal = Goal { x: rng.between(farthest * 2 / 5, farthest), y: rng.between(200, 950) }
-    if goal.is_clear_of(builder.tower.placed[..builder.kept]) { return goal }
+    if goal.is_clear_of(builder.tower.placed[..builder.kept()]) { return goal }
   }
 
   none

@@ -59,8 +59,8 @@ pub type World {
   }
   // Only Undo, Start over, another cart and their own hand take down what a person has built.
   claim every method except [start_over, hand_over, undo, let_go, take_out] {
-    @builder.kept >= old @builder.kept
-      and laws.takes_down(@builder.tower.placed, (old @builder.tower.placed)[..old @builder.kept])
+    @builder.kept() >= old @builder.kept()
+      and laws.takes_down(@builder.tower.placed, (old @builder.tower.placed)[..old @builder.kept()])
   }
   // Only a drag takes hold of a book, and a book only becomes a person's from their hand. So a
   // click never places one or takes one out.
@@ -298,7 +298,7 @@ pub fn World.let_go(edit self) {
   // A book from the cart is placed, as the person's own, if the page said that it would balance.
   claim if grip is :held(_, :cart) {
     if (old self).offer() is some(next) and (old self).veto(next) is none {
-      @builder.tower.placed == before + [next] and @builder.kept == @builder.tower.placed.size
+      @builder.tower.placed == before + [next] and @builder.kept() == @builder.tower.placed.size
     } else {
       identical(@builder, old @builder)
     }
