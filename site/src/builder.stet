@@ -12,15 +12,15 @@ pub data Step { placement: Placement, purpose: Purpose }
 
 pub type Phase = thinking(Planner) | building(List<Step>) | clearing | reached | stopped(Limit)
 
-// `by_hand` has the levels of the books that a person placed. `inherited` counts the levels that
-// were built for some earlier lamp.
+// `by_hand` has the levels of the books that a person placed. `on_trial` counts the levels, from
+// the bottom, that stood when the lamp last moved and haven't been judged since. See `may_shelve`.
 pub type Builder {
   pub readonly books: List<Book>,
   pub readonly tower: Tower,
   pub readonly goal: Goal,
   pub readonly phase: Phase,
   pub readonly by_hand: List<Size> = [],
-  inherited: Size = 0,
+  on_trial: Size = 0,
   seed: Int,
 }
   // Each book in the tower is one of the cart's, with the same size and weight.
@@ -53,10 +53,10 @@ pub type Builder {
   claim every method except [start_over, undo, take_out, accept] { @by_hand == old @by_hand }
   // Unless it's told to, the builder only gives up a tower whose lamp has been moved.
   claim every method except [start_over, shelve] {
-    if @phase is :clearing { old @phase is :clearing or old @inherited > old @kept() }
+    if @phase is :clearing { old @phase is :clearing or old @on_trial > old @kept() }
   }
   claim every method {
-    if @inherited > old @inherited { @goal != old @goal }
+    if @on_trial > old @on_trial { @goal != old @goal }
   }
   claim every method except [aim] { @goal == old @goal }
   // Once shelving has begun, nothing calls it off.
@@ -177,11 +177,20 @@ pub fn Builder.aim(edit self, goal: Goal) -> Bool {
 
   if not @has_room_for(goal) { return false }
   if goal == @goal { return true }
-  @inherited = @staying()
+  @on_trial = @staying()
   @goal = goal
   if @phase is not :clearing { @phase = take_stock(@tower, @books, @goal, edit @seed) }
   true
 }
+
+// Moving the lamp puts every book that's standing on trial. The moths' next plan judges those that
+// come after the kept ones: they stay if it reaches the lamp, and otherwise the moths shelve all
+// but the kept ones. So a tower that was built for this lamp is never given up.
+fn Builder.may_shelve(self) -> Bool { @on_trial > @kept() }
+
+// The kept books haven't been judged, so they're still on trial if Undo or taking a book out leaves
+// them to the moths.
+fn Builder.end_trial(edit self) { @on_trial = min(@on_trial, @kept()) }
 
 // Clears the table, a person's books and all.
 pub fn Builder.start_over(edit self) {
@@ -195,7 +204,7 @@ pub fn Builder.start_over(edit self) {
 pub fn Builder.shelve(edit self) {
   claim @phase is :clearing and @kept() == old @kept()
 
-  @inherited = min(@inherited, @kept())
+  @end_trial()
   @phase = :clearing
 }
 
@@ -206,10 +215,10 @@ pub fn Builder.think(edit self, trials: Int) {
 
 fn Builder.adopt(edit self, take plan: List<Placement>) {
   proved require @phase is :thinking(_) and is_workable(plan, @tower.placed, @books, @goal)
-  claim (@phase is :clearing) == (old @inherited > @kept() and not @goal.is_reached_by(old plan))
+  claim (@phase is :clearing) == (old @on_trial > @kept() and not @goal.is_reached_by(old plan))
 
-  if @inherited > @kept() and not @goal.is_reached_by(plan) { return @shelve() }
-  @inherited = min(@inherited, @kept())
+  if @may_shelve() and not @goal.is_reached_by(plan) { return @shelve() }
+  @end_trial()
   if plan.is_empty() {
     @phase = match last_look(@tower, @spare(), @goal) {
       :go_on(placement) => {
@@ -294,7 +303,7 @@ pub fn Builder.undo(edit self) {
     _ = @tower.take_back()
   }
 
-  @inherited = min(@inherited, level)
+  @on_trial = min(@on_trial, level)
   @phase = take_stock(@tower, @books, @goal, edit @seed)
 }
 
@@ -315,7 +324,7 @@ pub fn Builder.take_out(edit self, level: Size) {
 
   if @tower.take_out(level) is not none { panic("only a book that's free is taken hold of") }
   @by_hand = @by_hand.filter(own => own != level).map(own => level_without(own, level))
-  @inherited = level_without(@inherited, level)
+  @on_trial = level_without(@on_trial, level)
   @phase = take_stock(@tower, @books, @goal, edit @seed)
 }
 
