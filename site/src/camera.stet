@@ -30,7 +30,7 @@ pub data Camera {
 // It shows the nearer half of the table, and the puzzle's lamp, cart and solution.
 pub fn Camera.fitted_to(puzzle: Puzzle) -> Camera {
   var least = vec2(F32(tabletop.left) / 2, floor_y)
-  var most = vec2(F32(puzzle.lamp.x), F32(puzzle.lamp.y)) + F32(lamp_radius)
+  var most = vec2(F32(puzzle.goal.x), F32(puzzle.goal.y)) + F32(lamp_radius)
   most = most.max(vec2(shelf_start.x + cart_length(puzzle.books()) + 40, least_headroom))
   for placed in puzzle.solution().placed {
     least.x = min(least.x, F32(placed.left()))

@@ -10,7 +10,7 @@ const windows = [vec2(1280, 800), vec2(390, 800), vec2(320, 568), vec2(800, 360)
 test "a puzzle opens with its table's edge, lamp, cart and solution between the panels" {
   puzzle = each(Puzzle.all)
   camera = Camera { ..Camera.fitted_to(puzzle), window: each(windows) }
-  expect camera.shows(0, 0) and camera.shows(puzzle.lamp.x + 58, puzzle.lamp.y + 58)
+  expect camera.shows(0, 0) and camera.shows(puzzle.goal.x + 58, puzzle.goal.y + 58)
   expect camera.shows(-30, -740) and camera.shows(-300, 300)
   expect camera.shows(puzzle.books().sum(book => Int(book.thickness)) + 50, -740)
   for placed in puzzle.solution().placed {

@@ -13,7 +13,7 @@ pub type Game {
 }
   claim every puzzle, tower in @towers { puzzle.allows(tower) }
   claim every puzzle, best in @bests {
-    puzzle.allows(best) and puzzle.lamp.is_reached_by(best.placed)
+    puzzle.allows(best) and puzzle.goal.is_reached_by(best.placed)
   }
   // A best is never lost, and never gets worse.
   claim every method {
@@ -104,7 +104,7 @@ pub fn Game.note_work(edit self) -> Puzzle? {
     (old @bests).get(puzzle)?.placed == best.placed or (result == puzzle and best.placed == built)
   }
 
-  claim if result is some(puzzle) and puzzle.lamp.is_reached_by(@tower(puzzle).placed) {
+  claim if result is some(puzzle) and puzzle.goal.is_reached_by(@tower(puzzle).placed) {
     @bests.get(puzzle) is some(best) and best.placed.size <= built.size
   }
 
@@ -114,7 +114,7 @@ pub fn Game.note_work(edit self) -> Puzzle? {
   tower = if @world.builder.phase is :clearing { Tower() } else { @world.builder.tower }
   if tower.placed == @tower(puzzle).placed { return none }
   @towers[puzzle] = tower
-  if puzzle.lamp.is_reached_by(tower.placed) { @offer_best(puzzle, tower) }
+  if puzzle.goal.is_reached_by(tower.placed) { @offer_best(puzzle, tower) }
   puzzle
 }
 
@@ -134,13 +134,13 @@ pub fn Game.restore_best(edit self, puzzle: Puzzle, moves: [Move]) -> Bool {
   claim if not result { identical(self, old self) }
 
   tower = puzzle.build(moves) else return false
-  if not puzzle.lamp.is_reached_by(tower.placed) { return false }
+  if not puzzle.goal.is_reached_by(tower.placed) { return false }
   @offer_best(puzzle, tower)
   true
 }
 
 fn Game.offer_best(edit self, puzzle: Puzzle, tower: Tower) {
-  proved require puzzle.allows(tower) and puzzle.lamp.is_reached_by(tower.placed)
+  proved require puzzle.allows(tower) and puzzle.goal.is_reached_by(tower.placed)
 
   if @best(puzzle) is some(count) and count <= tower.placed.size { return }
   @bests[puzzle] = tower

@@ -1,4 +1,5 @@
 // The place that the builder is trying to reach, which is the middle of the lamp.
+import shading { Vec2 }
 import ./book { Placement }
 
 pub const lamp_radius = 58
@@ -9,7 +10,22 @@ const near_enough = 14
 // No book goes above this, so that the whole tower is in sight.
 pub const ceiling = 1280
 
+// The lamp hangs within these bounds, which keep it in sight. It stays above the table's top, since
+// a tower only grows upward.
+const leftmost = -880
+const rightmost = 2180
+const lowest = 90
+const highest = 1200
+
 pub data Goal { x: Int, y: Int }
+
+// The nearest place to this at which the lamp may hang.
+pub fn Goal.near(at: Vec2) -> Goal {
+  Goal {
+    x: at.x.round().to_int_clamped(leftmost, rightmost),
+    y: at.y.round().to_int_clamped(lowest, highest),
+  }
+}
 
 // How far it is from the book to the middle of the lamp, across and up.
 pub fn Goal.offset_from(self, placed: Placement) -> (Int, Int) {

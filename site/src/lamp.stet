@@ -1,15 +1,10 @@
-// The lamp: a paper globe that hangs on a cord.
+// The lamp as it's drawn: a paper globe on a cord, which glides to the Goal.
 import shading { Quad, Rgba, Vec2, abs, exp, rgb, sin, smoothstep, vec2 }
 import ./goal { Goal, lamp_radius }
 import ./scene { Scene, box_distance, brass }
 
 // `shine` rises from 0 to 1 once the tower has reached it.
 pub data Lamp { at: Vec2, shine: F32 = 0 }
-
-// The nearest place to this at which the lamp can hang.
-pub fn goal_near(at: Vec2) -> Goal {
-  Goal { x: at.x.round().to_int_clamped(-880, 2180), y: at.y.round().to_int_clamped(90, 1200) }
-}
 
 pub fn Lamp.follow(edit self, goal: Goal, is_reached: Bool, seconds: F32) {
   @at = @at.mix(vec2(F32(goal.x), F32(goal.y)), 1 - exp(-12 * seconds))

@@ -5,7 +5,6 @@ import ./builder { Builder }
 import ./flight { Flight, Spot }
 import ./goal { Goal }
 import ./hand
-import ./lamp { goal_near }
 import ./tower { Tower }
 
 // Where a book belongs. One that's held from the tower still counts as in it, and a spare one
@@ -20,7 +19,7 @@ pub data Pointer { at: Vec2? = none, grip: Grip = :nothing }
 
 pub fn Pointer.move_to(edit self, at: Vec2) {
   @at = at
-  if @grip is :lamp(_) { @grip = :lamp(goal_near(at)) }
+  if @grip is :lamp(_) { @grip = :lamp(Goal.near(at)) }
 }
 
 pub fn Pointer.is_holding(self) -> Bool {

@@ -5,7 +5,7 @@ import ./goal { Goal }
 import ./tower { Tower }
 
 // They run from easy to hard.
-pub table Puzzle | title: Str         | lamp: Goal {
+pub table Puzzle | title: Str         | goal: Goal {
   first_step     | "First step"       | Goal { x: 270, y: 90 }
   counterweight  | "Counterweight"    | Goal { x: 350, y: 90 }
   featherweight  | "Featherweight"    | Goal { x: 524, y: 90 }
@@ -98,7 +98,7 @@ pub fn Puzzle.next(self) -> Puzzle? { Puzzle.all.get(Int(self) + 1) }
 // Each book is one of this puzzle's, outside its globe and under the ceiling. The other rules hold
 // of any Tower.
 pub spec fn Puzzle.allows(self, tower: Tower) -> Bool {
-  every placed in tower.placed { @books().has(placed.book) and @lamp.leaves_room_for(placed) }
+  every placed in tower.placed { @books().has(placed.book) and @goal.leaves_room_for(placed) }
 }
 
 // These are built as the page is compiled, so a solution that breaks a rule stops the build.
@@ -108,7 +108,7 @@ const solutions: List<Tower> = Puzzle.all.map(
 
 pub fn Puzzle.solution(self) -> Tower {
   // Every puzzle can be solved in its par.
-  claim @allows(result) and result.placed.size == @par() and @lamp.is_reached_by(result.placed)
+  claim @allows(result) and result.placed.size == @par() and @goal.is_reached_by(result.placed)
 
   solutions[Int(self)]
 }
@@ -125,7 +125,7 @@ pub fn Puzzle.build(self, moves: [Move]) -> Tower? {
   for Move { book, pose, x, on } in moves {
     bottom = if on is some(level) { (try tower.placed.get(level)).top() } else { 0 }
     next = Placement { book: try books.get(book), pose, x, bottom, on }
-    if not @lamp.leaves_room_for(next) or tower.place(next) is not none { return none }
+    if not @goal.leaves_room_for(next) or tower.place(next) is not none { return none }
   }
 
   tower

@@ -2,13 +2,13 @@ import ./model { is_allowed, margin, stands }
 
 test "the first two puzzles are as the owner gave them, and the rest have mixed books" {
   summaries =
-    Puzzle.all.map(puzzle => (puzzle.title, puzzle.books().size, puzzle.lamp, puzzle.par()))
+    Puzzle.all.map(puzzle => (puzzle.title, puzzle.books().size, puzzle.goal, puzzle.par()))
   expect summaries.size == 8
   expect summaries[0] == ("First step", 3, Goal { x: 270, y: 90 }, 2)
   expect summaries[1] == ("Counterweight", 5, Goal { x: 350, y: 90 }, 3)
   for at, puzzle in Puzzle.all {
     books = puzzle.books()
-    expect books.size <= 16 and puzzle.lamp.x > 58 and 90 <= puzzle.lamp.y <= 1200
+    expect books.size <= 16 and puzzle.goal.x > 58 and 90 <= puzzle.goal.y <= 1200
     if at < 2 {
       expect books == Collection.encyclopedia.books(1)[..books.size]
     } else {
@@ -24,8 +24,8 @@ test "each solution reaches its lamp with its last book, and is never within 3 m
   expect placed.size == puzzle.par()
   for level, next in placed {
     so_far = placed[..level + 1]
-    expect is_allowed(placed[..level], next, puzzle.lamp)
-    expect puzzle.lamp.is_reached_by(so_far) == (so_far.size == placed.size)
+    expect is_allowed(placed[..level], next, puzzle.goal)
+    expect puzzle.goal.is_reached_by(so_far) == (so_far.size == placed.size)
     for book in so_far {
       (inside, weight) = margin(book, so_far)
       expect inside >= 3 * weight
@@ -39,7 +39,7 @@ test "a solution still works if any one book is 3 mm out" {
     for slip in [i32(-3), 3] {
       var moves = solving_moves(puzzle)
       moves[level].x += slip
-      expect puzzle.build(moves) is some(tower) and puzzle.lamp.is_reached_by(tower.placed)
+      expect puzzle.build(moves) is some(tower) and puzzle.goal.is_reached_by(tower.placed)
     }
   }
 }
@@ -47,7 +47,7 @@ test "a solution still works if any one book is 3 mm out" {
 test "five solutions would fall without the books that aren't in their arms" {
   weighted = Puzzle.all.filter(puzzle => {
     placed = puzzle.solution().placed
-    not stands(puzzle.lamp.arm(placed, 0).map(level => placed[level]))
+    not stands(puzzle.goal.arm(placed, 0).map(level => placed[level]))
   })
 
   expect weighted == [:counterweight, :relay, :crows_nest, :tightrope, :cantilever]

@@ -59,7 +59,7 @@ test "the moths leave a puzzle alone, with books to spare or with its lamp reach
   world.call_off()
   obey(edit world, :wander)
   for _ in 0..20 { settle(edit world) }
-  expect world.builder.tower.placed == mine and world.builder.goal == puzzle.lamp
+  expect world.builder.tower.placed == mine and world.builder.goal == puzzle.goal
 }
 
 test "dragging a solution's books to their places solves its puzzle at par" {

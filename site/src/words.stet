@@ -43,7 +43,7 @@ pub fn caption(world: World) -> Text {
 // How a person is getting on with a puzzle.
 fn standing(world: World, puzzle: Puzzle) -> Text {
   placed = world.builder.tower.placed
-  gap = puzzle.lamp.gap(placed) else return "Drag books from the cart to reach the lamp."
+  gap = puzzle.goal.gap(placed) else return "Drag books from the cart to reach the lamp."
   if world.builder.phase is :reached {
     return "Solved with {placed.size.with_noun("book", "books")}, {against(placed.size, puzzle.par())}."
   }

@@ -10,7 +10,6 @@ import ./camera { Camera }
 import ./collection { Collection }
 import ./goal { Goal }
 import ./hand { Hindrance, Veto }
-import ./lamp { goal_near }
 import ./laws
 import ./limit { Limit }
 import ./mode { Mode }
@@ -78,7 +77,7 @@ pub type World {
   claim every method { @mode == old @mode }
   claim if @mode.puzzle() is some(puzzle) {
     @builder.books == puzzle.books()
-      and @builder.goal == puzzle.lamp
+      and @builder.goal == puzzle.goal
       and @pointer.grip is not :lamp(_)
   }
   // A person can't add to the moths' solution, or take from it.
@@ -102,26 +101,26 @@ pub fn World.solving(puzzle: Puzzle, tower: Tower) -> World {
   proved require puzzle.allows(tower)
   claim result.mode == :solving(puzzle) and result.builder.tower.placed == tower.placed
 
-  World.in_puzzle(:solving(puzzle), puzzle, Builder.resume(puzzle.books(), puzzle.lamp, tower))
+  World.in_puzzle(:solving(puzzle), puzzle, Builder.resume(puzzle.books(), puzzle.goal, tower))
 }
 
 // A puzzle whose solution the moths are about to build.
 pub fn World.showing(puzzle: Puzzle) -> World {
   claim result.mode == :showing(puzzle) and result.builder.tower.placed.is_empty()
 
-  builder = Builder.copying(puzzle.books(), puzzle.lamp, puzzle.solution())
+  builder = Builder.copying(puzzle.books(), puzzle.goal, puzzle.solution())
   World.in_puzzle(:showing(puzzle), puzzle, builder)
 }
 
 fn World.in_puzzle(mode: Mode, puzzle: Puzzle, take builder: Builder) -> World {
   proved require mode.puzzle() == puzzle
-  proved require builder.books == puzzle.books() and builder.goal == puzzle.lamp
+  proved require builder.books == puzzle.books() and builder.goal == puzzle.goal
   proved require mode is :solving(_) or builder.by_hand.is_empty()
 
   World {
     mode,
     collection: puzzle.collection(),
-    animation: Animation(builder, vec2(F32(puzzle.lamp.x), F32(puzzle.lamp.y))),
+    animation: Animation(builder, vec2(F32(puzzle.goal.x), F32(puzzle.goal.y))),
     builder,
     camera: Camera.fitted_to(puzzle),
     is_wandering: false,
@@ -198,7 +197,7 @@ pub fn World.nudge_lamp(edit self, across: Int, up: Int) {
 
   var from = @builder.goal
   loop {
-    next = goal_near(vec2(F32(from.x + across), F32(from.y + up)))
+    next = Goal.near(vec2(F32(from.x + across), F32(from.y + up)))
     if @hang_lamp(next) or next == from { return }
     from = next
   }
@@ -228,7 +227,7 @@ pub fn World.press(edit self, at: Vec2) {
   } else if @mode is not :showing(_) and @browsed() is some(book) {
     @pointer.grip = :pressed(book, :cart)
   } else if @mode == :free and not @pointer.is_over_cart() {
-    @pointer.grip = :lamp(goal_near(at))
+    @pointer.grip = :lamp(Goal.near(at))
   }
 }
 
