@@ -1,43 +1,74 @@
 // What the page says about the work.
 import ./balance { Balance, carried_by }
 import ./book { Book }
-import ./hand { Hindrance }
 import ./limit { Limit }
 import ./puzzle { Puzzle }
 import ./titles { title }
 import ./tower { Tower }
 import ./world { World }
 
+const no_room = "There's no room for the lamp there."
+
+// The caption has room for one thing, so it gives the first of these that applies.
 pub fn caption(world: World) -> Text {
-  if world.is_lamp_refused() { return "There's no room for the lamp there." }
-  if world.pointer.grip is :lamp(_) { return "Let go to hang the lamp here." }
-  if world.stuck() is some((level, hindrance)) { return excuse(world, level, hindrance) }
+  // What a person is trying comes first, or a refusal would look as if they hadn't been heard.
+  if attempt(world) is some(answer) { return answer }
+
+  // No book can be placed during shelving, so nothing may invite one.
   if world.builder.phase is :clearing { return progress(world) }
-  if world.inspected() is some(level) {
-    // The pointer is on a book that's just been placed, which is when the gap matters most.
-    return if world.mode is :solving(puzzle) {
-      "{standing(world, puzzle)} {inspection(world, level)}"
-    } else {
-      inspection(world, level)
-    }
+
+  // They choose a book by pointing at it, and can have the news back by pointing away.
+  book_at_hand(world) else news(world)
+}
+
+// What comes of moving the lamp, or of dragging a book that has to stay.
+fn attempt(world: World) -> Text? {
+  if world.pointer.grip is :lamp(goal) {
+    return if world.builder.has_room_for(goal) { "Let go to hang the lamp here." } else { no_room }
   }
 
-  if world.pointer.grip is :held(book, :cart) { return advice(world, book) }
-  if world.pointer.grip is :held(book, :tower) { return prospect(world, book) }
+  match world.notice {
+    :refusal(:lamp, _) => no_room
+    :refusal(:book(book), _) => excuse(world, book)
+    :nothing | :taken_out => none
+  }
+}
 
+// The book that's held, or else the one that the pointer is on.
+fn book_at_hand(world: World) -> Text? {
+  match world.pointer.grip {
+    :held(book, :cart) => advice(world, book)
+    :held(book, :tower) => prospect(world, book)
+    else => tower_book(world) else spare_book(world)
+  }
+}
+
+// In a puzzle, the pointer is on a book that's just been placed, which is when the gap matters
+// most.
+fn tower_book(world: World) -> Text? {
+  details = inspection(world, try world.inspected())
+  if world.mode is :solving(puzzle) { "{standing(world, puzzle)} {details}" } else { details }
+}
+
+fn spare_book(world: World) -> Text? {
   // A book that's taken out is let go over the cart, just when the tower's news matters most.
-  if world.notice is not :taken_out and world.browsed() is some(book) {
-    invitation = if world.mode is :showing(_) { "" } else { " Drag it up to place it yourself." }
-    return "{name(world, book)} weighs {grams(book.weight)}.{invitation}"
-  }
+  if world.notice is :taken_out { return none }
+  book = try world.browsed()
+  invitation = if world.mode is :showing(_) { "" } else { " Drag it up to place it yourself." }
+  "{name(world, book)} weighs {grams(book.weight)}.{invitation}"
+}
 
-  if world.mode is :solving(puzzle) { return standing(world, puzzle) }
-  if world.pace == :paused and not world.builder.is_finished() {
-    if world.mode is :showing(_) { return "Paused." }
-    return "Paused. Drag books from the cart to build by hand."
+// How the tower is getting on. A pause is only news while it holds the moths up.
+fn news(world: World) -> Text {
+  is_held_up = world.pace == :paused and not world.builder.is_finished()
+  match world.mode {
+    :solving(puzzle) => standing(world, puzzle)
+    :showing(_) if is_held_up => "Paused."
+    :showing(_) if world.builder.phase is :reached =>
+      "The moths reach the lamp with {world.builder.tower.placed.size} books."
+    :free if is_held_up => "Paused. Drag books from the cart to build by hand."
+    else => progress(world)
   }
-
-  progress(world)
 }
 
 // How a person is getting on with a puzzle.
@@ -82,9 +113,11 @@ fn prospect(world: World, book: Book) -> Text {
   "Let go to leave {held} in the tower, or drag it down to the cart."
 }
 
-fn excuse(world: World, level: Size, hindrance: Hindrance) -> Text {
-  stays = "{name(world, world.builder.tower.placed[level].book)} has to stay"
-  match hindrance {
+// Why a book has to stay. That's worked out afresh, since the tower may have changed meanwhile.
+fn excuse(world: World, refused: Book) -> Text? {
+  level = try world.builder.tower.level_of(refused)
+  stays = "{name(world, refused)} has to stay"
+  match try world.hindrance(level) {
     :showing => "No book can be taken during Show me."
     :shelving => "No book can be taken while books are being shelved."
     :not_mine => "{stays}, since the moths placed it."
@@ -107,8 +140,6 @@ fn progress(world: World) -> Text {
     }
     :thinking(_) | :building(_) => "Working out the balance…"
     :clearing => "Shelving the books for a fresh start…"
-    :reached if world.mode is :showing(_) =>
-      "The moths reach the lamp with {world.builder.tower.placed.size} books."
     :reached => "The lamp is reached. Point somewhere else to grow a branch."
     :stopped(limit) => {
       gap = world.builder.goal.gap(world.builder.tower.placed) else 0

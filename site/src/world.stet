@@ -368,20 +368,6 @@ pub fn World.call_off(edit self) {
 
 // ## What the pointer finds
 
-// Whether the lamp is held where there's no room for it, or has just been let go there.
-pub fn World.is_lamp_refused(self) -> Bool {
-  if @pointer.grip is :lamp(goal) { return not @builder.has_room_for(goal) }
-  @notice is :refusal(:lamp, _)
-}
-
-// The level of a book that's being dragged in vain, or has just been, and why it stays. The reason
-// is worked out afresh, since the tower may have changed meanwhile.
-pub fn World.stuck(self) -> (Size, Hindrance)? {
-  :refusal(:book(book), _) = @notice else return none
-  level = try @builder.tower.level_of(book)
-  (level, try @hindrance(level))
-}
-
 pub fn World.inspected(self) -> Size? { @pointer.inspected(@builder.tower) }
 
 pub fn World.browsed(self) -> Book? { @pointer.browsed(@builder, @animation.flights) }
