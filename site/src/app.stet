@@ -80,7 +80,7 @@ fn hear(input: Input) {
   // Nobody could see the result.
   if @gpu_status == :missing { return }
   match input {
-    :key(event) => if @keys.press(event, commands.all) is some(order) { play(order) }
+    :key(event) => press_key(event)
     :press(event) => press(event)
     :move(event) => move(event)
     :lift(event) => {
@@ -95,6 +95,10 @@ fn hear(input: Input) {
     :leave => @game.world.call_off()
     :wheel(event) => @game.world.camera.follow(gestures.wheel(event, always_zooms: true))
   }
+}
+
+fn press_key(event: KeyEvent) {
+  if @keys.press(event, commands.all) is some(order) { play(order) }
 }
 
 // An order comes from a key or a button.

@@ -308,6 +308,8 @@ pub fn Builder.undo(edit self) {
 }
 
 pub spec fn Builder.can_take_out(self, level: Size) -> Bool {
+  opaque
+
   @phase is not :clearing and @by_hand.has(level) and laws.can_do_without(@tower.placed, level)
 }
 

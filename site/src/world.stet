@@ -305,10 +305,10 @@ pub fn World.let_go(edit self) {
 
   // A book of the tower goes to the cart if it's let go there. That moves no other book, and never
   // the lamp.
-  claim if (old self).held_level() is some(level) {
+  claim if grip is :held(book, :tower) and (old @builder.tower).level_of(book) is some(level) {
     if (old @pointer).is_over_cart() {
       @builder.tower.placed == laws.without(before, level)
-        and not laws.is_used(@builder.tower.placed, before[level].book)
+        and not laws.is_used(@builder.tower.placed, book)
         and laws.moves_no_other(before, @builder.tower.placed, level)
         and @builder.goal == old @builder.goal
         and @pace == (if @mode == :free { Pace.paused } else { old @pace })
@@ -317,15 +317,18 @@ pub fn World.let_go(edit self) {
     }
   }
 
-  if @held_level() is some(level) {
-    return if @pointer.is_over_cart() { @take_out(level) } else { @put_back() }
-  }
-
-  if @pointer.grip is :lamp(goal) {
-    if not @hang_lamp(goal) { @notice = Notice.of(:lamp) }
-  } else if @offer() is some(next) and @builder.accept(next) {
-    @animation.land(next)
-    @is_wandering = false
+  match @pointer.grip {
+    :nothing | :pressed(_, _) => {}
+    :lamp(goal) => if not @hang_lamp(goal) { @notice = Notice.of(:lamp) }
+    :held(_, :cart) => if @offer() is some(next) and @builder.accept(next) {
+      @animation.land(next)
+      @is_wandering = false
+    }
+    :held(_, :tower) => if @pointer.is_over_cart() and @held_level() is some(level) {
+      @take_out(level)
+    } else {
+      @put_back()
+    }
   }
 
   @pointer.grip = :nothing
