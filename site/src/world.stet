@@ -283,12 +283,14 @@ pub fn World.let_go(edit self) {
     identical(self, World { ..old self, pointer: Pointer { at: old @pointer.at } })
   }
 
-  // The lamp is hung if there's room for it, which leaves the books alone.
+  // The lamp is hung if there's room for it, which leaves the books alone, and the builder's work
+  // too if that's where it already was.
   claim if grip is :lamp(goal) {
     if (old @builder).has_room_for(goal) {
       @builder.goal == goal
         and @builder.tower.placed == before
         and @builder.by_hand == old @builder.by_hand
+        and (goal != old @builder.goal or identical(@builder, old @builder))
     } else {
       identical(@builder, old @builder) and @is_wandering == old @is_wandering
     }
