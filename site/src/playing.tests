@@ -167,3 +167,24 @@ test "the wheel zooms out no farther than free play's opening view" {
   for _ in 0..3 { tab.scroll_by(css("canvas"), 0.0, 300.0) }
   expect browse(tab) == opening
 }
+
+test "the README's example runs as shown" {
+  set_time_limit(480s)
+  tab = open_room()
+  tab.set_frame_rate(60)
+  tab.press("w")
+  wait(30s)
+  expect figures(tab).books == "24 of 48" and caption(tab).starts_with("The lamp is reached.")
+
+  tab.set_frame_rate(10)
+  click_at(tab, -600, 900)
+  expect becomes_true(30s, () => {
+    expect not caption(tab).starts_with("Shelving")
+    caption(tab).starts_with("The lamp is reached.")
+  })
+
+  for _ in 0..30 { tab.press("right") }
+  expect becomes_true(10s, () => caption(tab).starts_with("Shelving"))
+  wait(70s)
+  expect caption(tab).starts_with("Stopped ")
+}
