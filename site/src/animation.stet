@@ -39,6 +39,10 @@ pub fn Animation.land(edit self, placed: Placement) {
   @flights[placed.book.id] = Flight.at_rest(Spot.of(placed))
 }
 
+pub spec fn Animation.differs_only_in_flights(self, other: Animation) -> Bool {
+  identical(self, Animation { ..other, flights: @flights })
+}
+
 // Beads go by level, so when a book is taken out, the later ones would otherwise glide to each
 // other's places.
 pub fn Animation.remove_bead(edit self, level: Size) {

@@ -359,6 +359,8 @@ fn World.put_back(edit self) {
     animation: @animation,
   })
 
+  claim @animation.differs_only_in_flights(old @animation)
+
   if @held_level() is some(level) { @animation.land(@builder.tower.placed[level]) }
   @pointer.grip = :nothing
 }
