@@ -337,7 +337,7 @@ pub fn World.let_go(edit self) {
 }
 
 fn World.take_out(edit self, level: Size) {
-  proved require @held_level() == level
+  proved require @pointer.grip is :held(book, :tower) and @builder.tower.level_of(book) == level
   spec before = old @builder.tower.placed
   claim @builder.tower.placed == laws.without(before, level) and @builder.goal == old @builder.goal
   claim laws.moves_no_other(before, @builder.tower.placed, level)
