@@ -17,7 +17,7 @@ http://127.0.0.1:8080.
 2. Click in the empty air over the table. The lamp moves there, and the moths grow a branch to it,
    or start afresh if none would reach.
 3. Hold the right arrow key until the lamp is at the far side of the room. That's too far, so the
-   moths build a new tower as near as they can, and then stop and mark the limiting book in red.
+   moths build a new tower part of the way, and then stop and mark the limiting book in red.
 
 That's free play. Help lists the keys, and Puzzles opens the puzzles.
 
